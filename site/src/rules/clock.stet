@@ -1,0 +1,74 @@
+// The shop's two clocks. Both count quarter hours, so every time in a plan falls on one.
+//
+// Paint dries by the wall clock, which never stops. People work by the shop clock, which stands
+// still from closing until the next opening. Hands-on work is kept in shop time, so there's no way
+// to write down work that happens at night.
+
+pub const hour = 4
+pub const whole_day = 24 * hour
+pub const opening = 8 * hour
+pub const closing = 17 * hour
+pub const shift = closing - opening
+pub const workdays_a_week = 5
+
+// A plan covers this week, and has the next for work that spills over.
+pub const workdays = 2 * workdays_a_week
+pub const horizon = workdays * shift
+
+// Quarter hours since the midnight that began this Monday.
+pub type WallTime = Size
+
+// Quarter hours that the shop has been open since then.
+pub type ShopTime = Size
+
+// A stretch of wall time. It includes `from`, and leaves out `to`.
+pub data Span { from: WallTime, to: WallTime }
+
+pub fn Span.length(self) -> Int { @to - @from }
+
+pub spec fn is_open(time: Int) -> Bool {
+  time / whole_day % 7 < 5 and opening <= time % whole_day < closing
+}
+
+// The midnight that begins a working day. Those are counted from 0, and skip the weekends.
+pub fn midnight(workday: Size) -> WallTime {
+  (workday / workdays_a_week * 7 + workday % workdays_a_week) * whole_day
+}
+
+// The working day that a time falls on. A weekend counts as part of its Friday.
+pub fn workday_of(time: WallTime) -> Size {
+  day = time / whole_day
+  day / 7 * workdays_a_week + min(day % 7, workdays_a_week - 1)
+}
+
+// What the shop clock reads at a time on the wall.
+pub fn shop_time(time: WallTime) -> ShopTime {
+  workday = workday_of(time)
+  workday * shift + (time - midnight(workday) - opening).clamp(0, shift)
+}
+
+// When work that starts at this reading of the shop clock begins. Between two days, that's the
+// morning.
+pub fn starting(time: ShopTime) -> WallTime {
+  claim is_open(result)
+  claim shop_time(result) == time
+
+  midnight(time / shift) + opening + time % shift
+}
+
+// When work that runs up to this reading is over. Between two days, that's the evening.
+pub fn ending(time: ShopTime) -> WallTime {
+  require time > 0
+  claim is_open(result - 1)
+  claim shop_time(result) == time
+
+  starting(time - 1) + 1
+}
+
+// How much of a span the shop is open for.
+pub fn Span.open_length(self) -> Int { shop_time(@to) - shop_time(@from) }
+
+pub proof fn shop_clock_runs_only_while_open(time: u32) {
+  claim shop_time(0) == 0
+  claim shop_time(Int(time) + 1) == shop_time(time) + (if is_open(time) { 1 } else { 0 })
+}

@@ -1,0 +1,20 @@
+// Lets a test write a time as a person would, without using the clock's own arithmetic.
+import ./clock { ShopTime, Span, WallTime }
+import ./work { Work }
+
+const days = ["Mon", "Tue", "Wed", "Thu", "Fri", "Sat", "Sun"]
+
+// Reads a time such as "Tue 15:30" or "next Mon 08:00".
+pub fn at(text: Str) -> WallTime {
+  if text.strip_prefix("next ") is some(rest) { return 7 * 96 + at(rest) }
+  day = days.find(text[..3]) else panic("no such day")
+  hours = text[4..6].to_int() else panic("no such hour")
+  minutes = text[7..].to_int() else panic("no such minute")
+  day * 96 + hours * 4 + minutes / 15
+}
+
+pub fn shop(text: Str) -> ShopTime { clock.shop_time(at(text)) }
+
+pub fn span(from: Str, to: Str) -> Span { Span { from: at(from), to: at(to) } }
+
+pub fn hours_from(start: Str, hours: Int) -> Work { Work { start: shop(start), length: hours * 4 } }

@@ -1,0 +1,48 @@
+// A piece of hands-on work, which stops at closing and goes on at the next opening.
+import ./clock { ShopTime, Span, shift }
+
+// A full working week.
+pub const longest = clock.workdays_a_week * shift
+
+pub type Length = Int where 1 <= it <= longest
+pub data Work { start: ShopTime, length: Length } where start + length <= clock.horizon
+
+pub fn Work.end(self) -> ShopTime { @start + @length }
+
+// From when it's begun until it's finished, with any nights in between.
+pub fn Work.span(self) -> Span {
+  claim result.open_length() == @length
+
+  Span { from: clock.starting(@start), to: clock.ending(@end()) }
+}
+
+// The part that's done on each day.
+pub fn Work.stretches(self) -> List<Span> {
+  claim every stretch in result {
+    every time in stretch.from..stretch.to { clock.is_open(time) }
+  }
+
+  claim result.sum(stretch => stretch.length()) == @length
+
+  var stretches = List<Span>(), done = 0
+  while done < @length {
+    start = @start + done
+    length = min(@length - done, shift - start % shift)
+    from = clock.starting(start)
+    stretches.push(Span { from, to: from + length })
+    done += length
+  }
+
+  stretches
+}
+
+// How far past closing it would run, if it were done in one go.
+pub fn Work.overrun(self) -> Size {
+  spec from = clock.starting(@start)
+  claim (result > 0) == any time in from..from + @length { not clock.is_open(time) }
+
+  left_today = shift - @start % shift
+  prove not clock.is_open(from + left_today)
+  prove every time in from..from + left_today { clock.is_open(time) }
+  max(0, @length - left_today)
+}
