@@ -65,6 +65,14 @@ pub fn ending(time: ShopTime) -> WallTime {
   starting(time - 1) + 1
 }
 
+// The first time from this one on at which somebody is there to hand over the keys.
+pub fn next_pickup(time: WallTime) -> WallTime {
+  claim result >= time and shop_time(result) == shop_time(time)
+  claim is_open(result) or is_open(result - 1)
+
+  if time == midnight(workday_of(time)) + closing { time } else { starting(shop_time(time)) }
+}
+
 // How much of a span the shop is open for.
 pub fn Span.open_length(self) -> Int { shop_time(@to) - shop_time(@from) }
 

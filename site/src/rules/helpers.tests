@@ -1,4 +1,5 @@
 // Lets a test write a time as a person would, without using the clock's own arithmetic.
+import ./cars { Car, Drying }
 import ./clock { ShopTime, Span, WallTime }
 import ./work { Work }
 
@@ -18,3 +19,20 @@ pub fn shop(text: Str) -> ShopTime { clock.shop_time(at(text)) }
 pub fn span(from: Str, to: Str) -> Span { Span { from: at(from), to: at(to) } }
 
 pub fn hours_from(start: Str, hours: Int) -> Work { Work { start: shop(start), length: hours * 4 } }
+
+// A car with nothing wrong in its plan. It's in the booth on Tuesday from 08:00 to 12:00, and its
+// paint is hard at 22:00.
+pub fn golf() -> Car {
+  Car {
+    id: 1,
+    vehicle: "Golf",
+    customer: "Mr Brandt",
+    damage: "Rear quarter",
+    repair: hours_from("Mon 08:00", 4),
+    primer: hours_from("Mon 13:00", 2),
+    paint: hours_from("Tue 08:00", 2),
+    drying: Drying { to_move: 2 * 4, to_harden: 12 * 4 },
+    reassembly: hours_from("Wed 08:00", 4),
+    promise: at("Wed 14:00"),
+  }
+}

@@ -7,6 +7,13 @@ pub const longest = clock.workdays_a_week * shift
 pub type Length = Int where 1 <= it <= longest
 pub data Work { start: ShopTime, length: Length } where start + length <= clock.horizon
 
+// Returns none if the work wouldn't be finished by the end of next week.
+pub fn Work.fit(start: ShopTime, length: Length) -> Work? {
+  if start + length <= clock.horizon { Work { start, length } } else { none }
+}
+
+pub fn Work.no_earlier_than(self, time: ShopTime) -> Work? { Work.fit(max(@start, time), @length) }
+
 pub fn Work.end(self) -> ShopTime { @start + @length }
 
 // From when it's begun until it's finished, with any nights in between.

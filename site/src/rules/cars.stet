@@ -1,0 +1,155 @@
+// One car's way through the shop, and how moving one of its steps pushes the later ones.
+import ./clock { ShopTime, Span, WallTime, whole_day }
+import ./work { Work }
+
+// The hands-on steps, in order. The cure isn't one of them: it begins by itself when the paint is
+// on.
+pub table Step | title: Str   | is_spraying: Bool {
+  repair       | "Repair"     | false
+  primer       | "Primer"     | true
+  paint        | "Paint"      | true
+  reassembly   | "Reassembly" | false
+}
+
+pub const longest_drying = 3 * whole_day
+
+// How long the paint needs, counted from the last coat.
+pub data Drying { to_move: Int, to_harden: Int } where 0 <= to_move <= to_harden <= longest_drying
+
+// A time at which a customer can collect a car, which may be just at closing.
+pub type Pickup = WallTime where is_pickup_time(it)
+
+fn is_pickup_time(time: Int) -> Bool {
+  day = time / whole_day
+  day < 14
+    and day % 7 < clock.workdays_a_week
+    and clock.opening <= time % whole_day <= clock.closing
+}
+
+pub data Car {
+  key id: Int,
+  vehicle: Text,
+  customer: Text,
+  damage: Text,
+  repair: Work,
+  primer: Work,
+  paint: Work,
+  drying: Drying,
+  reassembly: Work,
+  promise: Pickup,
+}
+  where repair.end() <= primer.start
+    and primer.end() <= paint.start
+    and paint.end() <= reassembly.start
+
+pub fn Car.work(self, step: Step) -> Work {
+  match step {
+    :repair => @repair
+    :primer => @primer
+    :paint => @paint
+    :reassembly => @reassembly
+  }
+}
+
+// From the last coat until the paint is hard.
+pub fn Car.cure(self) -> Span {
+  claim result.from == @paint.span().to and result.length() == @drying.to_harden
+
+  cure_after(@paint, @drying)
+}
+
+fn cure_after(paint: Work, drying: Drying) -> Span {
+  sprayed = paint.span().to
+  Span { from: sprayed, to: sprayed + drying.to_harden }
+}
+
+// From the first coat until the paint is dry enough for the car to be moved.
+pub fn Car.booth(self) -> Span {
+  spraying = @paint.span()
+  Span { from: spraying.from, to: spraying.to + @drying.to_move }
+}
+
+// The part of the cure that uses up open hours.
+pub fn Car.wait(self) -> Int { @cure().open_length() }
+
+// The time to give the customer. A car that's reassembled too soon still has to wait for its paint.
+pub fn Car.ready(self) -> WallTime {
+  // Nobody is called in for a car that's unfinished or soft, or to a shop that's closed.
+  claim every step: Step { result >= @work(step).span().to }
+  claim result >= @paint.span().to + @drying.to_harden
+  claim clock.is_open(result) or clock.is_open(result - 1)
+
+  // Nor are they kept waiting while the shop is open.
+  claim clock.shop_time(result) == max(@reassembly.end(), clock.shop_time(@cure().to))
+
+  (finished, hard) = (@reassembly.span().to, @cure().to)
+  if hard <= finished { finished } else { clock.next_pickup(hard) }
+}
+
+// When the hands-on step before this one ends. A step can't be moved any earlier.
+pub fn Car.earliest(self, step: Step) -> ShopTime {
+  match step {
+    :repair => 0
+    :primer => @repair.end()
+    :paint => @primer.end()
+    :reassembly => @paint.end()
+  }
+}
+
+// The first time at which a step can start without spoiling the paint.
+pub fn Car.earliest_safe(self, step: Step) -> ShopTime {
+  if step == :reassembly { clock.shop_time(@cure().to) } else { @earliest(step) }
+}
+
+// The car with one step moved or resized, and the later ones pushed out of its way. Returns none if
+// they'd be pushed past the end of next week.
+pub fn Car.with_work(self, step: Step, wanted: Work) -> Car? {
+  claim if result is some(car) { is_only_pushed(self, car, step) }
+  claim if result is some(car) {
+    car.work(step).start == max(wanted.start, @earliest(step))
+      and car.work(step).length == wanted.length
+  }
+
+  // A step can always be brought forward or shortened.
+  claim if wanted.start <= @work(step).start and wanted.length <= @work(step).length {
+    result is not none
+  }
+
+  repair = if step == :repair { wanted } else { @repair }
+  primer = try (if step == :primer { wanted } else { @primer }).no_earlier_than(repair.end())
+  paint = try (if step == :paint { wanted } else { @paint }).no_earlier_than(primer.end())
+
+  // Paint that ends later takes its cure along, and that pushes the reassembly. Otherwise the
+  // reassembly may be put on soft paint, which is flagged as a clash.
+  hard = clock.shop_time(cure_after(paint, @drying).to)
+  clear = if paint.end() > @paint.end() { hard } else { paint.end() }
+  reassembly = try (if step == :reassembly { wanted } else { @reassembly }).no_earlier_than(clear)
+  Car { ..self, repair, primer, paint, reassembly }
+}
+
+// Earlier steps stay where they were. A later one keeps its length, and either stays or is pushed
+// just clear of the step before it.
+pub spec fn is_only_pushed(before: Car, after: Car, moved: Step) -> Bool {
+  is_same_job(before, after) and every step: Step {
+    (was, now) = (before.work(step), after.work(step))
+    step == moved
+      or now == was
+      or (Int(step) > Int(moved)
+        and now.length == was.length
+        and now.start > was.start
+        and now.start == after.earliest_safe(step))
+  }
+}
+
+spec fn is_same_job(a: Car, b: Car) -> Bool {
+  a.id == b.id
+    and a.vehicle == b.vehicle
+    and a.customer == b.customer
+    and a.damage == b.damage
+    and a.drying == b.drying
+    and a.promise == b.promise
+}
+
+pub fn Car.with_start(self, step: Step, start: ShopTime) -> Car? {
+  @with_work(step, try Work.fit(start, @work(step).length))
+}
