@@ -4,11 +4,11 @@ import ./work { Work }
 
 // The hands-on steps, in order. The cure isn't one of them: it begins by itself when the paint is
 // on.
-pub table Step | title: Str   | is_spraying: Bool {
-  repair       | "Repair"     | false
-  primer       | "Primer"     | true
-  paint        | "Paint"      | true
-  reassembly   | "Reassembly" | false
+pub table Step | title: Str {
+  repair       | "Repair"
+  primer       | "Primer"
+  paint        | "Paint"
+  reassembly   | "Reassembly"
 }
 
 pub const longest_drying = 3 * whole_day

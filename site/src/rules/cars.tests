@@ -1,8 +1,4 @@
-import ./helpers { at, golf, hours_from, shop, span }
-
-fn moved(car: Car, step: Step, start: Str) -> Car {
-  car.with_start(step, shop(start)) else panic("the move was refused")
-}
+import ./helpers { at, golf, hours_from, moved, shop, span }
 
 fn starts_at(car: Car, times: [Str]) -> Bool {
   Step.all.map(step => car.work(step).span().from) == times.map(at)

@@ -26,6 +26,12 @@ pub data Span { from: WallTime, to: WallTime }
 
 pub fn Span.length(self) -> Int { @to - @from }
 
+// The time that's in both spans, which may be none at all.
+pub fn Span.overlap(self, other: Span) -> Span {
+  from = max(@from, other.from)
+  Span { from, to: max(from, min(@to, other.to)) }
+}
+
 pub spec fn is_open(time: Int) -> Bool {
   time / whole_day % 7 < 5 and opening <= time % whole_day < closing
 }

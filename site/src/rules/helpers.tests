@@ -1,5 +1,5 @@
 // Lets a test write a time as a person would, without using the clock's own arithmetic.
-import ./cars { Car, Drying }
+import ./cars { Car, Drying, Step }
 import ./clock { ShopTime, Span, WallTime }
 import ./work { Work }
 
@@ -35,4 +35,8 @@ pub fn golf() -> Car {
     reassembly: hours_from("Wed 08:00", 4),
     promise: at("Wed 14:00"),
   }
+}
+
+pub fn moved(car: Car, step: Step, start: Str) -> Car {
+  car.with_start(step, shop(start)) else panic("the move was refused")
 }

@@ -1,0 +1,114 @@
+// Finds everything that's wrong with a week's cars.
+import ./cars { Car, Step }
+import ./clock { Span }
+
+pub type Clash = booth(Car, Car) | past_closing(Car, Step) | soft_paint(Car) | late(Car)
+
+// The clashes, in the order of their cars. A pair that needs the booth is listed once.
+pub fn find(cars: [Car]) -> List<Clash> {
+  claim every clash in result { is_real(clash) }
+  claim every row in 0..cars.size { has_booth_clashes(result, cars[..row], cars[row]) }
+  claim every car in cars { has_own_clashes(result, car) }
+
+  var found = List<Clash>()
+  for position, car in cars {
+    invariant every clash in found { is_real(clash) }
+    invariant every row in 0..position { has_booth_clashes(found, cars[..row], cars[row]) }
+    invariant every done in cars[..position] { has_own_clashes(found, done) }
+
+    found.append(booth_clashes(cars[..position], car))
+    found.append(own_clashes(car))
+  }
+
+  found
+}
+
+fn booth_clashes(others: [Car], car: Car) -> List<Clash> {
+  claim every clash in result { is_real(clash) }
+  claim has_booth_clashes(result, others, car)
+
+  var found = List<Clash>()
+  for other in others {
+    if share_booth(other, car) { found.push(:booth(other, car)) }
+  }
+
+  found
+}
+
+fn share_booth(a: Car, b: Car) -> Bool {
+  claim result == is_real(:booth(a, b))
+
+  shared = a.booth().overlap(b.booth())
+  prove if shared.length() > 0 { is_in_booth(a, shared.from) and is_in_booth(b, shared.from) }
+  shared.length() > 0
+}
+
+fn own_clashes(car: Car) -> List<Clash> {
+  claim every clash in result { is_real(clash) }
+  claim has_own_clashes(result, car)
+
+  var found = List<Clash>()
+  if car.primer.overrun() > 0 { found.push(:past_closing(car, :primer)) }
+  if car.paint.overrun() > 0 { found.push(:past_closing(car, :paint)) }
+  if car.reassembly.span().from < car.cure().to { found.push(:soft_paint(car)) }
+  if car.ready() > car.promise { found.push(:late(car)) }
+  found
+}
+
+// What each clash means on the shop floor.
+spec fn is_real(clash: Clash) -> Bool {
+  opaque
+
+  match clash {
+    :booth(a, b) => any time: Int { is_in_booth(a, time) and is_in_booth(b, time) }
+    :past_closing(car, step) => step is :primer | :paint and car.work(step).overrun() > 0
+    :soft_paint(car) => car.reassembly.span().from < car.paint.span().to + car.drying.to_harden
+    :late(car) => car.ready() > car.promise
+  }
+}
+
+spec fn is_in_booth(car: Car, time: Int) -> Bool {
+  car.paint.span().from <= time < car.paint.span().to + car.drying.to_move
+}
+
+spec fn has_booth_clashes(found: [Clash], others: [Car], car: Car) -> Bool {
+  every other in others { is_listed_if_real(found, :booth(other, car)) }
+}
+
+spec fn has_own_clashes(found: [Clash], car: Car) -> Bool {
+  is_listed_if_real(found, :past_closing(car, :primer))
+    and is_listed_if_real(found, :past_closing(car, :paint))
+    and is_listed_if_real(found, :soft_paint(car))
+    and is_listed_if_real(found, :late(car))
+}
+
+spec fn is_listed_if_real(found: [Clash], clash: Clash) -> Bool {
+  found.has(clash) or not is_real(clash)
+}
+
+// The time that's at fault.
+pub fn Clash.span(self) -> Span {
+  match self {
+    :booth(a, b) => a.booth().overlap(b.booth())
+    :past_closing(car, step) => car.work(step).span()
+    :soft_paint(car) => car.reassembly.span().overlap(car.cure())
+    :late(car) => Span { from: car.promise, to: car.ready() }
+  }
+}
+
+pub fn Clash.involves(self, id: Int) -> Bool {
+  match self {
+    :booth(a, b) => a.id == id or b.id == id
+    :past_closing(car, _) | :soft_paint(car) | :late(car) => car.id == id
+  }
+}
+
+// Tells a clash from the others, and stays the same while its cars are moved.
+pub fn Clash.id(self) -> Text {
+  match self {
+    :booth(a, b) => "booth {a.id} {b.id}"
+    :past_closing(car, step) => "{step.name} {car.id}"
+    :soft_paint(car) => "soft {car.id}"
+    :late(car) => "late {car.id}"
+  }
+}
