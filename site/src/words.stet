@@ -1,0 +1,73 @@
+// How the page writes times and clashes.
+import ./rules/cars { Car, Step }
+import ./rules/clashes { Clash }
+import ./rules/clock { Span, WallTime, hour, whole_day }
+
+const day_names = ["Mon", "Tue", "Wed", "Thu", "Fri", "Sat", "Sun"]
+
+pub fn day(time: WallTime) -> Text {
+  days = time / whole_day
+  name = day_names[days % 7]
+  match days / 7 {
+    0 => "{name}"
+    1 => "next {name}"
+    else => "{name} after next"
+  }
+}
+
+pub fn time_of_day(time: WallTime) -> Text {
+  "{(time % whole_day / hour).zero_pad(2)}:{(time % hour * 60 / hour).zero_pad(2)}"
+}
+
+pub fn moment(time: WallTime) -> Text { "{day(time)} {time_of_day(time)}" }
+
+pub fn period(span: Span) -> Text {
+  if span.from / whole_day == span.to / whole_day {
+    "{moment(span.from)}–{time_of_day(span.to)}"
+  } else {
+    "{moment(span.from)} – {moment(span.to)}"
+  }
+}
+
+pub fn duration(length: Int) -> Text {
+  (hours, minutes) = (length / hour, length % hour * 60 / hour)
+  if minutes == 0 { return "{hours} h" }
+  if hours == 0 { "{minutes} min" } else { "{hours} h {minutes} min" }
+}
+
+pub fn heading(clash: Clash) -> Text {
+  match clash {
+    :booth(_, _) => "Booth taken"
+    :past_closing(_, _) => "Past closing"
+    :soft_paint(_) => "Soft paint"
+    :late(_) => "Promise missed"
+  }
+}
+
+pub fn explanation(clash: Clash) -> Text {
+  match clash {
+    :booth(a, b) if a.paint.start <= b.paint.start => booth_taken(a, b, clash.span())
+    :booth(a, b) => booth_taken(b, a, clash.span())
+    :past_closing(car, step) => past_closing(car, step)
+    :soft_paint(car) => "The {car.vehicle}’s reassembly starts {moment(clash.span().from)}, "
+      + "but its paint is soft until {moment(car.cure().to)}."
+    :late(car) => "The {car.vehicle} is promised to {car.customer} for {moment(car.promise)}, "
+      + "but won’t be ready until {moment(car.ready())}."
+  }
+}
+
+fn booth_taken(first: Car, second: Car, shared: Span) -> Text {
+  reason = if first.paint.end() <= second.paint.start {
+    "the {first.vehicle} is still too wet to move"
+  } else {
+    "the {first.vehicle}’s spraying isn’t finished"
+  }
+
+  "The {first.vehicle} and the {second.vehicle} both need the booth {period(shared)}, because {reason}."
+}
+
+fn past_closing(car: Car, step: Step) -> Text {
+  work = car.work(step)
+  "Spraying the {car.vehicle}’s {step.name} from {moment(work.span().from)} would run "
+    + "{duration(work.overrun())} past closing, and a coat can’t be left half done."
+}

@@ -1,0 +1,28 @@
+import ./rules/clashes
+import ./rules/helpers { at, golf, moved, span }
+import ./sample
+
+test "a time is written as it's read" {
+  text = each("Mon 00:00", "Tue 09:15", "Sun 23:45", "next Mon 08:30", "next Fri 17:00")
+  expect moment(at(text)) == text
+}
+
+expect moment(at("next next Mon 08:00")) == "Mon after next 08:00"
+expect period(span("Tue 08:00", "Tue 10:30")) == "Tue 08:00–10:30"
+expect period(span("Tue 17:00", "Wed 00:00")) == "Tue 17:00 – Wed 00:00"
+expect [0, 3, 4, 50].map(duration) == ["0 h", "45 min", "1 h", "12 h 30 min"]
+
+test "each kind of clash is explained in a sentence" {
+  expect clashes.find(sample.week.cars).map(explanation) == [
+    "The Golf and the Outback both need the booth Tue 10:30–12:00, because the Golf is still too wet to move.",
+    "The F-150’s reassembly starts Thu 09:00, but its paint is soft until Thu 13:00.",
+    "The Corolla is promised to Dr Nair for Thu 16:00, but won’t be ready until Fri 12:00.",
+    "Spraying the Transit’s paint from Thu 15:00 would run 1 h past closing, and a coat can’t be left half done.",
+  ]
+}
+
+test "the car that's in the booth first is named first, whatever its row" {
+  mini = moved(Car { ..golf(), id: 2, vehicle: "Mini" }, :paint, "Tue 09:00")
+  expect explanation(:booth(mini, golf()))
+    == "The Golf and the Mini both need the booth Tue 09:00–12:00, because the Golf’s spraying isn’t finished."
+}
