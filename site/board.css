@@ -1,0 +1,162 @@
+/* The width of an open quarter hour. It's registered so that it's worked out once, on the rows. */
+@property --unit { syntax: "<length>"; inherits: true; initial-value: 4px }
+
+.board {
+  --head-width: 11.5rem;
+  --days-in-view: 5;
+  container-type: inline-size;
+  isolation: isolate;
+  overflow: auto hidden;
+  scroll-padding-left: var(--head-width);
+  border: var(--rule);
+  user-select: none;
+}
+
+.board-rows {
+  --unit: calc(max(100cqw - var(--head-width), 56rem) / var(--days-in-view) / var(--day-width));
+  position: relative;
+  width: calc(var(--head-width) + var(--days) * var(--day-width) * var(--unit));
+  overflow: clip;
+}
+
+.placed {
+  position: absolute;
+  inset-block: 0;
+  left: calc(var(--left) * var(--unit));
+  width: calc(var(--width) * var(--unit));
+}
+
+.board-row { display: grid; grid-template-columns: var(--head-width) 1fr }
+.track { position: relative; isolation: isolate }
+.board-row > * { border-top: 1px solid light-dark(#0002, #fff2) }
+
+.board-row > .row-head {
+  position: sticky;
+  left: 0;
+  z-index: 1;
+  display: grid;
+  align-content: center;
+  padding-inline: 0.75rem 0.4rem;
+  border-right: 1px solid var(--foreground);
+  background: var(--background);
+  white-space: nowrap;
+
+  > * { overflow: hidden; text-overflow: ellipsis }
+  .muted, .ready { font-size: 0.78rem }
+}
+
+/* Days and nights */
+
+.backdrop { position: absolute; inset: 0 0 0 var(--head-width) }
+
+.open-hours {
+  background: linear-gradient(to left, light-dark(#0000000d, #ffffff0f) 1px, transparent 0);
+  background-size: calc(4 * var(--unit));
+}
+
+.closed-hours span {
+  display: grid;
+  place-content: center;
+  width: min-content;
+  height: 2.75rem;
+  margin-inline: auto;
+  color: var(--muted-foreground);
+  font-size: 0.7rem;
+  line-height: 1.2;
+  text-align: center;
+}
+
+.ruler { height: 2.75rem; > * { border-top: 0 } }
+
+.day {
+  display: flex;
+  align-items: end;
+
+  b { position: absolute; top: 0.35rem; left: 0.25rem }
+  span { flex: 1; padding-left: 2px; font-size: 0.6rem; color: var(--muted-foreground) }
+}
+
+/* The booth */
+
+.booth {
+  height: 2.9rem;
+
+  > * { border-block: 1px solid var(--foreground) }
+}
+
+.booking {
+  --height: calc(2.1rem / var(--lanes));
+  top: calc(0.35rem + var(--lane) * var(--height));
+  height: var(--height);
+  padding-inline: 0.25rem;
+  overflow: hidden;
+  border: 1px solid var(--paint);
+  background: var(--curing);
+  font-size: 0.68rem;
+  font-weight: 600;
+  line-height: calc(var(--height) - 2px);
+  text-overflow: ellipsis;
+  white-space: nowrap;
+}
+
+/* A car */
+
+.car { height: 3.7rem }
+.step, .cure { inset-block: 1.1rem }
+
+/* This line joins the parts of a step that stops for the night. */
+.step::before {
+  content: "";
+  position: absolute;
+  inset: calc(50% - 1px) 0 auto;
+  border-top: 2px dotted var(--muted-foreground);
+}
+
+/* A name that doesn't fit wraps to a second line, which is out of sight. */
+.stretch {
+  display: flex;
+  flex-wrap: wrap;
+  align-items: center;
+  justify-content: center;
+  overflow: hidden;
+  font-size: 0.66rem;
+  font-weight: 600;
+
+  &::before { content: ""; width: 0.1px; height: 100% }
+}
+
+.cure { outline: 1px solid var(--wet); outline-offset: -1px }
+
+.wait, .promise span {
+  position: absolute;
+  font-size: 0.64rem;
+  line-height: 1;
+  white-space: nowrap;
+  pointer-events: none;
+}
+
+.wait { top: calc(100% + 0.3rem); left: 1px; color: var(--paint) }
+
+.promise {
+  border-left: 1.5px solid var(--foreground);
+
+  span { top: 0.15rem; right: 0.25rem }
+}
+
+.legend {
+  display: flex;
+  flex-wrap: wrap;
+  gap: 0.15rem 1.1rem;
+  margin: 0.45rem 0 0;
+  padding: 0;
+  list-style: none;
+  font-size: 0.74rem;
+  color: var(--muted-foreground);
+
+  li { display: flex; align-items: center; margin: 0 }
+}
+
+@media (width < 40rem) {
+  .board { --head-width: 7.2rem }
+  .board-row > .row-head { padding-inline: 0.5rem 0.2rem; .ready { font-size: 0.68rem; white-space: normal } }
+}

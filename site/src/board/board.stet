@@ -1,0 +1,87 @@
+// The week, with a row for the booth and one for each car.
+import icons { Icon }
+import ../planner
+import ../rules/clock { Span, hour }
+import ../words
+import ./car_row { CarRow }
+import ./lanes
+import ./placed { Placed }
+import ./scale
+
+pub view Board() {
+  live days = scale.days_for(planner.plan.cars)
+
+  <section aria-label="The week">
+    <div class="board">
+      <div class="board-rows" style.--days={@days} style.--day-width={scale.day_width}>
+        <Backdrop days={@days}/>
+        <Ruler days={@days}/>
+        <BoothRow/>
+        for car in planner.plan.cars { <CarRow car={car}/> }
+      </div>
+    </div>
+    <Legend/>
+  </section>
+}
+
+view Backdrop(days: Size) {
+  <div class="backdrop" aria-hidden="true">
+    for workday in 0..days {
+      closed = scale.closed_hours(workday)
+      <Placed class="open-hours" span={scale.open_hours(workday)}/>
+      <Placed class="closed-hours fill-closed" span={closed}>
+        <span>
+          if closed.length() > clock.whole_day { "Sat Sun" } else { <Icon name={icons.moon}/> }
+        </span>
+      </Placed>
+    }
+  </div>
+}
+
+view Ruler(days: Size) {
+  <div class="board-row ruler" aria-hidden="true">
+    <div class="row-head caption">"This week"</div>
+    <div class="track">
+      for workday in 0..days {
+        open = scale.open_hours(workday)
+        <Placed class="day" span={open}>
+          <b class="caption">{words.day(open.from)}</b>
+          for time in open.from..open.to by hour { <span>"{time % clock.whole_day / hour}"</span> }
+        </Placed>
+      }
+    </div>
+  </div>
+}
+
+view BoothRow() {
+  <div class="board-row booth" role="group" aria-label="Paint booth">
+    <div class="row-head"><b>"Paint booth"</b></div>
+    <div class="track">
+      for booking in lanes.stack(planner.plan.cars) key booking.car.id {
+        car = booking.car
+        <Placed
+          class="booking"
+          span={car.booth()}
+          style.--lane={booking.lane}
+          style.--lanes={booking.lanes}
+          role="img"
+          aria-label="{car.vehicle} in the booth, {words.period(car.booth())}"
+        >
+          {car.vehicle}
+        </Placed>
+      }
+    </div>
+  </div>
+}
+
+view Legend() {
+  <ul class="legend" aria-label="Key">
+    <li><i class="swatch fill-repair"></i>"Repair"</li>
+    <li><i class="swatch fill-primer"></i>"Primer"</li>
+    <li><i class="swatch fill-paint"></i>"Paint"</li>
+    <li><i class="swatch fill-wet"></i>"Cure, holding the booth"</li>
+    <li><i class="swatch fill-cure"></i>"Cure, dry enough to move"</li>
+    <li><i class="swatch fill-reassembly"></i>"Reassembly"</li>
+    <li><i class="swatch fill-closed"></i>"Closed, drawn short"</li>
+  </ul>
+}

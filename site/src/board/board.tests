@@ -1,0 +1,42 @@
+import test_tabs { css, open_tab }
+import ../screen { drawn }
+
+with test_tabs
+
+test "each step is drawn at its time, and hands-on work skips the night" {
+  tab = open_tab("/")
+  expect drawn(tab, "[aria-label='F-150'] .stretch") == [
+    "Mon 13:00 to Mon 17:00",
+    "Tue 08:00 to Tue 16:00",
+    "Wed 08:00 to Wed 10:00",
+    "Wed 10:00 to Wed 13:00",
+    "Thu 09:00 to Thu 14:00",
+  ]
+  expect drawn(tab, "[aria-label='F-150'] .cure") == ["Wed 13:00 to Thu 13:00"]
+  expect drawn(tab, "[aria-label='F-150'] .fill-wet") == ["Wed 13:00 to Wed 16:00"]
+  expect drawn(tab, "[aria-label='F-150'] .promise") == ["Fri 12:00 to Fri 12:00"]
+  expect drawn(tab, ".closed-hours")[0] == "Mon 17:00 to Tue 08:00"
+}
+
+test "the booth's row has each car from its first coat until it can be moved" {
+  tab = open_tab("/")
+  expect tab.texts(css(".booking")) == ["Civic", "Golf", "Outback", "F-150", "Corolla", "Transit"]
+  expect drawn(tab, ".booking") == [
+    "Mon 14:30 to night",
+    "Tue 08:00 to Tue 12:00",
+    "Tue 10:30 to Tue 14:00",
+    "Wed 10:00 to Wed 16:00",
+    "Thu 08:00 to Thu 12:30",
+    "Thu 15:00 to Fri 10:30",
+  ]
+}
+
+test "each row says how long its car waits, and when it's ready" {
+  tab = open_tab("/")
+  expect tab.texts(css(".wait"))
+    == ["no wait", "waits 7 h", "waits 4 h 30 min", "waits 9 h", "waits 6 h 30 min", "waits 6 h"]
+  expect tab.texts(css(".ready"))
+    == ["Tue 12:00", "Wed 12:00", "Wed 13:00", "Thu 14:00", "Fri 12:00", "Fri 17:00"].map(
+      time => "Ready {time}"
+    )
+}
