@@ -143,6 +143,17 @@
   span { top: 0.15rem; right: 0.25rem }
 }
 
+.outline {
+  inset-block: 0.92rem;
+  outline: 2px solid var(--clash);
+  background: color-mix(in srgb, var(--clash) 12%, transparent);
+  pointer-events: none;
+
+  .booth & { inset-block: 0.25rem }
+  .clash-number { position: absolute; top: -0.7rem; right: -0.7rem }
+  .leading { right: auto; left: -0.7rem }
+}
+
 .legend {
   display: flex;
   flex-wrap: wrap;

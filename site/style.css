@@ -43,6 +43,29 @@ h2, .caption {
   text-transform: uppercase;
 }
 
+.panel > header {
+  display: flex;
+  align-items: center;
+  gap: 0.25rem;
+  min-height: 2.3rem;
+  border-bottom: var(--rule);
+
+  h2 { margin-inline-end: auto }
+}
+
+.wrong { color: var(--clash); font-weight: 700 }
+
+.clash-number {
+  min-width: 1.1rem;
+  padding-inline: 0.2rem;
+  border-radius: 1rem;
+  background: var(--clash);
+  color: var(--background);
+  font-size: 0.7rem;
+  line-height: 1.1rem;
+  text-align: center;
+}
+
 /* The fill of each step, wherever it's drawn. */
 .fill-repair { background: light-dark(#5d6167, #a5a9b0); color: light-dark(#fff, #111) }
 .fill-primer { background: light-dark(#dcc68e, #bfa765); color: #241d08 }

@@ -1,4 +1,6 @@
 import ./board/board { Board }
+import ./clash_list { ClashList }
+import ./figures { Figures }
 
 view Page() {
   <main class="page">
@@ -9,7 +11,9 @@ view Page() {
           "One booth. Hands-on work runs 08:00–17:00 on weekdays, and paint cures around the clock."
         </p>
       </hgroup>
+      <Figures/>
     </header>
     <Board/>
+    <ClashList/>
   </main>
 }

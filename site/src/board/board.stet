@@ -5,6 +5,7 @@ import ../rules/clock { Span, hour }
 import ../words
 import ./car_row { CarRow }
 import ./lanes
+import ./outline { Outline }
 import ./placed { Placed }
 import ./scale
 
@@ -69,6 +70,9 @@ view BoothRow() {
         >
           {car.vehicle}
         </Placed>
+      }
+      for index, clash in planner.found key clash.id() {
+        if clash is :booth(_, _) { <Outline clash={clash} number={index + 1}/> }
       }
     </div>
   </div>

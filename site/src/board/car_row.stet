@@ -1,14 +1,16 @@
 // One car's row of the board.
+import ../planner
 import ../rules/cars { Car, Step }
 import ../rules/clock { Span }
 import ../words
+import ./outline { Outline }
 import ./placed { Placed }
 
 pub view CarRow(car: Car) {
   <div class="board-row car" role="group" aria-label={car.vehicle}>
     <div class="row-head">
       <span><b>{car.vehicle}</b><span class="muted wide-only">" {car.customer}"</span></span>
-      <span class="ready">"Ready {words.moment(car.ready())}"</span>
+      <span class="ready" class.wrong={car.is_late()}>"Ready {words.moment(car.ready())}"</span>
     </div>
     <div class="track">
       <Placed class="promise" span={Span { from: car.promise, to: car.promise }}>
@@ -16,6 +18,9 @@ pub view CarRow(car: Car) {
       </Placed>
       <Cure car={car}/>
       for step in Step.all { <StepBar car={car} step={step}/> }
+      for index, clash in planner.found key clash.id() {
+        if clash.involves(car.id) { <Outline clash={clash} number={index + 1}/> }
+      }
     </div>
   </div>
 }

@@ -86,6 +86,8 @@ pub fn Car.ready(self) -> WallTime {
   if hard <= finished { finished } else { clock.next_pickup(hard) }
 }
 
+pub fn Car.is_late(self) -> Bool { @ready() > @promise }
+
 // When the hands-on step before this one ends. A step can't be moved any earlier.
 pub fn Car.earliest(self, step: Step) -> ShopTime {
   match step {

@@ -51,7 +51,7 @@ fn own_clashes(car: Car) -> List<Clash> {
   if car.primer.overrun() > 0 { found.push(:past_closing(car, :primer)) }
   if car.paint.overrun() > 0 { found.push(:past_closing(car, :paint)) }
   if car.reassembly.span().from < car.cure().to { found.push(:soft_paint(car)) }
-  if car.ready() > car.promise { found.push(:late(car)) }
+  if car.is_late() { found.push(:late(car)) }
   found
 }
 
