@@ -104,6 +104,8 @@
 .car { height: 3.7rem }
 .step, .cure { inset-block: 1.1rem }
 
+.step:focus-visible { outline: 2px solid var(--ring); outline-offset: 1px }
+
 /* This line joins the parts of a step that stops for the night. */
 .step::before {
   content: "";

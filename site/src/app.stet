@@ -1,9 +1,30 @@
+import widgets/shortcuts { Command }
+import widgets/toasts
 import ./board/board { Board }
 import ./clash_list { ClashList }
 import ./figures { Figures }
+import ./planner
+import ./toolbar { Toolbar }
+
+type Shortcut = undo | redo
+
+const commands = [
+  Command { id: Shortcut.undo, label: "Undo", keys: "mod+z" },
+  Command { id: Shortcut.redo, label: "Redo", keys: "mod+shift+z" },
+  Command { id: Shortcut.redo, label: "Redo", keys: "mod+y" },
+]
 
 view Page() {
-  <main class="page">
+  var listener = shortcuts.Listener()
+
+  fn press(key: KeyEvent) {
+    match @listener.press(key, commands) else return {
+      :undo => planner.go_back()
+      :redo => planner.go_forward()
+    }
+  }
+
+  <main class="page" on.keydown={press(event)}>
     <header class="masthead">
       <hgroup>
         <h1>"Booth and Cure Planner"</h1>
@@ -13,7 +34,9 @@ view Page() {
       </hgroup>
       <Figures/>
     </header>
+    <Toolbar/>
     <Board/>
     <ClashList/>
+    <toasts.ToastList/>
   </main>
 }

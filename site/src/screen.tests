@@ -18,3 +18,15 @@ pub fn drawn(tab: BrowserTab, selector: Str) -> List<Text> {
   boxes = tab.bounding_boxes(css(selector))
   boxes.map(box => "{time_under(tab, box.x)} to {time_under(tab, box.x + box.width)}")
 }
+
+// The times that a step, such as "Golf paint", gives a screen reader.
+pub fn when(tab: BrowserTab, step: Str) -> Text {
+  tab.attribute(step, "aria-valuetext") else panic("that isn't a step")
+}
+
+pub fn steps_of(tab: BrowserTab, vehicle: Str) -> List<Text> {
+  ["repair", "primer", "paint", "reassembly"].map(step => when(tab, "{vehicle} {step}"))
+}
+
+pub fn news(tab: BrowserTab) -> Text { tab.texts(css(".news")).join("") }
+pub fn figures(tab: BrowserTab) -> List<Text> { tab.texts(css(".figures dd")) }

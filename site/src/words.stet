@@ -35,6 +35,28 @@ pub fn duration(length: Int) -> Text {
   if hours == 0 { "{minutes} min" } else { "{hours} h {minutes} min" }
 }
 
+// Says what a change to one step did to its car.
+pub fn change(before: Car, after: Car, step: Step) -> Text {
+  var text = "The {after.vehicle}’s {step.name} is now {period(after.work(step).span())}."
+  pushed = Step.all.filter(other => other != step and after.work(other) != before.work(other))
+  if not pushed.is_empty() {
+    text += " That pushes its {list(pushed.map(other => Text(other.name)))}."
+  }
+
+  if after.wait() == before.wait() { return text }
+  if after.wait() == 0 {
+    text + " All of its cure now falls in closed hours."
+  } else {
+    text + " Its wait goes from {duration(before.wait())} to {duration(after.wait())}."
+  }
+}
+
+// Joins names as in "a, b and c".
+pub fn list(names: [Text]) -> Text {
+  if names.size < 2 { return names.join("") }
+  "{names[..names.size - 1].join(", ")} and {names[names.size - 1]}"
+}
+
 pub fn heading(clash: Clash) -> Text {
   match clash {
     :booth(_, _) => "Booth taken"

@@ -42,13 +42,39 @@ view Cure(car: Car) {
 }
 
 view StepBar(car: Car, step: Step) {
+  fn press(key: KeyEvent) {
+    if key.alt or key.ctrl or key.meta { return }
+    distance = distance_for(key.key, key.shift) else return
+    key.prevent_default()
+    planner.nudge(car.id, step, distance, key.repeat)
+  }
+
   work = car.work(step)
 
-  <Placed class="step" span={work.span()} role="img" aria-label="{car.vehicle} {step.name}">
+  <Placed
+    class="step"
+    span={work.span()}
+    role="slider"
+    tabindex="0"
+    aria-label="{car.vehicle} {step.name}"
+    aria-valuemin={car.earliest(step)}
+    aria-valuemax={clock.horizon - work.length}
+    aria-valuenow={work.start}
+    aria-valuetext={words.period(work.span())}
+    on.keydown={press(event)}
+  >
     for day, stretch in work.stretches() key day {
       <Placed class="stretch fill-{step.name}" span={stretch} within={work.span()}>
         <span>{step.title}</span>
       </Placed>
     }
   </Placed>
+}
+
+table distance_for(key: Str, has_shift: Bool) -> Int? {
+  "ArrowLeft"  | false => -1
+  "ArrowRight" | false => 1
+  "ArrowLeft"  | true  => -clock.hour
+  "ArrowRight" | true  => clock.hour
+  _            | _     => none
 }

@@ -1,0 +1,58 @@
+import test_tabs { open_tab }
+import ./screen { steps_of, when }
+
+with test_tabs
+
+test "a move pushes only that car's later steps, and one undo puts them all back" {
+  tab = open_tab("/")
+  others = ["Civic", "Golf", "Outback", "Corolla", "Transit"]
+  (before, others_before) = (steps_of(tab, "F-150"), others.map(car => steps_of(tab, car)))
+  tab.press_in("F-150 primer", "shift+right")
+  after: List<Text> = [
+    "Mon 13:00 – Tue 16:00",
+    "Wed 09:00–11:00",
+    "Wed 11:00–14:00",
+    "Thu 14:00 – Fri 10:00",
+  ]
+  expect steps_of(tab, "F-150") == after
+  expect others.map(car => steps_of(tab, car)) == others_before
+  expect screen.news(tab)
+    == "The F-150’s primer is now Wed 09:00–11:00. That pushes its paint and reassembly."
+
+  tab.click("Undo")
+  expect steps_of(tab, "F-150") == before and tab.is_disabled("Undo")
+  tab.click("Redo")
+  expect steps_of(tab, "F-150") == after and tab.is_disabled("Redo")
+}
+
+test "a key that's held down makes one change" {
+  tab = open_tab("/")
+  tab.press_in("Golf paint", "right")
+  tab.key_down("right")
+  for _ in 0..3 { tab.key_repeat("right") }
+  tab.key_up("right")
+  expect when(tab, "Golf paint") == "Tue 09:15–11:15"
+  tab.press("ctrl+z")
+  expect when(tab, "Golf paint") == "Tue 08:15–10:15"
+  tab.press("ctrl+shift+z")
+  expect when(tab, "Golf paint") == "Tue 09:15–11:15"
+}
+
+test "a step that can't go any earlier leaves nothing to undo" {
+  tab = open_tab("/")
+  tab.press_in("Civic repair", "left")
+  tab.press_in("F-150 paint", "shift+left")
+  expect tab.is_disabled("Undo")
+  tab.press_in("Civic primer", "shift+left")
+  expect when(tab, "Civic primer") == "Mon 11:00–13:00"
+}
+
+test "a new change after an undo can't be followed by a redo" {
+  tab = open_tab("/")
+  tab.press_in("Golf paint", "right")
+  expect screen.news(tab)
+    == "The Golf’s paint is now Tue 08:15–10:15. Its wait goes from 7 h to 6 h 45 min."
+  tab.click("Undo")
+  tab.press_in("Civic paint", "left")
+  expect tab.is_disabled("Redo")
+}

@@ -1,0 +1,26 @@
+// The line above the board, which says what has just happened and has the buttons.
+import icons { Icon }
+import ./planner
+
+pub view Toolbar() {
+  <div class="toolbar">
+    <p class="news" role="status">
+      if not planner.news.is_empty() {
+        {planner.news}
+      } else if planner.is_sample {
+        <b>"Try it: "</b>
+        "drag the Golf’s paint to late on Tuesday afternoon, and watch its wait go into the night."
+      } else {
+        "Drag a step along its row, or pick one and use the arrow keys."
+      }
+    </p>
+    <div class="buttons">
+      <button class="ghost" disabled={not planner.can_undo} on.click={planner.go_back()}>
+        <Icon name={icons.undo_2}/>"Undo"
+      </button>
+      <button class="ghost" disabled={not planner.can_redo} on.click={planner.go_forward()}>
+        <Icon name={icons.redo_2}/>"Redo"
+      </button>
+    </div>
+  </div>
+}
