@@ -102,7 +102,26 @@
 /* A car */
 
 .car { height: 3.7rem }
-.step, .cure { inset-block: 1.1rem }
+.step, .cure, .trace { inset-block: 1.1rem }
+.step, .cure { cursor: grab }
+.step:hover { filter: brightness(1.12) }
+.dragging, .dragging * { cursor: grabbing }
+.trace { border: 1px dashed var(--muted-foreground) }
+
+.aim {
+  z-index: 1;
+  pointer-events: none;
+
+  b {
+    position: absolute;
+    padding-inline: 0.25rem;
+    background: var(--foreground);
+    color: var(--background);
+    font-size: 0.68rem;
+    line-height: 1rem;
+    white-space: nowrap;
+  }
+}
 
 .step:focus-visible { outline: 2px solid var(--ring); outline-offset: 1px }
 
@@ -148,7 +167,6 @@
 .outline {
   inset-block: 0.92rem;
   outline: 2px solid var(--clash);
-  background: color-mix(in srgb, var(--clash) 12%, transparent);
   pointer-events: none;
 
   .booth & { inset-block: 0.25rem }

@@ -18,6 +18,7 @@ view Page() {
   var listener = shortcuts.Listener()
 
   fn press(key: KeyEvent) {
+    if key.key == "Escape" { planner.put_back() }
     match @listener.press(key, commands) else return {
       :undo => planner.go_back()
       :redo => planner.go_forward()

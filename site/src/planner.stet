@@ -8,27 +8,47 @@ import ./rules/plans { Plan }
 import ./sample
 import ./words
 
-pub var plan = sample.week
+// A step that's being dragged, with its car as it was and as it would be if it were dropped now.
+pub data Held { step: Step, before: Car, after: Car }
+
+// The plan without any drag that's under way.
+pub var settled = sample.week
 var history = History<Plan>.new()
 
 // What the last change did.
-pub var news = ""
+var last_report = ""
 
 // Whether the last change was made by an arrow key, whose repeats are undone along with it.
 var is_nudging = false
 
+pub var held: Held? = none
+
+pub live plan = if @held is some(held) { @settled.with_car(held.after) } else { @settled }
+
+pub live news = if @held is some(held) {
+  words.change(held.before, held.after, held.step)
+} else {
+  @last_report
+}
+
 pub live found = clashes.find(@plan.cars)
-pub live is_sample = @plan == sample.week
+pub live is_sample = @settled == sample.week
 pub live can_undo = @history.can_undo()
 pub live can_redo = @history.can_redo()
 
+// A drag holds a copy of its car, so it can't outlast any other change.
+fn end_gestures() {
+  @held = none
+  @is_nudging = false
+}
+
 // Returns false, and leaves nothing to undo, if the plan is as it was.
 fn commit(changed: Plan, report: Str, joins_last: Bool = false) -> ignorable Bool {
-  @is_nudging = false
-  if changed == @plan { return false }
-  if not joins_last { @history.record(@plan) }
-  @plan = changed
-  @news = report
+  end_gestures()
+  if changed == @settled { return false }
+  if not joins_last { @history.record(@settled) }
+  @settled = changed
+  @last_report = report
   true
 }
 
@@ -42,22 +62,42 @@ fn reschedule(before: Car, changed: Car?, step: Step, joins_last: Bool = false) 
     return false
   }
 
-  commit(@plan.with_car(after), words.change(before, after, step), joins_last: joins_last)
+  commit(@settled.with_car(after), words.change(before, after, step), joins_last: joins_last)
 }
 
 pub fn nudge(id: Int, step: Step, distance: Int, is_repeat: Bool) {
-  car = @plan.car(id) else return
+  car = @settled.car(id) else return
   if is_repeat and not @is_nudging { return }
   start = max(0, car.work(step).start + distance)
   @is_nudging = reschedule(car, car.with_start(step, start), step, joins_last: is_repeat)
 }
 
+pub fn lift(id: Int, step: Step) {
+  car = @settled.car(id) else return
+  @held = Held { step, before: car, after: car }
+}
+
+// Each move starts from the car as it was, so steps that were pushed come back with the pointer.
+pub fn aim(start: ShopTime) {
+  if edit @held is some(held) { held.after = held.before.with_start_near(held.step, start) }
+}
+
+pub fn drop() {
+  if replace(edit @held, none) is some(dropped) {
+    reschedule(dropped.before, dropped.after, dropped.step)
+  }
+}
+
+pub fn put_back() { @held = none }
+
+// In the middle of a drag, it's the drag that's undone.
 pub fn go_back() {
-  @is_nudging = false
-  if @history.undo(edit @plan) { @news = "The last change was undone." }
+  if @held is not none { return put_back() }
+  end_gestures()
+  if @history.undo(edit @settled) { @last_report = "The last change was undone." }
 }
 
 pub fn go_forward() {
-  @is_nudging = false
-  if @history.redo(edit @plan) { @news = "The change was made again." }
+  end_gestures()
+  if @history.redo(edit @settled) { @last_report = "The change was made again." }
 }

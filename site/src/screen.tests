@@ -1,5 +1,6 @@
 // Reads the board as a person would, by where things are drawn against the ruler.
 import test_tabs { BrowserTab, css }
+import ./rules/helpers { at }
 import ./words
 
 // The time at a place across the window. It's "night" anywhere in the closed hours.
@@ -30,3 +31,23 @@ pub fn steps_of(tab: BrowserTab, vehicle: Str) -> List<Text> {
 
 pub fn news(tab: BrowserTab) -> Text { tab.texts(css(".news")).join("") }
 pub fn figures(tab: BrowserTab) -> List<Text> { tab.texts(css(".figures dd")) }
+
+// Moves the pointer to a time such as "Tue 15:00", as the ruler has it.
+pub fn point_to(tab: BrowserTab, time: Str) {
+  tab.point_at(css(".board-rows"), x_of(tab, time), 180.0)
+}
+
+// Presses a car's row at a time, and holds the button down.
+pub fn press_at(tab: BrowserTab, vehicle: Str, time: Str) {
+  tab.point_at(css(".car[aria-label='{vehicle}']"), x_of(tab, time), 30.0)
+  tab.pointer_down()
+}
+
+// How far a time is from the left of a row. It may be in a day that isn't drawn yet.
+pub fn x_of(tab: BrowserTab, time: Str) -> F64 {
+  days = tab.bounding_boxes(css(".day"))
+  monday = days[0].x - tab.bounding_box(css(".board-rows")).x
+  (day, quarters) = (at(time) / 96, at(time) % 96 - 32)
+  columns = if day < 7 { day } else { day - 2 }
+  monday + F64(columns) * (days[1].x - days[0].x) + F64(quarters) * days[0].width / 36.0
+}

@@ -1,19 +1,34 @@
 // The week, with a row for the booth and one for each car.
+import browser
 import icons { Icon }
 import ../planner
 import ../rules/clock { Span, hour }
 import ../words
 import ./car_row { CarRow }
+import ./gesture
 import ./lanes
 import ./outline { Outline }
 import ./placed { Placed }
 import ./scale
 
 pub view Board() {
-  live days = scale.days_for(planner.plan.cars)
+  // The board doesn't shrink during a drag, since that would scroll it under the pointer.
+  live days = max(scale.days_for(planner.settled.cars), scale.days_for(planner.plan.cars))
+  var scroller: HTMLElement? = none
+
+  task scroll_with_drag {
+    run while gesture.is_dragging
+
+    await gesture.scroll_along(@scroller else return)
+  }
 
   <section aria-label="The week">
-    <div class="board">
+    <div
+      class="board"
+      class.dragging={planner.held is not none}
+      on.mount={@scroller = element}
+      on.touchmove={if gesture.is_dragging { event.prevent_default() }}
+    >
       <div class="board-rows" style.--days={@days} style.--day-width={scale.day_width}>
         <Backdrop days={@days}/>
         <Ruler days={@days}/>

@@ -3,6 +3,7 @@ import ../planner
 import ../rules/cars { Car, Step }
 import ../rules/clock { Span }
 import ../words
+import ./gesture
 import ./outline { Outline }
 import ./placed { Placed }
 
@@ -16,6 +17,7 @@ pub view CarRow(car: Car) {
       <Placed class="promise" span={Span { from: car.promise, to: car.promise }}>
         <span>"Pickup {words.time_of_day(car.promise)}"</span>
       </Placed>
+      if planner.held is some(held) and held.before.id == car.id { <DragMarks held={held}/> }
       <Cure car={car}/>
       for step in Step.all { <StepBar car={car} step={step}/> }
       for index, clash in planner.found key clash.id() {
@@ -25,6 +27,19 @@ pub view CarRow(car: Car) {
   </div>
 }
 
+// Shows where the steps that have moved were, and when the one that's held would start.
+view DragMarks(held: planner.Held) {
+  for step in Step.all {
+    was = held.before.work(step)
+    if was != held.after.work(step) { <Placed class="trace" span={was.span()}/> }
+  }
+
+  aimed = held.after.work(held.step).span()
+
+  <Placed class="aim" span={aimed}><b>{words.moment(aimed.from)}</b></Placed>
+}
+
+// The cure can't be parted from the paint, so dragging it moves that.
 view Cure(car: Car) {
   cure = car.cure()
 
@@ -33,6 +48,7 @@ view Cure(car: Car) {
     span={cure}
     role="img"
     aria-label="{car.vehicle} cure, {words.period(cure)}"
+    on.pointerdown={gesture.grab(car, :paint, event)}
   >
     <Placed class="fill-wet" span={cure.overlap(car.booth())} within={cure}/>
     <span class="wait">
@@ -62,6 +78,7 @@ view StepBar(car: Car, step: Step) {
     aria-valuenow={work.start}
     aria-valuetext={words.period(work.span())}
     on.keydown={press(event)}
+    on.pointerdown={gesture.grab(car, step, event)}
   >
     for day, stretch in work.stretches() key day {
       <Placed class="stretch fill-{step.name}" span={stretch} within={work.span()}>

@@ -155,3 +155,15 @@ spec fn is_same_job(a: Car, b: Car) -> Bool {
 pub fn Car.with_start(self, step: Step, start: ShopTime) -> Car? {
   @with_work(step, try Work.fit(start, @work(step).length))
 }
+
+// Moves a step to a time, or else as close to it as the end of next week allows.
+pub fn Car.with_start_near(self, step: Step, start: ShopTime) -> Car {
+  claim is_only_pushed(self, result, step)
+  claim if @with_start(step, start) is some(car) { result == car }
+
+  for nearest in reverse 0..=start {
+    if @with_start(step, nearest) is some(car) { return car }
+  }
+
+  self
+}

@@ -1,0 +1,56 @@
+// Turns a drag on the board into a move of the step that's held.
+import browser
+import page
+import extra/sortable/dragging
+import ../planner
+import ../rules/cars { Car, Step }
+import ../rules/clock
+import ./scale
+
+// `offset` is how far from the step's left edge it was grabbed.
+data Grip { id: Int, step: Step, offset: F64 }
+
+var offset = 0.0
+
+live drag = dragging.drag<Grip>(
+  on.lift: lift(value),
+  on.follow: follow(),
+  on.drop: planner.drop(),
+  on.cancel: planner.put_back(),
+)
+
+pub live is_dragging = @drag.is_lifted
+
+pub fn grab(car: Car, step: Step, press: PointerEvent) {
+  left_edge = scale.position(car.work(step).span().from)
+  @drag.begin(
+    Grip { id: car.id, step, offset: position_of(press.client_x) - left_edge },
+    press.handle,
+  )
+}
+
+fn lift(grip: Grip) {
+  @offset = grip.offset
+  planner.lift(grip.id, grip.step)
+}
+
+fn follow() {
+  planner.aim(scale.start_at(position_of(@drag.pointer.x) - @offset))
+}
+
+// Scrolls the board while the pointer is at its edge, and keeps the step under the pointer.
+pub fn scroll_along(board: HTMLElement) {
+  var last_frame = await Window.next_frame()
+  loop {
+    now = await Window.next_frame()
+    @drag.scroll_near_edges(board, now - last_frame)
+    last_frame = now
+    follow()
+  }
+}
+
+// Monday is measured each time, since the board may have been scrolled or resized.
+fn position_of(client_x: F64) -> F64 {
+  monday = page.rect(".open-hours") else panic("the board isn't drawn")
+  (client_x - monday.x) / monday.width * F64(clock.shift)
+}

@@ -1,0 +1,93 @@
+import test_tabs { css, open_tab, wait }
+import ../screen { drawn, point_to, press_at, steps_of, when, x_of }
+
+with test_tabs
+
+test "dragging a paint job to late afternoon puts its wait in the night" {
+  tab = open_tab("/")
+  press_at(tab, "Golf", "Tue 09:00")
+  point_to(tab, "Tue 16:00")
+
+  // All of it shows before the drop.
+  expect drawn(tab, "[aria-label='Golf'] .cure") == ["Tue 17:00 to night"]
+  expect drawn(tab, ".trace") == ["Tue 08:00 to Tue 10:00"]
+  expect tab.texts(css(".aim")) == ["Tue 15:00"]
+  expect screen.figures(tab) == ["3", "5 of 6", "26 h", "46 h"]
+
+  tab.pointer_up()
+  expect screen.news(tab)
+    == "The Golf’s paint is now Tue 15:00–17:00. All of its cure now falls in closed hours."
+  expect when(tab, "Golf reassembly") == "Wed 08:00–12:00"
+  expect tab.count(css(".trace")) == 0
+  tab.press("right")
+  expect tab.has_text(css(".clash"), "Golf’s paint from Tue 15:15 would run 15 min past closing")
+}
+
+test "a whole drag is one change, and what it pushed on the way comes back" {
+  tab = open_tab("/")
+  before = steps_of(tab, "Civic")
+  press_at(tab, "Civic", "Mon 09:00")
+  point_to(tab, "Thu 09:00")
+  point_to(tab, "Tue 09:00")
+  tab.pointer_up()
+  expect steps_of(tab, "Civic")
+    == ["Tue 08:00–11:00", "Tue 11:00–13:00", "Tue 13:00–15:30", "Wed 08:00–12:00"]
+  tab.click("Undo")
+  expect steps_of(tab, "Civic") == before and tab.is_disabled("Undo")
+}
+
+test "dragging a cure moves its paint" {
+  tab = open_tab("/")
+  press_at(tab, "Golf", "Tue 11:00")
+  point_to(tab, "Tue 13:00")
+  tab.pointer_up()
+  expect when(tab, "Golf paint") == "Tue 10:00–12:00"
+}
+
+test "a click, or a drag that ends where it began, changes nothing" {
+  tab = open_tab("/")
+  tab.click("F-150 paint")
+  press_at(tab, "F-150", "Wed 11:00")
+  point_to(tab, "Thu 11:00")
+  point_to(tab, "Wed 11:00")
+  tab.pointer_up()
+  expect tab.is_disabled("Undo")
+}
+
+test "Escape or Undo gives up a drag, and nothing else" {
+  tab = open_tab("/")
+  tab.press_in("Civic paint", "left")
+  press_at(tab, "Golf", "Tue 09:00")
+  point_to(tab, "Wed 09:00")
+  tab.press(each("escape", "ctrl+z"))
+  point_to(tab, "Thu 09:00")
+  tab.pointer_up()
+  expect when(tab, "Golf paint") == "Tue 08:00–10:00"
+  expect when(tab, "Civic paint") == "Mon 14:15–16:45"
+}
+
+test "a step that's dragged far off the board stops where its car still fits in next week" {
+  tab = open_tab("/")
+  press_at(tab, "Golf", "Wed 09:00")
+  point_to(tab, "Fri 17:00")
+  tab.point_at(css(".board"), 1220.0, 180.0)
+  wait(10s)
+  tab.pointer_up()
+  expect when(tab, "Golf reassembly") == "next Fri 13:00–17:00"
+  expect tab.count(css(".day")) == 10
+}
+
+test "a finger rests on a step to move it, and a call that interrupts it puts the step back" {
+  tab = open_tab("/")
+  row = css(".car[aria-label='Golf']")
+  for is_interrupted in [true, false] {
+    expect when(tab, "Golf paint") == "Tue 08:00–10:00"
+    tab.finger_down(row, x_of(tab, "Tue 09:00"), 30.0)
+    wait(1s)
+    tab.finger_move(row, x_of(tab, "Tue 16:00"), 30.0)
+    expect when(tab, "Golf paint") == "Tue 15:00–17:00"
+    if is_interrupted { tab.cancel_touch() } else { tab.finger_up() }
+  }
+
+  expect when(tab, "Golf paint") == "Tue 15:00–17:00" and tab.is_enabled("Undo")
+}
