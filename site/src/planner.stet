@@ -1,4 +1,5 @@
 // The plan that's on the page, and the changes that can be made to it and undone.
+import storage
 import extra/undo { History }
 import widgets/toasts
 import ./rules/cars { Car, Step }
@@ -11,8 +12,7 @@ import ./words
 // A step that's being dragged, with its car as it was and as it would be if it were dropped now.
 pub data Held { step: Step, before: Car, after: Car }
 
-// The plan without any drag that's under way.
-pub var settled = sample.week
+live store = storage.slot("plan", sample.week, on.outside_change: forget_history())
 var history = History<Plan>.new()
 
 // What the last change did.
@@ -23,6 +23,8 @@ var is_nudging = false
 
 pub var held: Held? = none
 
+// The plan as it's saved, and as it's shown, which includes any drag that's under way.
+pub live settled = @store.value
 pub live plan = if @held is some(held) { @settled.with_car(held.after) } else { @settled }
 
 pub live news = if @held is some(held) {
@@ -33,6 +35,7 @@ pub live news = if @held is some(held) {
 
 pub live found = clashes.find(@plan.cars)
 pub live is_sample = @settled == sample.week
+pub live is_unreadable = @store.is_unreadable
 pub live can_undo = @history.can_undo()
 pub live can_redo = @history.can_redo()
 
@@ -42,34 +45,48 @@ fn end_gestures() {
   @is_nudging = false
 }
 
-// Returns false, and leaves nothing to undo, if the plan is as it was.
-fn commit(changed: Plan, report: Str, joins_last: Bool = false) -> ignorable Bool {
+// An undo would otherwise erase what the other tab has done.
+fn forget_history() {
   end_gestures()
-  if changed == @settled { return false }
-  if not joins_last { @history.record(@settled) }
-  @settled = changed
+  @history.clear()
+  @last_report = "The plan was changed in another tab."
+}
+
+// A tab that has been asleep may not have heard another one save, and mustn't write over that.
+fn missed_a_save() -> Bool {
+  seen = copy @settled
+  @store.read_again()
+  @settled != seen
+}
+
+// Returns false, and leaves nothing to undo, if the plan is as it was.
+fn commit(changed: Plan, report: Str, is_recorded: Bool = true) -> ignorable Bool {
+  end_gestures()
+  if changed == @settled or missed_a_save() { return false }
+  if is_recorded { @history.record(@settled) }
+  @store.set(changed)
   @last_report = report
   true
 }
 
 // Takes a car in which one step has changed, or none if that change didn't fit.
-fn reschedule(before: Car, changed: Car?, step: Step, joins_last: Bool = false) -> ignorable Bool {
+fn reschedule(before: Car, changed: Car?, step: Step, is_recorded: Bool = true) -> ignorable Bool {
   after = changed else {
-    if not joins_last {
+    if is_recorded {
       toasts.show("That would push work past the end of next week.")
     }
 
     return false
   }
 
-  commit(@settled.with_car(after), words.change(before, after, step), joins_last: joins_last)
+  commit(@settled.with_car(after), words.change(before, after, step), is_recorded: is_recorded)
 }
 
 pub fn nudge(id: Int, step: Step, distance: Int, is_repeat: Bool) {
   car = @settled.car(id) else return
   if is_repeat and not @is_nudging { return }
   start = max(0, car.work(step).start + distance)
-  @is_nudging = reschedule(car, car.with_start(step, start), step, joins_last: is_repeat)
+  @is_nudging = reschedule(car, car.with_start(step, start), step, is_recorded: not is_repeat)
 }
 
 pub fn lift(id: Int, step: Step) {
@@ -93,11 +110,13 @@ pub fn put_back() { @held = none }
 // In the middle of a drag, it's the drag that's undone.
 pub fn go_back() {
   if @held is not none { return put_back() }
-  end_gestures()
-  if @history.undo(edit @settled) { @last_report = "The last change was undone." }
+  var restored = copy @settled
+  @history.undo(edit restored)
+  commit(restored, "The last change was undone.", is_recorded: false)
 }
 
 pub fn go_forward() {
-  end_gestures()
-  if @history.redo(edit @settled) { @last_report = "The change was made again." }
+  var restored = copy @settled
+  @history.redo(edit restored)
+  commit(restored, "The change was made again.", is_recorded: false)
 }

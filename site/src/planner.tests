@@ -56,3 +56,54 @@ test "a new change after an undo can't be followed by a redo" {
   tab.press_in("Civic paint", "left")
   expect tab.is_disabled("Redo")
 }
+
+test "the plan is still there after a reload, and so is an undo" {
+  tab = open_tab("/")
+  tab.press_in("Golf paint", "shift+right")
+  tab.press("shift+right")
+  tab.click("Undo")
+  tab.reload()
+  expect when(tab, "Golf paint") == "Tue 09:00–11:00"
+}
+
+test "two tabs share the plan, and neither can undo the other's work" {
+  (office, floor) = (open_tab("/"), open_tab("/"))
+  office.press_in("Golf paint", "right")
+  floor.press_in("Civic paint", "left")
+  for tab in [office, floor] {
+    expect when(tab, "Golf paint") == "Tue 08:15–10:15"
+    expect when(tab, "Civic paint") == "Mon 14:15–16:45"
+  }
+
+  expect office.is_disabled("Undo") and floor.is_enabled("Undo")
+}
+
+test "a saved plan that breaks a rule isn't used, and the page says so" {
+  tab = open_tab("/")
+  tab.press_in("Golf paint", "right")
+  saved = tab.stored(:local, "plan") else panic("nothing was saved")
+  (good, bad) =
+    each((`"start":0`, `"start":200`), (`"id":2`, `"id":1`), (`"to_move":8`, `"to_move":99`))
+  tab.store(:local, "plan", saved.replace(good, bad))
+  tab.reload()
+  expect screen.news(tab) == "The saved plan couldn’t be read, so this is the sample week."
+  expect when(tab, "Golf paint") == "Tue 08:00–10:00"
+}
+
+test "a tab that missed a save catches up, and doesn't write over it" {
+  tab = open_tab("/")
+  tab.press_in("Golf paint", "right")
+  saved = tab.stored(:local, "plan") else panic("nothing was saved")
+  tab.store(:local, "plan", saved.replace("Civic", "Accord"), is_heard: false)
+  tab.press("right")
+  expect screen.news(tab) == "The plan was changed in another tab."
+  expect tab.is_visible("Accord paint") and tab.is_disabled("Undo")
+}
+
+test "planning goes on when the browser can't save" {
+  tab = open_tab("/")
+  tab.set_storage_full(true)
+  for _ in 0..3 { tab.press_in("Golf paint", "right") }
+  tab.click("Undo")
+  expect when(tab, "Golf paint") == "Tue 08:30–10:30"
+}

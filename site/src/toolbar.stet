@@ -5,7 +5,9 @@ import ./planner
 pub view Toolbar() {
   <div class="toolbar">
     <p class="news" role="status">
-      if not planner.news.is_empty() {
+      if planner.is_unreadable {
+        <b>"The saved plan couldn’t be read, so this is the sample week."</b>
+      } else if not planner.news.is_empty() {
         {planner.news}
       } else if planner.is_sample {
         <b>"Try it: "</b>

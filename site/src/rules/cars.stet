@@ -1,4 +1,5 @@
 // One car's way through the shop, and how moving one of its steps pushes the later ones.
+import json { Json }
 import ./clock { ShopTime, Span, WallTime, whole_day }
 import ./work { Work }
 
@@ -14,7 +15,8 @@ pub table Step | title: Str {
 pub const longest_drying = 3 * whole_day
 
 // How long the paint needs, counted from the last coat.
-pub data Drying { to_move: Int, to_harden: Int } where 0 <= to_move <= to_harden <= longest_drying
+pub data Drying is Json { to_move: Int, to_harden: Int }
+  where 0 <= to_move <= to_harden <= longest_drying
 
 // A time at which a customer can collect a car, which may be just at closing.
 pub type Pickup = WallTime where is_pickup_time(it)
@@ -26,7 +28,7 @@ fn is_pickup_time(time: Int) -> Bool {
     and clock.opening <= time % whole_day <= clock.closing
 }
 
-pub data Car {
+pub data Car is Json {
   key id: Int,
   vehicle: Text,
   customer: Text,

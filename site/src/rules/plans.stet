@@ -1,8 +1,9 @@
 // The week's cars, in the order of their rows.
+import json { Json }
 import ./cars { Car, Step }
 import ./clock { ShopTime }
 
-pub data Plan { cars: List<Car> }
+pub data Plan is Json { cars: List<Car> }
   where every later in 0..cars.size {
     every earlier in 0..later { cars[earlier].id != cars[later].id }
   }

@@ -1,11 +1,12 @@
 // A piece of hands-on work, which stops at closing and goes on at the next opening.
+import json { Json }
 import ./clock { ShopTime, Span, shift }
 
 // A full working week.
 pub const longest = clock.workdays_a_week * shift
 
 pub type Length = Int where 1 <= it <= longest
-pub data Work { start: ShopTime, length: Length } where start + length <= clock.horizon
+pub data Work is Json { start: ShopTime, length: Length } where start + length <= clock.horizon
 
 // Returns none if the work wouldn't be finished by the end of next week.
 pub fn Work.fit(start: ShopTime, length: Length) -> Work? {
