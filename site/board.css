@@ -35,10 +35,15 @@
   left: 0;
   z-index: 1;
   display: grid;
+  grid-template-columns: minmax(0, 1fr);
+  gap: 0;
   align-content: center;
   padding-inline: 0.75rem 0.4rem;
   border-right: 1px solid var(--foreground);
   background: var(--background);
+  border-radius: 0;
+  outline-offset: -2px;
+  text-align: start;
   white-space: nowrap;
 
   > * { overflow: hidden; text-overflow: ellipsis }
@@ -102,6 +107,8 @@
 /* A car */
 
 .car { height: 3.7rem }
+.car > .row-head:hover { background: var(--secondary) }
+.car.chosen > .row-head { background: var(--accent) }
 .step, .cure, .trace { inset-block: 1.1rem }
 .step, .cure { cursor: grab }
 .step:hover { filter: brightness(1.12) }

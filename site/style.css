@@ -43,6 +43,15 @@ h2, .caption {
   text-transform: uppercase;
 }
 
+.panels {
+  display: grid;
+  grid-template-columns: minmax(0, 1fr);
+  gap: 1.5rem 2.5rem;
+  align-items: start;
+
+  @media (width >= 72rem) { grid-template-columns: minmax(0, 1fr) 34rem }
+}
+
 .panel > header {
   display: flex;
   align-items: center;

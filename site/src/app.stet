@@ -3,6 +3,7 @@ import widgets/toasts
 import ./board/board { Board }
 import ./clash_list { ClashList }
 import ./figures { Figures }
+import ./job/card { JobCard }
 import ./planner
 import ./toolbar { Toolbar }
 
@@ -37,7 +38,10 @@ view Page() {
     </header>
     <Toolbar/>
     <Board/>
-    <ClashList/>
+    <div class="panels">
+      <ClashList/>
+      if planner.chosen is some(car) { <JobCard key={car.id} car={car}/> }
+    </div>
     <toasts.ToastList/>
   </main>
 }

@@ -6,6 +6,7 @@ import ./rules/cars { Car, Step }
 import ./rules/clashes
 import ./rules/clock { ShopTime }
 import ./rules/plans { Plan }
+import ./rules/work { Length }
 import ./sample
 import ./words
 
@@ -22,6 +23,7 @@ var last_report = ""
 var is_nudging = false
 
 pub var held: Held? = none
+var chosen_id = sample.golf.id
 
 // The plan as it's saved, and as it's shown, which includes any drag that's under way.
 pub live settled = @store.value
@@ -32,6 +34,9 @@ pub live news = if @held is some(held) {
 } else {
   @last_report
 }
+
+// The car whose job card is open.
+pub live chosen: Car? = @plan.car(@chosen_id) else @plan.cars.first()
 
 pub live found = clashes.find(@plan.cars)
 pub live is_sample = @settled == sample.week
@@ -82,6 +87,24 @@ fn reschedule(before: Car, changed: Car?, step: Step, is_recorded: Bool = true) 
   commit(@settled.with_car(after), words.change(before, after, step), is_recorded: is_recorded)
 }
 
+pub fn choose(id: Int) { @chosen_id = id }
+
+pub fn update(changed: Car, report: Str) { commit(@settled.with_car(changed), report) }
+
+pub fn move(id: Int, step: Step, start: ShopTime) {
+  car = @settled.car(id) else return
+  if start < car.earliest(step) {
+    toasts.show("{step.title} can’t start until the step before it has ended.")
+  }
+
+  reschedule(car, car.with_start(step, start), step)
+}
+
+pub fn resize(id: Int, step: Step, length: Length) {
+  car = @settled.car(id) else return
+  reschedule(car, car.with_length(step, length), step)
+}
+
 pub fn nudge(id: Int, step: Step, distance: Int, is_repeat: Bool) {
   car = @settled.car(id) else return
   if is_repeat and not @is_nudging { return }
@@ -92,6 +115,7 @@ pub fn nudge(id: Int, step: Step, distance: Int, is_repeat: Bool) {
 pub fn lift(id: Int, step: Step) {
   car = @settled.car(id) else return
   @held = Held { step, before: car, after: car }
+  choose(id)
 }
 
 // Each move starts from the car as it was, so steps that were pushed come back with the pointer.

@@ -32,7 +32,7 @@ const civic = Car {
   promise: at(:tue, 14.0),
 }
 
-const golf = Car {
+pub const golf = Car {
   id: 2,
   vehicle: "Golf",
   customer: "Mr Brandt",

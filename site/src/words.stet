@@ -51,6 +51,10 @@ pub fn change(before: Car, after: Car, step: Step) -> Text {
   }
 }
 
+pub fn new_promise(car: Car) -> Text {
+  "The {car.vehicle} is now promised for {moment(car.promise)}. Let {car.customer} know."
+}
+
 // Joins names as in "a, b and c".
 pub fn list(names: [Text]) -> Text {
   if names.size < 2 { return names.join("") }

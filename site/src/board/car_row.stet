@@ -8,11 +8,22 @@ import ./outline { Outline }
 import ./placed { Placed }
 
 pub view CarRow(car: Car) {
-  <div class="board-row car" role="group" aria-label={car.vehicle}>
-    <div class="row-head">
+  <div
+    class="board-row car"
+    class.chosen={planner.chosen?.id == car.id}
+    role="group"
+    aria-label={car.vehicle}
+    on.click={planner.choose(car.id)}
+    on.focusin={planner.choose(car.id)}
+  >
+    <button
+      class="plain row-head"
+      aria-label="Open the {car.vehicle}’s job card"
+      on.click={Window.scroll_into_view("job-card")}
+    >
       <span><b>{car.vehicle}</b><span class="muted wide-only">" {car.customer}"</span></span>
       <span class="ready" class.wrong={car.is_late()}>"Ready {words.moment(car.ready())}"</span>
-    </div>
+    </button>
     <div class="track">
       <Placed class="promise" span={Span { from: car.promise, to: car.promise }}>
         <span>"Pickup {words.time_of_day(car.promise)}"</span>

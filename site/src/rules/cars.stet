@@ -1,7 +1,7 @@
 // One car's way through the shop, and how moving one of its steps pushes the later ones.
 import json { Json }
 import ./clock { ShopTime, Span, WallTime, whole_day }
-import ./work { Work }
+import ./work { Length, Work }
 
 // The hands-on steps, in order. The cure isn't one of them: it begins by itself when the paint is
 // on.
@@ -156,6 +156,10 @@ spec fn is_same_job(a: Car, b: Car) -> Bool {
 
 pub fn Car.with_start(self, step: Step, start: ShopTime) -> Car? {
   @with_work(step, try Work.fit(start, @work(step).length))
+}
+
+pub fn Car.with_length(self, step: Step, length: Length) -> Car? {
+  @with_work(step, try Work.fit(@work(step).start, length))
 }
 
 // Moves a step to a time, or else as close to it as the end of next week allows.

@@ -1,0 +1,121 @@
+// The job card, where everything about the chosen car can be changed.
+import ../planner
+import ../rules/cars { Car, Drying, Step }
+import ../rules/clock
+import ../rules/finishes { Finish }
+import ../rules/work
+import ../words
+import ./inputs { HoursField, NameField, TimeField }
+
+pub view JobCard(car: Car) {
+  <section id="job-card" class="panel" aria-labelledby="job-title">
+    <header><h2 id="job-title">"Job card: {car.vehicle}"</h2></header>
+    <Names car={car}/>
+    for step in Step.all {
+      <StepLine car={car} step={step}/>
+      if step == :paint { <CureLines car={car}/> }
+    }
+    <PromiseLine car={car}/>
+  </section>
+}
+
+view Names(car: Car) {
+  fn rename(changed: Car) {
+    planner.update(changed, "The {changed.vehicle}’s job card was changed.")
+  }
+
+  <div class="names">
+    <NameField label="Vehicle" name={car.vehicle} on.enter={rename(Car { ..car, vehicle: value })}/>
+    <NameField
+      label="Customer"
+      name={car.customer}
+      on.enter={rename(Car { ..car, customer: value })}
+    />
+    <NameField
+      label="Damage"
+      name={car.damage}
+      is_optional
+      on.enter={rename(Car { ..car, damage: value })}
+    />
+  </div>
+}
+
+view StepLine(car: Car, step: Step) {
+  span = car.work(step).span()
+
+  <div class="line">
+    <b><i class="swatch fill-{step.name}"></i>{step.title}</b>
+    <TimeField
+      label={step.title}
+      time={span.from}
+      on.pick={planner.move(car.id, step, clock.shop_time(value))}
+    />
+    <HoursField
+      label="{step.title} length"
+      length={car.work(step).length}
+      least={1}
+      most={work.longest}
+      on.enter={planner.resize(car.id, step, value)}
+    />
+    <span class="outcome">"ends {words.moment(span.to)}"</span>
+  </div>
+}
+
+view CureLines(car: Car) {
+  fn set(drying: Drying) {
+    planner.update(
+      Car { ..car, drying },
+      "The {car.vehicle} can be moved {words.duration(drying.to_move)} after painting, "
+        + "and its paint is hard after {words.duration(drying.to_harden)}.",
+    )
+  }
+
+  <div class="line">
+    <b><i class="swatch fill-wet"></i>"Cure"</b>
+    <span>"Dry enough to move after"</span>
+    <HoursField
+      label="Drying in the booth"
+      length={car.drying.to_move}
+      least={0}
+      most={car.drying.to_harden}
+      on.enter={set(Drying { ..car.drying, to_move: value })}
+    />
+    <span class="outcome">"out {words.moment(car.booth().to)}"</span>
+    <span class="continued">"Hard after"</span>
+    <HoursField
+      label="The full cure"
+      length={car.drying.to_harden}
+      least={car.drying.to_move}
+      most={cars.longest_drying}
+      on.enter={set(Drying { ..car.drying, to_harden: value })}
+    />
+    <span class="outcome">"hard {words.moment(car.cure().to)}"</span>
+    <div class="continued segmented" role="group" aria-label="Usual drying times">
+      for finish in Finish.all {
+        <button
+          class="small"
+          aria-pressed={finish.drying == car.drying}
+          on.click={set(finish.drying)}
+        >
+          {finish.title}
+        </button>
+      }
+    </div>
+  </div>
+}
+
+view PromiseLine(car: Car) {
+  <div class="line">
+    <b>"Promised for"</b>
+    <TimeField
+      label="Pickup"
+      time={car.promise}
+      latest={clock.closing}
+      on.pick={
+        changed = Car { ..car, promise: value }
+        planner.update(changed, words.new_promise(changed))
+      }
+    />
+    <span class="outcome" class.wrong={car.is_late()}>"ready {words.moment(car.ready())}"</span>
+  </div>
+}

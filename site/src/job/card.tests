@@ -1,0 +1,91 @@
+import test_tabs { BrowserTab, css, open_tab }
+import ../screen { steps_of, when }
+
+with test_tabs
+
+fn enter(tab: BrowserTab, field: Str, text: Str) {
+  tab.type(field, text)
+  tab.press("tab")
+}
+
+test "the card shows the car that was last picked" {
+  tab = open_tab("/")
+  tab.click(each("Open the F-150’s job card", "F-150 primer"))
+  expect [
+    "Customer",
+    "Paint length, in hours",
+    "Drying in the booth, in hours",
+    "The full cure, in hours",
+  ].map(field => tab.value(field)) == ["Mr Reyes", "3", "3", "24"]
+  expect tab.texts(css(".outcome")) == [
+    "ends Tue 16:00", "ends Wed 10:00", "ends Wed 13:00", "out Wed 16:00", "hard Thu 13:00",
+    "ends Thu 14:00", "ready Thu 14:00",
+  ]
+  expect tab.texts(css("#job-card [aria-pressed=true]")) == ["Pearl"]
+}
+
+test "a step can be moved and resized from the card" {
+  tab = open_tab("/")
+  tab.type("Primer day", "Tue")
+  expect when(tab, "Golf primer") == "Tue 14:30–16:30"
+  tab.type("Primer time", "15:00")
+  enter(tab, "Paint length, in hours", "2.6")
+  expect steps_of(tab, "Golf")
+    == ["Mon 08:00–14:00", "Tue 15:00–17:00", "Wed 08:00–10:45", "Thu 08:00–12:00"]
+}
+
+test "a move that can't be made says why, and its field goes back" {
+  tab = open_tab("/")
+  tab.type("Paint day", "next Fri")
+  expect tab.is_visible("That would push work past the end of next week.")
+  expect tab.value("Paint day") == "1"
+  tab.click("F-150 paint")
+  tab.type("Paint day", "Mon")
+  expect tab.is_visible("Paint can’t start until the step before it has ended.")
+  expect tab.value("Paint day") == "2" and tab.is_disabled("Undo")
+}
+
+test "quicker drying frees the booth" {
+  tab = open_tab("/")
+  enter(tab, "Drying in the booth, in hours", "0.75")
+  expect tab.has_text(css(".clash"), "both need the booth Tue 10:30–10:45")
+  enter(tab, "Drying in the booth, in hours", "0.5")
+  expect not tab.has_text(css(".clash"), "both need the booth")
+}
+
+test "a slower cure moves nothing, and shows that the paint would be soft" {
+  tab = open_tab("/")
+  before = steps_of(tab, "Golf")
+  if each(true, false) { tab.click("Pearl") } else { enter(tab, "The full cure, in hours", "24") }
+  expect steps_of(tab, "Golf") == before
+  expect tab.has_text(
+    css(".clash"),
+    "The Golf’s reassembly starts Wed 08:00, but its paint is soft until Wed 10:00.",
+  )
+}
+
+test "a drying time that makes no sense is turned down" {
+  tab = open_tab("/")
+  enter(tab, "The full cure, in hours", each("1", "-3", "73", "1e30"))
+  expect tab.is_visible("The full cure has to be from 2 h to 72 h.")
+  expect tab.value("The full cure, in hours") == "12" and tab.is_disabled("Undo")
+}
+
+test "an earlier promise is missed" {
+  tab = open_tab("/")
+  tab.type("Pickup time", "11:45")
+  expect tab.has_text(
+    css(".clash"),
+    "promised to Mr Brandt for Wed 11:45, but won’t be ready until Wed 12:00.",
+  )
+  expect screen.figures(tab)[1] == "4 of 6"
+}
+
+test "a name that's typed stays with its own car when another is picked, and can't be blank" {
+  tab = open_tab("/")
+  tab.type("Vehicle", " Polo ")
+  tab.click("Civic paint")
+  expect when(tab, "Polo paint") == "Tue 08:00–10:00"
+  enter(tab, "Vehicle", "  ")
+  expect tab.is_visible("Vehicle can’t be left blank.") and tab.value("Vehicle") == "Civic"
+}
