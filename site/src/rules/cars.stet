@@ -60,15 +60,17 @@ pub fn Car.cure(self) -> Span {
   cure_after(@paint, @drying)
 }
 
-fn cure_after(paint: Work, drying: Drying) -> Span {
+pub fn cure_after(paint: Work, drying: Drying) -> Span {
   sprayed = paint.span().to
   Span { from: sprayed, to: sprayed + drying.to_harden }
 }
 
 // From the first coat until the paint is dry enough for the car to be moved.
-pub fn Car.booth(self) -> Span {
-  spraying = @paint.span()
-  Span { from: spraying.from, to: spraying.to + @drying.to_move }
+pub fn Car.booth(self) -> Span { booth_for(@paint, @drying) }
+
+pub fn booth_for(paint: Work, drying: Drying) -> Span {
+  spraying = paint.span()
+  Span { from: spraying.from, to: spraying.to + drying.to_move }
 }
 
 // The part of the cure that uses up open hours.
@@ -145,7 +147,7 @@ pub spec fn is_only_pushed(before: Car, after: Car, moved: Step) -> Bool {
   }
 }
 
-spec fn is_same_job(a: Car, b: Car) -> Bool {
+pub spec fn is_same_job(a: Car, b: Car) -> Bool {
   a.id == b.id
     and a.vehicle == b.vehicle
     and a.customer == b.customer

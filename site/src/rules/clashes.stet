@@ -23,6 +23,11 @@ pub fn find(cars: [Car]) -> List<Clash> {
   found
 }
 
+// The clashes that a car would have, if it took the place of the one with its id.
+pub fn of_car(car: Car, cars: [Car]) -> List<Clash> {
+  booth_clashes(cars.filter(other => other.id != car.id), car) + own_clashes(car)
+}
+
 fn booth_clashes(others: [Car], car: Car) -> List<Clash> {
   claim every clash in result { is_real(clash) }
   claim has_booth_clashes(result, others, car)
@@ -106,7 +111,7 @@ pub fn Clash.involves(self, id: Int) -> Bool {
 // Tells a clash from the others, and stays the same while its cars are moved.
 pub fn Clash.id(self) -> Text {
   match self {
-    :booth(a, b) => "booth {a.id} {b.id}"
+    :booth(a, b) => "booth {min(a.id, b.id)} {max(a.id, b.id)}"
     :past_closing(car, step) => "{step.name} {car.id}"
     :soft_paint(car) => "soft {car.id}"
     :late(car) => "late {car.id}"

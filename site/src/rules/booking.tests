@@ -1,0 +1,19 @@
+import ./helpers { golf, hours_from, moved }
+
+test "the steps close up behind the repair, and the car's own booking is no obstacle" {
+  car = moved(golf(), :paint, "Mon 15:00")
+  booked = soonest(car, Plan { cars: [car] }) else panic("no room")
+  expect booked.primer == hours_from("Mon 12:00", 2)
+  expect booked.paint == hours_from("Mon 14:00", 2)
+  expect booked.reassembly == hours_from("Tue 08:00", 4)
+}
+
+test "paint waits for the morning, and then for a drying car to leave the booth" {
+  car = moved(Car { ..golf(), id: 2 }, :repair, "Mon 09:15")
+  expect soonest(car, Plan { cars: [golf()] })?.paint == hours_from("Tue 12:00", 2)
+}
+
+test "there's no slot for spraying that takes more than a day" {
+  car = golf().with_length(:paint, clock.shift + 1) else panic("no room")
+  expect soonest(car, Plan { cars: [] }) is none
+}

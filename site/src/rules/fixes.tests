@@ -1,0 +1,37 @@
+import ../sample
+import ./helpers { at, golf, moved }
+
+type Row = Int where 0 <= it < 6
+type ThisWeek = Int where 0 <= it < 180
+
+test "a fix clears its clash and causes no other" (changes: [(Row, Step, ThisWeek); 4]) {
+  var plan = sample.week
+  for (row, step, start) in changes { plan.update(plan.cars[row].with_start_near(step, start)) }
+  before = clashes.find(plan.cars)
+  for clash in before {
+    fix = suggest(plan, clash) else continue
+    expect clash.involves(fix.car.id)
+    for left in clashes.find(plan.with_car(fix.car).cars) {
+      expect left.id() != clash.id() and before.any(known => known.id() == left.id())
+    }
+  }
+}
+
+test "a promise is only changed if closing up the gaps wouldn't keep it" {
+  slack = Car { ..golf(), promise: at("Tue 12:00") }
+  expect suggest(Plan { cars: [slack] }, :late(slack))?.remedy == Remedy.close_up
+  tight = Car { ..golf(), promise: at("Tue 11:45") }
+  expect suggest(Plan { cars: [tight] }, :late(tight))?.car
+    == Car { ..tight, promise: at("Wed 12:00") }
+}
+
+test "nothing is suggested if every move would break a promise" {
+  first = Car {
+    ..moved(golf(), :paint, "Mon 15:00"),
+    reassembly: helpers.hours_from("Tue 08:00", 4),
+    promise: at("Tue 12:00"),
+  }
+
+  second = Car { ..first, id: 2 }
+  expect suggest(Plan { cars: [first, second] }, :booth(first, second)) is none
+}
