@@ -1,5 +1,6 @@
 import widgets/shortcuts { Command }
 import widgets/toasts
+import widgets/tooltips
 import ./board/board { Board }
 import ./clash_list { ClashList }
 import ./figures { Figures }
@@ -43,5 +44,6 @@ view Page() {
       if planner.chosen is some(car) { <JobCard key={car.id} car={car}/> }
     </div>
     <toasts.ToastList/>
+    <tooltips.Tooltips/>
   </main>
 }

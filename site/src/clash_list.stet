@@ -1,6 +1,8 @@
 // The clashes, each with its number on the board and a sentence that explains it.
 import icons { Icon }
 import ./planner
+import ./rules/clashes { Clash }
+import ./rules/fixes
 import ./words
 
 pub view ClashList() {
@@ -12,13 +14,31 @@ pub view ClashList() {
         "No clashes. The booth has one car at a time, and every promise is kept."
       </p>
     }
-    <ol>
+    <ol tabindex="-1">
       for index, clash in planner.found key clash.id() {
         <li class="clash">
           <b class="clash-number">"{index + 1}"</b>
           <p><b>"{words.heading(clash)}. "</b>{words.explanation(clash)}</p>
+          <div class="remedy">
+            if planner.held is none { <Suggestion clash={clash}/> }
+          </div>
         </li>
       }
     </ol>
   </section>
+}
+
+view Suggestion(clash: Clash) {
+  live suggested = fixes.suggest(planner.settled, clash)
+
+  // The next clash moves up under the pointer, so a double click would apply its fix too.
+  fn apply(click: PointerEvent) {
+    if click.click_count <= 1 and @suggested is some(fix) { planner.apply(fix) }
+  }
+
+  if @suggested is some(fix) {
+    <button class="link" on.click={apply(event)}>{words.offer(fix)}</button>
+  } else {
+    <span class="muted">"No quick fix was found that doesn’t cause another clash."</span>
+  }
 }

@@ -2,9 +2,11 @@
 import storage
 import extra/undo { History }
 import widgets/toasts
+import ./rules/booking
 import ./rules/cars { Car, Step }
 import ./rules/clashes
 import ./rules/clock { ShopTime }
+import ./rules/fixes { Fix }
 import ./rules/plans { Plan }
 import ./rules/work { Length }
 import ./sample
@@ -90,6 +92,28 @@ fn reschedule(before: Car, changed: Car?, step: Step, is_recorded: Bool = true) 
 pub fn choose(id: Int) { @chosen_id = id }
 
 pub fn update(changed: Car, report: Str) { commit(@settled.with_car(changed), report) }
+
+pub fn apply(take fix: Fix) {
+  choose(fix.car.id)
+  match fix.remedy {
+    :move(step) => move(fix.car.id, step, fix.car.work(step).start)
+    :close_up => close_up(fix.car.id)
+    :new_promise => update(fix.car, words.new_promise(fix.car))
+  }
+}
+
+pub fn close_up(id: Int) {
+  car = @settled.car(id) else return
+  booked = booking.soonest(car, @settled) else return toasts.show(words.no_room)
+  if booked == car {
+    return toasts.show("Each step is already as early as it can be.")
+  }
+
+  update(
+    booked,
+    "The {car.vehicle}’s steps are closed up, and it’s ready {words.moment(booked.ready())}.",
+  )
+}
 
 pub fn move(id: Int, step: Step, start: ShopTime) {
   car = @settled.car(id) else return

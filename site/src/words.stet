@@ -2,6 +2,9 @@
 import ./rules/cars { Car, Step }
 import ./rules/clashes { Clash }
 import ./rules/clock { Span, WallTime, hour, whole_day }
+import ./rules/fixes { Fix }
+
+pub const no_room = "That job can’t be fitted in without a clash before the end of next week."
 
 const day_names = ["Mon", "Tue", "Wed", "Thu", "Fri", "Sat", "Sun"]
 
@@ -48,6 +51,15 @@ pub fn change(before: Car, after: Car, step: Step) -> Text {
     text + " All of its cure now falls in closed hours."
   } else {
     text + " Its wait goes from {duration(before.wait())} to {duration(after.wait())}."
+  }
+}
+
+pub fn offer(fix: Fix) -> Text {
+  car = fix.car
+  match fix.remedy {
+    :move(step) => "Move the {car.vehicle}’s {step.name} to {moment(car.work(step).span().from)}"
+    :close_up => "Close up the {car.vehicle}’s steps, to be ready {moment(car.ready())}"
+    :new_promise => "Promise the {car.vehicle} for {moment(car.promise)} instead"
   }
 }
 

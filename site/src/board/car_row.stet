@@ -13,7 +13,6 @@ pub view CarRow(car: Car) {
     class.chosen={planner.chosen?.id == car.id}
     role="group"
     aria-label={car.vehicle}
-    on.click={planner.choose(car.id)}
     on.focusin={planner.choose(car.id)}
   >
     <button
@@ -24,7 +23,7 @@ pub view CarRow(car: Car) {
       <span><b>{car.vehicle}</b><span class="muted wide-only">" {car.customer}"</span></span>
       <span class="ready" class.wrong={car.is_late()}>"Ready {words.moment(car.ready())}"</span>
     </button>
-    <div class="track">
+    <div class="track" role="presentation" on.click={planner.choose(car.id)}>
       <Placed class="promise" span={Span { from: car.promise, to: car.promise }}>
         <span>"Pickup {words.time_of_day(car.promise)}"</span>
       </Placed>

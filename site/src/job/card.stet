@@ -1,4 +1,5 @@
 // The job card, where everything about the chosen car can be changed.
+import icons { Icon }
 import ../planner
 import ../rules/cars { Car, Drying, Step }
 import ../rules/clock
@@ -9,7 +10,16 @@ import ./inputs { HoursField, NameField, TimeField }
 
 pub view JobCard(car: Car) {
   <section id="job-card" class="panel" aria-labelledby="job-title">
-    <header><h2 id="job-title">"Job card: {car.vehicle}"</h2></header>
+    <header>
+      <h2 id="job-title">"Job card: {car.vehicle}"</h2>
+      <button
+        class="ghost small"
+        data-tip="Put each step after the repair at its first free time"
+        on.click={planner.close_up(car.id)}
+      >
+        <Icon name={icons.arrow_left_to_line}/>"Close up steps"
+      </button>
+    </header>
     <Names car={car}/>
     for step in Step.all {
       <StepLine car={car} step={step}/>

@@ -89,3 +89,12 @@ test "a name that's typed stays with its own car when another is picked, and can
   enter(tab, "Vehicle", "  ")
   expect tab.is_visible("Vehicle can’t be left blank.") and tab.value("Vehicle") == "Civic"
 }
+
+test "closing up a car's steps waits for the booth, and a second time has nothing to do" {
+  tab = open_tab("/")
+  tab.click("Outback paint")
+  tab.click("Close up steps")
+  expect when(tab, "Outback paint") == "Tue 12:00–14:00"
+  tab.click("Close up steps")
+  expect tab.is_visible("Each step is already as early as it can be.")
+}

@@ -1,0 +1,28 @@
+import test_tabs { css, open_tab }
+import ./screen
+
+with test_tabs
+
+test "the suggested fixes clear the sample week, one clash each" {
+  tab = open_tab("/")
+  offers = [
+    "Move the Golf’s paint to Tue 15:00",
+    "Move the F-150’s reassembly to Thu 13:00",
+    "Promise the Corolla for Fri 12:00 instead",
+    "Move the Transit’s paint to Thu 14:00",
+  ]
+  for done, offer in offers {
+    expect tab.count(css(".clash")) == 4 - done and not tab.is_visible(css(".all-clear"))
+    tab.click(offer)
+  }
+
+  expect tab.is_visible(css(".all-clear")) and tab.count(css(".outline")) == 0
+  expect screen.figures(tab) == ["0", "6 of 6", "20 h", "52 h"]
+}
+
+test "a double click applies one fix" {
+  tab = open_tab("/")
+  tab.point_at("Move the F-150’s reassembly to Thu 13:00", 20.0, 8.0)
+  tab.double_click("Move the F-150’s reassembly to Thu 13:00")
+  expect tab.count(css(".clash")) == 3
+}
