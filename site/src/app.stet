@@ -2,6 +2,7 @@ import widgets/shortcuts { Command }
 import widgets/toasts
 import widgets/tooltips
 import ./board/board { Board }
+import ./call_sheet { CallSheet }
 import ./clash_list { ClashList }
 import ./figures { Figures }
 import ./job/card { JobCard }
@@ -43,6 +44,7 @@ view Page() {
       <ClashList/>
       if planner.chosen is some(car) { <JobCard key={car.id} car={car}/> }
     </div>
+    <CallSheet/>
     <toasts.ToastList/>
     <tooltips.Tooltips/>
   </main>

@@ -1,0 +1,35 @@
+import test_tabs { css, open_tab, role }
+
+with test_tabs
+
+const rows = "#calls tbody tr:has(.status)"
+
+test "a ready time is only given out if no clash puts it in doubt" {
+  tab = open_tab("/")
+  expect tab.texts(css(rows)) == [
+    "Ms Okafor Civic · Front bumper Tue 14:00 Tue 12:00 On time It can be picked up from Tue 12:00.",
+    "Mr Brandt Golf · Rear quarter panel Wed 14:00 Wed 12:00 Not firm Clear clash 1 before you confirm.",
+    "Mrs Lindqvist Outback · Tailgate Wed 16:00 Wed 13:00 Not firm Clear clash 1 before you confirm.",
+    "Mr Reyes F-150 · Bedside and door Fri 12:00 Thu 14:00 Not firm Clear clash 2 before you confirm.",
+    "Dr Nair Corolla · Hood and fender Thu 16:00 Fri 12:00 Late Apologize, and offer Fri 12:00 instead.",
+    "Harbor Bakery Transit · Sliding door Fri 17:00 Fri 17:00 Not firm Clear clash 4 before you confirm.",
+  ]
+}
+
+test "the calls follow the plan, and can be copied" {
+  tab = open_tab("/")
+  tab.type("Paint day", "Thu")
+  tab.type("Paint time", "16:00")
+  tab.click("Copy")
+  expect (tab.copied() else "").lines()[1..3] == [
+    "Mr Brandt (Golf · Rear quarter panel): Warn of a delay, and clear clashes 1 and 5 before you give a time.",
+    "Mrs Lindqvist (Outback · Tailgate): It can be picked up from Wed 13:00.",
+  ]
+}
+
+test "the promises sort by time, and not by the names of their days" {
+  tab = open_tab("/")
+  tab.click(role(:button, "Promised"))
+  expect tab.texts(css("{rows} > :nth-child(3)"))
+    == ["Tue 14:00", "Wed 14:00", "Wed 16:00", "Thu 16:00", "Fri 12:00", "Fri 17:00"]
+}
