@@ -93,6 +93,25 @@ pub fn choose(id: Int) { @chosen_id = id }
 
 pub fn update(changed: Car, report: Str) { commit(@settled.with_car(changed), report) }
 
+pub fn add(take car: Car) {
+  choose(car.id)
+  commit(
+    Plan { cars: @settled.cars + [car] },
+    "The {car.vehicle} is booked in, and promised for {words.moment(car.promise)}.",
+  )
+}
+
+pub fn remove(gone: Car) {
+  commit(
+    Plan { cars: @settled.cars.filter(car => car.id != gone.id) },
+    "The {gone.vehicle} was removed. Undo brings it back.",
+  )
+}
+
+pub fn reset() {
+  commit(sample.week, "This is the sample week again. Undo brings back your plan.")
+}
+
 pub fn apply(take fix: Fix) {
   choose(fix.car.id)
   match fix.remedy {

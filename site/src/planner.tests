@@ -107,3 +107,18 @@ test "planning goes on when the browser can't save" {
   tab.click("Undo")
   expect when(tab, "Golf paint") == "Tue 08:30–10:30"
 }
+
+test "every car can be removed, one to a double click, and a reset can be undone" {
+  tab = open_tab("/")
+  tab.double_click("Remove the Golf")
+  for vehicle in ["Civic", "Outback", "F-150", "Corolla", "Transit"] {
+    tab.click("Remove the {vehicle}")
+  }
+
+  expect screen.figures(tab) == ["0", "0 of 0", "0 h", "0 h"]
+  expect tab.is_visible("There’s nobody to call.")
+  tab.click("Reset")
+  expect when(tab, "Golf paint") == "Tue 08:00–10:00" and tab.is_disabled("Reset")
+  tab.click("Undo")
+  expect tab.is_visible("No cars are booked in. Add one, or reset to the sample week.")
+}

@@ -1,8 +1,11 @@
 // The line above the board, which says what has just happened and has the buttons.
 import icons { Icon }
+import ./job/new_job { NewJob }
 import ./planner
 
 pub view Toolbar() {
+  var is_adding = false
+
   <div class="toolbar">
     <p class="news" role="status">
       if planner.is_unreadable {
@@ -23,6 +26,18 @@ pub view Toolbar() {
       <button class="ghost" disabled={not planner.can_redo} on.click={planner.go_forward()}>
         <Icon name={icons.redo_2}/>"Redo"
       </button>
+      <button
+        class="ghost"
+        data-tip="Go back to the sample week"
+        disabled={planner.is_sample}
+        on.click={planner.reset()}
+      >
+        "Reset"
+      </button>
+      <button class="primary" on.click={@is_adding = true}>
+        <Icon name={icons.plus}/>"Add car"
+      </button>
     </div>
+    if @is_adding { <NewJob on.close={@is_adding = false}/> }
   </div>
 }

@@ -36,7 +36,11 @@ pub view Board() {
         for car in planner.plan.cars { <CarRow car={car}/> }
       </div>
     </div>
-    <Legend/>
+    if planner.plan.cars.is_empty() {
+      <p class="empty">"No cars are booked in. Add one, or reset to the sample week."</p>
+    } else {
+      <Legend/>
+    }
   </section>
 }
 

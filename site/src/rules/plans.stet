@@ -38,6 +38,12 @@ pub fn Plan.with_car(self, changed: Car) -> Plan {
   plan
 }
 
+pub fn Plan.next_id(self) -> Int {
+  claim every car in @cars { car.id != result }
+
+  (@cars.map(car => car.id).max() else 0) + 1
+}
+
 // How long the cars stand curing while the shop is open.
 pub fn Plan.wait(self) -> Int { @cars.sum(car => car.wait()) }
 

@@ -1,0 +1,40 @@
+import test_tabs { BrowserTab, css, open_tab }
+import ../screen { steps_of }
+
+with test_tabs
+
+fn fill_in(vehicle: Str) -> BrowserTab {
+  tab = open_tab("/")
+  tab.click("Add car")
+  tab.type(css("dialog form > label:nth-of-type(1) input"), vehicle)
+  tab.type(css("dialog form > label:nth-of-type(2) input"), "Ms Ito")
+  tab
+}
+
+test "a new car gets the first gap in the booth that's long enough for its drying" {
+  tab = fill_in(" Mini ")
+  tab.type("Arrives", "Tue")
+  tab.type("Size of job", "Small")
+  tab.type("Finish", "Pearl")
+  expect tab.is_visible("It can have the booth Tue 14:00–19:00, and be ready Thu 09:00.")
+  tab.double_click("Book it in")
+  expect steps_of(tab, "Mini")
+    == ["Tue 08:00–11:00", "Tue 11:00–12:00", "Tue 14:00–16:00", "Wed 16:00 – Thu 09:00"]
+  expect screen.news(tab) == "The Mini is booked in, and promised for Thu 17:00."
+  expect screen.figures(tab)[..2] == ["4", "6 of 7"]
+  tab.click("Undo")
+  expect tab.count(css(".car")) == 6
+}
+
+test "a car with no name, or no room, can't be booked in" {
+  expect fill_in("  ").is_disabled("Book it in")
+  tab = fill_in("Mini")
+  tab.type("Arrives", "next Fri")
+  expect tab.is_visible(words.no_room) and tab.is_disabled("Book it in")
+}
+
+test "a form that's given up adds nothing" {
+  tab = fill_in("Mini")
+  if each(true, false) { tab.press("escape") } else { tab.click("Cancel") }
+  expect tab.count(css("dialog")) == 0 and tab.is_disabled("Undo")
+}
