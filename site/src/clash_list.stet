@@ -31,13 +31,8 @@ pub view ClashList() {
 view Suggestion(clash: Clash) {
   live suggested = fixes.suggest(planner.settled, clash)
 
-  // The next clash moves up under the pointer, so a double click would apply its fix too.
-  fn apply(click: PointerEvent) {
-    if click.click_count <= 1 and @suggested is some(fix) { planner.apply(fix) }
-  }
-
   if @suggested is some(fix) {
-    <button class="link" on.click={apply(event)}>{words.offer(fix)}</button>
+    <button class="link" on.click={planner.apply(fix)}>{words.offer(fix)}</button>
   } else {
     <span class="muted">"No quick fix was found that doesn’t cause another clash."</span>
   }

@@ -19,11 +19,10 @@ pub view JobCard(car: Car) {
       >
         <Icon name={icons.arrow_left_to_line}/>"Close up steps"
       </button>
-      // The next car's card takes this one's place, so a double click would remove that too.
       <button
         class="ghost small"
         aria-label="Remove the {car.vehicle}"
-        on.click={if event.click_count <= 1 { planner.remove(car) }}
+        on.click={planner.remove(car)}
       >
         <Icon name={icons.trash}/>"Remove"
       </button>
