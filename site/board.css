@@ -3,7 +3,7 @@
 
 .board {
   --head-width: 11.5rem;
-  --days-in-view: 5;
+  --zoom: 1;
   container-type: inline-size;
   isolation: isolate;
   overflow: auto hidden;
@@ -12,8 +12,10 @@
   user-select: none;
 }
 
+.board.zoomed { --zoom: 2.5 }
+
 .board-rows {
-  --unit: calc(max(100cqw - var(--head-width), 56rem) / var(--days-in-view) / var(--day-width));
+  --unit: calc(max(100cqw - var(--head-width), 56rem) * var(--zoom) / 5 / var(--day-width));
   position: relative;
   width: calc(var(--head-width) + var(--days) * var(--day-width) * var(--unit));
   overflow: clip;
@@ -72,13 +74,14 @@
 }
 
 .ruler { height: 2.75rem; > * { border-top: 0 } }
+.zoom { justify-self: start; margin-inline-start: -0.3rem; padding-inline: 0.3rem }
 
 .day {
   display: flex;
   align-items: end;
 
   b { position: absolute; top: 0.35rem; left: 0.25rem }
-  span { flex: 1; padding-left: 2px; font-size: 0.6rem; color: var(--muted-foreground) }
+  span { flex: 1; min-width: 0; padding-left: 2px; font-size: 0.6rem; color: var(--muted-foreground) }
 }
 
 /* The booth */
@@ -192,9 +195,21 @@
   color: var(--muted-foreground);
 
   li { display: flex; align-items: center; margin: 0 }
+  .aside { margin-inline-start: auto }
+  b { color: var(--foreground) }
+
+  @media (pointer: coarse) { .for-mouse { display: none } }
+  @media not (pointer: coarse) { .for-touch { display: none } }
 }
 
 @media (width < 40rem) {
   .board { --head-width: 7.2rem }
   .board-row > .row-head { padding-inline: 0.5rem 0.2rem; .ready { font-size: 0.68rem; white-space: normal } }
+}
+
+/* Paper can't scroll, so it has all the days across its width. */
+@media print {
+  .board { --head-width: 9.5rem }
+  .board-rows { --unit: calc((100cqw - var(--head-width)) / var(--days) / var(--day-width)) }
+  .car.chosen > .row-head { background: none }
 }

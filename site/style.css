@@ -92,3 +92,12 @@ h2, .caption {
   margin-inline-end: 0.35rem;
   box-shadow: inset 0 0 0 1px #8885;
 }
+
+@page { size: landscape }
+
+@media print {
+  .page { padding: 0; print-color-adjust: exact }
+  .panels { display: block }
+  .panel { break-inside: avoid }
+  .screen-only { display: none !important }
+}

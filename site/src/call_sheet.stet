@@ -88,7 +88,7 @@ pub view CallSheet() {
   <section id="calls" class="panel" aria-labelledby="calls-title">
     <header>
       <h2 id="calls-title">"Morning calls"</h2>
-      <button class="ghost small" disabled={@calls.is_empty()} on.click={copy_calls()}>
+      <button class="ghost small screen-only" disabled={@calls.is_empty()} on.click={copy_calls()}>
         <Icon name={icons.clipboard}/>"Copy"
       </button>
     </header>

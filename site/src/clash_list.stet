@@ -19,7 +19,7 @@ pub view ClashList() {
         <li class="clash">
           <b class="clash-number">"{index + 1}"</b>
           <p><b>"{words.heading(clash)}. "</b>{words.explanation(clash)}</p>
-          <div class="remedy">
+          <div class="remedy screen-only">
             if planner.held is none { <Suggestion clash={clash}/> }
           </div>
         </li>

@@ -6,7 +6,7 @@ import ./planner
 pub view Toolbar() {
   var is_adding = false
 
-  <div class="toolbar">
+  <div class="toolbar screen-only">
     <p class="news" role="status">
       if planner.is_unreadable {
         <b>"The saved plan couldn’t be read, so this is the sample week."</b>
@@ -34,6 +34,7 @@ pub view Toolbar() {
       >
         "Reset"
       </button>
+      <button class="ghost wide-only" on.click={Window.print()}>"Print"</button>
       <button class="primary" on.click={@is_adding = true}>
         <Icon name={icons.plus}/>"Add car"
       </button>

@@ -14,6 +14,7 @@ import ./scale
 pub view Board() {
   // The board doesn't shrink during a drag, since that would scroll it under the pointer.
   live days = max(scale.days_for(planner.settled.cars), scale.days_for(planner.plan.cars))
+  var is_zoomed = false
   var scroller: HTMLElement? = none
 
   task scroll_with_drag {
@@ -25,13 +26,14 @@ pub view Board() {
   <section aria-label="The week">
     <div
       class="board"
+      class.zoomed={@is_zoomed}
       class.dragging={planner.held is not none}
       on.mount={@scroller = element}
       on.touchmove={if gesture.is_dragging { event.prevent_default() }}
     >
       <div class="board-rows" style.--days={@days} style.--day-width={scale.day_width}>
         <Backdrop days={@days}/>
-        <Ruler days={@days}/>
+        <Ruler days={@days} is_zoomed={edit @is_zoomed}/>
         <BoothRow/>
         for car in planner.plan.cars { <CarRow car={car}/> }
       </div>
@@ -39,7 +41,7 @@ pub view Board() {
     if planner.plan.cars.is_empty() {
       <p class="empty">"No cars are booked in. Add one, or reset to the sample week."</p>
     } else {
-      <Legend/>
+      <Legend has_next_week={@days > clock.workdays_a_week}/>
     }
   </section>
 }
@@ -58,10 +60,15 @@ view Backdrop(days: Size) {
   </div>
 }
 
-view Ruler(days: Size) {
-  <div class="board-row ruler" aria-hidden="true">
-    <div class="row-head caption">"This week"</div>
-    <div class="track">
+view Ruler(days: Size, edit is_zoomed: Bool) {
+  <div class="board-row ruler">
+    <div class="row-head">
+      <button class="ghost small zoom screen-only" on.click={@is_zoomed = not @is_zoomed}>
+        <Icon name={if @is_zoomed { icons.zoom_out } else { icons.zoom_in }}/>
+        if @is_zoomed { "Zoom out" } else { "Zoom in" }
+      </button>
+    </div>
+    <div class="track" aria-hidden="true">
       for workday in 0..days {
         open = scale.open_hours(workday)
         <Placed class="day" span={open}>
@@ -97,7 +104,7 @@ view BoothRow() {
   </div>
 }
 
-view Legend() {
+view Legend(has_next_week: Bool) {
   <ul class="legend" aria-label="Key">
     <li><i class="swatch fill-repair"></i>"Repair"</li>
     <li><i class="swatch fill-primer"></i>"Primer"</li>
@@ -106,5 +113,11 @@ view Legend() {
     <li><i class="swatch fill-cure"></i>"Cure, dry enough to move"</li>
     <li><i class="swatch fill-reassembly"></i>"Reassembly"</li>
     <li><i class="swatch fill-closed"></i>"Closed, drawn short"</li>
+    if has_next_week {
+      <li class="aside screen-only"><b>"Scroll the board for next week →"</b></li>
+    } else {
+      <li class="aside for-mouse screen-only">"Arrow keys move a step by 15 min"</li>
+    }
+    <li class="for-touch screen-only"><b>"Rest a finger on a step to drag it."</b></li>
   </ul>
 }

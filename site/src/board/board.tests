@@ -40,3 +40,13 @@ test "each row says how long its car waits, and when it's ready" {
       time => "Ready {time}"
     )
 }
+
+test "the board follows a step into next week, and paper has all of it" {
+  tab = open_tab("/")
+  for _ in 0..4 { tab.press_in("Transit reassembly", "shift+right") }
+  expect drawn(tab, "[aria-label='Transit reassembly']") == ["next Mon 10:00 to next Mon 12:00"]
+  expect tab.bounding_box("Transit reassembly").overlaps(tab.bounding_box(css(".board")))
+  expect tab.overflows_horizontally(css(".board"))
+  tab.set_printing(true)
+  expect not tab.overflows_horizontally(css(".board"))
+}

@@ -58,6 +58,7 @@ view Cure(car: Car) {
     span={cure}
     role="img"
     aria-label="{car.vehicle} cure, {words.period(cure)}"
+    data-tip="Out of the booth {words.moment(car.booth().to)}, and hard {words.moment(cure.to)}"
     on.pointerdown={gesture.grab(car, :paint, event)}
   >
     <Placed class="fill-wet" span={cure.overlap(car.booth())} within={cure}/>
@@ -73,11 +74,13 @@ view StepBar(car: Car, step: Step) {
     distance = distance_for(key.key, key.shift) else return
     key.prevent_default()
     planner.nudge(car.id, step, distance, key.repeat)
+    Window.scroll_into_view("step-{car.id}-{step.name}")
   }
 
   work = car.work(step)
 
   <Placed
+    id="step-{car.id}-{step.name}"
     class="step"
     span={work.span()}
     role="slider"
@@ -87,6 +90,7 @@ view StepBar(car: Car, step: Step) {
     aria-valuemax={clock.horizon - work.length}
     aria-valuenow={work.start}
     aria-valuetext={words.period(work.span())}
+    data-tip="{step.title}, {words.period(work.span())}"
     on.keydown={press(event)}
     on.pointerdown={gesture.grab(car, step, event)}
   >

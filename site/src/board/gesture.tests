@@ -91,3 +91,14 @@ test "a finger rests on a step to move it, and a call that interrupts it puts th
 
   expect when(tab, "Golf paint") == "Tue 15:00–17:00" and tab.is_enabled("Undo")
 }
+
+test "a drag lands on the same time when the board is zoomed in and scrolled" {
+  tab = open_tab("/")
+  tab.click("Zoom in")
+  tab.scroll_by(css(".board"), 300.0, 0.0)
+  expect tab.bounding_box(css(".board-rows")).x < 0.0
+  press_at(tab, "Golf", "Tue 09:00")
+  point_to(tab, "Tue 15:45")
+  tab.pointer_up()
+  expect when(tab, "Golf paint") == "Tue 14:45–16:45"
+}
