@@ -166,7 +166,7 @@
   pointer-events: none;
 }
 
-.wait { top: calc(100% + 0.3rem); left: 1px; color: var(--paint) }
+.wait { top: calc(100% + 0.38rem); left: 1px; color: var(--paint) }
 
 .promise {
   border-left: 1.5px solid var(--foreground);
@@ -179,6 +179,8 @@
   outline: 2px solid var(--clash);
   pointer-events: none;
 
+  /* The cure is hidden behind the reassembly here, so a strip of it is drawn on top. */
+  &.soft { background: linear-gradient(to top, var(--wet) 0.45rem, transparent 0) }
   .booth & { inset-block: 0.25rem }
   .clash-number { position: absolute; top: -0.7rem; right: -0.7rem }
   .leading { right: auto; left: -0.7rem }

@@ -36,8 +36,8 @@
 
 h1 { font-size: 1.5rem; font-weight: 700; letter-spacing: -0.01em }
 
-h2, .caption {
-  font-size: 0.7rem;
+.panel h2, .caption {
+  font-size: 0.75rem;
   font-weight: 700;
   letter-spacing: 0.07em;
   text-transform: uppercase;
@@ -59,8 +59,10 @@ h2, .caption {
   min-height: 2.3rem;
   border-bottom: var(--rule);
 
-  h2 { margin-inline-end: auto }
+  h2 { margin: 0 auto 0 0 }
 }
+
+#calls thead th:last-child { width: 32% }
 
 .wrong { color: var(--clash); font-weight: 700 }
 

@@ -33,3 +33,10 @@ test "the promises sort by time, and not by the names of their days" {
   expect tab.texts(css("{rows} > :nth-child(3)"))
     == ["Tue 14:00", "Wed 14:00", "Wed 16:00", "Thu 16:00", "Fri 12:00", "Fri 17:00"]
 }
+
+test "no column is cut off on a tablet" {
+  tab = open_tab("/")
+  tab.resize(820, 1100)
+  table = tab.bounding_box(css("#calls table"))
+  expect table.x + table.width <= 820.0
+}

@@ -11,6 +11,7 @@ ol { margin: 0; padding: 0; list-style: none }
   overflow-wrap: anywhere;
 }
 
+.clash p { margin: 0 }
 .remedy { grid-column: 2; min-height: 1.35rem }
 .remedy button { text-align: start; white-space: normal }
 
