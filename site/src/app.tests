@@ -1,4 +1,8 @@
+import json
 import test_tabs { css, open_tab }
+import ./rules/cars { Car }
+import ./rules/plans { Plan }
+import ./sample
 import ./screen { drawn }
 
 with test_tabs
@@ -32,4 +36,23 @@ test "each clash is outlined where it happens, under the number of its sentence"
   expect drawn(tab, "[aria-label='Transit'] .outline") == ["Thu 15:00 to Fri 09:00"]
   expect tab.texts(css(".outline")) == ["1", "1", "1", "2", "3", "4"]
   expect tab.texts(css(".ready.wrong")) == ["Ready Fri 12:00"]
+}
+
+test "a week with four of every car can still be rearranged" {
+  crowd = Plan {
+    cars: List.filled_by(24, id => Car { ..sample.week.cars[id % 6], id, vehicle: "Car {id}" }),
+  }
+
+  tab = open_tab("/")
+  tab.store(:local, "plan", json.encode(crowd))
+
+  // Each car's copies make 6 pairs, the Golfs and Outbacks make 16, and 3 cars have a clash alone.
+  expect screen.figures(tab)[0] == "{6 * 6 + 16 + 3 * 4}"
+  tab.type("Paint time", "15:00")
+  expect screen.figures(tab)[0] == "{64 - 3 - 4}"
+}
+
+test "nothing breaks under random use" {
+  set_time_limit(120s)
+  open_tab("/").run_random_steps(60)
 }

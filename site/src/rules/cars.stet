@@ -116,6 +116,11 @@ pub fn Car.with_work(self, step: Step, wanted: Work) -> Car? {
       and car.work(step).length == wanted.length
   }
 
+  // Putting the paint off never leaves the reassembly on soft paint.
+  claim if result is some(car) and car.paint.end() > @paint.end() {
+    car.reassembly.span().from >= car.cure().to
+  }
+
   // A step can always be brought forward or shortened.
   claim if wanted.start <= @work(step).start and wanted.length <= @work(step).length {
     result is not none

@@ -1,5 +1,6 @@
 import ./cars { Drying }
 import ./helpers { at, golf, moved, span }
+import ./model
 
 // A car whose customer is in no hurry.
 fn painted_at(id: Int, start: Str) -> Car {
@@ -53,4 +54,29 @@ test "a promise is kept by a car that's ready just then" {
 test "reassembling on soft paint doesn't keep a promise" {
   hasty = Car { ..moved(golf(), :reassembly, "Tue 10:00"), promise: at("Tue 17:00") }
   expect find([hasty]) == [:soft_paint(hasty), :late(hasty)]
+}
+
+type Start = Int where 0 <= it < 360
+
+fn rearranged(id: Int, drying: Drying, moves: [(Step, Start)]) -> Car {
+  var car = Car { ..golf(), id, drying }
+  for (step, start) in moves { car = car.with_start_near(step, start) }
+  car
+}
+
+test "two cars clash just as they do in the model" (
+  drying: [Drying; 2],
+  moves: [List<(Step, Start)>; 2],
+) {
+  pair = List.filled_by(2, id => rearranged(id, drying[id], moves[id]))
+  (found, lived) = (find(pair), pair.map(model.live_through))
+  shared = lived[0].in_booth.count(time => lived[1].in_booth.has(time))
+  expect found.filter(clash => clash is :booth(_, _)).sum(clash => clash.span().length()) == shared
+  for id, car in pair {
+    (own, outcome) = (found.filter(clash => clash.involves(id)), lived[id])
+    expect car.ready() == outcome.ready and car.wait() == outcome.wait
+    expect own.count(clash => clash is :past_closing(_, _)) == outcome.interrupted_coats
+    expect own.has(:soft_paint(car)) == outcome.is_soft
+    expect own.has(:late(car)) == (outcome.ready > car.promise)
+  }
 }
