@@ -26,3 +26,11 @@ test "a double click applies one fix" {
   tab.double_click("Move the F-150’s reassembly to Thu 13:00")
   expect tab.count(css(".clash")) == 3
 }
+
+test "a promise that can still be kept is fixed by closing up the car's steps" {
+  tab = open_tab("/")
+  tab.type("Paint day", "next Mon")
+  tab.click("Close up the Golf’s steps, to be ready Wed 12:00")
+  expect screen.steps_of(tab, "Golf")
+    == ["Mon 08:00–14:00", "Mon 14:00–16:00", "Tue 14:00–16:00", "Wed 08:00–12:00"]
+}

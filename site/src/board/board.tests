@@ -50,3 +50,8 @@ test "the board follows a step into next week, and paper has all of it" {
   tab.set_printing(true)
   expect not tab.overflows_horizontally(css(".board"))
 }
+
+test "each promise is labeled with its own time" {
+  expect open_tab("/").texts(css(".promise span"))
+    == ["14:00", "14:00", "16:00", "12:00", "16:00", "17:00"].map(time => "Pickup {time}")
+}

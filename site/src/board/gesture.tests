@@ -1,4 +1,6 @@
+import json
 import test_tabs { css, open_tab, wait }
+import ../sample
 import ../screen { drawn, point_to, press_at, steps_of, when, x_of }
 
 with test_tabs
@@ -101,4 +103,13 @@ test "a drag lands on the same time when the board is zoomed in and scrolled" {
   point_to(tab, "Tue 15:45")
   tab.pointer_up()
   expect when(tab, "Golf paint") == "Tue 14:45–16:45"
+}
+
+test "a drag is given up if another tab changes the plan meanwhile" {
+  tab = open_tab("/")
+  press_at(tab, "Golf", "Tue 09:00")
+  point_to(tab, "Tue 16:00")
+  tab.store(:local, "plan", json.encode(sample.week).replace("Golf", "Polo"))
+  tab.pointer_up()
+  expect when(tab, "Polo paint") == "Tue 08:00–10:00"
 }

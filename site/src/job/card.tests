@@ -98,3 +98,16 @@ test "closing up a car's steps waits for the booth, and a second time has nothin
   tab.click("Close up steps")
   expect tab.is_visible("Each step is already as early as it can be.")
 }
+
+test "a car can't stay in the booth for longer than its whole cure" {
+  tab = open_tab("/")
+  enter(tab, "Drying in the booth, in hours", "12.25")
+  expect tab.is_visible("Drying in the booth has to be from 0 h to 12 h.")
+}
+
+test "a pickup can be promised for closing time" {
+  tab = open_tab("/")
+  tab.type("Pickup time", "17:00")
+  tab.type("Pickup day", "next Fri")
+  expect screen.news(tab) == "The Golf is now promised for next Fri 17:00. Let Mr Brandt know."
+}
