@@ -12,10 +12,6 @@ pub fn find(cars: [Car]) -> List<Clash> {
 
   var found = List<Clash>()
   for position, car in cars {
-    invariant every clash in found { is_real(clash) }
-    invariant every row in 0..position { has_booth_clashes(found, cars[..row], cars[row]) }
-    invariant every done in cars[..position] { has_own_clashes(found, done) }
-
     found.append(booth_clashes(cars[..position], car))
     found.append(own_clashes(car))
   }

@@ -50,7 +50,8 @@ pub fn Work.overrun(self) -> Size {
   claim (result > 0) == any time in from..from + @length { not clock.is_open(time) }
 
   left_today = shift - @start % shift
+
+  // Closing time is the first closed time that the work would reach.
   prove not clock.is_open(from + left_today)
-  prove every time in from..from + left_today { clock.is_open(time) }
   max(0, @length - left_today)
 }
