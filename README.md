@@ -25,7 +25,7 @@ The rules are in site/src/rules, which has no vars or views. These are proved th
 - **Hands-on work stops at closing.** Every part of a step is in open hours, and the parts add up to its length.
 - **Curing carries on.** It starts with the last coat and takes its full time by the wall clock.
 - **A car holds the booth until it's dry enough to move.** Two cars are flagged exactly when there's a time at which both are between their first coat and being movable.
-- **Spraying that would run past closing is always flagged,** and so are reassembly on soft paint and a missed promise. Nothing is flagged that isn't one of these four clashes.
+- **Spraying that would run past closing is always flagged,** and so are reassembly on soft paint and a missed promise. None of those is flagged falsely. That each clash is listed once, and no car is paired with itself, is only tested.
 - **A move pushes only that car's later steps.** They keep their lengths, and go no further than just clear of the step before. Earlier steps and other cars don't change. Putting paint off never leaves the reassembly on soft paint.
 - **A ready time is safe to give out.** By then the work is done, the paint is hard, and the shop is open or just closing. No open time is added beyond that.
 - **Closing up a car's steps** leaves it with a free booth, no spraying past closing and no soft paint, and a new car is promised no sooner than it's ready. That a slot is found at all, and that it's the first, is only tested.
