@@ -62,6 +62,7 @@ h1 { font-size: 1.5rem; font-weight: 700; letter-spacing: -0.01em }
   h2 { margin: 0 auto 0 0 }
 }
 
+#calls thead th:nth-child(2) { width: 20% }
 #calls thead th:last-child { width: 32% }
 
 .wrong { color: var(--clash); font-weight: 700 }

@@ -46,6 +46,7 @@ view Page() {
     </div>
     <CallSheet/>
     <toasts.ToastList/>
-    <tooltips.Tooltips/>
+    // During a drag, a tooltip would hide the car's wait and take the Escape key.
+    if planner.held is none { <tooltips.Tooltips/> }
   </main>
 }

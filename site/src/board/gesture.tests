@@ -1,5 +1,5 @@
 import json
-import test_tabs { css, open_tab, wait }
+import test_tabs { css, open_tab, role, wait }
 import ../sample
 import ../screen { drawn, point_to, press_at, steps_of, when, x_of }
 
@@ -112,4 +112,15 @@ test "a drag is given up if another tab changes the plan meanwhile" {
   tab.store(:local, "plan", json.encode(sample.week).replace("Golf", "Polo"))
   tab.pointer_up()
   expect when(tab, "Polo paint") == "Tue 08:00–10:00"
+}
+
+test "a step's tooltip stays away while it's dragged" {
+  tab = open_tab("/")
+  tab.hover("Golf paint")
+  wait(1s)
+  expect tab.texts(role(:tooltip)) == ["Paint, Tue 08:00–10:00"]
+  press_at(tab, "Golf", "Tue 09:00")
+  point_to(tab, "Tue 15:00")
+  wait(1s)
+  expect not tab.is_visible(role(:tooltip))
 }
