@@ -110,16 +110,8 @@ pub fn Car.earliest_safe(self, step: Step) -> ShopTime {
 // The car with one step moved or resized, and the later ones pushed out of its way. Returns none if
 // they'd be pushed past the end of next week.
 pub fn Car.with_work(self, step: Step, wanted: Work) -> Car? {
-  claim if result is some(car) { is_only_pushed(self, car, step) }
-  claim if result is some(car) {
-    car.work(step).start == max(wanted.start, @earliest(step))
-      and car.work(step).length == wanted.length
-  }
-
-  // Putting the paint off never leaves the reassembly on soft paint.
-  claim if result is some(car) and car.paint.end() > @paint.end() {
-    car.reassembly.span().from >= car.cure().to
-  }
+  claim never panics
+  claim is_done_if_it_fits(self, result, step, wanted.start, wanted.length)
 
   // A step can always be brought forward or shortened.
   claim if wanted.start <= @work(step).start and wanted.length <= @work(step).length {
@@ -136,6 +128,33 @@ pub fn Car.with_work(self, step: Step, wanted: Work) -> Car? {
   clear = if paint.end() > @paint.end() { hard } else { paint.end() }
   reassembly = try (if step == :reassembly { wanted } else { @reassembly }).no_earlier_than(clear)
   Car { ..self, repair, primer, paint, reassembly }
+}
+
+// A change is refused only if no arrangement of the car's steps has room for it.
+pub spec fn is_done_if_it_fits(
+  before: Car,
+  answer: Car?,
+  step: Step,
+  start: Int,
+  length: Int,
+) -> Bool {
+  if answer is some(after) {
+    has_change(before, after, step, start, length) and is_only_pushed(before, after, step)
+  } else {
+    every other: Car { not has_change(before, other, step, start, length) }
+  }
+}
+
+// The step is as it was asked for, and nothing was cut short to make room. Putting the paint off
+// never leaves the reassembly on soft paint.
+spec fn has_change(before: Car, after: Car, changed: Step, start: Int, length: Int) -> Bool {
+  after.work(changed).start == max(start, before.earliest(changed))
+    and after.work(changed).length == length
+    and after.drying == before.drying
+    and (after.paint.end() <= before.paint.end() or after.reassembly.span().from >= after.cure().to)
+    and every step: Step {
+      step == changed or after.work(step).length == before.work(step).length
+    }
 }
 
 // Earlier steps stay where they were. A later one keeps its length, and either stays or is pushed
@@ -162,10 +181,16 @@ pub spec fn is_same_job(a: Car, b: Car) -> Bool {
 }
 
 pub fn Car.with_start(self, step: Step, start: ShopTime) -> Car? {
+  claim never panics
+  claim is_done_if_it_fits(self, result, step, start, @work(step).length)
+
   @with_work(step, try Work.fit(start, @work(step).length))
 }
 
 pub fn Car.with_length(self, step: Step, length: Length) -> Car? {
+  claim never panics
+  claim is_done_if_it_fits(self, result, step, @work(step).start, length)
+
   @with_work(step, try Work.fit(@work(step).start, length))
 }
 
@@ -173,6 +198,13 @@ pub fn Car.with_length(self, step: Step, length: Length) -> Car? {
 pub fn Car.with_start_near(self, step: Step, start: ShopTime) -> Car {
   claim is_only_pushed(self, result, step)
   claim if @with_start(step, start) is some(car) { result == car }
+  claim never panics
+
+  // It never goes past that time unless the step before is in the way, and no nearer time fits.
+  claim has_change(self, result, step, min(start, result.work(step).start), @work(step).length)
+  claim every nearer in 0..=start {
+    nearer <= result.work(step).start or @with_start(step, nearer) is none
+  }
 
   for nearest in reverse 0..=start {
     if @with_start(step, nearest) is some(car) { return car }

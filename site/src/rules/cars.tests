@@ -60,3 +60,21 @@ test "no work is pushed past the end of next week" {
   expect golf().with_start(:reassembly, shop("next Fri 13:15")) is none
   expect golf().with_start(:paint, shop("next Fri 08:00")) is none
 }
+
+test "any step can be made longer" {
+  (step, starts) = each(
+    (Step.repair, ["Mon 08:00", "Tue 11:00", "Tue 13:00", "Wed 08:00"]),
+    (Step.primer, ["Mon 08:00", "Mon 13:00", "Tue 16:00", "Thu 08:00"]),
+    (Step.paint, ["Mon 08:00", "Mon 13:00", "Tue 08:00", "Thu 08:00"]),
+    (Step.reassembly, ["Mon 08:00", "Mon 13:00", "Tue 08:00", "Wed 08:00"]),
+  )
+  car = golf().with_length(step, 12 * 4) else panic("refused")
+  expect car.work(step).length == 12 * 4 and starts_at(car, starts)
+}
+
+test "a primer can grow until the reassembly would miss the last closing time" {
+  quick = Car { ..golf(), drying: Drying { to_move: 4, to_harden: 4 } }
+  car = moved(quick, :primer, "next Thu 08:00")
+  expect car.with_length(:primer, 11 * 4)?.ready() == at("next Fri 17:00")
+  expect car.with_length(:primer, 11 * 4 + 1) is none
+}
