@@ -9,9 +9,17 @@ pub fn find(cars: [Car]) -> List<Clash> {
   claim every clash in result { is_real(clash) }
   claim every row in 0..cars.size { has_booth_clashes(result, cars[..row], cars[row]) }
   claim every car in cars { has_own_clashes(result, car) }
+  claim never panics
+
+  // No car is paired with itself, and nothing is counted twice.
+  claim every clash in result { is_among(clash, cars) }
+  claim if has_unique_ids(cars) { has_no_repeats(result) }
 
   var found = List<Clash>()
   for position, car in cars {
+    invariant every clash in found { is_among(clash, cars[..position]) }
+    invariant if has_unique_ids(cars) { has_no_repeats(found) }
+
     found.append(booth_clashes(cars[..position], car))
     found.append(own_clashes(car))
   }
@@ -27,9 +35,14 @@ pub fn of_car(car: Car, cars: [Car]) -> List<Clash> {
 fn booth_clashes(others: [Car], car: Car) -> List<Clash> {
   claim every clash in result { is_real(clash) }
   claim has_booth_clashes(result, others, car)
+  claim every clash in result { clash is :booth(a, b) and others.has(a) and b == car }
+  claim if has_unique_ids(others) { has_no_repeats(result) }
 
   var found = List<Clash>()
-  for other in others {
+  for row, other in others {
+    invariant every clash in found { clash is :booth(a, b) and others[..row].has(a) and b == car }
+    invariant if has_unique_ids(others) { has_no_repeats(found) }
+
     if share_booth(other, car) { found.push(:booth(other, car)) }
   }
 
@@ -47,6 +60,8 @@ fn share_booth(a: Car, b: Car) -> Bool {
 fn own_clashes(car: Car) -> List<Clash> {
   claim every clash in result { is_real(clash) }
   claim has_own_clashes(result, car)
+  claim every clash in result { is_own(clash, car) }
+  claim has_no_repeats(result)
 
   var found = List<Clash>()
   if car.primer.overrun() > 0 { found.push(:past_closing(car, :primer)) }
@@ -65,6 +80,42 @@ spec fn is_real(clash: Clash) -> Bool {
     :past_closing(car, step) => step is :primer | :paint and car.work(step).overrun() > 0
     :soft_paint(car) => car.reassembly.span().from < car.paint.span().to + car.drying.to_harden
     :late(car) => car.ready() > car.promise
+  }
+}
+
+// Whether a clash is about these cars. A pair is two of them, in the order of their rows.
+pub spec fn is_among(clash: Clash, cars: [Car]) -> Bool {
+  any row in 0..cars.size {
+    is_own(clash, cars[row]) or (clash is :booth(a, b) and cars[..row].has(a) and b == cars[row])
+  }
+}
+
+spec fn is_own(clash: Clash, owner: Car) -> Bool {
+  match clash {
+    :booth(_, _) => false
+    :past_closing(car, _) | :soft_paint(car) | :late(car) => car == owner
+  }
+}
+
+// Whether two clashes are the same fault of the same cars, wherever those have been moved to.
+pub spec fn is_same(one: Clash, other: Clash) -> Bool {
+  match (one, other) {
+    (:booth(a, b), :booth(c, d)) => (a.id, b.id) == (c.id, d.id) or (a.id, b.id) == (d.id, c.id)
+    (:past_closing(a, coat), :past_closing(b, other_coat)) => a.id == b.id and coat == other_coat
+    (:soft_paint(a), :soft_paint(b)) | (:late(a), :late(b)) => a.id == b.id
+    else => false
+  }
+}
+
+spec fn has_no_repeats(found: [Clash]) -> Bool {
+  every later in 0..found.size {
+    every earlier in 0..later { not is_same(found[earlier], found[later]) }
+  }
+}
+
+spec fn has_unique_ids(cars: [Car]) -> Bool {
+  every later in 0..cars.size {
+    every earlier in 0..later { cars[earlier].id != cars[later].id }
   }
 }
 
