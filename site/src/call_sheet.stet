@@ -4,8 +4,7 @@ import icons { Icon }
 import extra/data_table
 import widgets/toasts
 import ./planner
-import ./rules/cars { Car }
-import ./rules/clashes { Clash }
+import ./rules/calls { Call }
 import ./words
 
 table Outlook | title: Str | tone: Literal {
@@ -14,7 +13,7 @@ table Outlook | title: Str | tone: Literal {
   firm        | "On time"  | "success"
 }
 
-data Call {
+data Row {
   id: Int,
   customer: Text,
   job: Text,
@@ -24,7 +23,7 @@ data Call {
   advice: Text,
 }
 
-Call is fields.Fields
+Row is fields.Fields
 
 const columns = [
   data_table.column("customer", "Who", cell_class: "wrap"),
@@ -35,46 +34,40 @@ const columns = [
   data_table.column("advice", "What to say", sortable: false, cell_class: "wrap"),
 ]
 
-live calls = planner.plan.cars.map(car => call_for(car, planner.found))
+live sheet = calls.for_plan(planner.plan).map(call => row_for(call))
 
-fn call_for(car: Car, found: [Clash]) -> Call {
-  doubts = doubts_about(car, found)
-  Call {
+fn row_for(call: Call) -> Row {
+  car = call.car
+  Row {
     id: car.id,
     customer: car.customer,
     job: if car.damage.is_empty() { car.vehicle } else { "{car.vehicle} · {car.damage}" },
     promise: car.promise,
     ready: car.ready(),
-    outlook: if car.is_late() { :late } else if doubts.is_empty() { :firm } else { :unsure },
-    advice: advice(car, doubts),
+    outlook: if call.is_late { :late } else if call.answer is :give(_) { :firm } else { :unsure },
+    advice: advice(call),
   }
 }
 
-// The numbers of the clashes that have to be cleared before the car's ready time can be trusted.
-fn doubts_about(car: Car, found: [Clash]) -> List<Text> {
-  var numbers = List<Text>()
-  for index, clash in found {
-    if clash.involves(car.id) and clash is not :late(_) { numbers.push("{index + 1}") }
+fn advice(call: Call) -> Text {
+  match call.answer {
+    :give(time) if call.is_late => "Apologize, and offer {words.moment(time)} instead."
+    :give(time) => "It can be picked up from {words.moment(time)}."
+    :hold_back(doubts) if call.is_late =>
+      "Warn of a delay, and clear {named(doubts)} before you give a time."
+    :hold_back(doubts) => "Clear {named(doubts)} before you confirm."
   }
-
-  numbers
 }
 
-fn advice(car: Car, doubts: [Text]) -> Text {
-  ready = words.moment(car.ready())
-  to_clear = "{if doubts.size == 1 { "clash" } else { "clashes" }} {words.list(doubts)}"
-  match (car.is_late(), doubts.is_empty()) {
-    (false, true) => "It can be picked up from {ready}."
-    (true, true) => "Apologize, and offer {ready} instead."
-    (false, false) => "Clear {to_clear} before you confirm."
-    (true, false) => "Warn of a delay, and clear {to_clear} before you give a time."
-  }
+fn named(numbers: [Int]) -> Text {
+  noun = if numbers.size == 1 { "clash" } else { "clashes" }
+  "{noun} {words.list(numbers.map(number => "{number}"))}"
 }
 
 action copy_calls() {
   skip if running
 
-  lines = @calls.map(call => "{call.customer} ({call.job}): {call.advice}")
+  lines = @sheet.map(row => "{row.customer} ({row.job}): {row.advice}")
   if await Clipboard.write(lines.join("\n")) {
     toasts.show("The call sheet was copied.")
   } else {
@@ -83,22 +76,22 @@ action copy_calls() {
 }
 
 pub view CallSheet() {
-  live table = data_table.table(@calls, call => "{call.id}", columns, is_paged: false)
+  live table = data_table.table(@sheet, row => "{row.id}", columns, is_paged: false)
 
   <section id="calls" class="panel" aria-labelledby="calls-title">
     <header>
       <h2 id="calls-title">"Morning calls"</h2>
-      <button class="ghost small screen-only" disabled={@calls.is_empty()} on.click={copy_calls()}>
+      <button class="ghost small screen-only" disabled={@sheet.is_empty()} on.click={copy_calls()}>
         <Icon name={icons.clipboard}/>"Copy"
       </button>
     </header>
-    <data_table.Table table={@table} label="Morning calls" empty="There’s nobody to call.">
-      view cell(call, field) {
+    <data_table.Table table={@table} label="Morning calls" empty="There’s nobody to row.">
+      view cell(row, field) {
         match field {
-          "promise" => "{words.moment(call.promise)}"
-          "ready" => <b>{words.moment(call.ready)}</b>
-          "outlook" => <span class="status {call.outlook.tone}">{call.outlook.title}</span>
-          else => "{@table.cell_text(call, field)}"
+          "promise" => "{words.moment(row.promise)}"
+          "ready" => <b>{words.moment(row.ready)}</b>
+          "outlook" => <span class="status {row.outlook.tone}">{row.outlook.title}</span>
+          else => "{@table.cell_text(row, field)}"
         }
       }
     </data_table.Table>

@@ -16,6 +16,18 @@ test "a ready time is only given out if no clash puts it in doubt" {
   ]
 }
 
+test "primer that runs past closing holds back a time that was firm, late or not" {
+  tab = open_tab("/")
+  tab.click("Corolla primer")
+  tab.type("Primer time", "15:15")
+  expect tab.texts(css(rows))[4]
+    == "Dr Nair Corolla · Hood and fender Thu 16:00 Fri 12:00 Late Warn of a delay, and clear clash 3 before you give a time."
+  tab.type("Pickup day", "Fri")
+  expect tab.texts(css(rows))[4]
+    == "Dr Nair Corolla · Hood and fender Fri 16:00 Fri 12:00 Not firm Clear clash 3 before you confirm."
+  expect tab.texts(css(".clash"))[2].starts_with("3 Past closing. Spraying the Corolla’s primer")
+}
+
 test "the calls follow the plan, and can be copied" {
   tab = open_tab("/")
   tab.type("Paint day", "Thu")

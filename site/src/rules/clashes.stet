@@ -72,7 +72,7 @@ fn own_clashes(car: Car) -> List<Clash> {
 }
 
 // What each clash means on the shop floor.
-spec fn is_real(clash: Clash) -> Bool {
+pub spec fn is_real(clash: Clash) -> Bool {
   opaque
 
   match clash {

@@ -1,0 +1,100 @@
+// Decides which customers can be given a time this morning.
+import ./cars { Car }
+import ./clashes { Clash }
+import ./clock { WallTime }
+import ./plans { Plan }
+import ./work { Work }
+
+// Either a time to give out, or the numbers of the clashes that have to be cleared first.
+pub type Answer = give(WallTime) | hold_back(List<Int>)
+
+pub data Call { car: Car, is_late: Bool, answer: Answer }
+
+// A call for each car, in the order of their rows.
+pub fn for_plan(plan: Plan) -> List<Call> {
+  claim never panics
+  claim result.map(call => call.car) == plan.cars
+  claim every call in result { call.is_late == (call.car.ready() > call.car.promise) }
+
+  // A time is given out exactly when the shop can do what the plan says, and it's the ready time.
+  claim every call in result { (call.answer is :give(_)) == is_workable(call.car, plan) }
+  claim every call in result {
+    if call.answer is :give(time) { time == call.car.ready() }
+  }
+
+  // Otherwise the call has the number of each clash that's in the way, and of no other.
+  claim every call in result {
+    if call.answer is :hold_back(numbers) { are_doubts(numbers, call.car, clashes.find(plan.cars)) }
+  }
+
+  found = clashes.find(plan.cars)
+  prove every car in plan.cars {
+    is_workable(car, plan) == every clash in found { not is_doubt(clash, car) }
+  } by {
+    workable_means_no_doubt(car, plan)
+  }
+
+  plan.cars.map(car => call_for(car, found))
+}
+
+fn call_for(car: Car, found: [Clash]) -> Call {
+  doubts = doubts_about(car, found)
+  answer: Answer = if doubts.is_empty() { :give(car.ready()) } else { :hold_back(doubts) }
+  Call { car, is_late: car.is_late(), answer }
+}
+
+// A missed promise is no reason to doubt the time. Clashes are numbered from 1.
+fn doubts_about(car: Car, found: [Clash]) -> List<Int> {
+  claim are_doubts(result, car, found)
+  claim result.is_empty() == every clash in found { not is_doubt(clash, car) }
+
+  var numbers = List<Int>()
+  for index, clash in found {
+    if clash.involves(car.id) and clash is not :late(_) { numbers.push(index + 1) }
+  }
+
+  numbers
+}
+
+// The shop can do a car's steps as they're planned: it's open for the whole of each coat, the car
+// has the booth to itself, and its paint is hard before it's reassembled.
+pub spec fn is_workable(car: Car, plan: Plan) -> Bool {
+  car.primer.overrun() == 0
+    and car.paint.overrun() == 0
+    and car.reassembly.span().from >= car.paint.span().to + car.drying.to_harden
+    and every other in plan.cars {
+      other.id == car.id or not clashes.is_real(:booth(other, car))
+    }
+}
+
+spec fn are_doubts(numbers: [Int], car: Car, found: [Clash]) -> Bool {
+  (every number in numbers {
+    1 <= number <= found.size and is_doubt(found[number - 1], car)
+  }) and every index, clash in found { not is_doubt(clash, car) or numbers.has(index + 1) }
+}
+
+spec fn is_doubt(clash: Clash, about: Car) -> Bool {
+  match clash {
+    :booth(a, b) => a.id == about.id or b.id == about.id
+    :past_closing(car, _) | :soft_paint(car) => car.id == about.id
+    :late(_) => false
+  }
+}
+
+proof fn workable_means_no_doubt(car: Car, plan: Plan) {
+  require plan.cars.has(car)
+
+  spec found = clashes.find(plan.cars)
+  claim is_workable(car, plan) == every clash in found { not is_doubt(clash, car) }
+
+  prove every other in plan.cars { other.id != car.id or other == car }
+  prove every other in plan.cars {
+    clashes.is_real(:booth(other, car)) == clashes.is_real(:booth(car, other))
+  }
+
+  prove every other in plan.cars {
+    if other.id != car.id and clashes.is_real(:booth(other, car)) {
+      found.has(:booth(other, car)) or found.has(:booth(car, other))
+    }
+  }
+}
