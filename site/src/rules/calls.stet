@@ -1,9 +1,8 @@
 // Decides which customers can be given a time this morning.
 import ./cars { Car }
-import ./clashes { Clash }
+import ./clashes { Clash, is_workable }
 import ./clock { WallTime }
 import ./plans { Plan }
-import ./work { Work }
 
 // Either a time to give out, or the numbers of the clashes that have to be cleared first.
 pub type Answer = give(WallTime) | hold_back(List<Int>)
@@ -17,7 +16,10 @@ pub fn for_plan(plan: Plan) -> List<Call> {
   claim every call in result { call.is_late == (call.car.ready() > call.car.promise) }
 
   // A time is given out exactly when the shop can do what the plan says, and it's the ready time.
-  claim every call in result { (call.answer is :give(_)) == is_workable(call.car, plan) }
+  claim every call in result {
+    (call.answer is :give(_)) == is_workable(call.car, plan.cars)
+  }
+
   claim every call in result {
     if call.answer is :give(time) { time == call.car.ready() }
   }
@@ -29,7 +31,7 @@ pub fn for_plan(plan: Plan) -> List<Call> {
 
   found = clashes.find(plan.cars)
   prove every car in plan.cars {
-    is_workable(car, plan) == every clash in found { not is_doubt(clash, car) }
+    is_workable(car, plan.cars) == every clash in found { not is_doubt(clash, car) }
   } by {
     workable_means_no_doubt(car, plan)
   }
@@ -56,17 +58,6 @@ fn doubts_about(car: Car, found: [Clash]) -> List<Int> {
   numbers
 }
 
-// The shop can do a car's steps as they're planned: it's open for the whole of each coat, the car
-// has the booth to itself, and its paint is hard before it's reassembled.
-pub spec fn is_workable(car: Car, plan: Plan) -> Bool {
-  car.primer.overrun() == 0
-    and car.paint.overrun() == 0
-    and car.reassembly.span().from >= car.paint.span().to + car.drying.to_harden
-    and every other in plan.cars {
-      other.id == car.id or not clashes.is_real(:booth(other, car))
-    }
-}
-
 spec fn are_doubts(numbers: [Int], car: Car, found: [Clash]) -> Bool {
   (every number in numbers {
     1 <= number <= found.size and is_doubt(found[number - 1], car)
@@ -85,7 +76,7 @@ proof fn workable_means_no_doubt(car: Car, plan: Plan) {
   require plan.cars.has(car)
 
   spec found = clashes.find(plan.cars)
-  claim is_workable(car, plan) == every clash in found { not is_doubt(clash, car) }
+  claim is_workable(car, plan.cars) == every clash in found { not is_doubt(clash, car) }
 
   prove every other in plan.cars { other.id != car.id or other == car }
   prove every other in plan.cars {

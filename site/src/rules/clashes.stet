@@ -49,7 +49,7 @@ fn booth_clashes(others: [Car], car: Car) -> List<Clash> {
   found
 }
 
-fn share_booth(a: Car, b: Car) -> Bool {
+pub fn share_booth(a: Car, b: Car) -> Bool {
   claim result == is_real(:booth(a, b))
 
   shared = a.booth().overlap(b.booth())
@@ -81,6 +81,15 @@ pub spec fn is_real(clash: Clash) -> Bool {
     :soft_paint(car) => car.reassembly.span().from < car.paint.span().to + car.drying.to_harden
     :late(car) => car.ready() > car.promise
   }
+}
+
+// The shop can do a car's steps as they're planned: it's open for the whole of each coat, the car
+// has the booth to itself, and its paint is hard before it's reassembled.
+pub spec fn is_workable(car: Car, cars: [Car]) -> Bool {
+  car.primer.overrun() == 0
+    and car.paint.overrun() == 0
+    and car.reassembly.span().from >= car.paint.span().to + car.drying.to_harden
+    and every other in cars { other.id == car.id or not is_real(:booth(other, car)) }
 }
 
 // Whether a clash is about these cars. A pair is two of them, in the order of their rows.
