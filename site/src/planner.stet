@@ -96,7 +96,7 @@ pub fn update(changed: Car, report: Str) { commit(@settled.with_car(changed), re
 pub fn add(take car: Car) {
   choose(car.id)
   commit(
-    Plan { cars: @settled.cars + [car] },
+    @settled.with_new(car),
     "The {car.vehicle} is booked in, and promised for {words.moment(car.promise)}.",
   )
 }

@@ -11,7 +11,8 @@ pub fn find(cars: [Car]) -> List<Clash> {
   claim every car in cars { has_own_clashes(result, car) }
   claim never panics
 
-  // No car is paired with itself, and nothing is counted twice.
+  // It lists just what's wrong with these cars, and counts nothing twice.
+  claim every clash: Clash { result.has(clash) == occurs(clash, cars) }
   claim every clash in result { is_among(clash, cars) }
   claim if has_unique_ids(cars) { has_no_repeats(result) }
 
@@ -70,6 +71,8 @@ fn own_clashes(car: Car) -> List<Clash> {
   if car.is_late() { found.push(:late(car)) }
   found
 }
+
+pub spec fn occurs(clash: Clash, cars: [Car]) -> Bool { is_real(clash) and is_among(clash, cars) }
 
 // What each clash means on the shop floor.
 pub spec fn is_real(clash: Clash) -> Bool {

@@ -1,7 +1,8 @@
 // Books in a new car, at the first times that clash with nothing.
 import ./booking
 import ./cars { Car }
-import ./clock { hour }
+import ./clashes { Clash }
+import ./clock { hour, whole_day }
 import ./finishes { Finish }
 import ./plans { Plan }
 import ./work { Length, Work }
@@ -14,18 +15,29 @@ pub table JobSize | title: Str | repair: Length | primer: Length | paint: Length
   heavy  | "Heavy"  | 16 * hour | 3 * hour | 3 * hour | 6 * hour
 }
 
+pub type Workday = Int where 0 <= it < clock.workdays
+
 pub data Request {
   vehicle: Text = "",
   customer: Text = "",
   damage: Text = "",
-  arrival_day: Size = 0,
+  arrival_day: Workday = 0,
   size: JobSize = :medium,
   finish: Finish = :metallic,
 }
 
 // The car is promised for closing time on the day that it's ready. Returns none if there's no room.
 pub fn book(request: Request, plan: Plan) -> Car? {
-  claim if result is some(car) { not car.is_late() }
+  claim never panics except [Plan.next_id]
+  claim if result is some(car) { is_as_asked(car, request, plan) and not car.is_late() }
+  claim if result is some(car) {
+    car.promise == car.ready() / whole_day * whole_day + clock.closing
+  }
+
+  // Nobody is turned away while there's room, or kept waiting longer than they have to be.
+  claim every other: Car {
+    if is_as_asked(other, request, plan) { result is some(car) and booking.is_no_later(car, other) }
+  }
 
   size = request.size
   repair = try Work.fit(request.arrival_day * clock.shift, size.repair)
@@ -46,4 +58,27 @@ pub fn book(request: Request, plan: Plan) -> Car? {
 
   booked = try booking.soonest(draft, plan)
   Car { ..booked, promise: clock.midnight(clock.workday_of(booked.ready())) + clock.closing }
+}
+
+// It's a new car with the job that was asked for, which starts as the shop opens on the day that it
+// arrives, and which the shop can do.
+spec fn is_as_asked(car: Car, request: Request, plan: Plan) -> Bool {
+  size = request.size
+  car.id == plan.next_id()
+    and car.vehicle == request.vehicle
+    and car.customer == request.customer
+    and car.damage == request.damage
+    and car.repair.start == request.arrival_day * clock.shift
+    and car.repair.length == size.repair
+    and car.primer.length == size.primer
+    and car.paint.length == size.paint
+    and car.reassembly.length == size.reassembly
+    and car.drying == request.finish.drying
+    and clashes.is_workable(car, plan.cars)
+}
+
+pub proof fn booking_adds_no_clash(request: Request, plan: Plan, clash: Clash) {
+  claim if book(request, plan) is some(car) and clashes.occurs(clash, plan.cars + [car]) {
+    clashes.occurs(clash, plan.cars)
+  }
 }

@@ -38,6 +38,12 @@ pub fn Plan.with_car(self, changed: Car) -> Plan {
   plan
 }
 
+pub fn Plan.with_new(self, car: Car) -> Plan {
+  claim result.cars == @cars + [car]
+
+  Plan { cars: @cars + [car] }
+}
+
 pub fn Plan.next_id(self) -> Int {
   claim every car in @cars { car.id != result }
 
