@@ -9,6 +9,17 @@ import ./job/card { JobCard }
 import ./planner
 import ./toolbar { Toolbar }
 
+// Whatever changes the plan leaves a step to undo, apart from Undo, Redo and a held key's repeats.
+claim never uses planner.save except [
+  planner.commit,
+  planner.repeat_nudge,
+  planner.go_back,
+  planner.go_forward,
+]
+
+claim never uses planner.repeat_nudge except [planner.nudge]
+claim never uses Storage.set except [planner.save]
+
 type Shortcut = undo | redo
 
 const commands = [

@@ -66,27 +66,31 @@ fn missed_a_save() -> Bool {
   @settled != seen
 }
 
-// Returns false, and leaves nothing to undo, if the plan is as it was.
-fn commit(changed: Plan, report: Str, is_recorded: Bool = true) -> ignorable Bool {
+// Returns false if the plan is as it was. A new change has to go through `commit`.
+fn save(changed: Plan, report: Str) -> ignorable Bool {
   end_gestures()
   if changed == @settled or missed_a_save() { return false }
-  if is_recorded { @history.record(@settled) }
   @store.set(changed)
   @last_report = report
   true
 }
 
-// Takes a car in which one step has changed, or none if that change didn't fit.
-fn reschedule(before: Car, changed: Car?, step: Step, is_recorded: Bool = true) -> ignorable Bool {
-  after = changed else {
-    if is_recorded {
-      toasts.show("That would push work past the end of next week.")
-    }
+// Saves a change as one step to undo.
+fn commit(changed: Plan, report: Str) -> ignorable Bool {
+  before = copy @settled
+  is_saved = save(changed, report)
+  if is_saved { @history.record(before) }
+  is_saved
+}
 
+// Takes a car in which one step has changed, or none if that change didn't fit.
+fn reschedule(before: Car, changed: Car?, step: Step) -> ignorable Bool {
+  after = changed else {
+    toasts.show("That would push work past the end of next week.")
     return false
   }
 
-  commit(@settled.with_car(after), words.change(before, after, step), is_recorded: is_recorded)
+  commit(@settled.with_car(after), words.change(before, after, step))
 }
 
 pub fn choose(id: Int) { @chosen_id = id }
@@ -152,7 +156,17 @@ pub fn nudge(id: Int, step: Step, distance: Int, is_repeat: Bool) {
   car = @settled.car(id) else return
   if is_repeat and not @is_nudging { return }
   start = max(0, car.work(step).start + distance)
-  @is_nudging = reschedule(car, car.with_start(step, start), step, is_recorded: not is_repeat)
+  moved = car.with_start(step, start)
+  @is_nudging = if is_repeat {
+    repeat_nudge(car, moved, step)
+  } else {
+    reschedule(car, moved, step)
+  }
+}
+
+// The key's first press has left the step that undoes this too.
+fn repeat_nudge(before: Car, moved: Car?, step: Step) -> Bool {
+  moved is some(after) and save(@settled.with_car(after), words.change(before, after, step))
 }
 
 pub fn lift(id: Int, step: Step) {
@@ -179,11 +193,11 @@ pub fn go_back() {
   if @held is not none { return put_back() }
   var restored = copy @settled
   @history.undo(edit restored)
-  commit(restored, "The last change was undone.", is_recorded: false)
+  save(restored, "The last change was undone.")
 }
 
 pub fn go_forward() {
   var restored = copy @settled
   @history.redo(edit restored)
-  commit(restored, "The change was made again.", is_recorded: false)
+  save(restored, "The change was made again.")
 }
