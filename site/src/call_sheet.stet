@@ -85,7 +85,7 @@ pub view CallSheet() {
         <Icon name={icons.clipboard}/>"Copy"
       </button>
     </header>
-    <data_table.Table table={@table} label="Morning calls" empty="There’s nobody to row.">
+    <data_table.Table table={@table} label="Morning calls" empty="There’s nobody to call.">
       view cell(row, field) {
         match field {
           "promise" => "{words.moment(row.promise)}"
