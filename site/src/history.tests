@@ -1,0 +1,163 @@
+// Tries Undo and Redo over every kind of change but a drag, which is in board/gesture.tests.
+import json
+import random
+import test_tabs { BrowserTab, css, open_tab, wait }
+import ./rules/cars { Step }
+import ./rules/plans { Plan }
+import ./sample
+import ./words
+
+with test_tabs
+
+type Change =
+  | nudge
+  | hold_key
+  | move
+  | resize
+  | dry_slower
+  | pick_finish
+  | promise
+  | rename
+  | close_up
+  | first_fix
+  | last_fix
+  | add
+  | remove
+  | reset
+
+// Makes a change to the car whose job card is open, unless there's no control for it just now.
+fn make(tab: BrowserTab, change: Change, step: Step) {
+  if not tab.is_visible("Vehicle") and change is not :add | :reset { return }
+  match change {
+    :nudge => tab.press_in(bar(step), "shift+right")
+    :hold_key => {
+      tab.focus(bar(step))
+      tab.key_down("right")
+      for _ in 0..2 { tab.key_repeat("right") }
+      tab.key_up("right")
+    }
+    :move => tab.type("{step.title} day", "Thu")
+    :resize => enter(tab, "{step.title} length, in hours", "7")
+    :dry_slower => enter(tab, "The full cure, in hours", "30")
+    :pick_finish => tab.click("Solid")
+    :promise => tab.type("Pickup day", "next Tue")
+    :rename => enter(tab, "Customer", "Ms Ito")
+    :close_up => tab.click("Close up steps")
+    :first_fix => if offers(tab).first() is some(offer) { tab.click(offer) }
+    :last_fix => if offers(tab).last() is some(offer) { tab.click(offer) }
+    :add => {
+      tab.click("Add car")
+      tab.type(css("dialog form > label:nth-of-type(1) input"), "Mini {saved(tab).next_id()}")
+      tab.type(css("dialog form > label:nth-of-type(2) input"), "Mr Abe")
+      tab.click("Book it in")
+    }
+    :remove => tab.click("Remove the {tab.value("Vehicle")}")
+    :reset => if tab.is_enabled("Reset") { tab.click("Reset") }
+  }
+
+  // Otherwise the next click could be taken for the second half of a double click.
+  wait(1s)
+}
+
+fn bar(step: Step) -> Text { css(".chosen .step[id$='-{step.name}']") }
+
+fn enter(tab: BrowserTab, field: Str, text: Str) {
+  tab.type(field, text)
+  tab.press("tab")
+}
+
+// The buttons for the suggested fixes. Two of them may have the same words.
+fn offers(tab: BrowserTab) -> List<Text> {
+  List
+    .filled_by(tab.count(css(".clash")), row => css(".clash:nth-child({row + 1}) button"))
+    .filter(button => tab.is_visible(button))
+}
+
+fn saved(tab: BrowserTab) -> Plan {
+  text = tab.stored(:local, "plan") else return sample.week
+  json.try_decode<Plan>(text) else panic("the saved plan can't be read")
+}
+
+fn is_showing(tab: BrowserTab, plan: Plan) -> Bool {
+  saved(tab) == plan
+    and tab.texts(css(".car .ready")) == plan.cars.map(car => "Ready {words.moment(car.ready())}")
+}
+
+// Goes all the way back through a list of plans, a click for each, and then all the way forward.
+fn retrace(tab: BrowserTab, plans: [Plan]) {
+  for later in reverse 1..plans.size {
+    expect plans[later] != plans[later - 1]
+    tab.click("Undo")
+    expect is_showing(tab, plans[later - 1])
+  }
+
+  expect tab.is_disabled("Undo")
+  for plan in plans[1..] {
+    tab.click("Redo")
+    expect is_showing(tab, plan)
+  }
+
+  expect tab.is_disabled("Redo")
+}
+
+test "each kind of change is one step to undo and redo" {
+  set_time_limit(120s)
+  tab = open_tab("/")
+  var plans: List<Plan> = [sample.week]
+  for change in Change.all {
+    make(tab, change, :primer)
+    plans.push(saved(tab))
+  }
+
+  retrace(tab, plans)
+}
+
+test "each kind of suggested fix is one step to undo and redo" {
+  tab = open_tab("/")
+  tab.type("Paint day", "next Mon")
+  var plans: List<Plan> = [sample.week, saved(tab)]
+  for offer in [
+    "Close up the Golf’s steps, to be ready Wed 12:00",
+    "Move the F-150’s reassembly to Thu 13:00",
+    "Promise the Corolla for Fri 12:00 instead",
+  ] {
+    tab.click(offer)
+    plans.push(saved(tab))
+  }
+
+  retrace(tab, plans)
+}
+
+// A run takes seconds in a browser, so there are a few long ones, and not hundreds of generated
+// ones.
+test "a mixed run of changes, undos and redos agrees with a plain list of plans" {
+  set_time_limit(120s)
+  tab = open_tab("/")
+  var dice = random.new(each(1, 2, 3))
+  var plans: List<Plan> = [sample.week], current = 0
+  for _ in 0..50 {
+    match dice.below(10) {
+      0..=2 => {
+        tab.press_in("Add car", "ctrl+z")
+        current = max(current - 1, 0)
+      }
+      3..=4 => {
+        tab.press_in("Add car", "ctrl+y")
+        current = min(current + 1, plans.size - 1)
+      }
+      else => {
+        if plans[current].cars.get(dice.below(7)) is some(car) { tab.focus("{car.vehicle} paint") }
+        make(tab, Change.all[dice.below(Change.all.size)], Step.all[dice.below(Step.all.size)])
+        if saved(tab) != plans[current] {
+          current += 1
+          plans.truncate(current)
+          plans.push(saved(tab))
+        }
+      }
+    }
+
+    expect is_showing(tab, plans[current])
+    expect tab.is_enabled("Undo") == (current > 0)
+    expect tab.is_enabled("Redo") == (current < plans.size - 1)
+  }
+}
