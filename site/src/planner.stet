@@ -21,8 +21,9 @@ var history = History<Plan>.new()
 // What the last change did.
 var last_report = ""
 
-// Whether the last change was made by an arrow key, whose repeats are undone along with it.
-var is_nudging = false
+// The car's id and the step, if the last change was made by an arrow key. The key's repeats are
+// undone along with that change, so they may move nothing else.
+var nudged: (Int, Step)? = none
 
 pub var held: Held? = none
 var chosen_id = sample.golf.id
@@ -49,7 +50,7 @@ pub live can_redo = @history.can_redo()
 // A drag holds a copy of its car, so it can't outlast any other change.
 fn end_gestures() {
   @held = none
-  @is_nudging = false
+  @nudged = none
 }
 
 // An undo would otherwise erase what the other tab has done.
@@ -154,14 +155,10 @@ pub fn resize(id: Int, step: Step, length: Length) {
 
 pub fn nudge(id: Int, step: Step, distance: Int, is_repeat: Bool) {
   car = @settled.car(id) else return
-  if is_repeat and not @is_nudging { return }
-  start = max(0, car.work(step).start + distance)
-  moved = car.with_start(step, start)
-  @is_nudging = if is_repeat {
-    repeat_nudge(car, moved, step)
-  } else {
-    reschedule(car, moved, step)
-  }
+  if is_repeat and @nudged != (id, step) { return }
+  moved = car.with_start(step, max(0, car.work(step).start + distance))
+  is_moved = if is_repeat { repeat_nudge(car, moved, step) } else { reschedule(car, moved, step) }
+  @nudged = if is_moved { (id, step) } else { none }
 }
 
 // The key's first press has left the step that undoes this too.

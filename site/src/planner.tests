@@ -38,6 +38,27 @@ test "a key that's held down makes one change" {
   expect when(tab, "Golf paint") == "Tue 09:15–11:15"
 }
 
+test "a held key doesn't go on to another step, which one undo would then take back too" {
+  tab = open_tab("/")
+  other = each("Civic paint", "Golf reassembly")
+  tab.focus("Golf paint")
+  tab.key_down("right")
+  before = when(tab, other)
+  tab.click(other)
+  tab.key_repeat("right")
+  expect when(tab, other) == before
+}
+
+test "a key that's still held after an undo moves nothing, since that couldn't be undone" {
+  tab = open_tab("/")
+  tab.focus("Golf paint")
+  tab.key_down("right")
+  tab.click("Undo")
+  tab.focus("Golf paint")
+  tab.key_repeat("right")
+  expect when(tab, "Golf paint") == "Tue 08:00–10:00"
+}
+
 test "a step that can't go any earlier leaves nothing to undo" {
   tab = open_tab("/")
   tab.press_in("Civic repair", "left")
