@@ -30,6 +30,8 @@ pub fn find(cars: [Car]) -> List<Clash> {
 
 // The clashes that a car would have, if it took the place of the one with its id.
 pub fn of_car(car: Car, cars: [Car]) -> List<Clash> {
+  claim has_all_of_car(result, car, cars)
+
   booth_clashes(cars.filter(other => other.id != car.id), car) + own_clashes(car)
 }
 
@@ -146,6 +148,12 @@ spec fn has_own_clashes(found: [Clash], car: Car) -> Bool {
     and is_listed_if_real(found, :late(car))
 }
 
+pub spec fn has_all_of_car(found: [Clash], car: Car, cars: [Car]) -> Bool {
+  has_own_clashes(found, car) and every other in cars {
+    other.id == car.id or is_listed_if_real(found, :booth(other, car))
+  }
+}
+
 spec fn is_listed_if_real(found: [Clash], clash: Clash) -> Bool {
   found.has(clash) or not is_real(clash)
 }
@@ -175,4 +183,8 @@ pub fn Clash.id(self) -> Text {
     :soft_paint(car) => "soft {car.id}"
     :late(car) => "late {car.id}"
   }
+}
+
+pub proof fn ids_tell_clashes_apart(one: Clash, other: Clash) {
+  claim (one.id() == other.id()) == is_same(one, other)
 }

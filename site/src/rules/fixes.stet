@@ -1,7 +1,7 @@
 // Suggests a change to one car that would clear a clash without causing another.
 import ./booking
 import ./cars { Car, Step }
-import ./clashes { Clash }
+import ./clashes { Clash, is_same, occurs }
 import ./clock
 import ./plans { Plan }
 
@@ -11,15 +11,96 @@ pub type Remedy = move(Step) | close_up | new_promise
 pub data Fix { remedy: Remedy, car: Car }
 
 pub fn suggest(plan: Plan, clash: Clash) -> Fix? {
-  var allowed = Set.of(clashes.find(plan.cars).map(other => other.id()))
-  allowed.swap_remove(clash.id())
-  candidates(plan, clash).first_where(fix => {
-    clashes.of_car(fix.car, plan.cars).all(left => allowed.has(left.id()))
-  })
+  claim if result is some(fix) { is_fair(fix, clash) }
+
+  // Whatever is wrong afterward is some other clash, which was there before.
+  claim if result is some(fix) {
+    every left: Clash {
+      if occurs(left, plan.with_car(fix.car).cars) { is_another(left, clash, plan) }
+    }
+  }
+
+  allowed = other_ids(plan, clash)
+  candidates(plan, clash).first_where(fix => has_only(allowed, fix.car, plan))
+}
+
+spec fn is_another(left: Clash, cleared: Clash, plan: Plan) -> Bool {
+  not is_same(left, cleared)
+    and any known: Clash { occurs(known, plan.cars) and is_same(known, left) }
+}
+
+fn other_ids(plan: Plan, clash: Clash) -> Set<Text> {
+  claim every left: Clash {
+    if result.has(left.id()) { is_another(left, clash, plan) }
+  }
+
+  prove every one: Clash {
+    every other: Clash { (one.id() == other.id()) == is_same(one, other) }
+  } by {
+    clashes.ids_tell_clashes_apart(one, other)
+  }
+
+  var ids = Set.of(clashes.find(plan.cars).map(other => other.id()))
+  ids.swap_remove(clash.id())
+  ids
+}
+
+// Whether a changed car would have no clashes but these.
+fn has_only(allowed: Set<Text>, car: Car, plan: Plan) -> Bool {
+  claim every left: Clash {
+    if result and occurs(left, plan.with_car(car).cars) {
+      if left.involves(car.id) { allowed.has(left.id()) } else { occurs(left, plan.cars) }
+    }
+  }
+
+  own = clashes.of_car(car, plan.cars)
+  prove every left: Clash {
+    if occurs(left, plan.with_car(car).cars) and left.involves(car.id) {
+      any listed in own { listed.id() == left.id() }
+    }
+  } by {
+    is_listed(left, own, car, plan)
+  }
+
+  own.all(left => allowed.has(left.id()))
+}
+
+// of_car puts the changed car second in each pair, whatever its row, but the id is the same.
+proof fn is_listed(left: Clash, own: [Clash], car: Car, plan: Plan) {
+  require clashes.has_all_of_car(own, car, plan.cars)
+  require occurs(left, plan.with_car(car).cars) and left.involves(car.id)
+  claim any listed in own { listed.id() == left.id() }
+
+  if left is :booth(a, b) {
+    prove a.id != b.id
+    prove (a == car and plan.cars.has(b)) or (b == car and plan.cars.has(a))
+    prove clashes.is_real(:booth(b, a))
+    prove own.has(left) or own.has(:booth(b, a))
+    clashes.ids_tell_clashes_apart(:booth(b, a), left)
+  } else {
+    prove own.has(left)
+  }
+}
+
+// A fix changes one of the clash's own cars.
+spec fn is_fair(fix: Fix, clash: Clash) -> Bool {
+  match clash {
+    :booth(a, b) => cuts_no_corner(fix, a) or cuts_no_corner(fix, b)
+    :past_closing(car, _) | :soft_paint(car) | :late(car) => cuts_no_corner(fix, car)
+  }
+}
+
+// It keeps the car's lengths and drying times, and its promise unless it says otherwise.
+spec fn cuts_no_corner(fix: Fix, car: Car) -> Bool {
+  (fix.car.id, fix.car.drying) == (car.id, car.drying)
+    and (fix.car.promise == car.promise or fix.remedy == :new_promise)
+    and every step: Step { fix.car.work(step).length == car.work(step).length }
 }
 
 // The changes to try, with the best first. Asking the customer to wait is the last resort.
 fn candidates(plan: Plan, clash: Clash) -> List<Fix> {
+  claim every fix in result { is_fair(fix, clash) }
+
   match clash {
     :booth(a, b) => moves([a, b], :paint)
     :past_closing(car, step) => moves([car], step)
@@ -30,6 +111,10 @@ fn candidates(plan: Plan, clash: Clash) -> List<Fix> {
 
 // Every move of a step. The best delays its car least, then waits least, and then goes least far.
 fn moves(movable: [Car], step: Step) -> List<Fix> {
+  claim every fix in result {
+    any car in movable { cuts_no_corner(fix, car) }
+  }
+
   var costed = List<((Int, Int, Int), Fix)>()
   for car in movable {
     for start in car.earliest(step)..clock.horizon {

@@ -33,6 +33,8 @@ pub proof fn a_move_leaves_other_cars_alone(plan: Plan, row: Size, step: Step, s
 }
 
 pub fn Plan.with_car(self, changed: Car) -> Plan {
+  claim result.cars == @cars.map(car => if car.id == changed.id { changed } else { car })
+
   var plan = self
   plan.update(changed)
   plan
