@@ -160,6 +160,13 @@ spec fn is_listed_if_real(found: [Clash], clash: Clash) -> Bool {
 
 // The time that's at fault.
 pub fn Clash.span(self) -> Span {
+  claim if is_real(self) { result.length() > 0 }
+  claim if self is :booth(a, b) {
+    every time: Int {
+      (result.from <= time < result.to) == (is_in_booth(a, time) and is_in_booth(b, time))
+    }
+  }
+
   match self {
     :booth(a, b) => a.booth().overlap(b.booth())
     :past_closing(car, step) => car.work(step).span()

@@ -19,7 +19,8 @@ pub fn Work.end(self) -> ShopTime { @start + @length }
 
 // From when it's begun until it's finished, with any nights in between.
 pub fn Work.span(self) -> Span {
-  claim result.open_length() == @length
+  claim result.open_length() == @length and clock.shop_time(result.from) == @start
+  claim clock.is_open(result.from) and clock.is_open(result.to - 1)
 
   Span { from: clock.starting(@start), to: clock.ending(@end()) }
 }
@@ -31,6 +32,8 @@ pub fn Work.stretches(self) -> List<Span> {
   }
 
   claim result.sum(stretch => stretch.length()) == @length
+  claim every stretch in result { @span().from <= stretch.from < stretch.to <= @span().to }
+  claim every day in 1..result.size { result[day - 1].to < result[day].from }
 
   var stretches = List<Span>(), done = 0
   while done < @length {
