@@ -13,8 +13,7 @@ pub fn soonest(car: Car, plan: Plan) -> Car? {
     cars.is_same_job(car, booked) and is_way_for(car, booked, plan)
   }
 
-  // If there's any way, one is found, and no other has a step that starts sooner or is ready
-  // sooner.
+  // If there's any way, one is found, and no other starts a step sooner or is ready sooner.
   claim every other: Car {
     if is_way_for(car, other, plan) { result is some(booked) and is_no_later(booked, other) }
   }
@@ -41,7 +40,6 @@ pub fn soonest(car: Car, plan: Plan) -> Car? {
         and hard <= way.reassembly.start
     }
   } by {
-    work.ends_in_order(paint, way.paint)
     work.starts_in_order(way.reassembly, cars.cure_after(paint, car.drying).to)
   }
 

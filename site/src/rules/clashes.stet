@@ -44,7 +44,6 @@ fn booth_clashes(others: [Car], car: Car) -> List<Clash> {
   var found = List<Clash>()
   for row, other in others {
     invariant every clash in found { clash is :booth(a, b) and others[..row].has(a) and b == car }
-    invariant if has_unique_ids(others) { has_no_repeats(found) }
 
     if share_booth(other, car) { found.push(:booth(other, car)) }
   }

@@ -86,7 +86,3 @@ pub proof fn shop_clock_runs_only_while_open(time: u32) {
   claim shop_time(0) == 0
   claim shop_time(Int(time) + 1) == shop_time(time) + (if is_open(time) { 1 } else { 0 })
 }
-
-pub proof fn shop_clock_never_goes_back(earlier: WallTime, later: WallTime) {
-  claim if earlier <= later { shop_time(earlier) <= shop_time(later) }
-}

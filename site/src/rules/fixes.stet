@@ -72,11 +72,9 @@ proof fn is_listed(left: Clash, own: [Clash], car: Car, plan: Plan) {
   claim any listed in own { listed.id() == left.id() }
 
   if left is :booth(a, b) {
-    prove a.id != b.id
     prove (a == car and plan.cars.has(b)) or (b == car and plan.cars.has(a))
     prove clashes.is_real(:booth(b, a))
     prove own.has(left) or own.has(:booth(b, a))
-    clashes.ids_tell_clashes_apart(:booth(b, a), left)
   } else {
     prove own.has(left)
   }

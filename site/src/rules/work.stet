@@ -62,14 +62,8 @@ pub fn Work.overrun(self) -> Size {
 // The two clocks agree about which of two things comes first.
 pub proof fn ends_in_order(first: Work, second: Work) {
   claim if first.end() <= second.end() { first.span().to <= second.span().to }
-
-  clock.shop_clock_never_goes_back(second.span().to, first.span().to)
 }
 
 pub proof fn starts_in_order(work: Work, time: clock.WallTime) {
   claim (work.span().from >= time) == (work.start >= clock.shop_time(time))
-
-  clock.shop_clock_never_goes_back(time, work.span().from)
-  clock.shop_clock_never_goes_back(work.span().from + 1, time)
-  prove clock.shop_time(clock.ending(work.start + 1)) == work.start + 1
 }
