@@ -1,4 +1,5 @@
 import test_tabs { css, open_tab, role }
+import ./screen
 
 with test_tabs
 
@@ -36,6 +37,17 @@ test "the calls follow the plan, and can be copied" {
   expect (tab.copied() else "").lines()[1..3] == [
     "Mr Brandt (Golf · Rear quarter panel): Warn of a delay, and clear clashes 1 and 5 before you give a time.",
     "Mrs Lindqvist (Outback · Tailgate): It can be picked up from Wed 13:00.",
+  ]
+}
+
+test "the calls follow a drag before it's dropped, as the clashes' numbers do" {
+  tab = open_tab("/")
+  screen.press_at(tab, "Golf", "Tue 09:00")
+  screen.point_to(tab, "Tue 16:00")
+  expect tab.texts(css("{rows} > :last-child"))[1..4] == [
+    "It can be picked up from Wed 12:00.",
+    "It can be picked up from Wed 13:00.",
+    "Clear clash 1 before you confirm.",
   ]
 }
 

@@ -103,8 +103,13 @@ test "a saved plan that breaks a rule isn't used, and the page says so" {
   tab = open_tab("/")
   tab.press_in("Golf paint", "right")
   saved = tab.stored(:local, "plan") else panic("nothing was saved")
-  (good, bad) =
-    each((`"start":0`, `"start":200`), (`"id":2`, `"id":1`), (`"to_move":8`, `"to_move":99`))
+  (good, bad) = each(
+    (`"start":0`, `"start":200`),
+    (`"id":2`, `"id":1`),
+    (`"to_move":8`, `"to_move":99`),
+    (`"promise":152`, `"promise":536`),  // From Tuesday at 14:00 to Saturday.
+    (`"start":172`, `"start":359`),      // The last reassembly would end after next week.
+  )
   tab.store(:local, "plan", saved.replace(good, bad))
   tab.reload()
   expect screen.news(tab) == "The saved plan couldn’t be read, so this is the sample week."
@@ -142,4 +147,12 @@ test "every car can be removed, one to a double click, and a reset can be undone
   expect when(tab, "Golf paint") == "Tue 08:00–10:00" and tab.is_disabled("Reset")
   tab.click("Undo")
   expect tab.is_visible("No cars are booked in. Add one, or reset to the sample week.")
+}
+
+test "removing a car leaves another of the same make" {
+  tab = open_tab("/")
+  tab.type("Vehicle", "Civic")
+  tab.press("tab")
+  tab.click("Remove the Civic")
+  expect when(tab, "Civic paint") == "Mon 14:30–17:00" and screen.figures(tab)[1] == "4 of 5"
 }

@@ -26,3 +26,8 @@ test "the car that's in the booth first is named first, whatever its row" {
   expect explanation(:booth(mini, golf()))
     == "The Golf and the Mini both need the booth Tue 09:00–12:00, because the Golf’s spraying isn’t finished."
 }
+
+test "primer past closing is explained by its own times, and not by the paint's" {
+  expect explanation(:past_closing(moved(golf(), :primer, "Mon 15:30"), :primer))
+    == "Spraying the Golf’s primer from Mon 15:30 would run 30 min past closing, and a coat can’t be left half done."
+}

@@ -71,6 +71,12 @@ test "a drying time that makes no sense is turned down" {
   expect tab.value("The full cure, in hours") == "12" and tab.is_disabled("Undo")
 }
 
+test "a step can't take no time, or more than a week" {
+  tab = open_tab("/")
+  enter(tab, "Primer length, in hours", each("0", "45.25"))
+  expect tab.is_visible("Primer length has to be from 15 min to 45 h.") and tab.is_disabled("Undo")
+}
+
 test "an earlier promise is missed" {
   tab = open_tab("/")
   tab.type("Pickup time", "11:45")

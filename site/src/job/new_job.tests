@@ -38,3 +38,15 @@ test "a form that's given up adds nothing" {
   if each(true, false) { tab.press("escape") } else { tab.click("Cancel") }
   expect tab.count(css("dialog")) == 0 and tab.is_disabled("Undo")
 }
+
+test "a new car needs a customer, and has the names that were typed" {
+  tab = fill_in(" Mini ")
+  customer = css("dialog form > label:nth-of-type(2) input")
+  tab.type(customer, "  ")
+  expect tab.is_disabled("Book it in")
+  tab.type(customer, " Ms Ito ")
+  tab.type("Damage (optional)", " Roof ")
+  tab.click("Book it in")
+  expect ["Vehicle", "Customer", "Damage"].map(field => tab.value(field))
+    == ["Mini", "Ms Ito", "Roof"]
+}

@@ -34,6 +34,7 @@ test "primer and paint are flagged past closing, but a repair can be left overni
   expect find([painted]) == [:past_closing(painted, :paint)]
   primed = moved(golf(), :primer, "Mon 15:15")
   expect find([primed]) == [:past_closing(primed, :primer)]
+  expect find([primed])[0].span() == span("Mon 15:15", "Tue 08:15")
   expect find([moved(golf(), :repair, "Mon 15:00")]).is_empty()
 }
 
