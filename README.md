@@ -14,30 +14,45 @@ It's written in Stet, whose pages are experimental. It has only been tried in Ch
 - **Drag a step** along its row, and Escape gives the drag up. A finger rests on the step first. The left and right arrows move it by 15 minutes, or an hour with Shift. Dragging a cure moves its paint.
 - **Clashes** are outlined and numbered. Each has a sentence below the board, and a fix to click if one is found.
 - **The job card** has the chosen car's times, its two drying times and its promise.
-- **Morning calls** says what to tell each customer, and holds a time back while a clash puts it in doubt.
+- **Morning calls** says what to tell each customer, and holds a time back while a clash puts it in doubt. Its Ready column still shows the manager the planned time.
 - **Add car** finds the first gap in the booth, and says when the car would be ready before you book it.
-- **Undo** (Ctrl+Z or ⌘Z) takes back any change, until the page is reloaded or another tab changes the plan.
+- **Undo** (Ctrl+Z or ⌘Z) takes back any of the last 1,000 changes, until the page is reloaded or another tab changes the plan. Holding an arrow key makes one change, to one step.
 
 ## Its rules
 
+### Proved
+
 The rules are in site/src/rules, which has no vars or views. These are proved there, for calls that return:
 
-- **Hands-on work stops at closing.** Every part of a step is in open hours, and the parts add up to its length.
+- **Hands-on work stops at closing.** A step's parts are in open hours, between its start and its end, and add up to its length with no overlap.
 - **Curing carries on.** It starts with the last coat and takes its full time by the wall clock.
 - **A car holds the booth until it's dry enough to move.** Two cars are flagged exactly when there's a time at which both are between their first coat and being movable.
-- **Spraying that would run past closing is always flagged,** and so are reassembly on soft paint and a missed promise. None of those is flagged falsely. That each clash is listed once, and no car is paired with itself, is only tested.
-- **A move pushes only that car's later steps.** They keep their lengths, and go no further than just clear of the step before. Earlier steps and other cars don't change. Putting paint off never leaves the reassembly on soft paint.
+- **Spraying that would run past closing is always flagged,** and so are reassembly on soft paint and a missed promise. Nothing is flagged falsely or twice, and no car is paired with itself. How far past closing a coat would run is only tested.
+- **A move pushes only that car's later steps.** They keep their lengths, and go no further than just clear of the step before. Earlier steps and other cars don't change. Putting paint off never leaves the reassembly on soft paint. That a reassembly on soft paint stays put when the paint does is only tested.
+- **A move or a new length is refused only if it can't fit** before the end of next week, with the cure of any paint that it puts off. A step that's dragged too far stops at the last time that fits.
 - **A ready time is safe to give out.** By then the work is done, the paint is hard, and the shop is open or just closing. No open time is added beyond that.
-- **Closing up a car's steps** leaves it with a free booth, no spraying past closing and no soft paint, and a new car is promised no sooner than it's ready. That a slot is found at all, and that it's the first, is only tested.
+- **A morning call gives out a time exactly when the shop can do that car's steps:** neither primer nor paint runs past closing, it has the booth to itself, and its paint is hard before reassembly. That time is its ready time. Otherwise the call has the numbers of just the clashes that are in the way. It's marked late exactly when the promise is missed.
+- **Closing up a car's steps** keeps its repair and its lengths, and leaves it with a free booth, no spraying past closing and no soft paint. If there's any such arrangement, the soonest is found. That may still miss the promise.
+- **A new car is the job that was asked for,** with its names, arrival day, lengths and drying times. It adds no clash, is ready as soon as it can be, and is promised for closing time that day. It's turned away only if there's no room. The hours for each size and finish are only tested.
+- **A suggested fix clears its clash and adds no other.** It changes one of that clash's cars, keeps its lengths and drying times, and keeps its promise unless it offers a new one. It may lengthen a clash that's already there. That a fix is found at all, and which is picked, is only tested.
 
-A car's steps are always in order, and no two cars share an id. Both are checked whenever a plan is made or loaded.
+Moving, resizing, finding clashes, making the calls, closing up and booking in are also proved not to panic, unless the cars' ids run out.
 
-These are only tested:
+Each proof stops at its rule's answer. That the page asks about the right car, and shows or saves that answer, is only tested.
 
-- **Undo puts back every step that a move pushed,** as one change.
-- A suggested fix clears its clash and adds no other. It may lengthen one that's already there.
-- The sentences, the totals, the morning calls, and where everything is drawn.
-- Dragging, the keys, the forms, saving, and two tabs at once.
+### Checked by the compiler
+
+**Every change to the plan goes through the one function that records a step to undo,** apart from Undo, Redo and a held key's repeats. Those claims are in site/src/app.stet, and cover any handler that's added later. That the function records the right plan is only tested.
+
+### Checked as it runs
+
+A car's steps are in order and end by next Friday's closing, its paint can be moved no later than it's hard, its promise is for a time when the shop is open or just closing, and no two cars share an id. These are checked whenever a plan is made or loaded, and a saved plan that breaks one isn't used.
+
+### Only tested
+
+- **Undo puts back every step that a move pushed,** as one change. Each kind of change is undone, and mixed runs of changes, undos and redos are compared with a plain list of plans. Drags are tested by themselves, and not in those runs.
+- The sentences, including those of the morning calls, the totals, and where everything is drawn.
+- Dragging, the keys, the forms, clicking a fix, saving, and two tabs at once.
 
 The clashes, waits and ready times are also compared with a slow model that lives through the week a quarter hour at a time.
 

@@ -18,6 +18,8 @@ pub fn soonest(car: Car, plan: Plan) -> Car? {
     if is_way_for(car, other, plan) { result is some(booked) and is_no_later(booked, other) }
   }
 
+  // The proof goes a step at a time: no other way is ahead of this one so far, so its next step is
+  // among the slots that are tried.
   prove every way: Car {
     if is_way_for(car, way, plan) {
       is_booth_free(plan, car.id, cars.booth_for(way.paint, car.drying))
