@@ -117,3 +117,14 @@ test "a pickup can be promised for closing time" {
   tab.type("Pickup day", "next Fri")
   expect screen.news(tab) == "The Golf is now promised for next Fri 17:00. Let Mr Brandt know."
 }
+
+test "the keyboard can open the card of a car that isn't in the last row" {
+  tab = open_tab("/")
+  tab.press_in("Open the Outback’s job card", "enter")
+  for _ in 0..40 {
+    if not tab.is_focused("Vehicle") { tab.press("tab") }
+  }
+
+  expect tab.is_focused("Vehicle")
+  expect tab.value("Vehicle") == "Outback"
+}
