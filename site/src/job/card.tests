@@ -1,4 +1,5 @@
 import test_tabs { BrowserTab, css, open_tab }
+import ../sample
 import ../screen { steps_of, when }
 
 with test_tabs
@@ -127,4 +128,24 @@ test "the keyboard can open the card of a car that isn't in the last row" {
 
   expect tab.is_focused("Vehicle")
   expect tab.value("Vehicle") == "Outback"
+}
+
+// Some browsers and screen readers click a button without giving it the focus.
+type Opening = by_key | by_click | without_focus
+
+test "however a car's card is opened, it's that car's, and Tab goes straight into it" {
+  tab = open_tab("/")
+  opening = each(Opening.all)
+  for car in sample.week.cars {
+    button = "Open the {car.vehicle}’s job card"
+    match opening {
+      :by_key => tab.press_in(button, "enter")
+      :by_click => tab.click(button)
+      :without_focus => tab.fire_event(button, "click")
+    }
+
+    tab.press("tab")
+    expect tab.value("Vehicle") == car.vehicle
+    expect tab.is_focused("Close up steps")
+  }
 }
