@@ -8,6 +8,13 @@ import ./outline { Outline }
 import ./placed { Placed }
 
 pub view CarRow(car: Car) {
+  // The focus goes too, since tabbing down to the card would choose each row on the way.
+  fn open_card() {
+    planner.choose(car.id)
+    Window.focus("job-card")
+    Window.scroll_into_view("job-card")
+  }
+
   <div
     class="board-row car"
     class.chosen={planner.chosen?.id == car.id}
@@ -18,7 +25,7 @@ pub view CarRow(car: Car) {
     <button
       class="plain row-head"
       aria-label="Open the {car.vehicle}’s job card"
-      on.click={Window.scroll_into_view("job-card")}
+      on.click={open_card()}
     >
       <span><b>{car.vehicle}</b><span class="muted wide-only">" {car.customer}"</span></span>
       <span class="ready" class.wrong={car.is_late()}>"Ready {words.moment(car.ready())}"</span>

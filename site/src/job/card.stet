@@ -9,7 +9,7 @@ import ../words
 import ./inputs { HoursField, NameField, TimeField }
 
 pub view JobCard(car: Car) {
-  <section id="job-card" class="panel screen-only" aria-labelledby="job-title">
+  <section id="job-card" class="panel screen-only" tabindex="-1" aria-labelledby="job-title">
     <header>
       <h2 id="job-title">"Job card: {car.vehicle}"</h2>
       <button
