@@ -34,3 +34,14 @@ test "a promise that can still be kept is fixed by closing up the car's steps" {
   expect screen.steps_of(tab, "Golf")
     == ["Mon 08:00–14:00", "Mon 14:00–16:00", "Tue 14:00–16:00", "Wed 08:00–12:00"]
 }
+
+test "a new promise isn't offered while the morning call holds that time back" {
+  tab = open_tab("/")
+  tab.click("F-150 paint")
+  tab.type("Pickup day", "Thu")
+  expect tab.has_text(css("#calls"), "Warn of a delay, and clear clash 2 before you give a time.")
+  expect tab.texts(css(".remedy"))[2]
+    == "Clear the car’s other clashes before you promise a new time."
+  tab.click(css(".clash:nth-child(2) button"))
+  expect tab.texts(css(".remedy"))[1] == "Promise the F-150 for Fri 09:00 instead"
+}
