@@ -20,6 +20,11 @@ pub fn suggest(plan: Plan, clash: Clash) -> Fix? {
     }
   }
 
+  // A customer who has been let down is only offered a time that the shop can keep.
+  claim if result is some(fix) and (clash is :late(_) or fix.remedy == :new_promise) {
+    clashes.is_workable(fix.car, plan.cars) and fix.car.ready() <= fix.car.promise
+  }
+
   allowed = other_ids(plan, clash)
   candidates(plan, clash).first_where(fix => has_only(allowed, fix.car, plan))
 }
