@@ -35,6 +35,7 @@ The rules are in site/src/rules, which has no vars or views. These are proved th
 - **Closing up a car's steps** keeps its repair and its lengths, and leaves it with a free booth, no spraying past closing and no soft paint. If there's any such arrangement, the soonest is found. That may still miss the promise.
 - **A new car is the job that was asked for,** with its names, arrival day, lengths and drying times. It adds no clash, is ready as soon as it can be, and is promised for closing time that day. It's turned away only if there's no room. The hours for each size and finish are only tested.
 - **A suggested fix clears its clash and adds no other.** It changes one of that clash's cars, keeps its lengths and drying times, and keeps its promise unless it offers a new one. It may lengthen a clash that's already there. That a fix is found at all, and which is picked, is only tested.
+- **A fix for a missed promise gives a time that the shop can keep.** No new promise is offered while the morning call would hold that time back.
 
 Moving, resizing, finding clashes, making the calls, closing up and booking in are also proved not to panic, unless the cars' ids run out.
 

@@ -33,6 +33,8 @@ view Suggestion(clash: Clash) {
 
   if @suggested is some(fix) {
     <button class="link" on.click={planner.apply(fix)}>{words.offer(fix)}</button>
+  } else if clash is :late(car) and clashes.is_in_doubt(car, planner.settled.cars) {
+    <span class="muted">"Clear the car’s other clashes before you promise a new time."</span>
   } else {
     <span class="muted">"No quick fix was found that doesn’t cause another clash."</span>
   }

@@ -35,6 +35,14 @@ pub fn of_car(car: Car, cars: [Car]) -> List<Clash> {
   booth_clashes(cars.filter(other => other.id != car.id), car) + own_clashes(car)
 }
 
+// Whether a car has a clash that could change its ready time, which a missed promise can't.
+pub fn is_in_doubt(car: Car, cars: [Car]) -> Bool {
+  claim result == not is_workable(car, cars)
+
+  own_clashes(car).any(clash => clash is not :late(_))
+    or cars.any(other => other.id != car.id and share_booth(other, car))
+}
+
 fn booth_clashes(others: [Car], car: Car) -> List<Clash> {
   claim every clash in result { is_real(clash) }
   claim has_booth_clashes(result, others, car)

@@ -12,17 +12,13 @@ pub data Fix { remedy: Remedy, car: Car }
 
 pub fn suggest(plan: Plan, clash: Clash) -> Fix? {
   claim if result is some(fix) { is_fair(fix, clash) }
+  claim if result is some(fix) { can_be_kept(fix, clash, plan) }
 
   // Whatever is wrong afterward is some other clash, which was there before.
   claim if result is some(fix) {
     every left: Clash {
       if occurs(left, plan.with_car(fix.car).cars) { is_another(left, clash, plan) }
     }
-  }
-
-  // A customer who has been let down is only offered a time that the shop can keep.
-  claim if result is some(fix) and (clash is :late(_) or fix.remedy == :new_promise) {
-    clashes.is_workable(fix.car, plan.cars) and fix.car.ready() <= fix.car.promise
   }
 
   allowed = other_ids(plan, clash)
@@ -100,27 +96,39 @@ spec fn cuts_no_corner(fix: Fix, car: Car) -> Bool {
     and every step: Step { fix.car.work(step).length == car.work(step).length }
 }
 
+// A customer who has been let down is only offered a time that the shop can keep.
+spec fn can_be_kept(fix: Fix, clash: Clash, plan: Plan) -> Bool {
+  (clash is not :late(_) and fix.remedy != :new_promise)
+    or (clashes.is_workable(fix.car, plan.cars) and fix.car.ready() <= fix.car.promise)
+}
+
 // The changes to try, with the best first. Asking the customer to wait is the last resort.
 fn candidates(plan: Plan, clash: Clash) -> List<Fix> {
   claim every fix in result { is_fair(fix, clash) }
+  claim every fix in result { can_be_kept(fix, clash, plan) }
 
   match clash {
     :booth(a, b) => moves([a, b], :paint)
     :past_closing(car, step) => moves([car], step)
     :soft_paint(car) => moves([car], :reassembly)
-    :late(car) => [close_up(car, plan), new_promise(car)].filter_map(fix => fix)
+    :late(car) => [close_up(car, plan), new_promise(car, plan)].filter_map(fix => fix)
   }
 }
 
 // Every move of a step. The best delays its car least, then waits least, and then goes least far.
 fn moves(movable: [Car], step: Step) -> List<Fix> {
+  claim every fix in result { fix.remedy == :move(step) }
   claim every fix in result {
     any car in movable { cuts_no_corner(fix, car) }
   }
 
   var costed = List<((Int, Int, Int), Fix)>()
   for car in movable {
+    invariant every entry in costed { entry.1.remedy == :move(step) }
+
     for start in car.earliest(step)..clock.horizon {
+      invariant every entry in costed { entry.1.remedy == :move(step) }
+
       moved = car.with_start(step, start) else break
       distance = (start - car.work(step).start).abs()
       cost = (moved.ready() - car.ready(), moved.wait() - car.wait(), distance)
@@ -132,9 +140,12 @@ fn moves(movable: [Car], step: Step) -> List<Fix> {
 }
 
 fn close_up(car: Car, plan: Plan) -> Fix? {
-  Fix { remedy: :close_up, car: try booking.soonest(car, plan) }
+  booked = try booking.soonest(car, plan)
+  if booked.is_late() { return none }
+  Fix { remedy: :close_up, car: booked }
 }
 
-fn new_promise(car: Car) -> Fix? {
+fn new_promise(car: Car, plan: Plan) -> Fix? {
+  if clashes.is_in_doubt(car, plan.cars) { return none }
   Fix { remedy: :new_promise, car: Car { ..car, promise: try cars.Pickup.of(car.ready()) } }
 }
