@@ -45,3 +45,12 @@ test "a new promise isn't offered while the morning call holds that time back" {
   tab.click(css(".clash:nth-child(2) button"))
   expect tab.texts(css(".remedy"))[1] == "Promise the F-150 for Fri 09:00 instead"
 }
+
+test "a fix that makes a late car later says so" {
+  tab = open_tab("/")
+  tab.click("Civic repair")
+  tab.type("Repair day", "Tue")
+  tab.type("Repair time", "13:00")
+  expect tab.texts(css(".ready"))[0] == "Ready Thu 12:00"
+  expect tab.is_visible("Move the Civic’s paint to Fri 14:30, to be ready next Mon 12:00")
+}
