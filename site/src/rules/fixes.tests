@@ -1,12 +1,18 @@
 import ../sample
+import ../words
 import ./helpers { at, golf, moved }
 
 type Row = Int where 0 <= it < 6
 type ThisWeek = Int where 0 <= it < 180
 
-test "a fix clears its clash and causes no other" (changes: [(Row, Step, ThisWeek); 4]) {
+fn rearranged(changes: [(Row, Step, ThisWeek)]) -> Plan {
   var plan = sample.week
   for (row, step, start) in changes { plan.update(plan.cars[row].with_start_near(step, start)) }
+  plan
+}
+
+test "a fix clears its clash and causes no other" (changes: [(Row, Step, ThisWeek); 4]) {
+  plan = rearranged(changes)
   before = clashes.find(plan.cars)
   for clash in before {
     fix = suggest(plan, clash) else continue
@@ -14,6 +20,18 @@ test "a fix clears its clash and causes no other" (changes: [(Row, Step, ThisWee
     for left in clashes.find(plan.with_car(fix.car).cars) {
       expect left.id() != clash.id() and before.any(known => known.id() == left.id())
     }
+  }
+}
+
+test "a fix either keeps the promise that was made, or says when the car will be ready" (
+  changes: [(Row, Step, ThisWeek); 2],
+) {
+  plan = rearranged(changes)
+  for clash in clashes.find(plan.cars) {
+    fix = suggest(plan, clash) else continue
+    before = plan.car(fix.car.id) else panic("no such car")
+    expect fix.car.ready() <= before.promise
+      or words.offer(fix).contains(words.moment(fix.car.ready()))
   }
 }
 
