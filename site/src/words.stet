@@ -57,7 +57,10 @@ pub fn change(before: Car, after: Car, step: Step) -> Text {
 pub fn offer(fix: Fix) -> Text {
   car = fix.car
   match fix.remedy {
-    :move(step) => "Move the {car.vehicle}’s {step.name} to {moment(car.work(step).span().from)}"
+    :move(step) => {
+      move = "Move the {car.vehicle}’s {step.name} to {moment(car.work(step).span().from)}"
+      if car.is_late() { "{move}, to be ready {moment(car.ready())}" } else { move }
+    }
     :close_up => "Close up the {car.vehicle}’s steps, to be ready {moment(car.ready())}"
     :new_promise => "Promise the {car.vehicle} for {moment(car.promise)} instead"
   }
