@@ -149,3 +149,13 @@ test "however a car's card is opened, it's that car's, and Tab goes straight int
     expect tab.is_focused("Close up steps")
   }
 }
+
+test "Ctrl+Z after entering a length puts back the steps that it pushed" {
+  tab = open_tab("/")
+  before = steps_of(tab, "Golf")
+  tab.type("Primer length, in hours", "12")
+  tab.press("enter")
+  tab.press("ctrl+z")
+  tab.press("tab")
+  expect steps_of(tab, "Golf") == before
+}
