@@ -6,6 +6,7 @@ import ./rules/cars { Step }
 import ./rules/plans { Plan }
 import ./sample
 import ./words
+import ./screen
 
 with test_tabs
 
@@ -159,5 +160,24 @@ test "a mixed run of changes, undos and redos agrees with a plain list of plans"
     expect is_showing(tab, plans[current])
     expect tab.is_enabled("Undo") == (current > 0)
     expect tab.is_enabled("Redo") == (current < plans.size - 1)
+  }
+}
+
+test "in each field, the keys undo and redo the plan once what was typed has been entered" {
+  tab = open_tab("/")
+  for field in screen.typed_fields {
+    tab.type(field, "9")
+    tab.press("enter")
+    changed = saved(tab)
+    tab.press("ctrl+z")
+    expect changed != sample.week and is_showing(tab, sample.week)
+    tab.press("ctrl+shift+z")
+    expect is_showing(tab, changed) and tab.value(field) == "9"
+
+    // Until then, they're left to the field.
+    tab.press("1")
+    tab.press("ctrl+z")
+    expect is_showing(tab, changed) and tab.value(field) == "9"
+    tab.click("Undo")
   }
 }

@@ -3,6 +3,19 @@ import test_tabs { BrowserTab, css }
 import ./rules/helpers { at }
 import ./words
 
+// The job card's fields that are typed in. "9" is a new and valid value for each.
+pub const typed_fields = [
+  "Vehicle",
+  "Customer",
+  "Damage",
+  "Repair length, in hours",
+  "Primer length, in hours",
+  "Paint length, in hours",
+  "Drying in the booth, in hours",
+  "The full cure, in hours",
+  "Reassembly length, in hours",
+]
+
 // The time at a place across the window. It's "night" anywhere in the closed hours.
 fn time_under(tab: BrowserTab, x: F64) -> Text {
   names = tab.texts(css(".day b"))
