@@ -1,4 +1,4 @@
-import widgets/shortcuts { Command }
+import widgets/shortcuts
 import widgets/toasts
 import widgets/tooltips
 import ./board/board { Board }
@@ -20,23 +20,17 @@ claim never uses planner.save except [
 claim never uses planner.repeat_nudge except [planner.nudge]
 claim never uses Storage.set except [planner.save]
 
-type Shortcut = undo | redo
-
-const commands = [
-  Command { id: Shortcut.undo, label: "Undo", keys: "mod+z" },
-  Command { id: Shortcut.redo, label: "Redo", keys: "mod+shift+z" },
-  Command { id: Shortcut.redo, label: "Redo", keys: "mod+y" },
-]
-
 view Page() {
-  var listener = shortcuts.Listener()
-
+  // These work in a field too, whose own undo would restore a length but not the steps it pushed.
   fn press(key: KeyEvent) {
     if key.key == "Escape" { planner.put_back() }
-    match @listener.press(key, commands) else return {
-      :undo => planner.go_back()
-      :redo => planner.go_forward()
+    match shortcuts.keys_of(key) else return {
+      "mod+z" => planner.go_back()
+      "mod+shift+z" | "mod+y" => planner.go_forward()
+      else => return
     }
+
+    key.prevent_default()
   }
 
   <main class="page" on.keydown={press(event)}>

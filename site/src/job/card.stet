@@ -9,7 +9,19 @@ import ../words
 import ./inputs { HoursField, NameField, TimeField }
 
 pub view JobCard(car: Car) {
-  <section id="job-card" class="panel screen-only" tabindex="-1" aria-labelledby="job-title">
+  // Whether a field has typing that hasn't been entered. Until it is, Ctrl+Z is left to the field.
+  var is_typing = false
+
+  <section
+    id="job-card"
+    class="panel screen-only"
+    tabindex="-1"
+    aria-labelledby="job-title"
+    on.input={@is_typing = true}
+    on.change={@is_typing = false}
+    on.focusout={@is_typing = false}
+    on.keydown={if @is_typing { event.stop_propagation() }}
+  >
     <header>
       <h2 id="job-title">"Job card: {car.vehicle}"</h2>
       <button
