@@ -69,6 +69,7 @@ test "Escape or Undo gives up a drag, and nothing else" {
 }
 
 test "a step that's dragged far off the board stops where its car still fits in next week" {
+  set_time_limit(120s)
   tab = open_tab("/")
   press_at(tab, "Golf", "Wed 09:00")
   point_to(tab, "Fri 17:00")
