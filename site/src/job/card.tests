@@ -1,4 +1,4 @@
-import test_tabs { BrowserTab, css, open_tab }
+import test_tabs { BrowserTab, css, open_tab, wait }
 import ../sample
 import ../screen { steps_of, when }
 
@@ -158,4 +158,20 @@ test "Ctrl+Z after entering a length puts back the steps that it pushed" {
   tab.press("ctrl+z")
   tab.press("tab")
   expect steps_of(tab, "Golf") == before
+}
+
+fn drag_by_finger(tab: BrowserTab, vehicle: Str, from: Str, to: Str) {
+  row = css(".car[aria-label='{vehicle}']")
+  tab.finger_down(row, screen.x_of(tab, from), 30.0)
+  wait(600ms)
+  tab.finger_move(row, screen.x_of(tab, to), 30.0)
+  tab.finger_up()
+}
+
+test "a drying time that's typed isn't lost when a finger drags another car" {
+  tab = open_tab("/")
+  tab.type("The full cure, in hours", "24")
+  drag_by_finger(tab, "F-150", "Wed 11:00", "Wed 13:00")
+  expect when(tab, "F-150 paint") == "Wed 12:00–15:00"
+  expect tab.is_visible("Golf cure, Tue 10:00 – Wed 10:00")
 }

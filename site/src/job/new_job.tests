@@ -50,3 +50,12 @@ test "a new car needs a customer, and has the names that were typed" {
   expect ["Vehicle", "Customer", "Damage"].map(field => tab.value(field))
     == ["Mini", "Ms Ito", "Roof"]
 }
+
+test "the browser asks before a reload loses a form that has been begun" {
+  tab = fill_in("Mini")
+  tab.reload()
+  expect tab.browser_messages() == ["Leave site?"]
+  tab.click("Add car")
+  tab.reload()
+  expect tab.browser_messages() == ["Leave site?"]
+}
