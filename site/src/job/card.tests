@@ -175,3 +175,27 @@ test "a drying time that's typed isn't lost when a finger drags another car" {
   expect when(tab, "F-150 paint") == "Wed 12:00–15:00"
   expect tab.is_visible("Golf cure, Tue 10:00 – Wed 10:00")
 }
+
+type WayOut = tab_key | click_other_car | drag_other_car | drag_same_car | reload
+
+test "however a field is left, what was typed is saved, or the browser asks first" {
+  set_time_limit(120s)
+  tab = open_tab("/")
+  way = each(WayOut.all)
+  for field in screen.typed_fields {
+    tab.type(field, "9")
+    match way {
+      :tab_key => tab.press("tab")
+      :click_other_car => tab.click("Civic paint")
+      :drag_other_car => drag_by_finger(tab, "Civic", "Mon 09:00", "Mon 09:15")
+      :drag_same_car => drag_by_finger(tab, "Golf", "Mon 09:00", "Mon 09:15")
+      :reload => {}
+    }
+
+    asked = tab.browser_messages().size
+    tab.reload()
+    expect (tab.browser_messages().size > asked) == (way == :reload)
+    expect (tab.value(field) == "9") == (way != :reload)
+    tab.store(:local, "plan", none)
+  }
+}
