@@ -5,6 +5,7 @@ import ./rules/clock { Span, WallTime, hour, whole_day }
 import ./rules/fixes { Fix }
 
 pub const no_room = "That job can’t be fitted in without a clash before the end of next week."
+pub const unsaved = "Leave without saving what you’ve typed?"
 
 const day_names = ["Mon", "Tue", "Wed", "Thu", "Fri", "Sat", "Sun"]
 

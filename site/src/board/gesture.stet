@@ -22,6 +22,9 @@ live drag = dragging.drag<Grip>(
 pub live is_dragging = @drag.is_lifted
 
 pub fn grab(car: Car, step: Step, press: PointerEvent) {
+  // A finger doesn't take the focus from a field, whose typing would then go with its job card.
+  if document.active_element is some(focused) { focused.blur() }
+
   left_edge = scale.position(car.work(step).span().from)
   @drag.begin(
     Grip { id: car.id, step, offset: position_of(press.client_x) - left_edge },

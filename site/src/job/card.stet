@@ -1,5 +1,6 @@
 // The job card, where everything about the chosen car can be changed.
 import icons { Icon }
+import router
 import ../planner
 import ../rules/cars { Car, Drying, Step }
 import ../rules/clock
@@ -11,6 +12,12 @@ import ./inputs { HoursField, NameField, TimeField }
 pub view JobCard(car: Car) {
   // Whether a field has typing that hasn't been entered. Until it is, Ctrl+Z is left to the field.
   var is_typing = false
+
+  task guard_typing {
+    run while @is_typing
+
+    await router.ask_before_leaving(words.unsaved)
+  }
 
   <section
     id="job-card"

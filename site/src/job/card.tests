@@ -1,4 +1,4 @@
-import test_tabs { BrowserTab, css, open_tab, wait }
+import test_tabs { BrowserTab, css, open_tab, role, wait }
 import ../sample
 import ../screen { steps_of, when }
 
@@ -160,8 +160,8 @@ test "Ctrl+Z after entering a length puts back the steps that it pushed" {
   expect steps_of(tab, "Golf") == before
 }
 
-fn drag_by_finger(tab: BrowserTab, vehicle: Str, from: Str, to: Str) {
-  row = css(".car[aria-label='{vehicle}']")
+fn drag_by_finger(tab: BrowserTab, id: Int, from: Str, to: Str) {
+  row = css(".car:has(#step-{id}-paint)")
   tab.finger_down(row, screen.x_of(tab, from), 30.0)
   wait(600ms)
   tab.finger_move(row, screen.x_of(tab, to), 30.0)
@@ -171,9 +171,9 @@ fn drag_by_finger(tab: BrowserTab, vehicle: Str, from: Str, to: Str) {
 test "a drying time that's typed isn't lost when a finger drags another car" {
   tab = open_tab("/")
   tab.type("The full cure, in hours", "24")
-  drag_by_finger(tab, "F-150", "Wed 11:00", "Wed 13:00")
+  drag_by_finger(tab, 4, "Wed 11:00", "Wed 13:00")
   expect when(tab, "F-150 paint") == "Wed 12:00–15:00"
-  expect tab.is_visible("Golf cure, Tue 10:00 – Wed 10:00")
+  expect tab.is_visible(role(:img, "Golf cure, Tue 10:00 – Wed 10:00"))
 }
 
 type WayOut = tab_key | click_other_car | drag_other_car | drag_same_car | reload
@@ -187,8 +187,8 @@ test "however a field is left, what was typed is saved, or the browser asks firs
     match way {
       :tab_key => tab.press("tab")
       :click_other_car => tab.click("Civic paint")
-      :drag_other_car => drag_by_finger(tab, "Civic", "Mon 09:00", "Mon 09:15")
-      :drag_same_car => drag_by_finger(tab, "Golf", "Mon 09:00", "Mon 09:15")
+      :drag_other_car => drag_by_finger(tab, 1, "Mon 09:00", "Mon 09:15")
+      :drag_same_car => drag_by_finger(tab, sample.golf.id, "Mon 09:00", "Mon 09:15")
       :reload => {}
     }
 

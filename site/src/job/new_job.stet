@@ -1,4 +1,5 @@
 // The form for booking in a car, which says when it would be ready as it's filled in.
+import router
 import unicode
 import widgets/dialog
 import ../planner
@@ -13,6 +14,12 @@ pub view NewJob(on.close) {
   live offer = intake.book(@request, planner.settled).map(car => trimmed(car))
   live is_complete =
     @offer is some(car) and not car.vehicle.is_empty() and not car.customer.is_empty()
+
+  task guard_typing {
+    run while @request != Request {}
+
+    await router.ask_before_leaving(words.unsaved)
+  }
 
   fn submit() {
     planner.add(@offer else return)
