@@ -1,4 +1,6 @@
-import test_tabs { BrowserTab, css, open_tab }
+import json
+import test_tabs { BrowserTab, css, open_tab, wait }
+import ../sample
 import ../screen { steps_of }
 
 with test_tabs
@@ -58,4 +60,15 @@ test "the browser asks before a reload loses a form that has been begun" {
   tab.click("Add car")
   tab.reload()
   expect tab.browser_messages() == ["Leave site?"]
+}
+
+test "a form stays open if another tab's save got in first, and can then be booked in" {
+  tab = fill_in("Mini")
+  tab.store(:local, "plan", json.encode(sample.week).replace("Civic", "Polo"), is_heard: false)
+  tab.click("Book it in")
+  expect tab.count(css("dialog")) == 1
+  wait(1s)
+  tab.click("Book it in")
+  expect tab.count(css("dialog")) == 0
+  expect tab.is_visible("Mini paint") and tab.is_visible("Polo paint")
 }
