@@ -2,7 +2,7 @@
 import json
 import random
 import test_tabs { BrowserTab, css, open_tab, wait }
-import ./rules/cars { Step }
+import ./rules/cars { Car, Step }
 import ./rules/plans { Plan }
 import ./sample
 import ./words
@@ -179,5 +179,19 @@ test "in each field, the keys undo and redo the plan once what was typed has bee
     tab.press("ctrl+z")
     expect is_showing(tab, changed) and tab.value(field) == "9"
     tab.click("Undo")
+  }
+}
+
+test "a tab that wakes shows the save that it missed, and its next change isn't lost" {
+  set_time_limit(120s)
+  tab = open_tab("/")
+  for change in Change.all {
+    missed = sample.week.with_car(Car { ..sample.golf, damage: change.name })
+    tab.hide()
+    tab.store(:local, "plan", json.encode(missed), is_heard: false)
+    tab.show()
+    expect tab.has_text(css("#calls"), "Golf · {change.name}")
+    make(tab, change, :primer)
+    retrace(tab, [missed, saved(tab)])
   }
 }
