@@ -60,7 +60,15 @@ fn forget_history() {
   @last_report = "The plan was changed in another tab."
 }
 
-// A tab that has been asleep may not have heard another one save, and mustn't write over that.
+// A tab that has been asleep may not have heard another one save.
+task catch_up_on_waking {
+  loop {
+    await Window.wait_for(["visibilitychange", "pageshow"])
+    @store.read_again()
+  }
+}
+
+// A save that still hasn't been heard of mustn't be written over.
 fn missed_a_save() -> Bool {
   seen = copy @settled
   @store.read_again()
@@ -98,7 +106,8 @@ pub fn choose(id: Int) { @chosen_id = id }
 
 pub fn update(changed: Car, report: Str) { commit(@settled.with_car(changed), report) }
 
-pub fn add(take car: Car) {
+// Returns false if another tab had changed the plan, so that the car's times may not be free.
+pub fn add(take car: Car) -> Bool {
   choose(car.id)
   commit(
     @settled.with_new(car),

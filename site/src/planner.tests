@@ -134,6 +134,16 @@ test "planning goes on when the browser can't save" {
   expect when(tab, "Golf paint") == "Tue 08:30–10:30"
 }
 
+test "a tab that has missed nothing wakes with its plan and its undo, even if it couldn't save" {
+  tab = open_tab("/")
+  tab.press_in("Golf paint", "right")
+  tab.set_storage_full(each(false, true))
+  tab.type("Paint day", "Fri")
+  tab.hide()
+  tab.show()
+  expect when(tab, "Golf paint") == "Fri 08:15–10:15" and tab.is_enabled("Undo")
+}
+
 test "every car can be removed, one to a double click, and a reset can be undone" {
   tab = open_tab("/")
   tab.double_click("Remove the Golf")

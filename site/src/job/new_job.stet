@@ -2,6 +2,7 @@
 import router
 import unicode
 import widgets/dialog
+import widgets/toasts
 import ../planner
 import ../rules/cars { Car }
 import ../rules/clock
@@ -22,8 +23,8 @@ pub view NewJob(on.close) {
   }
 
   fn submit() {
-    planner.add(@offer else return)
-    on.close()
+    if planner.add(@offer else return) { return on.close() }
+    toasts.show("The plan was changed in another tab. Check the times, and book it in again.")
   }
 
   // A click outside does nothing, so that it can't lose a form that's half filled in.
