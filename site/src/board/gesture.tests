@@ -125,3 +125,12 @@ test "a step's tooltip stays away while it's dragged" {
   wait(1s)
   expect not tab.is_visible(role(:tooltip))
 }
+
+test "paint that's held at the end of Friday stays there" {
+  tab = open_tab("/")
+  press_at(tab, "Golf", "Tue 09:00")
+  point_to(tab, "Fri 16:00")
+  wait(1s)
+  tab.pointer_up()
+  expect when(tab, "Golf paint") == "Fri 15:00–17:00"
+}
