@@ -134,3 +134,16 @@ test "paint that's held at the end of Friday stays there" {
   tab.pointer_up()
   expect when(tab, "Golf paint") == "Fri 15:00–17:00"
 }
+
+test "while the whole week shows, a step that's held just before any closing time stays there" {
+  set_time_limit(120s)
+  tab = open_tab("/")
+  tab.resize(each(1152, 1280, 1920), 800)
+  tab.set_frame_rate(10)
+  press_at(tab, "Civic", "Mon 16:45")
+  for day in ["Tue", "Wed", "Thu", "Fri", "Mon"] {
+    point_to(tab, "{day} 16:45")
+    wait(1s)
+    expect when(tab, "Civic paint") == "{day} 14:30–17:00"
+  }
+}
