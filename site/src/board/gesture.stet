@@ -46,10 +46,17 @@ pub fn scroll_along(board: HTMLElement) {
   var last_frame = await Window.next_frame()
   loop {
     now = await Window.next_frame()
-    @drag.scroll_near_edges(board, now - last_frame)
+    if not is_short_of_right_edge(board) { @drag.scroll_near_edges(board, now - last_frame) }
     last_frame = now
     follow()
   }
+}
+
+// The usual margin for scrolling takes in Friday afternoon, so this one starts within the weekend.
+fn is_short_of_right_edge(board: HTMLElement) -> Bool {
+  (box, x) = (board.get_bounding_client_rect(), @drag.pointer.x)
+  x > box.x + box.width / 2.0
+    and position_of(box.right) - position_of(x) > F64(scale.night_width) / 2.0
 }
 
 // Monday is measured each time, since the board may have been scrolled or resized.

@@ -5,7 +5,7 @@
 import ../rules/cars { Car }
 import ../rules/clock { ShopTime, Span, WallTime, shift }
 
-const night_width = 2 * clock.hour
+pub const night_width = 2 * clock.hour
 pub const day_width = shift + night_width
 
 pub fn open_hours(workday: Size) -> Span {
