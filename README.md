@@ -27,14 +27,14 @@ The rules are in site/src/rules, which has no vars or views. These are proved th
 - **Hands-on work stops at closing.** A step's parts are in open hours, between its start and its end, and add up to its length with no overlap.
 - **Curing carries on.** It starts with the last coat and takes its full time by the wall clock.
 - **A car holds the booth until it's dry enough to move.** Two cars are flagged exactly when there's a time at which both are between their first coat and being movable.
-- **Spraying that would run past closing is always flagged,** and so are reassembly on soft paint and a missed promise. Nothing is flagged falsely or twice, and no car is paired with itself. How far past closing a coat would run is only tested.
-- **A move pushes only that car's later steps.** They keep their lengths, and go no further than just clear of the step before. Earlier steps and other cars don't change. Putting paint off never leaves the reassembly on soft paint. That a reassembly on soft paint stays put when the paint does is only tested.
+- **Spraying that would run past closing is always flagged,** with how far past it would run, and so are reassembly on soft paint and a missed promise. Nothing is flagged falsely or twice, and no car is paired with itself.
+- **A move pushes only that car's later steps.** They keep their lengths, and go no further than just clear of the step before. Earlier steps and other cars don't change. Putting paint off never leaves the reassembly on soft paint, and nothing else pushes the reassembly.
 - **A move or a new length is refused only if it can't fit** before the end of next week, with the cure of any paint that it puts off. A step that's dragged too far stops at the last time that fits.
-- **A ready time is safe to give out.** By then the work is done, the paint is hard, and the shop is open or just closing. No open time is added beyond that.
+- **A ready time is safe to give out.** By then the work is done, the paint is hard, and the shop is open or just closing. No open time is added beyond that, and a car that's done by closing time is ready that evening.
 - **A morning call gives out a time exactly when the shop can do that car's steps:** neither primer nor paint runs past closing, it has the booth to itself, and its paint is hard before reassembly. That time is its ready time. Otherwise the call has the numbers of just the clashes that are in the way. It's marked late exactly when the promise is missed.
 - **Closing up a car's steps** keeps its repair and its lengths, and leaves it with a free booth, no spraying past closing and no soft paint. If there's any such arrangement, the soonest is found. That may still miss the promise.
 - **A new car is the job that was asked for,** with its names, arrival day, lengths and drying times. It adds no clash, is ready as soon as it can be, and is promised for closing time that day. It's turned away only if there's no room. The hours for each size and finish are only tested.
-- **A suggested fix clears its clash and adds no other.** It changes one of that clash's cars, keeps its lengths and drying times, and keeps its promise unless it offers a new one. It may lengthen a clash that's already there. That a fix is found at all, and which is picked, is only tested.
+- **A suggested fix clears its clash and adds no other.** It changes one of that clash's cars, and keeps its names, lengths and drying times. A move pushes only later steps, closing up keeps the repair, and neither changes the promise. A new promise is for the ready time, and moves nothing. It may lengthen a clash that's already there. That a fix is found at all, and which is picked, is only tested.
 - **A fix for a missed promise gives a time that the shop can keep.** No new promise is offered while the morning call would hold that time back.
 
 Moving, resizing, finding clashes, making the calls, closing up and booking in are also proved not to panic, unless the cars' ids run out.

@@ -86,6 +86,9 @@ pub fn Car.ready(self) -> WallTime {
   // Nor are they kept waiting while the shop is open.
   claim clock.shop_time(result) == max(@reassembly.end(), clock.shop_time(@cure().to))
 
+  // A car that's done by closing time is ready that evening, and not the next morning.
+  claim clock.is_open(result - 1) or @cure().to > clock.ending(clock.shop_time(result))
+
   (finished, hard) = (@reassembly.span().to, @cure().to)
   if hard <= finished { finished } else { clock.next_pickup(hard) }
 }
@@ -158,7 +161,7 @@ spec fn has_change(before: Car, after: Car, changed: Step, start: Int, length: I
 }
 
 // Earlier steps stay where they were. A later one keeps its length, and either stays or is pushed
-// just clear of the step before it.
+// just clear of the step before it. Only paint that ends later pushes the reassembly.
 pub spec fn is_only_pushed(before: Car, after: Car, moved: Step) -> Bool {
   is_same_job(before, after) and every step: Step {
     (was, now) = (before.work(step), after.work(step))
@@ -167,6 +170,7 @@ pub spec fn is_only_pushed(before: Car, after: Car, moved: Step) -> Bool {
       or (Int(step) > Int(moved)
         and now.length == was.length
         and now.start > was.start
+        and (step != :reassembly or after.paint.end() > before.paint.end())
         and now.start == after.earliest_safe(step))
   }
 }

@@ -22,7 +22,10 @@ pub fn suggest(plan: Plan, clash: Clash) -> Fix? {
   }
 
   allowed = other_ids(plan, clash)
-  candidates(plan, clash).first_where(fix => has_only(allowed, fix.car, plan))
+  best = try candidates(plan, clash).first_where(fix => has_only(allowed, fix.car, plan))
+  prove clash.involves(best.car.id)
+  prove every left: Clash { left.involves(best.car.id) or not is_same(left, clash) }
+  best
 }
 
 spec fn is_another(left: Clash, cleared: Clash, plan: Plan) -> Bool {
@@ -83,21 +86,40 @@ proof fn is_listed(left: Clash, own: [Clash], car: Car, plan: Plan) {
 
 // A fix changes one of the clash's own cars.
 spec fn is_fair(fix: Fix, clash: Clash) -> Bool {
+  opaque
+
   match clash {
     :booth(a, b) => cuts_no_corner(fix, a) or cuts_no_corner(fix, b)
     :past_closing(car, _) | :soft_paint(car) | :late(car) => cuts_no_corner(fix, car)
   }
 }
 
-// It keeps the car's lengths and drying times, and its promise unless it says otherwise.
+// It does nothing but what its button says.
 spec fn cuts_no_corner(fix: Fix, car: Car) -> Bool {
-  (fix.car.id, fix.car.drying) == (car.id, car.drying)
-    and (fix.car.promise == car.promise or fix.remedy == :new_promise)
-    and every step: Step { fix.car.work(step).length == car.work(step).length }
+  fix.car.id == car.id and match fix.remedy {
+    :move(step) => is_move(car, fix.car, step)
+    :close_up => cars.is_same_job(car, fix.car)
+      and fix.car.repair == car.repair
+      and has_same_lengths(car, fix.car)
+    :new_promise =>
+      fix.car == Car { ..car, promise: fix.car.promise } and fix.car.promise == car.ready()
+  }
+}
+
+spec fn is_move(before: Car, after: Car, step: Step) -> Bool {
+  opaque
+
+  cars.is_only_pushed(before, after, step) and has_same_lengths(before, after)
+}
+
+spec fn has_same_lengths(a: Car, b: Car) -> Bool {
+  every step: Step { a.work(step).length == b.work(step).length }
 }
 
 // A customer who has been let down is only offered a time that the shop can keep.
 spec fn can_be_kept(fix: Fix, clash: Clash, plan: Plan) -> Bool {
+  opaque
+
   (clash is not :late(_) and fix.remedy != :new_promise)
     or (clashes.is_workable(fix.car, plan.cars) and fix.car.ready() <= fix.car.promise)
 }
@@ -117,19 +139,18 @@ fn candidates(plan: Plan, clash: Clash) -> List<Fix> {
 
 // Every move of a step. The best delays its car least, then waits least, and then goes least far.
 fn moves(movable: [Car], step: Step) -> List<Fix> {
-  claim every fix in result { fix.remedy == :move(step) }
-  claim every fix in result {
-    any car in movable { cuts_no_corner(fix, car) }
-  }
+  claim every fix in result { moves_one_of(fix, movable, step) }
 
   var costed = List<((Int, Int, Int), Fix)>()
   for car in movable {
-    invariant every entry in costed { entry.1.remedy == :move(step) }
+    invariant every entry in costed { moves_one_of(entry.1, movable, step) }
 
     for start in car.earliest(step)..clock.horizon {
-      invariant every entry in costed { entry.1.remedy == :move(step) }
+      invariant every entry in costed { moves_one_of(entry.1, movable, step) }
 
       moved = car.with_start(step, start) else break
+      prove is_move(car, moved, step)
+      prove moves_one_of(Fix { remedy: :move(step), car: moved }, movable, step)
       distance = (start - car.work(step).start).abs()
       cost = (moved.ready() - car.ready(), moved.wait() - car.wait(), distance)
       costed.push((cost, Fix { remedy: :move(step), car: moved }))
@@ -139,13 +160,23 @@ fn moves(movable: [Car], step: Step) -> List<Fix> {
   costed.sorted_by(((cost, _)) => cost).map(((_, fix)) => fix)
 }
 
+spec fn moves_one_of(fix: Fix, movable: [Car], step: Step) -> Bool {
+  opaque
+
+  fix.remedy == :move(step) and any car in movable { is_move(car, fix.car, step) }
+}
+
 fn close_up(car: Car, plan: Plan) -> Fix? {
+  claim if result is some(fix) { can_be_kept(fix, :late(car), plan) }
+
   booked = try booking.soonest(car, plan)
   if booked.is_late() { return none }
   Fix { remedy: :close_up, car: booked }
 }
 
 fn new_promise(car: Car, plan: Plan) -> Fix? {
+  claim if result is some(fix) { can_be_kept(fix, :late(car), plan) }
+
   if clashes.is_in_doubt(car, plan.cars) { return none }
   Fix { remedy: :new_promise, car: Car { ..car, promise: try cars.Pickup.of(car.ready()) } }
 }

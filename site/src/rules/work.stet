@@ -51,6 +51,7 @@ pub fn Work.stretches(self) -> List<Span> {
 pub fn Work.overrun(self) -> Size {
   spec from = clock.starting(@start)
   claim (result > 0) == any time in from..from + @length { not clock.is_open(time) }
+  claim result == max(0, from % clock.whole_day + @length - clock.closing)
 
   left_today = shift - @start % shift
 
