@@ -51,7 +51,7 @@ A car's steps are in order and end by next Friday's closing, its paint can be mo
 
 ### Only tested
 
-- **Undo puts back every step that a move pushed,** as one change. Each kind of change is undone, and mixed runs of changes, undos and redos are compared with a plain list of plans. Drags are tested by themselves, and not in those runs.
+- **Undo puts back every step that a move pushed,** as one change. Each kind of change is undone, and mixed runs of changes, undos and redos are compared with a plain list of plans. Drags have a run of their own, among held keys.
 - The sentences, including those of the morning calls, the totals, and where everything is drawn.
 - Dragging, the keys, the forms, clicking a fix, saving, and two tabs at once.
 

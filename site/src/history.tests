@@ -1,4 +1,4 @@
-// Tries Undo and Redo over every kind of change but a drag, which is in board/gesture.tests.
+// Tries Undo and Redo over every kind of change.
 import json
 import random
 import test_tabs { BrowserTab, css, open_tab, wait }
@@ -194,4 +194,27 @@ test "a tab that wakes shows the save that it missed, and its next change isn't 
     make(tab, change, :primer)
     retrace(tab, [missed, saved(tab)])
   }
+}
+
+test "drags are undone in their turn among other changes, and one that's given up isn't a step" {
+  set_time_limit(120s)
+  tab = open_tab("/")
+  var plans: List<Plan> = [sample.week]
+  for step in Step.all {
+    for is_given_up in [false, true, false] {
+      // The pointer goes away first, so that no tooltip is left covering the step.
+      tab.hover(css("h1"))
+      tab.point_at(bar(step), 5.0, 5.0)
+      tab.pointer_down()
+      tab.point_at(bar(step), 25.0, 5.0)
+      if is_given_up { tab.press("escape") }
+      tab.pointer_up()
+      if not is_given_up { plans.push(saved(tab)) }
+    }
+
+    make(tab, :hold_key, step)
+    plans.push(saved(tab))
+  }
+
+  retrace(tab, plans)
 }
