@@ -1,3 +1,4 @@
+section:focus-visible { outline: 2px solid var(--ring); outline-offset: 4px }
 h2 { overflow: hidden; text-overflow: ellipsis; white-space: nowrap }
 .names, .line { display: grid; align-items: center; border-bottom: var(--hairline) }
 .names { grid-template-columns: repeat(auto-fit, minmax(9rem, 1fr)); gap: 0.6rem; padding-block: 0.6rem }
