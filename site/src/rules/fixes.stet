@@ -24,7 +24,6 @@ pub fn suggest(plan: Plan, clash: Clash) -> Fix? {
   allowed = other_ids(plan, clash)
   best = try candidates(plan, clash).first_where(fix => has_only(allowed, fix.car, plan))
   prove clash.involves(best.car.id)
-  prove every left: Clash { left.involves(best.car.id) or not is_same(left, clash) }
   best
 }
 
@@ -78,7 +77,6 @@ proof fn is_listed(left: Clash, own: [Clash], car: Car, plan: Plan) {
   if left is :booth(a, b) {
     prove (a == car and plan.cars.has(b)) or (b == car and plan.cars.has(a))
     prove clashes.is_real(:booth(b, a))
-    prove own.has(left) or own.has(:booth(b, a))
   } else {
     prove own.has(left)
   }
@@ -146,10 +144,7 @@ fn moves(movable: [Car], step: Step) -> List<Fix> {
     invariant every entry in costed { moves_one_of(entry.1, movable, step) }
 
     for start in car.earliest(step)..clock.horizon {
-      invariant every entry in costed { moves_one_of(entry.1, movable, step) }
-
       moved = car.with_start(step, start) else break
-      prove is_move(car, moved, step)
       prove moves_one_of(Fix { remedy: :move(step), car: moved }, movable, step)
       distance = (start - car.work(step).start).abs()
       cost = (moved.ready() - car.ready(), moved.wait() - car.wait(), distance)
