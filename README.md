@@ -9,6 +9,16 @@ It's written in Stet, whose pages are experimental. It has only been tried in Ch
     stet test           # runs the tests, some of them in Chromium
     stet release        # writes the site to site/dist
 
+## Questions for the owner
+
+The brief doesn't settle these. Each says what the page does today.
+
+1. **May a fix lengthen a booth clash that's already there?** It may. Start the Civic's repair on Tue 10:00, and the fix for its paint turns 30 minutes of overlap with the F-150 into 90, which stays flagged. If a fix could only use a free booth, more clashes would have none.
+2. **Should a ready time that's in doubt be hidden?** "What to say" holds it back, but the Ready column, the car's row and its card still show it, and "Promises kept" counts it.
+3. **Should Reset and Remove ask first?** They don't. Undo takes them back, but not after a reload or another tab's change, and then that work is gone.
+4. **Must the last minute's changes outlast a browser crash?** They may not. Stet's `:unsent` storage would keep them, but plans that are already saved would have to be moved there.
+5. **Should two cars of one make be told apart by their customers?** A clash can read "The Golf and the Golf", and its fix doesn't say which it moves, until one is renamed.
+
 ## Using it
 
 - **Drag a step** along its row, and Escape gives the drag up. A finger rests on the step first. The left and right arrows move it by 15 minutes, or an hour with Shift. Dragging a cure moves its paint.
@@ -16,7 +26,7 @@ It's written in Stet, whose pages are experimental. It has only been tried in Ch
 - **The job card** has the chosen car's times, its two drying times and its promise. Click a car's name, or press Enter on it, to go to its card. What's typed is saved on Enter or on leaving the field, and until then the browser asks before it leaves the page.
 - **Morning calls** says what to tell each customer, and holds a time back while a clash puts it in doubt. Its Ready column still shows the manager the planned time.
 - **Add car** finds the first gap in the booth, and says when the car would be ready before you book it.
-- **Undo** (Ctrl+Z or ⌘Z) takes back any of the last 1,000 changes, until the page is reloaded or another tab changes the plan. Holding an arrow key makes one change, to one step.
+- **Undo** (Ctrl+Z or ⌘Z) takes back any of the last 1,000 changes, until the page is reloaded or another tab changes the plan. Holding an arrow key makes one change, to one step. In a field, the keys undo the typing until it's entered, and then the plan.
 
 ## Its rules
 
@@ -28,7 +38,7 @@ The rules are in site/src/rules, which has no vars or views. These are proved th
 - **Curing carries on.** It starts with the last coat and takes its full time by the wall clock.
 - **A car holds the booth until it's dry enough to move.** Two cars are flagged exactly when there's a time at which both are between their first coat and being movable.
 - **Spraying that would run past closing is always flagged,** with how far past it would run, and so are reassembly on soft paint and a missed promise. Nothing is flagged falsely or twice, and no car is paired with itself.
-- **A move pushes only that car's later steps.** They keep their lengths, and go no further than just clear of the step before. Earlier steps and other cars don't change. Putting paint off never leaves the reassembly on soft paint, and nothing else pushes the reassembly.
+- **A move pushes only that car's later steps.** They keep their lengths, and go no further than just clear of the step before. Earlier steps and other cars don't change. Putting paint off never leaves the reassembly on soft paint, and only paint that ends later pushes the reassembly.
 - **A move or a new length is refused only if it can't fit** before the end of next week, with the cure of any paint that it puts off. A step that's dragged too far stops at the last time that fits.
 - **A ready time is safe to give out.** By then the work is done, the paint is hard, and the shop is open or just closing. No open time is added beyond that, and a car that's done by closing time is ready that evening.
 - **A morning call gives out a time exactly when the shop can do that car's steps:** neither primer nor paint runs past closing, it has the booth to itself, and its paint is hard before reassembly. That time is its ready time. Otherwise the call has the numbers of just the clashes that are in the way. It's marked late exactly when the promise is missed.
@@ -53,7 +63,7 @@ A car's steps are in order and end by next Friday's closing, its paint can be mo
 
 - **Undo puts back every step that a move pushed,** as one change. Each kind of change is undone, and mixed runs of changes, undos and redos are compared with a plain list of plans. Drags have a run of their own, among held keys.
 - The sentences, including those of the morning calls, the totals, and where everything is drawn.
-- Dragging, the keys, the forms, clicking a fix, saving, and two tabs at once.
+- Dragging, the keys, the forms, clicking a fix, saving, and two tabs at once, including one that wakes after missing a save.
 
 The clashes, waits and ready times are also compared with a slow model that lives through the week a quarter hour at a time.
 
@@ -70,6 +80,7 @@ The clashes, waits and ready times are also compared with a slow model that live
 
 It uses the look, icons, dialog, toasts, tooltips, shortcuts, extra/undo, extra/data_table for the calls, and extra/sortable's `dragging` for the gesture. These were left:
 
+- The shortcuts' `Listener` always leaves Ctrl+Z to a text field, so the page uses `keys_of`.
 - extra/sortable's lists put rows in order, but a step is dropped at a time.
 - extra/data_table doesn't suit the board, which is a time line, or the job card, which is a form.
 - extra/zoomable scales a whole picture and pans it by dragging. The board stretches only its time, keeps the names in view, and needs the drag for its steps.
