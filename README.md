@@ -9,26 +9,25 @@ It's written in Stet, whose pages are experimental. It has only been tried in Ch
     stet test           # runs the tests, some of them in Chromium
     stet release        # writes the site to site/dist
 
-## Questions for the owner
-
-The brief doesn't settle these. Each says what the page does today.
-
-1. **May a fix lengthen a booth clash that's already there?** It may. Start the Civic's repair on Tue 10:00, and the fix for its paint turns 30 minutes of overlap with the F-150 into 90, which stays flagged. If a fix could only use a free booth, more clashes would have none.
-2. **Should a ready time that's in doubt be hidden?** "What to say" holds it back, but the Ready column, the car's row and its card still show it, and "Promises kept" counts it.
-3. **Should Reset and Remove ask first?** They don't. Undo takes them back, but not after a reload or another tab's change, and then that work is gone.
-4. **Must the last minute's changes outlast a browser crash?** They may not. Stet's `:unsent` storage would keep them, but plans that are already saved would have to be moved there.
-5. **Should two cars of one make be told apart by their customers?** A clash can read "The Golf and the Golf", and its fix doesn't say which it moves, until one is renamed.
-
 ## Using it
 
 - **Drag a step** along its row, and Escape gives the drag up. A finger rests on the step first. The left and right arrows move it by 15 minutes, or an hour with Shift. Dragging a cure moves its paint.
 - **Clashes** are outlined and numbered. Each has a sentence below the board, and a fix to click if one is found. A fix that leaves its car late says when it would be ready.
 - **The job card** has the chosen car's times, its two drying times and its promise. Click a car's name, or press Enter on it, to go to its card. What's typed is saved on Enter or on leaving the field, and until then the browser asks before it leaves the page.
-- **Morning calls** says what to tell each customer, and holds a time back while a clash puts it in doubt. Its Ready column still shows the manager the planned time.
+- **Morning calls** says what to tell each customer, and holds a time back while a clash puts it in doubt.
 - **Add car** finds the first gap in the booth, and says when the car would be ready before you book it.
 - **Undo** (Ctrl+Z or ⌘Z) takes back any of the last 1,000 changes, until the page is reloaded or another tab changes the plan. Holding an arrow key makes one change, to one step. In a field, the keys undo the typing until it's entered, and then the plan.
 
 ## Its rules
+
+### Set by the owner
+
+- **A ready time in doubt stays, and is marked.** Exactly when a car's morning call holds its time back, "not firm" follows that time in the Ready column, the row's head and the job card, even if the car is late. Phones and paper have the mark too, though the job card isn't printed.
+- **"Promises kept" counts only the cars that are On time.** Beneath it is how many have the outlook Not firm, if any do. It's red only if a promise is missed.
+- **A fix may lengthen a booth clash, but says so first.** Beside its button is a note for each overlap that would grow, in the order of the clashes' present numbers, with the new overlap by the wall clock.
+- **Reset asks first, and Remove doesn't.** Keeping the plan changes nothing, and replacing it is one change to undo.
+- **Cars that share a vehicle name, ignoring capitals, are told apart by their customers,** as in "Golf (Mr Brandt)". Those that share the customer too are numbered in row order, as in "Golf (Mr Brandt, 2)". The row's head and the calls only gain the number. Saved names don't change.
+- **A browser crash can lose the last minute's changes.** That limit is accepted, and so is Undo's of 1,000 changes.
 
 ### Proved
 
