@@ -199,3 +199,11 @@ test "however a field is left, what was typed is saved, or the browser asks firs
     tab.store(:local, "plan", none)
   }
 }
+
+test "a length that's blanked goes back, and says what hours are allowed" {
+  tab = open_tab("/")
+  tab.click("Civic repair")
+  enter(tab, "Repair length, in hours", "")
+  expect tab.value("Repair length, in hours") == "3" and tab.is_disabled("Undo")
+  expect tab.is_visible("Repair length has to be from 15 min to 45 h.")
+}
