@@ -1,4 +1,4 @@
-import test_tabs { BrowserTab, css, open_tab, role, wait }
+import test_tabs { BrowserTab, becomes_true, css, open_tab, role, wait }
 import ../sample
 import ../screen { steps_of, when }
 
@@ -206,4 +206,28 @@ test "a length that's blanked goes back, and says what hours are allowed" {
   enter(tab, "Repair length, in hours", "")
   expect tab.value("Repair length, in hours") == "3" and tab.is_disabled("Undo")
   expect tab.is_visible("Repair length has to be from 15 min to 45 h.")
+}
+
+test "each hours field turns down whatever isn't in its range, and says what is" {
+  set_time_limit(120s)
+  tab = open_tab("/")
+  for (field, allowed) in [
+    ("Repair length", "15 min to 45 h"),
+    ("Primer length", "15 min to 45 h"),
+    ("Paint length", "15 min to 45 h"),
+    ("Drying in the booth", "0 h to 12 h"),
+    ("The full cure", "2 h to 72 h"),
+    ("Reassembly length", "15 min to 45 h"),
+  ] {
+    before = tab.value("{field}, in hours")
+    for (typed, key) in [("", "tab"), ("", "enter"), ("-", "tab"), ("2e", "enter"), ("99", "tab")] {
+      tab.type("{field}, in hours", typed)
+      tab.press(key)
+      expect tab.is_visible("{field} has to be from {allowed}.")
+      expect tab.value("{field}, in hours") == before and tab.is_disabled("Undo")
+
+      // The sentence goes, so that it can't be taken for the next entry's.
+      expect becomes_true(30s, () => not tab.is_visible(css(".toast")))
+    }
+  }
 }
