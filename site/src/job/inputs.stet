@@ -43,8 +43,9 @@ pub view TimeField(label: Str, time: WallTime, latest: Int = clock.closing - 1, 
 
 // What's typed is rounded up to a quarter hour, so that paint never gets less time than it needs.
 pub view HoursField(label: Str, length: Int, least: Int, most: Int, on.enter: Int) {
-  fn enter(hours: F64) {
-    quarters = (hours * F64(hour)).ceil().to_int()
+  // This takes text, since a handler that takes a number isn't run for a blank.
+  fn enter(typed: Str) {
+    quarters = if typed.to_float() is some(hours) { (hours * F64(hour)).ceil().to_int() } else { none }
     if quarters is some(entered) and least <= entered <= most { return on.enter(entered) }
     toasts.show("{label} has to be from {words.duration(least)} to {words.duration(most)}.")
   }
@@ -56,7 +57,7 @@ pub view HoursField(label: Str, length: Int, least: Int, most: Int, on.enter: In
       step="0.25"
       min={in_hours(least)}
       max={in_hours(most)}
-      value={in_hours(length)}
+      value="{in_hours(length)}"
       on.change={enter(value)}
     />
     "h"
