@@ -45,6 +45,7 @@ The rules are in site/src/rules, which has no vars or views. These are proved th
 - **A new car is the job that was asked for,** with its names, arrival day, lengths and drying times. It adds no clash, is ready as soon as it can be, and is promised for closing time that day. It's turned away only if there's no room. The hours for each size and finish are only tested.
 - **A suggested fix clears its clash and adds no other.** It changes one of that clash's cars, and keeps its names, lengths and drying times. A move pushes only later steps, closing up keeps the repair, and neither changes the promise. A new promise is for the ready time, and moves nothing. It may lengthen a clash that's already there. That a fix is found at all, and which is picked, is only tested.
 - **A fix for a missed promise gives a time that the shop can keep.** No new promise is offered while the morning call would hold that time back.
+- **Cars of one make are told apart.** A car's name is to have its customer exactly when another has its vehicle, and a number exactly when another has its customer too. Those numbers rise down the rows, so no two are alike. That they count from 1, that capitals are ignored, and how the name is written are only tested.
 
 Moving, resizing, finding clashes, making the calls, closing up and booking in are also proved not to panic, unless the cars' ids run out.
 

@@ -5,6 +5,7 @@ import extra/data_table
 import widgets/toasts
 import ./planner
 import ./rules/calls { Call }
+import ./rules/names { Names }
 import ./words
 
 table Outlook | title: Str | tone: Literal {
@@ -34,13 +35,13 @@ const columns = [
   data_table.column("advice", "What to say", sortable: false, cell_class: "wrap"),
 ]
 
-live sheet = calls.for_plan(planner.plan).map(call => row_for(call))
+live sheet = calls.for_plan(planner.plan).map(call => row_for(call, planner.names))
 
-fn row_for(call: Call) -> Row {
+fn row_for(call: Call, names: Names) -> Row {
   car = call.car
   Row {
     id: car.id,
-    customer: car.customer,
+    customer: car.customer + words.number(car, names),
     job: if car.damage.is_empty() { car.vehicle } else { "{car.vehicle} · {car.damage}" },
     promise: car.promise,
     ready: car.ready(),

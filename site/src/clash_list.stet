@@ -18,7 +18,7 @@ pub view ClashList() {
       for index, clash in planner.found key clash.id() {
         <li class="clash">
           <b class="clash-number">"{index + 1}"</b>
-          <p><b>"{words.heading(clash)}. "</b>{words.explanation(clash)}</p>
+          <p><b>"{words.heading(clash)}. "</b>{words.explanation(clash, planner.names)}</p>
           <div class="remedy screen-only">
             if planner.held is none { <Suggestion clash={clash}/> }
           </div>
@@ -32,7 +32,7 @@ view Suggestion(clash: Clash) {
   live suggested = fixes.suggest(planner.settled, clash)
 
   if @suggested is some(fix) {
-    <button class="link" on.click={planner.apply(fix)}>{words.offer(fix)}</button>
+    <button class="link" on.click={planner.apply(fix)}>{words.offer(fix, planner.names)}</button>
   } else if clash is :late(car) and clashes.is_in_doubt(car, planner.settled.cars) {
     <span class="muted">"Clear the car’s other clashes before you promise a new time."</span>
   } else {

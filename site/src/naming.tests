@@ -31,9 +31,10 @@ test "two Golfs are told apart by their customers, and then by their rows" {
   expect screen.when(tab, "Golf paint") == "Tue 10:30–12:30"
 }
 
-// The sample week, in which every car is a van. The Golf's and the Transit's have one customer.
+const customers = ["Ms Okafor", "Acme", "Mrs Lindqvist", "Mr Reyes", "Dr Nair", "Acme"]
+
+// The sample week, in which every car is a van.
 fn open_vans() -> BrowserTab {
-  customers = ["Ms Okafor", "Acme", "Mrs Lindqvist", "Mr Reyes", "Dr Nair", "Acme"]
   vans = sample.week.cars.map(car => Car { ..car, vehicle: "Van", customer: customers[car.id - 1] })
   tab = open_tab("/")
   tab.store(:local, "plan", json.encode(Plan { cars: vans }))
@@ -43,7 +44,11 @@ fn open_vans() -> BrowserTab {
 // Wherever a van is seen or heard of, its customer follows, except in its field and its call.
 fn has_no_bare_van(tab: BrowserTab) -> Bool {
   mentions = tab.screen().split_text("Van").list()[1..]
-  mentions.all(rest => rest.starts_with(" (") or rest.starts_with("\">") or rest.starts_with(" · "))
+  mentions.all(rest => {
+    customers.any(customer => rest.starts_with(" ({customer}") or rest.starts_with(" {customer}"))
+      or rest.starts_with(`">`)
+      or rest.starts_with(" · ")
+  })
 }
 
 test "no sentence, fix, message or label calls a car by a name that another has" {
@@ -74,6 +79,7 @@ test "no sentence, fix, message or label calls a car by a name that another has"
   tab.click("Add car")
   tab.type(css("dialog form > label:nth-of-type(1) input"), "Van")
   tab.type(css("dialog form > label:nth-of-type(2) input"), "Mr Reyes")
+  tab.type("Damage (optional)", "Roof")
   tab.click("Book it in")
   expect screen.news(tab).starts_with("The Van (Mr Reyes, 2) is booked in") and has_no_bare_van(tab)
 }

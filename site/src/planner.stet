@@ -7,6 +7,7 @@ import ./rules/cars { Car, Step }
 import ./rules/clashes
 import ./rules/clock { ShopTime }
 import ./rules/fixes { Fix }
+import ./rules/names { Names }
 import ./rules/plans { Plan }
 import ./rules/work { Length }
 import ./sample
@@ -32,8 +33,10 @@ var chosen_id = sample.golf.id
 pub live settled = @store.value
 pub live plan = if @held is some(held) { @settled.with_car(held.after) } else { @settled }
 
+pub live names = Names(@settled)
+
 pub live news = if @held is some(held) {
-  words.change(held.before, held.after, held.step)
+  words.change(held.before, held.after, held.step, @names)
 } else {
   @last_report
 }
@@ -99,8 +102,10 @@ fn reschedule(before: Car, changed: Car?, step: Step) -> ignorable Bool {
     return false
   }
 
-  commit(@settled.with_car(after), words.change(before, after, step))
+  commit(@settled.with_car(after), words.change(before, after, step, @names))
 }
+
+pub fn name_of(car: Car) -> Text { words.name(car, @names) }
 
 pub fn choose(id: Int) { @chosen_id = id }
 
@@ -109,16 +114,20 @@ pub fn update(changed: Car, report: Str) { commit(@settled.with_car(changed), re
 // Returns false if another tab had changed the plan, so that the car's times may not be free.
 pub fn add(take car: Car) -> Bool {
   choose(car.id)
-  commit(
-    @settled.with_new(car),
-    "The {car.vehicle} is booked in, and promised for {words.moment(car.promise)}.",
-  )
+  changed = @settled.with_new(car)
+  name = words.name(car, Names(changed))
+  commit(changed, "The {name} is booked in, and promised for {words.moment(car.promise)}.")
+}
+
+pub fn rename(car: Car) {
+  changed = @settled.with_car(car)
+  commit(changed, "The {words.name(car, Names(changed))}’s job card was changed.")
 }
 
 pub fn remove(gone: Car) {
   commit(
     Plan { cars: @settled.cars.filter(car => car.id != gone.id) },
-    "The {gone.vehicle} was removed. Undo brings it back.",
+    "The {name_of(gone)} was removed. Undo brings it back.",
   )
 }
 
@@ -131,7 +140,7 @@ pub fn apply(take fix: Fix) {
   match fix.remedy {
     :move(step) => move(fix.car.id, step, fix.car.work(step).start)
     :close_up => close_up(fix.car.id)
-    :new_promise => update(fix.car, words.new_promise(fix.car))
+    :new_promise => update(fix.car, words.new_promise(fix.car, @names))
   }
 }
 
@@ -144,7 +153,7 @@ pub fn close_up(id: Int) {
 
   update(
     booked,
-    "The {car.vehicle}’s steps are closed up, and it’s ready {words.moment(booked.ready())}.",
+    "The {name_of(car)}’s steps are closed up, and it’s ready {words.moment(booked.ready())}.",
   )
 }
 
@@ -172,7 +181,7 @@ pub fn nudge(id: Int, step: Step, distance: Int, is_repeat: Bool) {
 
 // The key's first press has left the step that undoes this too.
 fn repeat_nudge(before: Car, moved: Car?, step: Step) -> Bool {
-  moved is some(after) and save(@settled.with_car(after), words.change(before, after, step))
+  moved is some(after) and save(@settled.with_car(after), words.change(before, after, step, @names))
 }
 
 pub fn lift(id: Int, step: Step) {

@@ -163,6 +163,6 @@ test "removing a car leaves another of the same make" {
   tab = open_tab("/")
   tab.type("Vehicle", "Civic")
   tab.press("tab")
-  tab.click("Remove the Civic")
+  tab.click("Remove the Civic (Mr Brandt)")
   expect when(tab, "Civic paint") == "Mon 14:30–17:00" and screen.figures(tab)[1] == "4 of 5"
 }

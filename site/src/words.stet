@@ -1,8 +1,9 @@
-// How the page writes times and clashes.
+// How the page writes times, cars and clashes.
 import ./rules/cars { Car, Step }
 import ./rules/clashes { Clash }
 import ./rules/clock { Span, WallTime, hour, whole_day }
 import ./rules/fixes { Fix }
+import ./rules/names { Names }
 
 pub const no_room = "That job can’t be fitted in without a clash before the end of next week."
 pub const unsaved = "Leave without saving what you’ve typed?"
@@ -11,11 +12,11 @@ const day_names = ["Mon", "Tue", "Wed", "Thu", "Fri", "Sat", "Sun"]
 
 pub fn day(time: WallTime) -> Text {
   days = time / whole_day
-  name = day_names[days % 7]
+  weekday = day_names[days % 7]
   match days / 7 {
-    0 => "{name}"
-    1 => "next {name}"
-    else => "{name} after next"
+    0 => "{weekday}"
+    1 => "next {weekday}"
+    else => "{weekday} after next"
   }
 }
 
@@ -39,9 +40,20 @@ pub fn duration(length: Int) -> Text {
   if hours == 0 { "{minutes} min" } else { "{hours} h {minutes} min" }
 }
 
+// What a car is called wherever its customer isn't beside it, as in "Golf (Mr Brandt, 2)".
+pub fn name(car: Car, names: Names) -> Text {
+  if names.tag(car) == :plain { return car.vehicle }
+  "{car.vehicle} ({car.customer}{number(car, names)})"
+}
+
+// What follows the customer, if they have more than one such car.
+pub fn number(car: Car, names: Names) -> Text {
+  if names.tag(car) is :numbered(place) { ", {place}" } else { "" }
+}
+
 // Says what a change to one step did to its car.
-pub fn change(before: Car, after: Car, step: Step) -> Text {
-  var text = "The {after.vehicle}’s {step.name} is now {period(after.work(step).span())}."
+pub fn change(before: Car, after: Car, step: Step, names: Names) -> Text {
+  var text = "The {name(after, names)}’s {step.name} is now {period(after.work(step).span())}."
   pushed = Step.all.filter(other => other != step and after.work(other) != before.work(other))
   if not pushed.is_empty() {
     text += " That pushes its {list(pushed.map(other => Text(other.name)))}."
@@ -55,20 +67,20 @@ pub fn change(before: Car, after: Car, step: Step) -> Text {
   }
 }
 
-pub fn offer(fix: Fix) -> Text {
+pub fn offer(fix: Fix, names: Names) -> Text {
   car = fix.car
   match fix.remedy {
     :move(step) => {
-      move = "Move the {car.vehicle}’s {step.name} to {moment(car.work(step).span().from)}"
+      move = "Move the {name(car, names)}’s {step.name} to {moment(car.work(step).span().from)}"
       if car.is_late() { "{move}, to be ready {moment(car.ready())}" } else { move }
     }
-    :close_up => "Close up the {car.vehicle}’s steps, to be ready {moment(car.ready())}"
-    :new_promise => "Promise the {car.vehicle} for {moment(car.promise)} instead"
+    :close_up => "Close up the {name(car, names)}’s steps, to be ready {moment(car.ready())}"
+    :new_promise => "Promise the {name(car, names)} for {moment(car.promise)} instead"
   }
 }
 
-pub fn new_promise(car: Car) -> Text {
-  "The {car.vehicle} is now promised for {moment(car.promise)}. Let {car.customer} know."
+pub fn new_promise(car: Car, names: Names) -> Text {
+  "The {name(car, names)} is now promised for {moment(car.promise)}. Let {car.customer} know."
 }
 
 // Joins names as in "a, b and c".
@@ -86,30 +98,31 @@ pub fn heading(clash: Clash) -> Text {
   }
 }
 
-pub fn explanation(clash: Clash) -> Text {
+pub fn explanation(clash: Clash, names: Names) -> Text {
   match clash {
-    :booth(a, b) if a.paint.start <= b.paint.start => booth_taken(a, b, clash.span())
-    :booth(a, b) => booth_taken(b, a, clash.span())
-    :past_closing(car, step) => past_closing(car, step)
-    :soft_paint(car) => "The {car.vehicle}’s reassembly starts {moment(clash.span().from)}, "
+    :booth(a, b) if a.paint.start <= b.paint.start => booth_taken(a, b, clash.span(), names)
+    :booth(a, b) => booth_taken(b, a, clash.span(), names)
+    :past_closing(car, step) => past_closing(car, step, names)
+    :soft_paint(car) => "The {name(car, names)}’s reassembly starts {moment(clash.span().from)}, "
       + "but its paint is soft until {moment(car.cure().to)}."
-    :late(car) => "The {car.vehicle} is promised to {car.customer} for {moment(car.promise)}, "
+    :late(car) => "The {name(car, names)} is promised to {car.customer} for {moment(car.promise)}, "
       + "but won’t be ready until {moment(car.ready())}."
   }
 }
 
-fn booth_taken(first: Car, second: Car, shared: Span) -> Text {
+fn booth_taken(first: Car, second: Car, shared: Span, names: Names) -> Text {
   reason = if first.paint.end() <= second.paint.start {
-    "the {first.vehicle} is still too wet to move"
+    "the {name(first, names)} is still too wet to move"
   } else {
-    "the {first.vehicle}’s spraying isn’t finished"
+    "the {name(first, names)}’s spraying isn’t finished"
   }
 
-  "The {first.vehicle} and the {second.vehicle} both need the booth {period(shared)}, because {reason}."
+  "The {name(first, names)} and the {name(second, names)} both need the booth "
+    + "{period(shared)}, because {reason}."
 }
 
-fn past_closing(car: Car, step: Step) -> Text {
+fn past_closing(car: Car, step: Step, names: Names) -> Text {
   work = car.work(step)
-  "Spraying the {car.vehicle}’s {step.name} from {moment(work.span().from)} would run "
+  "Spraying the {name(car, names)}’s {step.name} from {moment(work.span().from)} would run "
     + "{duration(work.overrun())} past closing, and a coat can’t be left half done."
 }

@@ -92,9 +92,9 @@ view BoothRow() {
           style.--lane={booking.lane}
           style.--lanes={booking.lanes}
           role="img"
-          aria-label="{car.vehicle} in the booth, {words.period(car.booth())}"
+          aria-label="{planner.name_of(car)} in the booth, {words.period(car.booth())}"
         >
-          {car.vehicle}
+          {planner.name_of(car)}
         </Placed>
       }
       for index, clash in planner.found key clash.id() {

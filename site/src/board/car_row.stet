@@ -19,15 +19,20 @@ pub view CarRow(car: Car) {
     class="board-row car"
     class.chosen={planner.chosen?.id == car.id}
     role="group"
-    aria-label={car.vehicle}
+    aria-label={planner.name_of(car)}
     on.focusin={planner.choose(car.id)}
   >
     <button
       class="plain row-head"
-      aria-label="Open the {car.vehicle}’s job card"
+      aria-label="Open the {planner.name_of(car)}’s job card"
       on.click={open_card()}
     >
-      <span><b>{car.vehicle}</b><span class="muted wide-only">" {car.customer}"</span></span>
+      <span>
+        <b>{car.vehicle}</b>
+        <span class="muted" class.wide-only={planner.names.tag(car) == :plain}>
+          " {car.customer}{words.number(car, planner.names)}"
+        </span>
+      </span>
       <span class="ready" class.wrong={car.is_late()}>"Ready {words.moment(car.ready())}"</span>
     </button>
     <div class="track" role="presentation" on.click={planner.choose(car.id)}>
@@ -64,7 +69,7 @@ view Cure(car: Car) {
     class="cure fill-cure"
     span={cure}
     role="img"
-    aria-label="{car.vehicle} cure, {words.period(cure)}"
+    aria-label="{planner.name_of(car)} cure, {words.period(cure)}"
     data-tip="Out of the booth {words.moment(car.booth().to)}, and hard {words.moment(cure.to)}"
     on.pointerdown={gesture.grab(car, :paint, event)}
   >
@@ -92,7 +97,7 @@ view StepBar(car: Car, step: Step) {
     span={work.span()}
     role="slider"
     tabindex="0"
-    aria-label="{car.vehicle} {step.name}"
+    aria-label="{planner.name_of(car)} {step.name}"
     aria-valuemin={car.earliest(step)}
     aria-valuemax={clock.horizon - work.length}
     aria-valuenow={work.start}

@@ -1,5 +1,5 @@
 section:focus-visible { outline: 2px solid var(--ring); outline-offset: 4px }
-h2 { overflow: hidden; text-overflow: ellipsis; white-space: nowrap }
+h2 { overflow-wrap: anywhere }
 .names, .line { display: grid; align-items: center; border-bottom: var(--hairline) }
 .names { grid-template-columns: repeat(auto-fit, minmax(9rem, 1fr)); gap: 0.6rem; padding-block: 0.6rem }
 .line { grid-template-columns: 6.6rem 12.8rem auto 1fr; gap: 0.3rem 0.6rem; padding-block: 0.35rem }

@@ -30,7 +30,7 @@ pub view JobCard(car: Car) {
     on.keydown={if @is_typing { event.stop_propagation() }}
   >
     <header>
-      <h2 id="job-title">"Job card: {car.vehicle}"</h2>
+      <h2 id="job-title">"Job card: {planner.name_of(car)}"</h2>
       <button
         class="ghost small"
         data-tip="Put each step after the repair at its first free time"
@@ -40,7 +40,7 @@ pub view JobCard(car: Car) {
       </button>
       <button
         class="ghost small"
-        aria-label="Remove the {car.vehicle}"
+        aria-label="Remove the {planner.name_of(car)}"
         on.click={planner.remove(car)}
       >
         <Icon name={icons.trash}/>"Remove"
@@ -56,22 +56,22 @@ pub view JobCard(car: Car) {
 }
 
 view Names(car: Car) {
-  fn rename(changed: Car) {
-    planner.update(changed, "The {changed.vehicle}’s job card was changed.")
-  }
-
   <div class="names">
-    <NameField label="Vehicle" name={car.vehicle} on.enter={rename(Car { ..car, vehicle: value })}/>
+    <NameField
+      label="Vehicle"
+      name={car.vehicle}
+      on.enter={planner.rename(Car { ..car, vehicle: value })}
+    />
     <NameField
       label="Customer"
       name={car.customer}
-      on.enter={rename(Car { ..car, customer: value })}
+      on.enter={planner.rename(Car { ..car, customer: value })}
     />
     <NameField
       label="Damage"
       name={car.damage}
       is_optional
-      on.enter={rename(Car { ..car, damage: value })}
+      on.enter={planner.rename(Car { ..car, damage: value })}
     />
   </div>
 }
@@ -101,7 +101,7 @@ view CureLines(car: Car) {
   fn set(drying: Drying) {
     planner.update(
       Car { ..car, drying },
-      "The {car.vehicle} can be moved {words.duration(drying.to_move)} after painting, "
+      "The {planner.name_of(car)} can be moved {words.duration(drying.to_move)} after painting, "
         + "and its paint is hard after {words.duration(drying.to_harden)}.",
     )
   }
@@ -149,7 +149,7 @@ view PromiseLine(car: Car) {
       latest={clock.closing}
       on.pick={
         changed = Car { ..car, promise: value }
-        planner.update(changed, words.new_promise(changed))
+        planner.update(changed, words.new_promise(changed, planner.names))
       }
     />
     <span class="outcome" class.wrong={car.is_late()}>"ready {words.moment(car.ready())}"</span>

@@ -45,7 +45,12 @@ pub view TimeField(label: Str, time: WallTime, latest: Int = clock.closing - 1, 
 pub view HoursField(label: Str, length: Int, least: Int, most: Int, on.enter: Int) {
   // This takes text, since a handler that takes a number isn't run for a blank.
   fn enter(typed: Str) {
-    quarters = if typed.to_float() is some(hours) { (hours * F64(hour)).ceil().to_int() } else { none }
+    quarters = if typed.to_float() is some(hours) {
+      (hours * F64(hour)).ceil().to_int()
+    } else {
+      none
+    }
+
     if quarters is some(entered) and least <= entered <= most { return on.enter(entered) }
     toasts.show("{label} has to be from {words.duration(least)} to {words.duration(most)}.")
   }

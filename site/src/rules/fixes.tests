@@ -1,6 +1,7 @@
 import ../sample
 import ../words
 import ./helpers { at, golf, moved }
+import ./names { Names }
 
 type Row = Int where 0 <= it < 6
 type ThisWeek = Int where 0 <= it < 180
@@ -31,7 +32,7 @@ test "a fix either keeps the promise that was made, or says when the car will be
     fix = suggest(plan, clash) else continue
     before = plan.car(fix.car.id) else panic("no such car")
     expect fix.car.ready() <= before.promise
-      or words.offer(fix).contains(words.moment(fix.car.ready()))
+      or words.offer(fix, Names(plan)).contains(words.moment(fix.car.ready()))
   }
 }
 
