@@ -1,4 +1,4 @@
-import test_tabs { css, open_tab }
+import test_tabs { BrowserTab, css, open_tab }
 import ../screen { drawn }
 
 with test_tabs
@@ -54,4 +54,22 @@ test "the board follows a step into next week, and paper has all of it" {
 test "each promise is labeled with its own time" {
   expect open_tab("/").texts(css(".promise span"))
     == ["14:00", "14:00", "16:00", "12:00", "16:00", "17:00"].map(time => "Pickup {time}")
+}
+
+// How many pixels of an element's width are inside another.
+fn shown_width(tab: BrowserTab, part: Str, within: Str) -> F64 {
+  (inner, outer) = (tab.bounding_box(part), tab.bounding_box(within))
+  min(inner.x + inner.width, outer.x + outer.width) - max(inner.x, outer.x)
+}
+
+test "a long vehicle name leaves room for the customer" {
+  tab = open_tab("/")
+  tab.resize(1440, 900)
+  (head, customer) = (".chosen > .row-head", css(".chosen .muted"))
+  tab.click("F-150 paint")
+  whole = tab.bounding_box(customer).width
+  tab.type("Vehicle", "Mercedes-Benz Sprinter 316 CDI")
+  tab.press("tab")
+  expect shown_width(tab, customer, css(head)) > whole - 1.0
+  expect shown_width(tab, css("{head} b"), css(head)) > 80.0
 }
