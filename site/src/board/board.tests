@@ -1,4 +1,8 @@
+import json
 import test_tabs { BrowserTab, css, open_tab }
+import ../rules/cars { Car }
+import ../rules/plans { Plan }
+import ../sample
 import ../screen { drawn }
 
 with test_tabs
@@ -72,4 +76,26 @@ test "a long vehicle name leaves room for the customer" {
   tab.press("tab")
   expect shown_width(tab, customer, css(head)) > whole - 1.0
   expect shown_width(tab, css("{head} b"), css(head)) > 80.0
+}
+
+test "whichever name is long, part of each shows with the whole number, on any screen and on paper" {
+  set_time_limit(120s)
+  tab = open_tab("/")
+  for vehicle in ["Golf", "Mercedes-Benz Sprinter 316 CDI"] {
+    for customer in ["Mr Brandt", "Harbor Bakery and Catering Supplies"] {
+      fleet = sample.week.cars.map(car => Car { ..car, vehicle, customer })
+      tab.store(:local, "plan", json.encode(Plan { cars: fleet }))
+      for (width, is_printing) in [(1440, false), (390, false), (1050, true)] {
+        tab.resize(width, 900)
+        tab.set_printing(is_printing)
+        for part in [css(".chosen b", text: vehicle), css(".chosen .muted", showing: customer)] {
+          expect shown_width(tab, part, css(".chosen > .row-head")) > 22.0
+        }
+
+        // The number comes last, so it would be the first thing to be cut off.
+        expect not tab.overflows_horizontally(css(".chosen > .row-head > *", showing: ", 2"))
+        expect not tab.overflows_horizontally(css(".booking", showing: ", 2)"))
+      }
+    }
+  }
 }
