@@ -52,6 +52,16 @@
   .muted, .ready { font-size: 0.78rem }
 }
 
+/* The vehicle and the customer share the room evenly if both need it. The number is never cut. */
+.car-name {
+  display: grid;
+  grid-template-columns: repeat(2, minmax(0, max-content)) max-content;
+  align-items: baseline;
+  white-space: pre;
+
+  > * { overflow: hidden; text-overflow: ellipsis }
+}
+
 /* Days and nights */
 
 .backdrop { position: absolute; inset: 0 0 0 var(--head-width) }
@@ -103,8 +113,6 @@
   font-size: 0.68rem;
   font-weight: 600;
   line-height: calc(var(--height) - 2px);
-  text-overflow: ellipsis;
-  white-space: nowrap;
 }
 
 /* A car */

@@ -41,7 +41,7 @@ fn row_for(call: Call, names: Names) -> Row {
   car = call.car
   Row {
     id: car.id,
-    customer: car.customer + words.number(car, names),
+    customer: words.customer_parts(car, names).join(" "),
     job: if car.damage.is_empty() { car.vehicle } else { "{car.vehicle} · {car.damage}" },
     promise: car.promise,
     ready: car.ready(),

@@ -41,14 +41,20 @@ pub fn duration(length: Int) -> Text {
 }
 
 // What a car is called wherever its customer isn't beside it, as in "Golf (Mr Brandt, 2)".
-pub fn name(car: Car, names: Names) -> Text {
-  if names.tag(car) == :plain { return car.vehicle }
-  "{car.vehicle} ({car.customer}{number(car, names)})"
+pub fn name(car: Car, names: Names) -> Text { name_parts(car, names).join("") }
+
+// The same in parts, so that each can be cut short by itself where there's little room.
+pub fn name_parts(car: Car, names: Names) -> List<Text> {
+  match names.tag(car) {
+    :plain => [car.vehicle]
+    :customer => [car.vehicle, " ({car.customer})"]
+    :numbered(number) => [car.vehicle, " ({car.customer},", " {number})"]
+  }
 }
 
-// What follows the customer, if they have more than one such car.
-pub fn number(car: Car, names: Names) -> Text {
-  if names.tag(car) is :numbered(place) { ", {place}" } else { "" }
+// For where the customer is already beside the vehicle, which only leaves the number to add.
+pub fn customer_parts(car: Car, names: Names) -> List<Text> {
+  if names.tag(car) is :numbered(number) { ["{car.customer},", "{number}"] } else { [car.customer] }
 }
 
 // Says what a change to one step did to its car.

@@ -87,14 +87,14 @@ view BoothRow() {
       for booking in lanes.stack(planner.plan.cars) key booking.car.id {
         car = booking.car
         <Placed
-          class="booking"
+          class="booking car-name"
           span={car.booth()}
           style.--lane={booking.lane}
           style.--lanes={booking.lanes}
           role="img"
           aria-label="{planner.name_of(car)} in the booth, {words.period(car.booth())}"
         >
-          {planner.name_of(car)}
+          for index, part in words.name_parts(car, planner.names) key index { <span>{part}</span> }
         </Placed>
       }
       for index, clash in planner.found key clash.id() {

@@ -93,8 +93,9 @@ test "whichever name is long, part of each shows with the whole number, on any s
         }
 
         // The number comes last, so it would be the first thing to be cut off.
-        expect not tab.overflows_horizontally(css(".chosen > .row-head > *", showing: ", 2"))
-        expect not tab.overflows_horizontally(css(".booking", showing: ", 2)"))
+        for name in [css(".chosen > .row-head > :first-child"), css(".booking:nth-child(2)")] {
+          expect tab.texts(name)[0].contains(", 2") and not tab.overflows_horizontally(name)
+        }
       }
     }
   }

@@ -27,11 +27,11 @@ pub view CarRow(car: Car) {
       aria-label="Open the {planner.name_of(car)}’s job card"
       on.click={open_card()}
     >
-      <span>
+      <span class="car-name">
         <b>{car.vehicle}</b>
-        <span class="muted" class.wide-only={planner.names.tag(car) == :plain}>
-          " {car.customer}{words.number(car, planner.names)}"
-        </span>
+        for index, part in words.customer_parts(car, planner.names) key index {
+          <span class="muted" class.wide-only={planner.names.tag(car) == :plain}>" {part}"</span>
+        }
       </span>
       <span class="ready" class.wrong={car.is_late()}>"Ready {words.moment(car.ready())}"</span>
     </button>
