@@ -28,11 +28,16 @@
   width: calc(var(--width) * var(--unit));
 }
 
-.board-row { display: grid; grid-template-columns: var(--head-width) 1fr }
-.track { position: relative; isolation: isolate }
-.board-row > * { border-top: 1px solid light-dark(#0002, #fff2) }
+.board-row {
+  display: grid;
+  grid-template: "head numbers" auto "head track" var(--row-height) / var(--head-width) minmax(0, 1fr);
+}
+
+.track { grid-area: track; position: relative; isolation: isolate }
+.row-head, .track { border-top: 1px solid light-dark(#0002, #fff2) }
 
 .board-row > .row-head {
+  grid-area: head;
   position: sticky;
   left: 0;
   z-index: 1;
@@ -83,7 +88,7 @@
   text-align: center;
 }
 
-.ruler { height: 2.75rem; > * { border-top: 0 } }
+.ruler { --row-height: 2.75rem; > * { border-top: 0 } }
 .zoom { justify-self: start; margin-inline-start: -0.3rem; padding-inline: 0.3rem }
 
 .day {
@@ -97,9 +102,9 @@
 /* The booth */
 
 .booth {
-  height: 2.9rem;
+  --row-height: 2.9rem;
 
-  > * { border-block: 1px solid var(--foreground) }
+  > :is(.row-head, .track) { border-block: 1px solid var(--foreground) }
 }
 
 .booking {
@@ -117,7 +122,7 @@
 
 /* A car */
 
-.car { height: 3.7rem }
+.car { --row-height: 3.7rem }
 .car > .row-head:hover { background: var(--secondary) }
 .car.chosen > .row-head { background: var(--accent) }
 .step, .cure, .trace { inset-block: 1.1rem }
@@ -190,8 +195,29 @@
   /* The cure is hidden behind the reassembly here, so a strip of it is drawn on top. */
   &.soft { background: linear-gradient(to top, var(--wet) 0.45rem, transparent 0) }
   .booth & { inset-block: 0.25rem }
-  .clash-number { position: absolute; top: -0.7rem; right: -0.7rem }
-  .leading { right: auto; left: -0.7rem }
+}
+
+/* The last line of numbers lies over the track, and any more make the row taller. */
+.numbers {
+  grid-area: numbers;
+  position: relative;
+  top: 0.28rem;
+  min-height: 1.1rem;
+  margin-bottom: -1.1rem;
+  pointer-events: none;
+
+  > .run { width: var(--reach); min-width: min-content; max-width: 100% }
+  .booth & { top: -0.39rem }
+}
+
+/* A run gives way to the number after it, but never gets narrower than its own numbers. */
+.run {
+  --reach: calc(var(--corner) * var(--unit) + 0.55rem);
+  display: flex;
+  flex: 0 1 var(--reach);
+  gap: 1px;
+
+  > .clash-number { flex: none; margin-left: auto }
 }
 
 .legend {

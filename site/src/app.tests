@@ -34,7 +34,7 @@ test "each clash is outlined where it happens, under the number of its sentence"
   expect drawn(tab, "[aria-label='F-150'] .outline") == ["Thu 09:00 to Thu 13:00"]
   expect drawn(tab, "[aria-label='Corolla'] .outline") == ["Thu 16:00 to Fri 12:00"]
   expect drawn(tab, "[aria-label='Transit'] .outline") == ["Thu 15:00 to Fri 09:00"]
-  expect tab.texts(css(".outline")) == ["1", "1", "1", "2", "3", "4"]
+  expect tab.texts(css(".board-row .clash-number")) == ["1", "1", "1", "2", "3", "4"]
   expect tab.texts(css(".ready.wrong")) == ["Ready Fri 12:00"]
 }
 

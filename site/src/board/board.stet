@@ -7,7 +7,7 @@ import ../words
 import ./car_row { CarRow }
 import ./gesture
 import ./lanes
-import ./outline { Outline }
+import ./outline { Numbers, Outlines }
 import ./placed { Placed }
 import ./scale
 
@@ -81,6 +81,8 @@ view Ruler(days: Size, edit is_zoomed: Bool) {
 }
 
 view BoothRow() {
+  live marks = outline.marks(planner.found, clash => clash is :booth(_, _))
+
   <div class="board-row booth" role="group" aria-label="Paint booth">
     <div class="row-head"><b>"Paint booth"</b></div>
     <div class="track">
@@ -97,10 +99,9 @@ view BoothRow() {
           for index, part in words.name_parts(car, planner.names) key index { <span>{part}</span> }
         </Placed>
       }
-      for index, clash in planner.found key clash.id() {
-        if clash is :booth(_, _) { <Outline clash={clash} number={index + 1}/> }
-      }
+      <Outlines marks={@marks}/>
     </div>
+    <Numbers marks={@marks}/>
   </div>
 }
 

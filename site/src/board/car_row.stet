@@ -4,10 +4,12 @@ import ../rules/cars { Car, Step }
 import ../rules/clock { Span }
 import ../words
 import ./gesture
-import ./outline { Outline }
+import ./outline { Numbers, Outlines }
 import ./placed { Placed }
 
 pub view CarRow(car: Car) {
+  live marks = outline.marks(planner.found, clash => clash.involves(car.id))
+
   // The focus goes too, since tabbing down to the card would choose each row on the way.
   fn open_card() {
     planner.choose(car.id)
@@ -42,10 +44,9 @@ pub view CarRow(car: Car) {
       if planner.held is some(held) and held.before.id == car.id { <DragMarks held={held}/> }
       <Cure car={car}/>
       for step in Step.all { <StepBar car={car} step={step}/> }
-      for index, clash in planner.found key clash.id() {
-        if clash.involves(car.id) { <Outline clash={clash} number={index + 1}/> }
-      }
+      <Outlines marks={@marks}/>
     </div>
+    <Numbers marks={@marks}/>
   </div>
 }
 

@@ -53,9 +53,10 @@ fn shuffled(seed: u64) -> List<Car> {
 fn is_by(number: BoundingBox, outline: BoundingBox, numbers: [BoundingBox]) -> Bool {
   from = min(number.x + number.width, outline.x + outline.width)
   to = max(number.x, outline.x)
-  between =
-    numbers.filter(it => it.y == number.y and it.x + it.width > from + 1.0 and it.x < to - 1.0)
-  to - from <= between.sum(it => it.width + 2.0)
+  between = numbers.filter(it => it.y == number.y and it.x + it.width > from and it.x < to)
+
+  // An outline's line is 2 pixels outside its box, and numbers are a pixel apart.
+  to - from <= 2.0 + between.sum(it => it.width + 1.0)
 }
 
 fn check_numbers(tab: BrowserTab, row: Str) {
