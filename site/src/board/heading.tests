@@ -1,6 +1,6 @@
 // Checks that the days, the hours and the booth's row stay in view over a long board.
 import json
-import test_tabs { BrowserTab, css, open_tab }
+import test_tabs { BrowserTab, css, open_tab, wait }
 import ../rules/intake { Request }
 import ../sample
 import ../screen { drawn, when }
@@ -43,4 +43,74 @@ test "the days, the hours and the booth are in view from the last of 20 cars" {
   tab.scroll_by(css(".car.chosen"), 2000.0, 0.0)
   expect tab.bounding_boxes(css(".day"))[0].x < 0.0
   expect is_under_heading(tab, "Car 20 paint") and is_lined_up(tab)
+}
+
+test "going back up by Shift+Tab never leaves the focus under the heading" {
+  set_time_limit(120s)
+  (width, height) = each((1440, 900), (390, 600))
+  tab = open_twenty(width, height)
+  tab.focus("Car 20 reassembly")
+  while not tab.is_focused("Open the Civic’s job card") {
+    tab.press("shift+tab")
+    expect is_under_heading(tab, css(":focus"))
+  }
+}
+
+type Approach = click | arrow_key | tab_from_zoom | drag
+
+// Scrolls until the heading covers the top half of a row's steps.
+fn half_cover(tab: BrowserTab, row: Str) {
+  (heading, top) = (tab.bounding_box(css(".booth")), tab.bounding_box(css(".ruler")).y)
+  step = tab.bounding_box("{row} repair")
+  covered_to = heading.y + heading.height - top
+  tab.scroll_by(css(".booth > .row-head"), 0.0, step.y + step.height / 2.0 - covered_to)
+}
+
+test "a step that's half under the heading comes out, however it's reached" {
+  tab = open_twenty(1440, 900)
+  for approach in Approach.all {
+    tab.focus(if approach == :arrow_key { "Civic repair" } else { "Zoom in" })
+    half_cover(tab, "Civic")
+    expect not is_under_heading(tab, "Civic repair")
+    match approach {
+      :arrow_key => tab.press("left")
+      :tab_from_zoom => tab.press("tab")
+      :click | :drag => {
+        tab.point_at("Civic repair", 5.0, 20.0)
+        tab.pointer_down()
+        if approach == :drag { screen.point_to(tab, "Mon 08:45") }
+        tab.pointer_up()
+      }
+    }
+
+    expect is_under_heading(tab, "Civic repair")
+  }
+}
+
+test "the heading stays lined up, whichever part is scrolled, and at either zoom" {
+  tab = open_twenty(each(1440, 820), 900)
+  tab.click("Car 20 paint")
+  for zoom in ["Zoom in", "Zoom out"] {
+    tab.click(zoom)
+    for (part, distance) in [(".car.chosen", -300.0), (".booth", 170.0), (".ruler", 9000.0)] {
+      before = tab.bounding_box("Car 20 paint").x
+      tab.scroll_by(css("{part} > .row-head"), distance, 0.0)
+      expect tab.bounding_box("Car 20 paint").x != before
+      expect is_under_heading(tab, "Car 20 paint") and is_lined_up(tab)
+    }
+  }
+}
+
+test "a step at the foot of the window stays in view while it's dragged, and lands by the ruler" {
+  tab = open_twenty(1440, 900)
+  step = tab.bounding_box("Car 14 repair")
+  tab.scroll_by(css("h1"), 0.0, step.y + step.height - 895.0)
+  tab.point_at("Car 14 repair", 1.0, 15.0)
+  tab.pointer_down()
+  tab.point_at(css(".car.chosen"), screen.x_of(tab, "Tue 08:00"), 35.0)
+  tab.set_frame_rate(10)
+  wait(4s)
+  expect is_under_heading(tab, "Car 14 repair")
+  tab.pointer_up()
+  expect when(tab, "Car 14 repair") == "Tue 08:00–11:00"
 }
