@@ -12,6 +12,7 @@ It's written in Stet, whose pages are experimental. It has only been tried in Ch
 ## Using it
 
 - **Drag a step** along its row, and Escape gives the drag up. A finger rests on the step first. The left and right arrows move it by 15 minutes, or an hour with Shift. Dragging a cure moves its paint.
+- **The days, the hours and the booth's row** stay at the top of the window while the cars scroll past. A row that gets the focus comes out from under them, and a drag never scrolls the page up or down.
 - **Clashes** are outlined and numbered, and numbers that would meet stand side by side. Each has a sentence below the board, and a fix to click if one is found. A fix that leaves its car late says when it would be ready.
 - **The job card** has the chosen car's times, its two drying times and its promise. Click a car's name, or press Enter on it, to go to its card. What's typed is saved on Enter or on leaving the field, and until then the browser asks before it leaves the page.
 - **Morning calls** says what to tell each customer, and holds a time back while a clash puts it in doubt.

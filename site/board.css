@@ -1,20 +1,31 @@
 /* The width of an open quarter hour. It's registered so that it's worked out once, on the rows. */
 @property --unit { syntax: "<length>"; inherits: true; initial-value: 4px }
 
-.board {
+.frame {
   --head-width: 11.5rem;
   --zoom: 1;
   container-type: inline-size;
   isolation: isolate;
-  overflow: auto hidden;
-  scroll-padding-left: var(--head-width);
   border: var(--rule);
+  border-top: 0;
   user-select: none;
 }
 
-.board.zoomed { --zoom: 2.5 }
+.frame.zoomed { --zoom: 2.5 }
 
-.board-rows {
+.heading, .board { overflow: auto hidden }
+.board { isolation: isolate; scroll-padding-left: var(--head-width) }
+
+.heading {
+  position: sticky;
+  top: 0;
+  z-index: 1;
+  border-top: var(--rule);
+  background: var(--background);
+  scrollbar-width: none;
+}
+
+.heading-rows, .board-rows {
   --unit: calc(max(100cqw - var(--head-width), 56rem) * var(--zoom) / 5 / var(--day-width));
   position: relative;
   width: calc(var(--head-width) + var(--days) * var(--day-width) * var(--unit));
@@ -239,13 +250,14 @@
 }
 
 @media (width < 40rem) {
-  .board { --head-width: 7.2rem }
+  .frame { --head-width: 7.2rem }
   .board-row > .row-head { padding-inline: 0.5rem 0.2rem; .ready { font-size: 0.68rem; white-space: normal } }
 }
 
 /* Paper can't scroll, so it has all the days across its width. */
 @media print {
-  .board { --head-width: 9.5rem }
-  .board-rows { --unit: calc((100cqw - var(--head-width)) / var(--days) / var(--day-width)) }
+  .frame { --head-width: 9.5rem }
+  .heading { position: static }
+  .heading-rows, .board-rows { --unit: calc((100cqw - var(--head-width)) / var(--days) / var(--day-width)) }
   .car.chosen > .row-head { background: none }
 }

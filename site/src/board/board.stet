@@ -16,6 +16,8 @@ pub view Board() {
   live days = max(scale.days_for(planner.settled.cars), scale.days_for(planner.plan.cars))
   var is_zoomed = false
   var scroller: HTMLElement? = none
+  var heading: HTMLElement? = none
+  var scrolled = 0.0
 
   task scroll_with_drag {
     run while gesture.is_dragging
@@ -23,19 +25,45 @@ pub view Board() {
     await gesture.scroll_along(@scroller else return)
   }
 
+  // The heading can only stick to the window from outside the rows' box, so each scrolls the other.
+  // One that's just been moved reports that later, which mustn't undo what the first has done
+  // since.
+  fn keep_in_line(leader: HTMLElement?, follower: HTMLElement?) {
+    (some(moved), some(other)) = (leader, follower) else return
+    if moved.scroll_left == @scrolled { return }
+    other.scroll_left = moved.scroll_left
+    @scrolled = other.scroll_left
+  }
+
   <section aria-label="The week">
     <div
-      class="board"
+      class="frame"
       class.zoomed={@is_zoomed}
       class.dragging={planner.held is not none}
-      on.mount={@scroller = element}
+      style.--days={@days}
+      style.--day-width={scale.day_width}
       on.touchmove={if gesture.is_dragging { event.prevent_default() }}
     >
-      <div class="board-rows" style.--days={@days} style.--day-width={scale.day_width}>
-        <Backdrop days={@days}/>
-        <Ruler days={@days} is_zoomed={edit @is_zoomed}/>
-        <BoothRow/>
-        for car in planner.plan.cars { <CarRow car={car}/> }
+      <div
+        class="heading"
+        on.mount={@heading = element}
+        on.scroll={keep_in_line(@heading, @scroller)}
+      >
+        <div class="heading-rows">
+          <Backdrop days={@days} is_labeled/>
+          <Ruler days={@days} is_zoomed={edit @is_zoomed}/>
+          <BoothRow/>
+        </div>
+      </div>
+      <div
+        class="board"
+        on.mount={@scroller = element}
+        on.scroll={keep_in_line(@scroller, @heading)}
+      >
+        <div class="board-rows">
+          <Backdrop days={@days}/>
+          for car in planner.plan.cars { <CarRow car={car}/> }
+        </div>
       </div>
     </div>
     if planner.plan.cars.is_empty() {
@@ -46,15 +74,17 @@ pub view Board() {
   </section>
 }
 
-view Backdrop(days: Size) {
+view Backdrop(days: Size, is_labeled: Bool = false) {
   <div class="backdrop" aria-hidden="true">
     for workday in 0..days {
       closed = scale.closed_hours(workday)
       <Placed class="open-hours" span={scale.open_hours(workday)}/>
       <Placed class="closed-hours fill-closed" span={closed}>
-        <span>
-          if closed.length() > clock.whole_day { "Sat Sun" } else { <Icon name={icons.moon}/> }
-        </span>
+        if is_labeled {
+          <span>
+            if closed.length() > clock.whole_day { "Sat Sun" } else { <Icon name={icons.moon}/> }
+          </span>
+        }
       </Placed>
     }
   </div>

@@ -1,9 +1,11 @@
 // One car's row of the board.
+import page
 import ../planner
 import ../rules/cars { Car, Step }
 import ../rules/clock { Span }
 import ../words
 import ./gesture
+import ./heading
 import ./outline { Numbers, Outlines }
 import ./placed { Placed }
 
@@ -17,7 +19,13 @@ pub view CarRow(car: Car) {
     Window.scroll_into_view("job-card")
   }
 
+  // A click would be lost if the button moved between the press and the release.
+  fn uncover_for_keys() {
+    if page.rect(".row-head:focus-visible") is not none { heading.uncover(car.id) }
+  }
+
   <div
+    id="row-{car.id}"
     class="board-row car"
     class.chosen={planner.chosen?.id == car.id}
     role="group"
@@ -28,6 +36,7 @@ pub view CarRow(car: Car) {
       class="plain row-head"
       aria-label="Open the {planner.name_of(car)}’s job card"
       on.click={open_card()}
+      on.focus={uncover_for_keys()}
     >
       <span class="car-name">
         <b>{car.vehicle}</b>
@@ -87,6 +96,7 @@ view StepBar(car: Car, step: Step) {
     distance = distance_for(key.key, key.shift) else return
     key.prevent_default()
     planner.nudge(car.id, step, distance, key.repeat)
+    heading.scroll_back_to(car.id)
     Window.scroll_into_view("step-{car.id}-{step.name}")
   }
 
@@ -104,6 +114,7 @@ view StepBar(car: Car, step: Step) {
     aria-valuenow={work.start}
     aria-valuetext={words.period(work.span())}
     data-tip="{step.title}, {words.period(work.span())}"
+    on.focus={heading.uncover(car.id)}
     on.keydown={press(event)}
     on.pointerdown={gesture.grab(car, step, event)}
   >

@@ -46,10 +46,17 @@ pub fn scroll_along(board: HTMLElement) {
   var last_frame = await Window.next_frame()
   loop {
     now = await Window.next_frame()
-    if not is_short_of_right_edge(board) { @drag.scroll_near_edges(board, now - last_frame) }
+    if not is_short_of_right_edge(board) { scroll_sideways(board, now - last_frame) }
     last_frame = now
     follow()
   }
+}
+
+// A step stays in its row, so scrolling the page up or down would only take it out of sight.
+fn scroll_sideways(board: HTMLElement, elapsed: F64) {
+  top = window.scroll_y
+  @drag.scroll_near_edges(board, elapsed)
+  if window.scroll_y != top { window.scroll_to(window.scroll_x, top) }
 }
 
 // The usual margin for scrolling takes in Friday afternoon, so this one starts within the weekend.
@@ -61,6 +68,6 @@ fn is_short_of_right_edge(board: HTMLElement) -> Bool {
 
 // Monday is measured each time, since the board may have been scrolled or resized.
 fn position_of(client_x: F64) -> F64 {
-  monday = page.rect(".open-hours") else panic("the board isn't drawn")
+  monday = page.rect(".board .open-hours") else panic("the board isn't drawn")
   (client_x - monday.x) / monday.width * F64(clock.shift)
 }

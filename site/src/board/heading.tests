@@ -4,7 +4,6 @@ import test_tabs { BrowserTab, css, open_tab, wait }
 import ../rules/intake { Request }
 import ../sample
 import ../screen { drawn, when }
-import ../words
 
 with test_tabs
 
@@ -113,4 +112,23 @@ test "a step at the foot of the window stays in view while it's dragged, and lan
   expect is_under_heading(tab, "Car 14 repair")
   tab.pointer_up()
   expect when(tab, "Car 14 repair") == "Tue 08:00–11:00"
+}
+
+test "a step that's far above comes back for an arrow key, but not as its window is returned to" {
+  tab = open_twenty(1440, 900)
+  tab.focus("Golf paint")
+  tab.scroll_by(css("h1"), 0.0, 1500.0)
+  tab.fire_event("Golf paint", "focus")
+  expect tab.bounding_box("Golf paint").y < -1000.0
+  tab.press("right")
+  expect is_under_heading(tab, "Golf paint")
+}
+
+test "a drag that points at the end of the ruler scrolls the board along, and the ruler with it" {
+  tab = open_twenty(1440, 900)
+  screen.press_at(tab, "Golf", "Tue 09:00")
+  tab.point_at(css(".heading"), 1375.0, 30.0)
+  wait(500ms)
+  tab.pointer_up()
+  expect tab.bounding_boxes(css(".day"))[0].x < 100.0 and is_lined_up(tab)
 }
