@@ -42,6 +42,7 @@ The rules are in site/src/rules, which has no vars or views. These are proved th
 - **A move or a new length is refused only if it can't fit** before the end of next week, with the cure of any paint that it puts off. A step that's dragged too far stops at the last time that fits.
 - **A ready time is safe to give out.** By then the work is done, the paint is hard, and the shop is open or just closing. No open time is added beyond that, and a car that's done by closing time is ready that evening.
 - **A morning call gives out a time exactly when the shop can do that car's steps:** neither primer nor paint runs past closing, it has the booth to itself, and its paint is hard before reassembly. That time is its ready time. Otherwise the call has the numbers of just the clashes that are in the way. It's marked late exactly when the promise is missed.
+- **A time that's held back is never counted as a promise kept.** The count is of just the cars whose steps the shop can do by their promise. "Not firm" counts the calls that are held back and aren't late. The mark beside a time is drawn from the same call, which is only tested.
 - **Closing up a car's steps** keeps its repair and its lengths, and leaves it with a free booth, no spraying past closing and no soft paint. If there's any such arrangement, the soonest is found. That may still miss the promise.
 - **A new car is the job that was asked for,** with its names, arrival day, lengths and drying times. It adds no clash, is ready as soon as it can be, and is promised for closing time that day. It's turned away only if there's no room. The hours for each size and finish are only tested.
 - **A suggested fix clears its clash and adds no other.** It changes one of that clash's cars, and keeps its names, lengths and drying times. A move pushes only later steps, closing up keeps the repair, and neither changes the promise. A new promise is for the ready time, and moves nothing. It may lengthen a clash that's already there. That a fix is found at all, and which is picked, is only tested.
@@ -63,7 +64,7 @@ A car's steps are in order and end by next Friday's closing, its paint can be mo
 ### Only tested
 
 - **Undo puts back every step that a move pushed,** as one change. Each kind of change is undone, and mixed runs of changes, undos and redos are compared with a plain list of plans. Drags have a run of their own, among held keys.
-- The sentences, including those of the morning calls, the totals, and where everything is drawn.
+- The sentences, including those of the morning calls, the totals of curing, and where everything is drawn.
 - Dragging, the keys, the forms, clicking a fix, saving, and two tabs at once, including one that wakes after missing a save.
 
 The clashes, waits and ready times are also compared with a slow model that lives through the week a quarter hour at a time.

@@ -66,6 +66,7 @@
 
   > * { overflow: hidden; text-overflow: ellipsis }
   .muted, .ready { font-size: 0.78rem }
+  .ready { line-height: 1.2; white-space: normal }
 }
 
 /* The vehicle and the customer share the room evenly if both need it. The number is never cut. */
@@ -251,7 +252,7 @@
 
 @media (width < 40rem) {
   .frame { --head-width: 7.2rem }
-  .board-row > .row-head { padding-inline: 0.5rem 0.2rem; .ready { font-size: 0.68rem; white-space: normal } }
+  .board-row > .row-head { padding-inline: 0.5rem 0.2rem; .ready { font-size: 0.68rem } }
 }
 
 /* Paper can't scroll, so it has all the days across its width. */

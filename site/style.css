@@ -66,6 +66,7 @@ h1 { font-size: 1.5rem; font-weight: 700; letter-spacing: -0.01em }
 #calls thead th:last-child { width: 32% }
 
 .wrong { color: var(--clash); font-weight: 700 }
+.not-firm { color: light-dark(#7d5200, #e3b45c); font-style: italic; font-weight: 600; white-space: nowrap }
 
 .clash-number {
   min-width: 1.1rem;

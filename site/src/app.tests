@@ -19,7 +19,7 @@ test "the figures sum up the sample week" {
   tab = open_tab("/")
 
   // The cures are 12 + 12 + 6 + 24 + 12 + 6 hours, of which 0 + 7 + 4.5 + 9 + 6.5 + 6 are open.
-  expect screen.figures(tab) == ["4", "5 of 6", "33 h", "39 h"]
+  expect screen.figures(tab) == ["4", "1 of 6", "33 h", "39 h"]
 }
 
 test "each clash is outlined where it happens, under the number of its sentence" {

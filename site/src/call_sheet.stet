@@ -4,14 +4,15 @@ import icons { Icon }
 import extra/data_table
 import widgets/toasts
 import ./planner
-import ./rules/calls { Call }
+import ./ready_time { ReadyTime }
+import ./rules/calls { Call, Outlook }
 import ./rules/names { Names }
 import ./words
 
-table Outlook | title: Str | tone: Literal {
-  late        | "Late"     | "danger"
-  unsure      | "Not firm" | "warning"
-  firm        | "On time"  | "success"
+table status(outlook: Outlook) -> (Str, Literal) {
+  :late     => ("Late", "danger")
+  :not_firm => ("Not firm", "warning")
+  :on_time  => ("On time", "success")
 }
 
 data Row {
@@ -30,12 +31,12 @@ const columns = [
   data_table.column("customer", "Who", cell_class: "wrap"),
   data_table.column("job", "Job", cell_class: "wrap"),
   data_table.column("promise", "Promised"),
-  data_table.column("ready", "Ready"),
+  data_table.column("ready", "Ready", cell_class: "wrap"),
   data_table.column("outlook", "Outlook"),
   data_table.column("advice", "What to say", sortable: false, cell_class: "wrap"),
 ]
 
-live sheet = calls.for_plan(planner.plan).map(call => row_for(call, planner.names))
+live sheet = planner.morning_calls.map(call => row_for(call, planner.names))
 
 fn row_for(call: Call, names: Names) -> Row {
   car = call.car
@@ -45,7 +46,7 @@ fn row_for(call: Call, names: Names) -> Row {
     job: if car.damage.is_empty() { car.vehicle } else { "{car.vehicle} · {car.damage}" },
     promise: car.promise,
     ready: car.ready(),
-    outlook: if call.is_late { :late } else if call.answer is :give(_) { :firm } else { :unsure },
+    outlook: call.outlook(),
     advice: advice(call),
   }
 }
@@ -90,8 +91,11 @@ pub view CallSheet() {
       view cell(row, field) {
         match field {
           "promise" => "{words.moment(row.promise)}"
-          "ready" => <b>{words.moment(row.ready)}</b>
-          "outlook" => <span class="status {row.outlook.tone}">{row.outlook.title}</span>
+          "ready" => <b><ReadyTime id={row.id}/></b>
+          "outlook" => {
+            (title, tone) = status(row.outlook)
+            <span class="status {tone}">{title}</span>
+          }
           else => "{@table.cell_text(row, field)}"
         }
       }

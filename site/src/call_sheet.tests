@@ -9,11 +9,11 @@ test "a ready time is only given out if no clash puts it in doubt" {
   tab = open_tab("/")
   expect tab.texts(css(rows)) == [
     "Ms Okafor Civic · Front bumper Tue 14:00 Tue 12:00 On time It can be picked up from Tue 12:00.",
-    "Mr Brandt Golf · Rear quarter panel Wed 14:00 Wed 12:00 Not firm Clear clash 1 before you confirm.",
-    "Mrs Lindqvist Outback · Tailgate Wed 16:00 Wed 13:00 Not firm Clear clash 1 before you confirm.",
-    "Mr Reyes F-150 · Bedside and door Fri 12:00 Thu 14:00 Not firm Clear clash 2 before you confirm.",
+    "Mr Brandt Golf · Rear quarter panel Wed 14:00 Wed 12:00 not firm Not firm Clear clash 1 before you confirm.",
+    "Mrs Lindqvist Outback · Tailgate Wed 16:00 Wed 13:00 not firm Not firm Clear clash 1 before you confirm.",
+    "Mr Reyes F-150 · Bedside and door Fri 12:00 Thu 14:00 not firm Not firm Clear clash 2 before you confirm.",
     "Dr Nair Corolla · Hood and fender Thu 16:00 Fri 12:00 Late Apologize, and offer Fri 12:00 instead.",
-    "Harbor Bakery Transit · Sliding door Fri 17:00 Fri 17:00 Not firm Clear clash 4 before you confirm.",
+    "Harbor Bakery Transit · Sliding door Fri 17:00 Fri 17:00 not firm Not firm Clear clash 4 before you confirm.",
   ]
 }
 
@@ -22,10 +22,10 @@ test "primer that runs past closing holds back a time that was firm, late or not
   tab.click("Corolla primer")
   tab.type("Primer time", "15:15")
   expect tab.texts(css(rows))[4]
-    == "Dr Nair Corolla · Hood and fender Thu 16:00 Fri 12:00 Late Warn of a delay, and clear clash 3 before you give a time."
+    == "Dr Nair Corolla · Hood and fender Thu 16:00 Fri 12:00 not firm Late Warn of a delay, and clear clash 3 before you give a time."
   tab.type("Pickup day", "Fri")
   expect tab.texts(css(rows))[4]
-    == "Dr Nair Corolla · Hood and fender Fri 16:00 Fri 12:00 Not firm Clear clash 3 before you confirm."
+    == "Dr Nair Corolla · Hood and fender Fri 16:00 Fri 12:00 not firm Not firm Clear clash 3 before you confirm."
   expect tab.texts(css(".clash"))[2].starts_with("3 Past closing. Spraying the Corolla’s primer")
 }
 

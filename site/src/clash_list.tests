@@ -51,6 +51,6 @@ test "a fix that makes a late car later says so" {
   tab.click("Civic repair")
   tab.type("Repair day", "Tue")
   tab.type("Repair time", "13:00")
-  expect tab.texts(css(".ready"))[0] == "Ready Thu 12:00"
+  expect tab.texts(css(".ready"))[0] == "Ready Thu 12:00 not firm"
   expect tab.is_visible("Move the Civic’s paint to Fri 14:30, to be ready next Mon 12:00")
 }

@@ -3,6 +3,7 @@ import json
 import random
 import test_tabs { BrowserTab, css, open_tab, wait }
 import ./rules/cars { Car, Step }
+import ./rules/clashes
 import ./rules/plans { Plan }
 import ./sample
 import ./words
@@ -80,8 +81,12 @@ fn saved(tab: BrowserTab) -> Plan {
 }
 
 fn is_showing(tab: BrowserTab, plan: Plan) -> Bool {
-  saved(tab) == plan
-    and tab.texts(css(".car .ready")) == plan.cars.map(car => "Ready {words.moment(car.ready())}")
+  ready = plan.cars.map(car => {
+    mark = if clashes.is_in_doubt(car, plan.cars) { " not firm" } else { "" }
+    "Ready {words.moment(car.ready())}{mark}"
+  })
+
+  saved(tab) == plan and tab.texts(css(".car .ready")) == ready
 }
 
 // Goes all the way back through a list of plans, a click for each, and then all the way forward.

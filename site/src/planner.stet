@@ -3,6 +3,7 @@ import storage
 import extra/undo { History }
 import widgets/toasts
 import ./rules/booking
+import ./rules/calls
 import ./rules/cars { Car, Step }
 import ./rules/clashes
 import ./rules/clock { ShopTime }
@@ -45,6 +46,7 @@ pub live news = if @held is some(held) {
 pub live chosen: Car? = @plan.car(@chosen_id) else @plan.cars.first()
 
 pub live found = clashes.find(@plan.cars)
+pub live morning_calls = calls.for_plan(@plan)
 pub live is_sample = @settled == sample.week
 pub live is_unreadable = @store.is_unreadable
 pub live can_undo = @history.can_undo()

@@ -164,5 +164,5 @@ test "removing a car leaves another of the same make" {
   tab.type("Vehicle", "Civic")
   tab.press("tab")
   tab.click("Remove the Civic (Mr Brandt)")
-  expect when(tab, "Civic paint") == "Mon 14:30–17:00" and screen.figures(tab)[1] == "4 of 5"
+  expect when(tab, "Civic paint") == "Mon 14:30–17:00" and screen.figures(tab)[1] == "2 of 5"
 }

@@ -43,7 +43,7 @@ pub fn steps_of(tab: BrowserTab, vehicle: Str) -> List<Text> {
 }
 
 pub fn news(tab: BrowserTab) -> Text { tab.texts(css(".news")).join("") }
-pub fn figures(tab: BrowserTab) -> List<Text> { tab.texts(css(".figures dd")) }
+pub fn figures(tab: BrowserTab) -> List<Text> { tab.texts(css(".figures dt + dd")) }
 
 // Moves the pointer to a time such as "Tue 15:00", as the ruler has it.
 pub fn point_to(tab: BrowserTab, time: Str) {

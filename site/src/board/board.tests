@@ -40,9 +40,10 @@ test "each row says how long its car waits, and when it's ready" {
   expect tab.texts(css(".wait"))
     == ["no wait", "waits 7 h", "waits 4 h 30 min", "waits 9 h", "waits 6 h 30 min", "waits 6 h"]
   expect tab.texts(css(".ready"))
-    == ["Tue 12:00", "Wed 12:00", "Wed 13:00", "Thu 14:00", "Fri 12:00", "Fri 17:00"].map(
-      time => "Ready {time}"
-    )
+    == [
+      "Tue 12:00", "Wed 12:00 not firm", "Wed 13:00 not firm", "Thu 14:00 not firm", "Fri 12:00",
+      "Fri 17:00 not firm",
+    ].map(time => "Ready {time}")
 }
 
 test "the board follows a step into next week, and paper has all of it" {
@@ -76,6 +77,8 @@ test "a long vehicle name leaves room for the customer" {
   tab.press("tab")
   expect shown_width(tab, customer, css(head)) > whole - 1.0
   expect shown_width(tab, css("{head} b"), css(head)) > 80.0
+  expect tab.texts(css(head))
+    == ["Mercedes-Benz Sprinter 316 CDI Mr Reyes Ready Thu 14:00 not firm"]
 }
 
 test "whichever name is long, part of each shows with the whole number, on any screen and on paper" {

@@ -1,6 +1,7 @@
 // One car's row of the board.
 import page
 import ../planner
+import ../ready_time { ReadyTime }
 import ../rules/cars { Car, Step }
 import ../rules/clock { Span }
 import ../words
@@ -44,7 +45,7 @@ pub view CarRow(car: Car) {
           <span class="muted" class.wide-only={planner.names.tag(car) == :plain}>" {part}"</span>
         }
       </span>
-      <span class="ready" class.wrong={car.is_late()}>"Ready {words.moment(car.ready())}"</span>
+      <span class="ready" class.wrong={car.is_late()}>"Ready " <ReadyTime id={car.id}/></span>
     </button>
     <div class="track" role="presentation" on.click={planner.choose(car.id)}>
       <Placed class="promise" span={Span { from: car.promise, to: car.promise }}>

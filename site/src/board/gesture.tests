@@ -14,7 +14,7 @@ test "dragging a paint job to late afternoon puts its wait in the night" {
   expect drawn(tab, "[aria-label='Golf'] .cure") == ["Tue 17:00 to night"]
   expect drawn(tab, ".trace") == ["Tue 08:00 to Tue 10:00"]
   expect tab.texts(css(".aim")) == ["Tue 15:00"]
-  expect screen.figures(tab) == ["3", "5 of 6", "26 h", "46 h"]
+  expect screen.figures(tab) == ["3", "3 of 6", "26 h", "46 h"]
 
   tab.pointer_up()
   expect screen.news(tab)

@@ -2,6 +2,7 @@
 import icons { Icon }
 import router
 import ../planner
+import ../ready_time { ReadyTime }
 import ../rules/cars { Car, Drying, Step }
 import ../rules/clock
 import ../rules/finishes { Finish }
@@ -152,6 +153,6 @@ view PromiseLine(car: Car) {
         planner.update(changed, words.new_promise(changed, planner.names))
       }
     />
-    <span class="outcome" class.wrong={car.is_late()}>"ready {words.moment(car.ready())}"</span>
+    <span class="outcome" class.wrong={car.is_late()}>"ready " <ReadyTime id={car.id}/></span>
   </div>
 }

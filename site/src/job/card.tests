@@ -20,7 +20,7 @@ test "the card shows the car that was last picked" {
   ].map(field => tab.value(field)) == ["Mr Reyes", "3", "3", "24"]
   expect tab.texts(css(".outcome")) == [
     "ends Tue 16:00", "ends Wed 10:00", "ends Wed 13:00", "out Wed 16:00", "hard Thu 13:00",
-    "ends Thu 14:00", "ready Thu 14:00",
+    "ends Thu 14:00", "ready Thu 14:00 not firm",
   ]
   expect tab.texts(css("#job-card [aria-pressed=true]")) == ["Pearl"]
 }
@@ -85,7 +85,7 @@ test "an earlier promise is missed" {
     css(".clash"),
     "promised to Mr Brandt for Wed 11:45, but won’t be ready until Wed 12:00.",
   )
-  expect screen.figures(tab)[1] == "4 of 6"
+  expect tab.texts(css(".figures > :nth-child(2) dd")) == ["1 of 6", "3 not firm"]
 }
 
 test "a name that's typed stays with its own car when another is picked, and can't be blank" {

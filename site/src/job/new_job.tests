@@ -23,7 +23,7 @@ test "a new car gets the first gap in the booth that's long enough for its dryin
   expect steps_of(tab, "Mini")
     == ["Tue 08:00–11:00", "Tue 11:00–12:00", "Tue 14:00–16:00", "Wed 16:00 – Thu 09:00"]
   expect screen.news(tab) == "The Mini is booked in, and promised for Thu 17:00."
-  expect screen.figures(tab)[..2] == ["4", "6 of 7"]
+  expect screen.figures(tab)[..2] == ["4", "2 of 7"]
   tab.click("Undo")
   expect tab.count(css(".car")) == 6
 }

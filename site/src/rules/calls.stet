@@ -9,6 +9,40 @@ pub type Answer = give(WallTime) | hold_back(List<Int>)
 
 pub data Call { car: Car, is_late: Bool, answer: Answer }
 
+pub type Outlook = late | not_firm | on_time
+
+// How many of the promises have each outlook.
+pub data Tally { kept: Int, not_firm: Int, missed: Int }
+
+// Whether the ready time has to be marked as not firm, which a late car's may be too.
+pub fn Call.is_held_back(self) -> Bool {
+  claim result == (@answer is not :give(_))
+
+  @answer is :hold_back(_)
+}
+
+pub fn Call.outlook(self) -> Outlook {
+  if @is_late { :late } else if @is_held_back() { :not_firm } else { :on_time }
+}
+
+pub fn tally(calls: [Call]) -> Tally {
+  claim result.kept == calls.count(call => not call.is_late and not call.is_held_back())
+  claim result.not_firm == calls.count(call => not call.is_late and call.is_held_back())
+  claim result.missed == calls.count(call => call.is_late)
+
+  Tally {
+    kept: calls.count(call => call.outlook() == :on_time),
+    not_firm: calls.count(call => call.outlook() == :not_firm),
+    missed: calls.count(call => call.outlook() == :late),
+  }
+}
+
+// The manager is never told that he's keeping a promise that the shop can't keep.
+pub proof fn only_sure_promises_are_kept(plan: Plan) {
+  claim tally(for_plan(plan)).kept
+    == plan.cars.count(car => is_workable(car, plan.cars) and car.ready() <= car.promise)
+}
+
 // A call for each car, in the order of their rows.
 pub fn for_plan(plan: Plan) -> List<Call> {
   claim never panics
