@@ -64,3 +64,14 @@ test "no column is cut off on a tablet" {
   table = tab.bounding_box(css("#calls table"))
   expect table.x + table.width <= 820.0
 }
+
+test "no cell of the calls is cut short, in any width of window" {
+  tab = open_tab("/")
+  tab.type("Pickup day", "next Wed")
+  for width in [770, 820, 1024, 1440] {
+    tab.resize(width, 1100)
+    for column in 1..=6 {
+      expect not tab.overflows_horizontally(css("{rows}:nth-child(2) > :nth-child({column})"))
+    }
+  }
+}
