@@ -63,7 +63,8 @@ h1 { font-size: 1.5rem; font-weight: 700; letter-spacing: -0.01em }
 }
 
 #calls thead th:nth-child(2) { width: 20% }
-#calls thead th:last-child { width: 32% }
+#calls thead th:nth-child(5) { width: 8.5rem }
+#calls thead th:last-child { width: 26% }
 
 .wrong { color: var(--clash); font-weight: 700 }
 .not-firm { color: light-dark(#7d5200, #e3b45c); font-style: italic; font-weight: 600; white-space: nowrap }

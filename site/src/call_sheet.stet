@@ -30,7 +30,7 @@ Row is fields.Fields
 const columns = [
   data_table.column("customer", "Who", cell_class: "wrap"),
   data_table.column("job", "Job", cell_class: "wrap"),
-  data_table.column("promise", "Promised"),
+  data_table.column("promise", "Promised", cell_class: "wrap"),
   data_table.column("ready", "Ready", cell_class: "wrap"),
   data_table.column("outlook", "Outlook"),
   data_table.column("advice", "What to say", sortable: false, cell_class: "wrap"),
