@@ -45,7 +45,8 @@ The rules are in site/src/rules, which has no vars or views. These are proved th
 - **A time that's held back is never counted as a promise kept.** The count is of just the cars whose steps the shop can do by their promise. "Not firm" counts the calls that are held back and aren't late. The mark beside a time is drawn from the same call, which is only tested.
 - **Closing up a car's steps** keeps its repair and its lengths, and leaves it with a free booth, no spraying past closing and no soft paint. If there's any such arrangement, the soonest is found. That may still miss the promise.
 - **A new car is the job that was asked for,** with its names, arrival day, lengths and drying times. It adds no clash, is ready as soon as it can be, and is promised for closing time that day. It's turned away only if there's no room. The hours for each size and finish are only tested.
-- **A suggested fix clears its clash and adds no other.** It changes one of that clash's cars, and keeps its names, lengths and drying times. A move pushes only later steps, closing up keeps the repair, and neither changes the promise. A new promise is for the ready time, and moves nothing. It may lengthen a clash that's already there. That a fix is found at all, and which is picked, is only tested.
+- **A suggested fix clears its clash and adds no other.** It changes one of that clash's cars, and keeps its names, lengths and drying times. A move pushes only later steps, closing up keeps the repair, and neither changes the promise. A new promise is for the ready time, and moves nothing. That a fix is found at all, and which is picked, is only tested.
+- **No fix lengthens a booth clash without a note.** Any two cars that would share the booth for longer have one, with their clash's present number and its new overlap. No other clash has one, and they're in order. Their words, and that they're beside the button before it can be clicked, are only tested.
 - **A fix for a missed promise gives a time that the shop can keep.** No new promise is offered while the morning call would hold that time back.
 - **Cars of one make are told apart.** A car's name is to have its customer exactly when another has its vehicle, and a number exactly when another has its customer too. Those numbers rise down the rows, so no two are alike. That they count from 1, that capitals are ignored, and how the name is written are only tested.
 
@@ -67,7 +68,7 @@ A car's steps are in order and end by next Friday's closing, its paint can be mo
 - The sentences, including those of the morning calls, the totals of curing, and where everything is drawn.
 - Dragging, the keys, the forms, clicking a fix, saving, and two tabs at once, including one that wakes after missing a save.
 
-The clashes, waits and ready times are also compared with a slow model that lives through the week a quarter hour at a time.
+The clashes, waits, ready times and lengthened overlaps are also compared with a slow model that lives through the week a quarter hour at a time.
 
 ## Where the brief was silent
 

@@ -14,5 +14,6 @@ ol { margin: 0; padding: 0; list-style: none }
 .clash p { margin: 0 }
 .remedy { grid-column: 2; min-height: 1.35rem }
 .remedy button { text-align: start; white-space: normal }
+.remedy button:has(+ span) { margin-inline-end: 0.4rem }
 
 .all-clear { display: flex; align-items: center; gap: 0.5rem; padding-block: 1rem; color: var(--success) }

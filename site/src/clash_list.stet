@@ -3,6 +3,7 @@ import icons { Icon }
 import ./planner
 import ./rules/clashes { Clash }
 import ./rules/fixes
+import ./rules/lengthening
 import ./words
 
 pub view ClashList() {
@@ -20,7 +21,7 @@ pub view ClashList() {
           <b class="clash-number">"{index + 1}"</b>
           <p><b>"{words.heading(clash)}. "</b>{words.explanation(clash, planner.names)}</p>
           <div class="remedy screen-only">
-            if planner.held is none { <Suggestion clash={clash}/> }
+            if planner.held is none { <Suggestion clash={clash} number={index + 1}/> }
           </div>
         </li>
       }
@@ -28,11 +29,22 @@ pub view ClashList() {
   </section>
 }
 
-view Suggestion(clash: Clash) {
+view Suggestion(clash: Clash, number: Int) {
   live suggested = fixes.suggest(planner.settled, clash)
 
   if @suggested is some(fix) {
-    <button class="link" on.click={planner.apply(fix)}>{words.offer(fix, planner.names)}</button>
+    warnings = lengthening.by_fix(fix, planner.found).map(it => words.warning(it)).join(" ")
+
+    // A press may enter what was typed, and so bring up a warning. The key then drops that click.
+    <button
+      key={warnings}
+      class="link"
+      aria-describedby={if warnings.is_empty() { none } else { "warnings-{number}" }}
+      on.click={planner.apply(fix)}
+    >
+      {words.offer(fix, planner.names)}
+    </button>
+    if not warnings.is_empty() { " " <span id="warnings-{number}">{warnings}</span> }
   } else if clash is :late(car) and clashes.is_in_doubt(car, planner.settled.cars) {
     <span class="muted">"Clear the car’s other clashes before you promise a new time."</span>
   } else {

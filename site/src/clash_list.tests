@@ -1,4 +1,4 @@
-import test_tabs { css, open_tab }
+import test_tabs { BrowserTab, css, open_tab }
 import ./screen
 
 with test_tabs
@@ -53,4 +53,38 @@ test "a fix that makes a late car later says so" {
   tab.type("Repair time", "13:00")
   expect tab.texts(css(".ready"))[0] == "Ready Thu 12:00 not firm"
   expect tab.is_visible("Move the Civic’s paint to Fri 14:30, to be ready next Mon 12:00")
+}
+
+fn open_with_civic_on_tuesday() -> BrowserTab {
+  tab = open_tab("/")
+  tab.click("Civic repair")
+  tab.type("Repair time", "10:00")
+  tab.type("Repair day", "Tue")
+  tab
+}
+
+test "a fix that lengthens a booth clash says so, and then does just that" {
+  tab = open_with_civic_on_tuesday()
+  offer = "Move the Civic’s paint to Wed 14:30, to be ready Thu 12:00"
+  expect tab.texts(css(".remedy"))[0] == "{offer} This lengthens clash 4 to 1 h 30 min."
+  expect tab.texts(css(".remedy")).count(remedy => remedy.contains("lengthens")) == 1
+  expect tab.texts(css("#{tab.attribute(offer, "aria-describedby") else "none"}"))
+    == ["This lengthens clash 4 to 1 h 30 min."]
+  expect tab.has_text(css(".clash:nth-child(4)"), "F-150 both need the booth Wed 10:00–10:30")
+  tab.click(offer)
+  expect tab.has_text(css(".clash"), "Civic both need the booth Wed 14:30–16:00")
+}
+
+test "a click that enters what was typed doesn't apply a fix whose warning it brings up" {
+  tab = open_with_civic_on_tuesday()
+  tab.click("F-150 paint")
+  tab.type("Drying in the booth, in hours", "1.5")
+  tab.press("enter")
+  expect not tab.has_text(css(".remedy"), "This lengthens")
+  before = screen.when(tab, "Civic paint")
+  tab.type("Drying in the booth, in hours", "3")
+  button = css(".clash:first-child button")
+  if each(true, false) { tab.click(button) } else { tab.tap(button) }
+  expect screen.when(tab, "Civic paint") == before
+  expect tab.has_text(css(".remedy"), "This lengthens clash 4 to 1 h 30 min.")
 }

@@ -3,6 +3,7 @@ import ./rules/cars { Car, Step }
 import ./rules/clashes { Clash }
 import ./rules/clock { Span, WallTime, hour, whole_day }
 import ./rules/fixes { Fix }
+import ./rules/lengthening { Lengthened }
 import ./rules/names { Names }
 
 pub const no_room = "That job can’t be fitted in without a clash before the end of next week."
@@ -83,6 +84,10 @@ pub fn offer(fix: Fix, names: Names) -> Text {
     :close_up => "Close up the {name(car, names)}’s steps, to be ready {moment(car.ready())}"
     :new_promise => "Promise the {name(car, names)} for {moment(car.promise)} instead"
   }
+}
+
+pub fn warning(clash: Lengthened) -> Text {
+  "This lengthens clash {clash.number} to {duration(clash.overlap)}."
 }
 
 pub fn new_promise(car: Car, names: Names) -> Text {
