@@ -54,6 +54,8 @@ Moving, resizing, finding clashes, making the calls, closing up and booking in a
 
 Each proof stops at its rule's answer. That the page asks about the right car, and shows or saves that answer, is only tested.
 
+**Reset never replaces the plan until a question has been answered yes.** That's proved in site/src/app.stet, of any handler that resets, by Stet's experimental model of a page. The question's words, its focus, and that keeping the plan changes nothing are only tested.
+
 ### Checked by the compiler
 
 **Every change to the plan goes through the one function that records a step to undo,** apart from Undo, Redo and a held key's repeats. Those claims are in site/src/app.stet, and cover any handler that's added later. That the function records the right plan is only tested.

@@ -1,3 +1,4 @@
+import widgets/dialog
 import widgets/shortcuts
 import widgets/toasts
 import widgets/tooltips
@@ -19,6 +20,9 @@ claim never uses planner.save except [
 
 claim never uses planner.repeat_nudge except [planner.nudge]
 claim never uses Storage.set except [planner.save]
+
+// Reset never replaces the plan until the manager has agreed.
+claim before planner.reset() { dialog.confirm returned true }
 
 view Page() {
   // These work in a field too, whose own undo would restore a length but not the steps it pushed.
@@ -50,6 +54,7 @@ view Page() {
       if planner.chosen is some(car) { <JobCard key={car.id} car={car}/> }
     </div>
     <CallSheet/>
+    <dialog.ConfirmDialog/>
     <toasts.ToastList/>
     // During a drag, a tooltip would hide the car's wait and take the Escape key.
     if planner.held is none { <tooltips.Tooltips/> }

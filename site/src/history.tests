@@ -54,7 +54,10 @@ fn make(tab: BrowserTab, change: Change, step: Step) {
       tab.click("Book it in")
     }
     :remove => tab.click("Remove the {tab.value("Vehicle")}")
-    :reset => if tab.is_enabled("Reset") { tab.click("Reset") }
+    :reset => if tab.is_enabled("Reset") {
+      tab.click("Reset")
+      tab.click("Replace")
+    }
   }
 
   // Otherwise the next click could be taken for the second half of a double click.

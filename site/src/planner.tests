@@ -154,6 +154,7 @@ test "every car can be removed, one to a double click, and a reset can be undone
   expect screen.figures(tab) == ["0", "0 of 0", "0 h", "0 h"]
   expect tab.is_visible("There’s nobody to call.")
   tab.click("Reset")
+  tab.click("Replace")
   expect when(tab, "Golf paint") == "Tue 08:00–10:00" and tab.is_disabled("Reset")
   tab.click("Undo")
   expect tab.is_visible("No cars are booked in. Add one, or reset to the sample week.")

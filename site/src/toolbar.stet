@@ -1,7 +1,20 @@
 // The line above the board, which says what has just happened and has the buttons.
 import icons { Icon }
+import widgets/dialog
 import ./job/new_job { NewJob }
 import ./planner
+
+action ask_to_reset() {
+  skip if running
+
+  is_agreed = await dialog.confirm(
+    "Replace your plan with the sample week?",
+    accept: "Replace",
+    decline: "Keep my plan",
+    is_destructive: true,
+  )
+  if is_agreed { planner.reset() }
+}
 
 pub view Toolbar() {
   var is_adding = false
@@ -30,7 +43,7 @@ pub view Toolbar() {
         class="ghost"
         data-tip="Go back to the sample week"
         disabled={planner.is_sample}
-        on.click={planner.reset()}
+        on.click={ask_to_reset()}
       >
         "Reset"
       </button>
