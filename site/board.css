@@ -130,6 +130,17 @@
   font-size: 0.68rem;
   font-weight: 600;
   line-height: calc(var(--height) - 2px);
+
+  /* With the row to itself, it has room for the customer on a second line. */
+  &.alone {
+    grid-template-columns: minmax(0, max-content) 1fr;
+    align-content: center;
+    line-height: 1.25;
+
+    > :first-child { grid-column: 1 / -1 }
+    > :nth-child(2) { white-space: nowrap }
+    > :nth-child(3) { min-width: max-content }
+  }
 }
 
 /* A car */

@@ -120,6 +120,7 @@ view BoothRow() {
         car = booking.car
         <Placed
           class="booking car-name"
+          class.alone={booking.lanes == 1}
           span={car.booth()}
           style.--lane={booking.lane}
           style.--lanes={booking.lanes}

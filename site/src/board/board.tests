@@ -103,3 +103,13 @@ test "whichever name is long, part of each shows with the whole number, on any s
     }
   }
 }
+
+test "a short stay in the booth shows a shared vehicle's name, with its customer below" {
+  tab = open_tab("/")
+  tab.type("Vehicle", "Civic")
+  tab.press("tab")
+  (vehicle, customer) =
+    (css(".booking:first-child > :first-child"), css(".booking:first-child > :last-child"))
+  expect not tab.overflows_horizontally(vehicle)
+  expect tab.texts(customer) == ["(Ms Okafor)"] and tab.bounding_box(customer).width > 35.0
+}
