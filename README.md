@@ -14,7 +14,7 @@ It's written in Stet, whose pages are experimental. It has only been tried in Ch
 - **Drag a step** along its row, and Escape gives the drag up. A finger rests on the step first. The left and right arrows move it by 15 minutes, or an hour with Shift. Dragging a cure moves its paint.
 - **The days, the hours and the booth's row** stay at the top of the window while the cars scroll past. A row that gets the focus comes out from under them, and a drag never scrolls the page up or down.
 - **Clashes** are outlined and numbered, and numbers that would meet stand side by side. Each has a sentence below the board, and a fix to click if one is found. A fix that leaves its car late says when it would be ready.
-- **The job card** has the chosen car's times, its two drying times and its promise. Click a car's name, or press Enter on it, to go to its card. What's typed is saved on Enter or on leaving the field, and until then the browser asks before it leaves the page.
+- **The job card** has the chosen car's times, its two drying times and its promise. Click a car's name, or press Enter on it, to go to its card. What's typed is saved on Enter or on leaving the field, and until then the browser asks before it leaves the page. Hours that are blank or out of range go back, with a sentence that says what's allowed.
 - **Morning calls** says what to tell each customer, and holds a time back while a clash puts it in doubt.
 - **Add car** finds the first gap in the booth, and says when the car would be ready before you book it.
 - **Undo** (Ctrl+Z or ⌘Z) takes back any of the last 1,000 changes, until the page is reloaded or another tab changes the plan. Holding an arrow key makes one change, to one step. In a field, the keys undo the typing until it's entered, and then the plan.
@@ -27,7 +27,7 @@ It's written in Stet, whose pages are experimental. It has only been tried in Ch
 - **"Promises kept" counts only the cars that are On time.** Beneath it is how many have the outlook Not firm, if any do. It's red only if a promise is missed.
 - **A fix may lengthen a booth clash, but says so first.** Beside its button is a note for each overlap that would grow, in the order of the clashes' present numbers, with the new overlap by the wall clock.
 - **Reset asks first, and Remove doesn't.** Keeping the plan changes nothing, and replacing it is one change to undo.
-- **Cars that share a vehicle name, ignoring capitals, are told apart by their customers,** as in "Golf (Mr Brandt)". Those that share the customer too are numbered in row order, as in "Golf (Mr Brandt, 2)". The row's head and the calls only gain the number. Saved names don't change.
+- **Cars that share a vehicle name, ignoring capitals, are told apart by their customers,** as in "Golf (Mr Brandt)". Those that share the customer too, also ignoring capitals, are numbered in row order, as in "Golf (Mr Brandt, 2)". The row's head and the calls only gain the number, as in "Mr Brandt, 2", and a phone shows the customer in the head of such a car. Saved names don't change.
 - **A browser crash can lose the last minute's changes.** That limit is accepted, and so is Undo's of 1,000 changes.
 
 ### Proved
@@ -48,7 +48,7 @@ The rules are in site/src/rules, which has no vars or views. These are proved th
 - **A suggested fix clears its clash and adds no other.** It changes one of that clash's cars, and keeps its names, lengths and drying times. A move pushes only later steps, closing up keeps the repair, and neither changes the promise. A new promise is for the ready time, and moves nothing. That a fix is found at all, and which is picked, is only tested.
 - **No fix lengthens a booth clash without a note.** Any two cars that would share the booth for longer have one, with their clash's present number and its new overlap. No other clash has one, and they're in order. Their words, and that they're beside the button before it can be clicked, are only tested.
 - **A fix for a missed promise gives a time that the shop can keep.** No new promise is offered while the morning call would hold that time back.
-- **Cars of one make are told apart.** A car's name is to have its customer exactly when another has its vehicle, and a number exactly when another has its customer too. Those numbers rise down the rows, so no two are alike. That they count from 1, that capitals are ignored, and how the name is written are only tested.
+- **Cars of one make are told apart.** A car is given its customer exactly when another has the same vehicle, and a number exactly when another has the same customer too. Those numbers rise down the rows, so no two are alike. That they count from 1, that capitals are ignored, and how the name is written are only tested.
 
 Moving, resizing, finding clashes, making the calls, closing up and booking in are also proved not to panic, unless the cars' ids run out.
 
@@ -67,7 +67,7 @@ A car's steps are in order and end by next Friday's closing, its paint can be mo
 ### Only tested
 
 - **Undo puts back every step that a move pushed,** as one change. Each kind of change is undone, and mixed runs of changes, undos and redos are compared with a plain list of plans. Drags have a run of their own, among held keys.
-- The sentences, including those of the morning calls, the totals of curing, and where everything is drawn.
+- The sentences, including those of the morning calls, the totals of curing, and where everything is drawn. That includes keeping clashes' numbers apart, cutting long names short, and keeping the board's heading in view and clear of the focus.
 - Dragging, the keys, the forms, clicking a fix, saving, and two tabs at once, including one that wakes after missing a save.
 
 The clashes, waits, ready times and lengthened overlaps are also compared with a slow model that lives through the week a quarter hour at a time.
@@ -79,6 +79,7 @@ The clashes, waits, ready times and lengthened overlaps are also compared with a
 - Spraying that doesn't fit before closing stops like any other work, so its ready time assumes no overtime. Paint that's left like that holds the booth all night.
 - Moving a step earlier pulls nothing along, and it stops at the hands-on step before it. "Close up steps" removes the gaps.
 - Changing a drying time moves nothing, and shows any clash that results. A cure takes at most 72 hours, and a step at most 45.
+- If typing that hasn't been entered would change a fix's notes, the first click on that fix only enters it, so that the notes can be read.
 - A car's *wait* is the part of its cure that falls in open hours.
 
 ## Stet's parts
