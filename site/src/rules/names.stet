@@ -66,9 +66,6 @@ proof fn numbers_rise(keys: [Key], earlier: Size, later: Size) {
   claim if keys[earlier] == keys[later] { are_in_order(tag_at(keys, earlier), tag_at(keys, later)) }
 
   prove keys[..later] == keys[..earlier] + keys[earlier..later]
-
-  count_join(keys[..earlier], keys[earlier..later], key => key == keys[later])
-  count_range(keys[earlier..later], key => key == keys[later])
 }
 
 // A name has its customer exactly if the vehicle is shared, and a number exactly if both are.
