@@ -132,3 +132,13 @@ test "a drag that points at the end of the ruler scrolls the board along, and th
   tab.pointer_up()
   expect tab.bounding_boxes(css(".day"))[0].x < 100.0 and is_lined_up(tab)
 }
+
+test "a heading that's scrolled while there are no cars is lined up with those that come" {
+  tab = open_tab("/")
+  tab.resize(390, 800)
+  tab.store(:local, "plan", `{"cars":[]}`)
+  tab.scroll_by(css(".booth > .row-head"), 200.0, 0.0)
+  tab.store(:local, "plan", json.encode(sample.week))
+  expect tab.bounding_boxes(css(".day"))[0].x < 0.0
+  expect drawn(tab, "#step-2-paint") == ["Tue 08:00 to Tue 10:00"]
+}
