@@ -32,6 +32,9 @@
   overflow: clip;
 }
 
+/* With no height it couldn't scroll, so the first car would be out of line with the heading. */
+.board-rows { min-height: 1px }
+
 .placed {
   position: absolute;
   inset-block: 0;
