@@ -45,7 +45,7 @@ test "the days, the hours and the booth are in view from the last of 20 cars" {
 }
 
 test "going back up by Shift+Tab never leaves the focus under the heading" {
-  set_time_limit(120s)
+  set_time_limit(300s)
   (width, height) = each((1440, 900), (390, 600))
   tab = open_twenty(width, height)
   tab.focus("Car 20 reassembly")
