@@ -28,6 +28,14 @@ It's written in Stet, whose pages are experimental. It has only been tried in Ch
 - **A fix may lengthen a booth clash, but says so first.** Beside its button is a note for each overlap that would grow, in the order of the clashes' present numbers, with the new overlap by the wall clock.
 - **Reset asks first, and Remove doesn't.** Keeping the plan changes nothing, and replacing it is one change to undo.
 - **Cars that share a vehicle name, ignoring capitals, are told apart by their customers,** as in "Golf (Mr Brandt)". Those that share the customer too, also ignoring capitals, are numbered in row order, as in "Golf (Mr Brandt, 2)". The row's head and the calls only gain the number, as in "Mr Brandt, 2", and a phone shows the customer in the head of such a car. Saved names don't change.
+- **The plan has a Now,** from Mon 08:00 to Fri 17:00 of this week, in open hours or just at closing. It can go back, never moves by itself, and moves no step. The sample week and older saves have Mon 08:00.
+- **A step has started if it begins before now.** No drag, arrow key, fix, closing up or booking changes a started step, or puts a step or a promise before now. The job card records what really happened, so its fields can do both.
+- **Every clash is still flagged, and holds calls back.** It's too late for a fix once its step has started (both paints, for the booth), or a late car's ready time is before now.
+- **A car can arrive today or later.** Today it starts now, or at the next opening if it's 17:00.
+- **A collected car is always ready by now, and its time is firm.** Only a car whose call says that it's ready now can be ticked, and any change after which it couldn't be clears its tick and says so. It leaves the calls, but keeps its row and counts in the figures.
+- **Starting next week keeps every uncollected car,** in order, with the same clashes and outlook, and shifts all its times by exactly seven days. It asks first. Collected cars leave, and now becomes Mon 08:00.
+- **Times go back four weeks at most.** Next week is refused if a car would carry an older one over, and those cars are named. The board still begins on Monday, and draws whatever reaches into the week.
+- **Setting now, a tick and starting next week** are each saved, and are each one change to undo.
 - **A browser crash can lose the last minute's changes.** That limit is accepted, and so is Undo's of 1,000 changes.
 
 ### Proved
@@ -74,7 +82,7 @@ The clashes, waits, ready times and lengthened overlaps are also compared with a
 
 ## Where the brief was silent
 
-- The shop is open 08:00–17:00, Monday to Friday, and times go by quarter hours. Work can spill into next week, but no further. There are no dates, and no "now".
+- The shop is open 08:00–17:00, Monday to Friday, and times go by quarter hours. Work can spill into next week, but no further. There are no dates.
 - The booth is the only thing that cars compete for. Primer counts as spraying, but is done outside the booth.
 - Spraying that doesn't fit before closing stops like any other work, so its ready time assumes no overtime. Paint that's left like that holds the booth all night.
 - Moving a step earlier pulls nothing along, and it stops at the hands-on step before it. "Close up steps" removes the gaps.
