@@ -1,7 +1,7 @@
 // How the page writes times, cars and clashes.
 import ./rules/cars { Car, Step }
 import ./rules/clashes { Clash }
-import ./rules/clock { Span, WallTime, hour, whole_day }
+import ./rules/clock { Span, WallTime, hour }
 import ./rules/fixes { Fix }
 import ./rules/lengthening { Lengthened }
 import ./rules/names { Names }
@@ -12,9 +12,11 @@ pub const unsaved = "Leave without saving what you’ve typed?"
 const day_names = ["Mon", "Tue", "Wed", "Thu", "Fri", "Sat", "Sun"]
 
 pub fn day(time: WallTime) -> Text {
-  days = time / whole_day
-  weekday = day_names[days % 7]
-  match days / 7 {
+  days = clock.day_of(time)
+  weekday = day_names[days.floor_mod(7)]
+  match days.floor_div(7) {
+    weeks if weeks < -1 => "{weekday} {-weeks} weeks ago"
+    -1 => "last {weekday}"
     0 => "{weekday}"
     1 => "next {weekday}"
     else => "{weekday} after next"
@@ -22,13 +24,14 @@ pub fn day(time: WallTime) -> Text {
 }
 
 pub fn time_of_day(time: WallTime) -> Text {
-  "{(time % whole_day / hour).zero_pad(2)}:{(time % hour * 60 / hour).zero_pad(2)}"
+  quarters = clock.time_of_day(time)
+  "{(quarters / hour).zero_pad(2)}:{(quarters % hour * 60 / hour).zero_pad(2)}"
 }
 
 pub fn moment(time: WallTime) -> Text { "{day(time)} {time_of_day(time)}" }
 
 pub fn period(span: Span) -> Text {
-  if span.from / whole_day == span.to / whole_day {
+  if clock.day_of(span.from) == clock.day_of(span.to) {
     "{moment(span.from)}–{time_of_day(span.to)}"
   } else {
     "{moment(span.from)} – {moment(span.to)}"

@@ -9,6 +9,13 @@ test "a time is written as it's read" {
   expect moment(at(text)) == text
 }
 
+test "so is a time in an earlier week" {
+  text = each("last Sun 23:45", "last Mon 00:00", "Fri 2 weeks ago 14:15", "Mon 4 weeks ago 08:00")
+  expect moment(at(text)) == text
+}
+
+expect period(span("last Fri 14:00", "last Fri 17:00")) == "last Fri 14:00–17:00"
+expect period(span("last Sun 17:00", "Mon 05:00")) == "last Sun 17:00 – Mon 05:00"
 expect moment(at("next next Mon 08:00")) == "Mon after next 08:00"
 expect period(span("Tue 08:00", "Tue 10:30")) == "Tue 08:00–10:30"
 expect period(span("Tue 17:00", "Wed 00:00")) == "Tue 17:00 – Wed 00:00"

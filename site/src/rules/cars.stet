@@ -19,13 +19,13 @@ pub data Drying is Json { to_move: Int, to_harden: Int }
   where 0 <= to_move <= to_harden <= longest_drying
 
 // A time at which a customer can collect a car, which may be just at closing.
-pub type Pickup = WallTime where is_pickup_time(it)
+pub type Pickup = Int where is_pickup_time(it)
 
 fn is_pickup_time(time: Int) -> Bool {
-  day = time / whole_day
-  day < 14
-    and day % 7 < clock.workdays_a_week
-    and clock.opening <= time % whole_day <= clock.closing
+  day = time.floor_div(whole_day)
+  -7 * clock.weeks_kept <= day < 14
+    and day.floor_mod(7) < clock.workdays_a_week
+    and clock.opening <= time.floor_mod(whole_day) <= clock.closing
 }
 
 pub data Car is Json {
@@ -98,7 +98,7 @@ pub fn Car.is_late(self) -> Bool { @ready() > @promise }
 // When the hands-on step before this one ends. A step can't be moved any earlier.
 pub fn Car.earliest(self, step: Step) -> ShopTime {
   match step {
-    :repair => 0
+    :repair => clock.oldest
     :primer => @repair.end()
     :paint => @primer.end()
     :reassembly => @paint.end()
@@ -206,11 +206,11 @@ pub fn Car.with_start_near(self, step: Step, start: ShopTime) -> Car {
 
   // It never goes past that time unless the step before is in the way, and no nearer time fits.
   claim has_change(self, result, step, min(start, result.work(step).start), @work(step).length)
-  claim every nearer in 0..=start {
+  claim every nearer in clock.oldest..=start {
     nearer <= result.work(step).start or @with_start(step, nearer) is none
   }
 
-  for nearest in reverse 0..=start {
+  for nearest in reverse clock.oldest..=start {
     if @with_start(step, nearest) is some(car) { return car }
   }
 

@@ -59,9 +59,13 @@ test "reassembling on soft paint doesn't keep a promise" {
 
 type Start = Int where 0 <= it < 360
 
-fn rearranged(id: Int, drying: Drying, moves: [(Step, Start)]) -> Car {
-  var car = Car { ..golf(), id, drying }
-  for (step, start) in moves { car = car.with_start_near(step, start) }
+fn rearranged(id: Int, drying: Drying, moves: [(Step, Start)], weeks_ago: Int) -> Car {
+  var car = Car { ..golf(), id, drying, promise: golf().promise - weeks_ago * 7 * 96 }
+  for step in Step.all {
+    car = car.with_start_near(step, car.work(step).start - weeks_ago * 180)
+  }
+
+  for (step, start) in moves { car = car.with_start_near(step, start - weeks_ago * 180) }
   car
 }
 
@@ -69,7 +73,8 @@ test "two cars clash just as they do in the model" (
   drying: [Drying; 2],
   moves: [List<(Step, Start)>; 2],
 ) {
-  pair = List.filled_by(2, id => rearranged(id, drying[id], moves[id]))
+  weeks_ago = each(0, 1, 4)
+  pair = List.filled_by(2, id => rearranged(id, drying[id], moves[id], weeks_ago))
   (found, lived) = (find(pair), pair.map(model.live_through))
   shared = lived[0].in_booth.count(time => lived[1].in_booth.has(time))
   expect found.filter(clash => clash is :booth(_, _)).sum(clash => clash.span().length()) == shared

@@ -6,20 +6,27 @@
 
 pub const hour = 4
 pub const whole_day = 24 * hour
+pub const week = 7 * whole_day
 pub const opening = 8 * hour
 pub const closing = 17 * hour
 pub const shift = closing - opening
 pub const workdays_a_week = 5
+pub const working_week = workdays_a_week * shift
 
 // A plan covers this week, and has the next for work that spills over.
 pub const workdays = 2 * workdays_a_week
 pub const horizon = workdays * shift
 
+// It also remembers what was done in the weeks before, whose times are negative.
+pub const weeks_kept = 4
+pub const first_workday = -weeks_kept * workdays_a_week
+pub const oldest = first_workday * shift
+
 // Quarter hours since the midnight that began this Monday.
-pub type WallTime = Size
+pub type WallTime = Int where -weeks_kept * week <= it <= Size.largest()
 
 // Quarter hours that the shop has been open since then.
-pub type ShopTime = Size
+pub type ShopTime = Int where oldest <= it <= Size.largest()
 
 // A stretch of wall time. It includes `from`, and leaves out `to`.
 pub data Span { from: WallTime, to: WallTime }
@@ -33,18 +40,23 @@ pub fn Span.overlap(self, other: Span) -> Span {
 }
 
 pub spec fn is_open(time: Int) -> Bool {
-  time / whole_day % 7 < 5 and opening <= time % whole_day < closing
+  time.floor_div(whole_day).floor_mod(7) < 5 and opening <= time.floor_mod(whole_day) < closing
 }
 
-// The midnight that begins a working day. Those are counted from 0, and skip the weekends.
-pub fn midnight(workday: Size) -> WallTime {
-  (workday / workdays_a_week * 7 + workday % workdays_a_week) * whole_day
+// Days are counted from this Monday, which is 0.
+pub fn day_of(time: WallTime) -> Int { time.floor_div(whole_day) }
+
+pub fn time_of_day(time: WallTime) -> Int { time.floor_mod(whole_day) }
+
+// The midnight that begins a working day. Those are counted likewise, but skip the weekends.
+pub fn midnight(workday: Int) -> WallTime {
+  (workday.floor_div(workdays_a_week) * 7 + workday.floor_mod(workdays_a_week)) * whole_day
 }
 
 // The working day that a time falls on. A weekend counts as part of its Friday.
-pub fn workday_of(time: WallTime) -> Size {
-  day = time / whole_day
-  day / 7 * workdays_a_week + min(day % 7, workdays_a_week - 1)
+pub fn workday_of(time: WallTime) -> Int {
+  day = day_of(time)
+  day.floor_div(7) * workdays_a_week + min(day.floor_mod(7), workdays_a_week - 1)
 }
 
 // What the shop clock reads at a time on the wall.
@@ -59,12 +71,12 @@ pub fn starting(time: ShopTime) -> WallTime {
   claim is_open(result)
   claim shop_time(result) == time
 
-  midnight(time / shift) + opening + time % shift
+  midnight(time.floor_div(shift)) + opening + time.floor_mod(shift)
 }
 
 // When work that runs up to this reading is over. Between two days, that's the evening.
 pub fn ending(time: ShopTime) -> WallTime {
-  require time > 0
+  require time > oldest
   claim is_open(result - 1)
   claim shop_time(result) == time
 
@@ -82,7 +94,8 @@ pub fn next_pickup(time: WallTime) -> WallTime {
 // How much of a span the shop is open for.
 pub fn Span.open_length(self) -> Int { shop_time(@to) - shop_time(@from) }
 
-pub proof fn shop_clock_runs_only_while_open(time: u32) {
+pub proof fn shop_clock_runs_only_while_open(time: i32) {
+  require time >= midnight(first_workday)
   claim shop_time(0) == 0
   claim shop_time(Int(time) + 1) == shop_time(time) + (if is_open(time) { 1 } else { 0 })
 }

@@ -16,3 +16,11 @@ test "between two days, work ends in the evening and starts in the morning" {
 
 expect span("Mon 15:00", "Tue 09:00").open_length() == 3 * hour
 expect span("Fri 17:00", "Sun 17:00").open_length() == 0
+
+test "both clocks run back into the weeks before" {
+  expect shop_time(at("last Fri 16:45")) == -1
+  expect shop_time(at(each("last Fri 17:00", "last Sun 23:45"))) == 0
+  expect (ending(0), starting(-1)) == (at("last Fri 17:00"), at("last Fri 16:45"))
+  expect starting(oldest) == at("Mon 4 weeks ago 08:00")
+  expect next_pickup(at("last Sat 10:00")) == at("Mon 08:00")
+}

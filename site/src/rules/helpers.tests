@@ -5,9 +5,15 @@ import ./work { Work }
 
 const days = ["Mon", "Tue", "Wed", "Thu", "Fri", "Sat", "Sun"]
 
-// Reads a time such as "Tue 15:30" or "next Mon 08:00".
+// Reads a time such as "Tue 15:30", "next Mon 08:00" or "Fri 2 weeks ago 14:00".
 pub fn at(text: Str) -> WallTime {
   if text.strip_prefix("next ") is some(rest) { return 7 * 96 + at(rest) }
+  if text.strip_prefix("last ") is some(rest) { return at(rest) - 7 * 96 }
+  if text.cut_text(" weeks ago") is (start, some(rest)) {
+    weeks = start[4..].to_int() else panic("no such week")
+    return at("{start[..3]}{rest}") - weeks * 7 * 96
+  }
+
   day = days.find(text[..3]) else panic("no such day")
   hours = text[4..6].to_int() else panic("no such hour")
   minutes = text[7..].to_int() else panic("no such minute")

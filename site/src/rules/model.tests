@@ -11,11 +11,16 @@ pub data Outcome {
   ready: Int,
 }
 
-const open_times = List.filled_by(21 * 96, time => time).filter(time => is_open(time))
+// The calendar begins four weeks ago, and the shop has been open for 45 hours in each.
+const past = 28 * 96
+const open_times = List.filled_by(49 * 96, time => time - past).filter(time => is_open(time))
 
-fn is_open(time: Int) -> Bool { time / 96 % 7 < 5 and 8 <= time % 96 / 4 < 17 }
-fn first_quarter(work: Work) -> Int { open_times[work.start] }
-fn last_quarter(work: Work) -> Int { open_times[work.start + work.length - 1] }
+fn is_open(time: Int) -> Bool {
+  (past + time) / 96 % 7 < 5 and 8 <= (past + time) % 96 / 4 < 17
+}
+
+fn first_quarter(work: Work) -> Int { open_times[4 * 45 * 4 + work.start] }
+fn last_quarter(work: Work) -> Int { open_times[4 * 45 * 4 + work.start + work.length - 1] }
 
 pub fn live_through(car: Car) -> Outcome {
   var in_booth = List<Int>(), dried = 0, wait = 0, is_soft = false

@@ -2,11 +2,13 @@
 import json { Json }
 import ./clock { ShopTime, Span, shift }
 
-// A full working week.
-pub const longest = clock.workdays_a_week * shift
+pub const longest = clock.working_week
 
 pub type Length = Int where 1 <= it <= longest
-pub data Work is Json { start: ShopTime, length: Length } where start + length <= clock.horizon
+
+// `start` is by the shop clock.
+pub data Work is Json { start: Int, length: Length }
+  where clock.oldest <= start <= clock.horizon - length
 
 // Returns none if the work wouldn't be finished by the end of next week.
 pub fn Work.fit(start: ShopTime, length: Length) -> Work? {
@@ -38,7 +40,7 @@ pub fn Work.stretches(self) -> List<Span> {
   var stretches = List<Span>(), done = 0
   while done < @length {
     start = @start + done
-    length = min(@length - done, shift - start % shift)
+    length = min(@length - done, shift - start.floor_mod(shift))
     from = clock.starting(start)
     stretches.push(Span { from, to: from + length })
     done += length
@@ -51,9 +53,9 @@ pub fn Work.stretches(self) -> List<Span> {
 pub fn Work.overrun(self) -> Size {
   spec from = clock.starting(@start)
   claim (result > 0) == any time in from..from + @length { not clock.is_open(time) }
-  claim result == max(0, from % clock.whole_day + @length - clock.closing)
+  claim result == max(0, from.floor_mod(clock.whole_day) + @length - clock.closing)
 
-  left_today = shift - @start % shift
+  left_today = shift - @start.floor_mod(shift)
 
   // Closing time is the first closed time that the work would reach.
   prove not clock.is_open(from + left_today)

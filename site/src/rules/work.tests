@@ -14,3 +14,9 @@ test "work that ends just at closing doesn't run over" {
   expect hours_from("Tue 15:00", 2).overrun() == 0
   expect hours_from("Tue 15:15", 2).overrun() == 1
 }
+
+test "last Friday's work goes on into Monday" {
+  expect hours_from("last Fri 16:00", 2).stretches()
+    == [span("last Fri 16:00", "last Fri 17:00"), span("Mon 08:00", "Mon 09:00")]
+  expect hours_from("last Fri 16:00", 2).overrun() == 4
+}
