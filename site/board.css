@@ -211,6 +211,20 @@
   border-left: 1.5px solid var(--foreground);
 
   span { top: 0.15rem; right: 0.25rem }
+  &.early span { right: auto; left: 0.25rem }
+}
+
+/* It stays beside the row's head, wherever the board is scrolled to. */
+.all-past {
+  position: sticky;
+  left: var(--head-width);
+  align-content: center;
+  width: fit-content;
+  max-width: calc(100cqw - var(--head-width));
+  height: 100%;
+  margin: 0;
+  padding-inline: 0.75rem;
+  font-size: 0.78rem;
 }
 
 .outline {

@@ -49,7 +49,7 @@ h1 { font-size: 1.5rem; font-weight: 700; letter-spacing: -0.01em }
   gap: 1.5rem 2.5rem;
   align-items: start;
 
-  @media (width >= 72rem) { grid-template-columns: minmax(0, 1fr) 34rem }
+  @media (width >= 72rem) { grid-template-columns: minmax(0, 1fr) 38rem }
 }
 
 .panel > header {

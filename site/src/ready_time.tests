@@ -87,14 +87,18 @@ test "in any week, a time is marked exactly when its call doesn't give it out" {
 }
 
 test "the longest time and its mark fit in the head and the column, on any screen and on paper" {
+  set_time_limit(120s)
   tab = open_tab("/")
   last = moved(moved(golf(), :paint, "next Thu 08:00"), :reassembly, "next Thu 10:00")
   slow = cars.Car { ..last, drying: cars.Drying { to_move: 0, to_harden: 72 * 4 } }
-  tab.store(:local, "plan", json.encode(Plan { cars: [slow] }))
+  var oldest = golf()
+  for step in Step.all { oldest = moved(oldest, step, "Wed 4 weeks ago 08:00") }
+  (car, time) = each((slow, "Mon after next 08:00"), (oldest, "Thu 4 weeks ago 11:00"))
+  tab.store(:local, "plan", json.encode(Plan { cars: [car] }))
   for (width, is_printing) in [(1440, false), (820, false), (390, false), (1050, true)] {
     tab.resize(width, 900)
     tab.set_printing(is_printing)
-    expect tab.texts(css(".ready")) == ["Ready Mon after next 08:00 not firm"]
+    expect tab.texts(css(".ready")) == ["Ready {time} not firm"]
     (head, mark) = (tab.bounding_box(css(".car")), tab.bounding_box(css(".car .not-firm")))
     expect mark.y + mark.height <= head.y + head.height
     for place in [".ready", "{calls} > :nth-child(4)"] {

@@ -16,6 +16,12 @@ pub const typed_fields = [
   "Reassembly length, in hours",
 ]
 
+// Sets a step of the chosen car on its job card, to a day such as "last Fri" and a time.
+pub fn record(tab: BrowserTab, step: Str, day: Str, time: Str) {
+  tab.type("{step} day", day)
+  tab.type("{step} time", time)
+}
+
 // The time at a place across the window. It's "night" anywhere in the closed hours.
 fn time_under(tab: BrowserTab, x: F64) -> Text {
   names = tab.texts(css(".day b"))

@@ -112,11 +112,12 @@ view Ruler(days: Size, edit is_zoomed: Bool) {
 
 view BoothRow() {
   live marks = outline.marks(planner.found, clash => clash is :booth(_, _))
+  live bookings = lanes.stack(planner.plan.cars.filter(car => scale.shows(car.booth())))
 
   <div class="board-row booth" role="group" aria-label="Paint booth">
     <div class="row-head"><b>"Paint booth"</b></div>
     <div class="track">
-      for booking in lanes.stack(planner.plan.cars) key booking.car.id {
+      for booking in @bookings key booking.car.id {
         car = booking.car
         <Placed
           class="booking car-name"

@@ -1,9 +1,10 @@
 import json
 import test_tabs { BrowserTab, css, open_tab }
-import ../rules/cars { Car }
+import ../rules/cars { Car, Drying }
+import ../rules/helpers { at, golf, hours_from }
 import ../rules/plans { Plan }
 import ../sample
-import ../screen { drawn }
+import ../screen { drawn, record }
 
 with test_tabs
 
@@ -112,4 +113,64 @@ test "a short stay in the booth shows a shared vehicle's name, with its customer
     (css(".booking:first-child > :first-child"), css(".booking:first-child > :last-child"))
   expect not tab.overflows_horizontally(vehicle)
   expect tab.texts(customer) == ["(Ms Okafor)"] and tab.bounding_box(customer).width > 35.0
+}
+
+// A Golf that was done last week, with its paint on Thursday from 08:00 to 10:00.
+fn last_weeks_golf() -> Car {
+  Car {
+    ..golf(),
+    repair: hours_from("last Mon 08:00", 4),
+    primer: hours_from("last Mon 13:00", 2),
+    paint: hours_from("last Thu 08:00", 2),
+    reassembly: hours_from("last Fri 08:00", 4),
+    promise: at("last Fri 14:00"),
+  }
+}
+
+fn open_with(cars: List<Car>) -> BrowserTab {
+  tab = open_tab("/")
+  tab.store(:local, "plan", json.encode(Plan { cars }))
+  tab
+}
+
+const nothing = "Nothing to draw this week. Its times are on the job card."
+
+test "the job card can put steps before Monday, and the board draws what reaches into the week" {
+  tab = open_tab("/")
+  record(tab, "Repair", "Fri 2 weeks ago", "09:00")
+  record(tab, "Primer", "last Fri", "16:00")
+  expect tab.texts(css(".outcome"))[..2] == ["ends Fri 2 weeks ago 15:00", "ends Mon 09:00"]
+  expect tab.count(css("#step-2-repair")) == 0
+  expect screen.when(tab, "Golf primer") == "last Fri 16:00 – Mon 09:00"
+  expect drawn(tab, "[aria-label='Golf'] .stretch")
+    == ["Mon 08:00 to Mon 09:00", "Tue 08:00 to Tue 10:00", "Wed 08:00 to Wed 12:00"]
+  expect drawn(tab, "[aria-label='Golf'] .outline")
+    == ["Mon 08:00 to Mon 09:00", "Tue 10:30 to Tue 12:00"]
+}
+
+test "last week's paint goes on curing, and holding the booth" {
+  slow = Car {
+    ..last_weeks_golf(),
+    paint: hours_from("last Fri 08:00", 2),
+    drying: Drying { to_move: 71 * 4, to_harden: 72 * 4 },
+    reassembly: hours_from("last Fri 13:00", 4),
+  }
+
+  tab = open_with([slow, Car { ..last_weeks_golf(), id: 2, vehicle: "Mini" }])
+  expect drawn(tab, ".booking") == ["Mon 08:00 to Mon 09:00"]
+  expect drawn(tab, ".car .fill-wet") == ["Mon 08:00 to Mon 09:00"]
+  expect drawn(tab, ".cure") == ["Mon 08:00 to Mon 10:00"]
+  expect tab.count(css(".step")) == 0 and tab.texts(css("#row-1 .track p")).is_empty()
+}
+
+test "a row with nothing left to draw says so, and its clashes are still listed" {
+  tab = open_with([last_weeks_golf(), Car { ..last_weeks_golf(), id: 2, vehicle: "Mini" }])
+  expect tab.texts(css(".car .track")) == [nothing, nothing]
+  expect tab.count(css(".booking, .outline, .board-row .clash-number")) == 0
+  expect tab.has_text(css(".clash"), "both need the booth last Thu 08:00–12:00")
+
+  // A promise is something to draw, and its label isn't lost under the row's head.
+  record(tab, "Pickup", "Mon", "08:00")
+  expect tab.texts(css(".car .track")) == [nothing, "Pickup 08:00"]
+  expect tab.bounding_box(css(".promise span")).x > tab.bounding_box(css("#row-2 .track")).x
 }

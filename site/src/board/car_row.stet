@@ -3,12 +3,13 @@ import page
 import ../planner
 import ../ready_time { ReadyTime }
 import ../rules/cars { Car, Step }
-import ../rules/clock { Span }
+import ../rules/clock { Span, WallTime }
 import ../words
 import ./gesture
 import ./heading
 import ./outline { Numbers, Outlines }
 import ./placed { Placed }
+import ./scale
 
 pub view CarRow(car: Car) {
   live marks = outline.marks(planner.found, clash => clash.involves(car.id))
@@ -48,16 +49,31 @@ pub view CarRow(car: Car) {
       <span class="ready" class.wrong={car.is_late()}>"Ready " <ReadyTime id={car.id}/></span>
     </button>
     <div class="track" role="presentation" on.click={planner.choose(car.id)}>
-      <Placed class="promise" span={Span { from: car.promise, to: car.promise }}>
-        <span>"Pickup {words.time_of_day(car.promise)}"</span>
-      </Placed>
+      if car.promise >= clock.opening {
+        <Promise time={car.promise}/>
+      } else if not scale.shows(car.cure()) and not scale.shows(car.reassembly.span()) {
+        <p class="all-past">"Nothing to draw this week. Its times are on the job card."</p>
+      }
       if planner.held is some(held) and held.before.id == car.id { <DragMarks held={held}/> }
-      <Cure car={car}/>
-      for step in Step.all { <StepBar car={car} step={step}/> }
+      if scale.shows(car.cure()) { <Cure car={car}/> }
+      for step in Step.all {
+        if scale.shows(car.work(step).span()) { <StepBar car={car} step={step}/> }
+      }
       <Outlines marks={@marks}/>
     </div>
     <Numbers marks={@marks}/>
   </div>
+}
+
+// Early on Monday, there's no room for the label before its line.
+view Promise(time: WallTime) {
+  <Placed
+    class="promise"
+    class.early={time < clock.opening + 4 * clock.hour}
+    span={Span { from: time, to: time }}
+  >
+    <span>"Pickup {words.time_of_day(time)}"</span>
+  </Placed>
 }
 
 // Shows where the steps that have moved were, and when the one that's held would start.
@@ -119,7 +135,7 @@ view StepBar(car: Car, step: Step) {
     on.keydown={press(event)}
     on.pointerdown={gesture.grab(car, step, event)}
   >
-    for day, stretch in work.stretches() key day {
+    for day, stretch in work.stretches().filter(scale.shows) key day {
       <Placed class="stretch fill-{step.name}" span={stretch} within={work.span()}>
         <span>{step.title}</span>
       </Placed>

@@ -1,5 +1,6 @@
 // Stacks the booth's bookings where they overlap, so that none hides another.
 import ../rules/cars { Car }
+import ../rules/clock
 
 // `lanes` is how many the row is split into at that point.
 pub data Booking { car: Car, lane: Size, lanes: Size }
@@ -8,7 +9,7 @@ pub fn stack(cars: [Car]) -> List<Booking> { pile_ups(cars).flat_map(pile => sha
 
 // The cars in the order that they go in, split wherever the booth is free.
 fn pile_ups(cars: [Car]) -> List<List<Car>> {
-  var piles = List<List<Car>>(), free_at = 0
+  var piles = List<List<Car>>(), free_at = clock.midnight(clock.first_workday)
   for car in cars.sorted_by(car => car.paint.start) {
     if car.booth().from >= free_at { piles.push([]) }
     piles[piles.size - 1].push(car)

@@ -9,11 +9,12 @@ const most_in_a_line = 30
 
 pub data Mark { clash: Clash, number: Int }
 
-// The clashes that belong in a row, with the numbers that they have among all of them.
+// The clashes that belong in a row, with the numbers that they have among all of them. One that
+// was over before Monday keeps its number and its sentence, but has nowhere to be drawn.
 pub fn marks(found: [Clash], belongs: fn(Clash) -> Bool) -> List<Mark> {
   var kept = List<Mark>()
   for index, clash in found {
-    if belongs(clash) { kept.push(Mark { clash, number: index + 1 }) }
+    if belongs(clash) and scale.shows(clash.span()) { kept.push(Mark { clash, number: index + 1 }) }
   }
 
   kept

@@ -1,7 +1,8 @@
 // Where a time goes across the board. Each working day has a column, with its open hours to scale
 // and then a narrow band that the whole night, or the whole weekend, is squeezed into.
 //
-// A position is measured in the width of one open quarter hour.
+// A position is measured in the width of one open quarter hour. The board begins as the shop opens
+// this Monday, so whatever began earlier is cut off there.
 import ../rules/cars { Car }
 import ../rules/clock { ShopTime, Span, WallTime, shift }
 
@@ -17,7 +18,12 @@ pub fn closed_hours(workday: Size) -> Span {
   Span { from: open_hours(workday).to, to: open_hours(workday + 1).from }
 }
 
+// Whether any of a span is left to draw.
+pub fn shows(span: Span) -> Bool { span.to > clock.opening }
+
 pub fn position(time: WallTime) -> F64 {
+  if time <= clock.opening { return 0.0 }
+
   worked = clock.shop_time(time)
   days_done = worked / shift
   next_open = F64(days_done * day_width + worked % shift)

@@ -29,3 +29,10 @@ test "the board grows to show work or a promise in next week" {
   expect days_for([moved(golf(), :reassembly, "Fri 13:15")]) == 6
   expect days_for([Car { ..golf(), promise: at("next Wed 08:00") }]) == 8
 }
+
+test "the board begins as the shop opens on Monday" {
+  expect position(at(each("Mon 4 weeks ago 08:00", "last Fri 16:00", "Mon 05:00"))) == 0.0
+  expect width(span("last Fri 16:00", "Mon 09:00")) == 4.0
+  expect shows(span("last Fri 16:00", "Mon 08:15"))
+  expect not shows(span("last Fri 16:00", "Mon 08:00"))
+}

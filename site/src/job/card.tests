@@ -231,3 +231,12 @@ test "each hours field turns down whatever isn't in its range, and says what is"
     }
   }
 }
+
+test "the card's longer days still fit the narrowest phone, and the narrowest window beside it" {
+  tab = open_tab("/")
+  for width in [320, 640, 1152] {
+    tab.resize(width, 800)
+    (time, hours) = (tab.bounding_box("Paint time"), tab.bounding_box("Paint length, in hours"))
+    expect not time.overlaps(hours) and not tab.overflows_horizontally(css("#job-card"))
+  }
+}

@@ -1,7 +1,7 @@
 // Fields for a name, a time and a number of hours. Each reports only a value that can be used.
 import unicode
 import widgets/toasts
-import ../rules/clock { WallTime, hour, whole_day }
+import ../rules/clock { WallTime, hour }
 import ../words
 
 pub view NameField(label: Str, name: Text, is_optional: Bool = false, on.enter: Text) {
@@ -17,7 +17,7 @@ pub view NameField(label: Str, name: Text, is_optional: Bool = false, on.enter: 
 // `latest` is the last time of day to offer.
 pub view TimeField(label: Str, time: WallTime, latest: Int = clock.closing - 1, on.pick: WallTime) {
   live workday: Int = clock.workday_of(time)
-  live time_of_day: Int = time % whole_day
+  live time_of_day: Int = clock.time_of_day(time)
 
   <span class="field">
     <select
@@ -25,7 +25,7 @@ pub view TimeField(label: Str, time: WallTime, latest: Int = clock.closing - 1, 
       value={@workday}
       on.change={on.pick(clock.midnight(value) + @time_of_day)}
     >
-      for day in 0..clock.workdays {
+      for day in clock.first_workday..clock.workdays {
         <option value={day}>{words.day(clock.midnight(day))}</option>
       }
     </select>
