@@ -24,12 +24,13 @@ type Change =
   | first_fix
   | last_fix
   | add
+  | set_now
   | remove
   | reset
 
 // Makes a change to the car whose job card is open, unless there's no control for it just now.
 fn make(tab: BrowserTab, change: Change, step: Step) {
-  if not tab.is_visible("Vehicle") and change is not :add | :reset { return }
+  if not tab.is_visible("Vehicle") and change is not :add | :set_now | :reset { return }
   match change {
     :nudge => tab.press_in(bar(step), "shift+right")
     :hold_key => {
@@ -53,6 +54,7 @@ fn make(tab: BrowserTab, change: Change, step: Step) {
       tab.type(css("dialog form > label:nth-of-type(2) input"), "Mr Abe")
       tab.click("Book it in")
     }
+    :set_now => screen.set_now(tab, ["Mon 08:00", "Tue 12:00", "Mon 14:15", "Wed 09:00"][Int(step)])
     :remove => tab.click("Remove the {tab.value("Vehicle")}")
     :reset => if tab.is_enabled("Reset") {
       tab.click("Reset")

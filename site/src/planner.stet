@@ -6,7 +6,7 @@ import ./rules/booking
 import ./rules/calls
 import ./rules/cars { Car, Step }
 import ./rules/clashes
-import ./rules/clock { ShopTime }
+import ./rules/clock { Now, ShopTime }
 import ./rules/fixes { Fix }
 import ./rules/names { Names }
 import ./rules/plans { Plan }
@@ -34,6 +34,7 @@ var chosen_id = sample.golf.id
 pub live settled = @store.value
 pub live plan = if @held is some(held) { @settled.with_car(held.after) } else { @settled }
 
+pub live now = @settled.now
 pub live names = Names(@settled)
 
 pub live news = if @held is some(held) {
@@ -127,11 +128,10 @@ pub fn rename(car: Car) {
 }
 
 pub fn remove(gone: Car) {
-  commit(
-    Plan { cars: @settled.cars.filter(car => car.id != gone.id) },
-    "The {name_of(gone)} was removed. Undo brings it back.",
-  )
+  commit(@settled.without(gone.id), "The {name_of(gone)} was removed. Undo brings it back.")
 }
+
+pub fn set_now(time: Now) { commit(@settled.at(time), "It’s now {words.moment(time)}.") }
 
 pub fn reset() {
   commit(sample.week, "This is the sample week again. Undo brings back your plan.")

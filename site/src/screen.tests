@@ -1,5 +1,5 @@
 // Reads the board as a person would, by where things are drawn against the ruler.
-import test_tabs { BrowserTab, css }
+import test_tabs { BrowserTab, css, wait }
 import ./rules/helpers { at }
 import ./words
 
@@ -15,6 +15,18 @@ pub const typed_fields = [
   "The full cure, in hours",
   "Reassembly length, in hours",
 ]
+
+// Sets now to a time such as "Tue 09:00".
+pub fn set_now(tab: BrowserTab, time: Str) {
+  tab.click(css("#set-now"))
+  record(tab, "Now", time[..3], time[4..])
+  tab.click("Set now")
+
+  // Otherwise the next click could be taken for the second half of a double click.
+  wait(1s)
+}
+
+pub fn now(tab: BrowserTab) -> Text { tab.texts(css("#set-now")).join("").replace("Now: ", "") }
 
 // Sets a step of the chosen car on its job card, to a day such as "last Fri" and a time.
 pub fn record(tab: BrowserTab, step: Str, day: Str, time: Str) {

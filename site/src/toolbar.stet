@@ -2,7 +2,9 @@
 import icons { Icon }
 import widgets/dialog
 import ./job/new_job { NewJob }
+import ./now_form { NowForm }
 import ./planner
+import ./words
 
 action ask_to_reset() {
   skip if running
@@ -18,6 +20,7 @@ action ask_to_reset() {
 
 pub view Toolbar() {
   var is_adding = false
+  var is_setting_now = false
 
   <div class="toolbar screen-only">
     <p class="news" role="status">
@@ -33,6 +36,9 @@ pub view Toolbar() {
       }
     </p>
     <div class="buttons">
+      <button id="set-now" on.click={@is_setting_now = true}>
+        <Icon name={icons.clock}/>"Now: {words.moment(planner.now)}"
+      </button>
       <button class="ghost" disabled={not planner.can_undo} on.click={planner.go_back()}>
         <Icon name={icons.undo_2}/>"Undo"
       </button>
@@ -52,6 +58,7 @@ pub view Toolbar() {
         <Icon name={icons.plus}/>"Add car"
       </button>
     </div>
+    if @is_setting_now { <NowForm on.close={@is_setting_now = false}/> }
     if @is_adding { <NewJob on.close={@is_adding = false}/> }
   </div>
 }

@@ -15,7 +15,15 @@ pub view NameField(label: Str, name: Text, is_optional: Bool = false, on.enter: 
 }
 
 // `latest` is the last time of day to offer.
-pub view TimeField(label: Str, time: WallTime, latest: Int = clock.closing - 1, on.pick: WallTime) {
+pub view TimeField(
+  label: Str,
+  time: WallTime,
+  latest: Int = clock.closing - 1,
+  is_this_week: Bool = false,
+  on.pick: WallTime,
+) {
+  live first_day = if is_this_week { 0 } else { clock.first_workday }
+  live end_day = if is_this_week { clock.workdays_a_week } else { clock.workdays }
   live workday: Int = clock.workday_of(time)
   live time_of_day: Int = clock.time_of_day(time)
 
@@ -25,7 +33,7 @@ pub view TimeField(label: Str, time: WallTime, latest: Int = clock.closing - 1, 
       value={@workday}
       on.change={on.pick(clock.midnight(value) + @time_of_day)}
     >
-      for day in clock.first_workday..clock.workdays {
+      for day in @first_day..@end_day {
         <option value={day}>{words.day(clock.midnight(day))}</option>
       }
     </select>

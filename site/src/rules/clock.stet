@@ -28,6 +28,10 @@ pub type WallTime = Int where -weeks_kept * week <= it <= Size.largest()
 // Quarter hours that the shop has been open since then.
 pub type ShopTime = Int where oldest <= it <= Size.largest()
 
+// What time it is, as the manager has set it. That's this week, in open hours or just at closing.
+pub type Now = Int
+  where 0 <= it < workdays_a_week * whole_day and opening <= it % whole_day <= closing
+
 // A stretch of wall time. It includes `from`, and leaves out `to`.
 pub data Span { from: WallTime, to: WallTime }
 

@@ -1,9 +1,9 @@
-// The week's cars, in the order of their rows.
+// The week's cars, in the order of their rows, and how far the week has got.
 import json { Json }
 import ./cars { Car, Step }
-import ./clock { ShopTime }
+import ./clock { Now, ShopTime }
 
-pub data Plan is Json { cars: List<Car> }
+pub data Plan is Json { cars: List<Car>, now: Now = clock.opening }
   where every later in 0..cars.size {
     every earlier in 0..later { cars[earlier].id != cars[later].id }
   }
@@ -43,7 +43,17 @@ pub fn Plan.with_car(self, changed: Car) -> Plan {
 pub fn Plan.with_new(self, car: Car) -> Plan {
   claim result.cars == @cars + [car]
 
-  Plan { cars: @cars + [car] }
+  Plan { ..self, cars: @cars + [car] }
+}
+
+pub fn Plan.without(self, id: Int) -> Plan {
+  Plan { ..self, cars: @cars.filter(car => car.id != id) }
+}
+
+pub fn Plan.at(self, now: Now) -> Plan {
+  claim result.now == now and result.cars == @cars
+
+  Plan { ..self, now }
 }
 
 pub fn Plan.next_id(self) -> Int {
