@@ -95,7 +95,7 @@
   display: grid;
   place-content: center;
   width: min-content;
-  height: 2.75rem;
+  height: 3.5rem;
   margin-inline: auto;
   color: var(--muted-foreground);
   font-size: 0.7rem;
@@ -103,7 +103,27 @@
   text-align: center;
 }
 
-.ruler { --row-height: 2.75rem; > * { border-top: 0 } }
+.now {
+  border-left: 2px solid var(--now);
+
+  b {
+    position: absolute;
+    top: 1.5rem;
+    left: -2px;
+    padding-inline: 0.25rem;
+    background: var(--now);
+    color: var(--background);
+    font-size: 0.68rem;
+    line-height: 1rem;
+    white-space: nowrap;
+  }
+
+  /* The board may end before there's room for the label. */
+  &.on-friday b { right: 0; left: auto }
+}
+
+/* Between the days and the hours is a strip for the label of now. */
+.ruler { --row-height: 3.5rem; > * { border-top: 0 } }
 .zoom { justify-self: start; margin-inline-start: -0.3rem; padding-inline: 0.3rem }
 
 .day {

@@ -11,6 +11,7 @@
   --hairline: 1px solid var(--border);
   --clash: light-dark(#c01d16, #ff8578);
   --closed: light-dark(#dedcd6, #08080a);
+  --now: light-dark(#6a3d9a, #c6a5f2);
   --paint: light-dark(#1f4877, #8db9ee);
   --wet: light-dark(#9dbbdd, #44688f);
   --curing: light-dark(#e1ebf7, #223347);
@@ -88,6 +89,12 @@ h1 { font-size: 1.5rem; font-weight: 700; letter-spacing: -0.01em }
 .fill-cure { background: var(--curing) }
 .fill-reassembly { background: light-dark(#3f6d5c, #86b9a4); color: light-dark(#fff, #0c1a14) }
 .fill-closed { background: var(--closed) }
+
+/* The dots tell it from the closed hours on paper that has no color. */
+.fill-past {
+  background: radial-gradient(color-mix(in srgb, var(--now) 20%, transparent) 0.6px, transparent 1px) 0 0 / 6px 6px
+    color-mix(in srgb, var(--now) 8%, transparent);
+}
 
 .swatch {
   display: inline-block;

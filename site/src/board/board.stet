@@ -7,6 +7,7 @@ import ../words
 import ./car_row { CarRow }
 import ./gesture
 import ./lanes
+import ./now_line { NowLine }
 import ./outline { Numbers, Outlines }
 import ./placed { Placed }
 import ./scale
@@ -23,6 +24,13 @@ pub view Board() {
     run while gesture.is_dragging
 
     await gesture.scroll_along(@scroller else return)
+  }
+
+  task keep_now_in_view {
+    restart on planner.now, @scroller is none
+
+    await next_draw()
+    now_line.bring_into_view(@scroller else return)
   }
 
   // The heading can only stick to the window from outside the rows' box, so each scrolls the other.
@@ -87,6 +95,7 @@ view Backdrop(days: Size, is_labeled: Bool = false) {
         }
       </Placed>
     }
+    <NowLine is_labeled={is_labeled}/>
   </div>
 }
 
@@ -146,6 +155,7 @@ view Legend(has_next_week: Bool) {
     <li><i class="swatch fill-cure"></i>"Cure, dry enough to move"</li>
     <li><i class="swatch fill-reassembly"></i>"Reassembly"</li>
     <li><i class="swatch fill-closed"></i>"Closed, drawn short"</li>
+    <li><i class="swatch fill-past"></i>"Past"</li>
     if has_next_week {
       <li class="aside screen-only"><b>"Scroll the board for next week →"</b></li>
     } else {
