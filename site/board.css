@@ -173,6 +173,7 @@
 .car.chosen > .row-head { background: var(--accent) }
 .step, .cure, .trace { inset-block: 1.1rem }
 .step, .cure { cursor: grab }
+.started { cursor: default }
 .step:hover { filter: brightness(1.12) }
 .dragging, .dragging * { cursor: grabbing }
 .trace { border: 1px dashed var(--muted-foreground) }

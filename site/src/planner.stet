@@ -10,6 +10,7 @@ import ./rules/clock { Now, ShopTime }
 import ./rules/fixes { Fix }
 import ./rules/names { Names }
 import ./rules/plans { Plan }
+import ./rules/replanning
 import ./rules/work { Length }
 import ./sample
 import ./words
@@ -173,10 +174,18 @@ pub fn resize(id: Int, step: Step, length: Length) {
   reschedule(car, car.with_length(step, length), step)
 }
 
-pub fn nudge(id: Int, step: Step, distance: Int, is_repeat: Bool) {
+// Returns true, and says so, if a step can no longer be moved on the board.
+fn refuse_if_started(car: Car, step: Step) -> Bool {
+  has_started = replanning.has_started(car, step, @now)
+  if has_started { toasts.show(words.started(car, step, @names)) }
+  has_started
+}
+
+pub fn nudge(id: Int, step: Step, distance: i8, is_repeat: Bool) {
   car = @settled.car(id) else return
   if is_repeat and @nudged != (id, step) { return }
-  moved = car.with_start(step, max(0, car.work(step).start + distance))
+  if refuse_if_started(car, step) { return }
+  moved = replanning.nudged(car, step, distance, @now)
   is_moved = if is_repeat { repeat_nudge(car, moved, step) } else { reschedule(car, moved, step) }
   @nudged = if is_moved { (id, step) } else { none }
 }
@@ -188,13 +197,16 @@ fn repeat_nudge(before: Car, moved: Car?, step: Step) -> Bool {
 
 pub fn lift(id: Int, step: Step) {
   car = @settled.car(id) else return
-  @held = Held { step, before: car, after: car }
   choose(id)
+  if not refuse_if_started(car, step) { @held = Held { step, before: car, after: car } }
 }
 
 // Each move starts from the car as it was, so steps that were pushed come back with the pointer.
 pub fn aim(start: ShopTime) {
-  if edit @held is some(held) { held.after = held.before.with_start_near(held.step, start) }
+  time = @now
+  if edit @held is some(held) {
+    held.after = replanning.dragged(held.before, held.step, start, time)
+  }
 }
 
 pub fn drop() {

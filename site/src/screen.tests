@@ -61,6 +61,12 @@ pub fn steps_of(tab: BrowserTab, vehicle: Str) -> List<Text> {
 }
 
 pub fn news(tab: BrowserTab) -> Text { tab.texts(css(".news")).join("") }
+
+// The words of each toast, without its button.
+pub fn toasts(tab: BrowserTab) -> List<Text> {
+  tab.texts(css(".toast")).map(text => text.replace(" ×", ""))
+}
+
 pub fn figures(tab: BrowserTab) -> List<Text> { tab.texts(css(".figures dt + dd")) }
 
 // Moves the pointer to a time such as "Tue 15:00", as the ruler has it.

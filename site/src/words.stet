@@ -77,6 +77,10 @@ pub fn change(before: Car, after: Car, step: Step, names: Names) -> Text {
   }
 }
 
+pub fn started(car: Car, step: Step, names: Names) -> Text {
+  "The {name(car, names)}’s {step.name} has started. Use the job card to correct it."
+}
+
 pub fn offer(fix: Fix, names: Names) -> Text {
   car = fix.car
   match fix.remedy {

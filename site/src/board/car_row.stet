@@ -4,6 +4,7 @@ import ../planner
 import ../ready_time { ReadyTime }
 import ../rules/cars { Car, Step }
 import ../rules/clock { Span, WallTime }
+import ../rules/replanning
 import ../words
 import ./gesture
 import ./heading
@@ -94,6 +95,7 @@ view Cure(car: Car) {
 
   <Placed
     class="cure fill-cure"
+    class.started={replanning.has_started(car, :paint, planner.now)}
     span={cure}
     role="img"
     aria-label="{planner.name_of(car)} cure, {words.period(cure)}"
@@ -118,15 +120,18 @@ view StepBar(car: Car, step: Step) {
   }
 
   work = car.work(step)
+  has_started = replanning.has_started(car, step, planner.now)
 
   <Placed
     id="step-{car.id}-{step.name}"
     class="step"
+    class.started={has_started}
     span={work.span()}
     role="slider"
     tabindex="0"
     aria-label="{planner.name_of(car)} {step.name}"
-    aria-valuemin={car.earliest(step)}
+    aria-readonly={has_started}
+    aria-valuemin={min(work.start, replanning.earliest(car, step, planner.now))}
     aria-valuemax={clock.horizon - work.length}
     aria-valuenow={work.start}
     aria-valuetext={words.period(work.span())}
@@ -143,7 +148,7 @@ view StepBar(car: Car, step: Step) {
   </Placed>
 }
 
-table distance_for(key: Str, has_shift: Bool) -> Int? {
+table distance_for(key: Str, has_shift: Bool) -> i8? {
   "ArrowLeft"  | false => -1
   "ArrowRight" | false => 1
   "ArrowLeft"  | true  => -clock.hour

@@ -19,7 +19,8 @@ live drag = dragging.drag<Grip>(
   on.cancel: planner.put_back(),
 )
 
-pub live is_dragging = @drag.is_lifted
+// A step that has started isn't lifted, so pulling at it doesn't scroll the board.
+pub live is_dragging = @drag.is_lifted and planner.held is not none
 
 pub fn grab(car: Car, step: Step, press: PointerEvent) {
   // A finger doesn't take the focus from a field, whose typing would then go with its job card.

@@ -147,3 +147,50 @@ test "while the whole week shows, a step that's held just before any closing tim
     expect when(tab, "Civic paint") == "{day} 14:30–17:00"
   }
 }
+
+test "a drag and the arrow keys stop at now" {
+  tab = open_tab("/")
+  screen.set_now(tab, "Wed 09:00")
+  press_at(tab, "Transit", "Wed 11:00")
+  point_to(tab, "Mon 11:00")
+  tab.pointer_up()
+  expect when(tab, "Transit repair") == "Wed 09:00 – Thu 11:00"
+  for key in ["left", "shift+left"] { tab.press_in("Transit repair", key) }
+  expect when(tab, "Transit repair") == "Wed 09:00 – Thu 11:00"
+  tab.click("Undo")
+  expect when(tab, "Transit repair") == "Wed 10:00 – Thu 12:00"
+}
+
+test "a step that has started can't be dragged or arrowed, and says why once" {
+  set_time_limit(120s)
+  tab = open_tab("/")
+  screen.set_now(tab, "Wed 09:00")
+  saved = tab.stored(:local, "plan")
+  (way, vehicle, step) = each(
+    ("drag", "F-150", "primer"),
+    ("drag the cure", "Golf", "paint"),
+    ("left", "F-150", "primer"),
+    ("right", "F-150", "primer"),
+  )
+  if way.starts_with("drag") {
+    press_at(tab, vehicle, if way == "drag" { "Wed 08:30" } else { "Tue 14:00" })
+    point_to(tab, "Thu 09:00")
+    expect tab.count(css(".aim, .trace")) == 0
+    tab.pointer_up()
+  } else {
+    tab.focus("F-150 primer")
+    tab.key_down(way)
+    for _ in 0..3 { tab.key_repeat(way) }
+  }
+
+  expect screen.toasts(tab)
+    == ["The {vehicle}’s {step} has started. Use the job card to correct it."]
+  expect tab.stored(:local, "plan") == saved and tab.value("Vehicle") == vehicle
+}
+
+test "a click on a step that has started only opens its card" {
+  tab = open_tab("/")
+  screen.set_now(tab, "Wed 09:00")
+  tab.click("F-150 primer")
+  expect tab.value("Vehicle") == "F-150" and tab.count(css(".toast")) == 0
+}

@@ -240,3 +240,20 @@ test "the card's longer days still fit the narrowest phone, and the narrowest wi
     expect not time.overlaps(hours) and not tab.overflows_horizontally(css("#job-card"))
   }
 }
+
+test "the card still changes a step that has started, and pushes the later ones" {
+  tab = open_tab("/")
+  screen.set_now(tab, "Wed 09:00")
+  tab.click("Open the F-150’s job card")
+  enter(tab, "Repair length, in hours", "15")
+  expect steps_of(tab, "F-150")[1..3] == ["Wed 10:00–12:00", "Wed 12:00–15:00"]
+  expect tab.texts(css(".outcome")).last() == "ready Fri 11:00"
+}
+
+test "the card can put a step that hadn't started in the past" {
+  tab = open_tab("/")
+  screen.set_now(tab, "Wed 09:00")
+  tab.click("Open the Transit’s job card")
+  tab.type("Repair day", "Mon")
+  expect when(tab, "Transit repair") == "Mon 10:00 – Tue 12:00"
+}
