@@ -45,6 +45,8 @@ view Suggestion(clash: Clash, number: Int) {
       {words.offer(fix, planner.names)}
     </button>
     if not warnings.is_empty() { " " <span id="warnings-{number}">{warnings}</span> }
+  } else if fixes.is_too_late(clash, planner.now) {
+    <span class="muted">"Too late to replan. Correct the job card if it went differently."</span>
   } else if clash is :late(car) and clashes.is_in_doubt(car, planner.settled.cars) {
     <span class="muted">"Clear the car’s other clashes before you promise a new time."</span>
   } else {

@@ -88,3 +88,41 @@ test "a click that enters what was typed doesn't apply a fix whose warning it br
   expect screen.when(tab, "Civic paint") == before
   expect tab.has_text(css(".remedy"), "This lengthens clash 4 to 1 h 30 min.")
 }
+
+const too_late = "Too late to replan. Correct the job card if it went differently."
+
+test "a booth clash's fix moves the paint that hasn't started, until both have" {
+  tab = open_tab("/")
+  for (now, remedy) in [
+    ("Tue 08:00", "Move the Golf’s paint to Tue 15:00"),
+    ("Tue 09:00", "Move the Outback’s paint to Tue 15:00"),
+    ("Tue 11:00", too_late),
+  ] {
+    screen.set_now(tab, now)
+    expect tab.texts(css(".remedy"))[0] == remedy
+  }
+
+  expect tab.texts(css(".ready"))[1..3] == ["Ready Wed 12:00 not firm", "Ready Wed 13:00 not firm"]
+  tab.click("Undo")
+  expect screen.now(tab) == "Tue 09:00"
+  tab.reload()
+  expect screen.now(tab) == "Tue 09:00"
+  tab.click("Move the Outback’s paint to Tue 15:00")
+  expect screen.when(tab, "Outback paint") == "Tue 15:00–17:00"
+}
+
+test "each other clash has a fix up to its last moment, and is still listed after that" {
+  tab = open_tab("/")
+  for (row, last, remedy, after) in [
+    (1, "Thu 09:00", "Move the F-150’s reassembly to Thu 13:00", "Thu 09:15"),
+    (3, "Thu 15:00", "No quick fix was found that doesn’t cause another clash.", "Thu 15:15"),
+    (2, "Fri 12:00", "Promise the Corolla for Fri 12:00 instead", "Fri 12:15"),
+  ] {
+    screen.set_now(tab, last)
+    expect tab.texts(css(".remedy"))[row] == remedy
+    screen.set_now(tab, after)
+    expect tab.texts(css(".remedy"))[row] == too_late
+  }
+
+  expect screen.figures(tab)[..2] == ["4", "1 of 6"]
+}

@@ -257,3 +257,12 @@ test "the card can put a step that hadn't started in the past" {
   tab.type("Repair day", "Mon")
   expect when(tab, "Transit repair") == "Mon 10:00 – Tue 12:00"
 }
+
+test "closing up stops at now, and leaves a step that has started" {
+  tab = open_tab("/")
+  (now, primer) = each(("Mon 14:15", "Mon 14:15–16:15"), ("Mon 15:00", "Mon 14:30–16:30"))
+  screen.set_now(tab, now)
+  tab.click("Close up steps")
+  expect steps_of(tab, "Golf")[1..3] == [primer, "Tue 14:00–16:00"]
+  expect tab.texts(css(".outcome")).last() == "ready Wed 12:00"
+}

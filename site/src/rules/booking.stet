@@ -3,14 +3,21 @@ import ./cars { Car, Step }
 import ./clashes
 import ./clock { ShopTime, Span }
 import ./plans { Plan }
+import ./replanning { has_started, keeps_the_past }
 import ./work { Length, Work }
 
-// Leaves the repair where it is, and puts each later step at the first time that has no clash.
-// Returns none if there's no room before the end of next week.
+// Leaves the repair where it is, and any step that has started. Each of the others goes to the
+// first time from now on that has no clash. Returns none if there's no room before the end of next
+// week.
 pub fn soonest(car: Car, plan: Plan) -> Car? {
   claim never panics
   claim if result is some(booked) {
     cars.is_same_job(car, booked) and is_way_for(car, booked, plan)
+  }
+
+  // Only a step that has started can be left with a clash.
+  claim if result is some(booked) and not has_started(car, :primer, plan.now) {
+    clashes.is_workable(booked, plan.cars)
   }
 
   // If there's any way, one is found, and no other starts a step sooner or is ready sooner.
@@ -21,17 +28,19 @@ pub fn soonest(car: Car, plan: Plan) -> Car? {
   // The proof goes a step at a time: no other way is ahead of this one so far, so its next step is
   // among the slots that are tried.
   prove every way: Car {
-    if is_way_for(car, way, plan) {
+    if is_way_for(car, way, plan) and not has_started(car, :paint, plan.now) {
       is_booth_free(plan, car.id, cars.booth_for(way.paint, car.drying))
     }
   } by {
     booth_is_free(way, plan)
   }
 
-  primer = try first_slot(car.repair.end(), car.primer.length, _ => true)
-  paint = try first_slot(
+  now = clock.shop_time(plan.now)
+  primer = try coat_slot(car.primer, car.repair.end(), now, _ => true)
+  paint = try coat_slot(
+    car.paint,
     primer.end(),
-    car.paint.length,
+    now,
     slot => is_booth_free(plan, car.id, cars.booth_for(slot, car.drying)),
   )
   hard = clock.shop_time(cars.cure_after(paint, car.drying).to)
@@ -39,13 +48,18 @@ pub fn soonest(car: Car, plan: Plan) -> Car? {
     if is_way_for(car, way, plan) {
       primer.start <= way.primer.start
         and paint.start <= way.paint.start
-        and hard <= way.reassembly.start
+        and (car.reassembly.start < now or hard <= way.reassembly.start)
     }
   } by {
     work.starts_in_order(way.reassembly, cars.cure_after(paint, car.drying).to)
   }
 
-  reassembly = try Work.fit(hard, car.reassembly.length)
+  reassembly = if car.reassembly.start < now {
+    car.reassembly
+  } else {
+    try Work.fit(max(hard, now), car.reassembly.length)
+  }
+
   proof work.starts_in_order(reassembly, cars.cure_after(paint, car.drying).to)
   prove every way: Car {
     if is_way_for(car, way, plan) { reassembly.span().to <= way.reassembly.span().to }
@@ -56,16 +70,30 @@ pub fn soonest(car: Car, plan: Plan) -> Car? {
   Car { ..car, primer, paint, reassembly }
 }
 
-// `way` does all of the car's work after the same repair, and the shop can do it.
+// `way` does all of the car's work after the same repair, and leaves the past alone. The shop can
+// do each step that hasn't started.
 pub spec fn is_way_for(car: Car, way: Car, plan: Plan) -> Bool {
   (way.id, way.repair, way.drying) == (car.id, car.repair, car.drying)
-    and clashes.is_workable(way, plan.cars)
+    and keeps_the_past(car, Car { ..way, promise: car.promise }, plan.now)
+    and (has_started(car, :primer, plan.now) or way.primer.overrun() == 0)
+    and (has_started(car, :paint, plan.now) or (way.paint.overrun() == 0 and has_booth(way, plan)))
+    and (has_started(car, :reassembly, plan.now) or way.reassembly.span().from >= way.cure().to)
     and every step: Step { way.work(step).length == car.work(step).length }
+}
+
+spec fn has_booth(car: Car, plan: Plan) -> Bool {
+  every other in plan.cars {
+    other.id == car.id or not clashes.is_real(:booth(other, car))
+  }
 }
 
 pub spec fn is_no_later(car: Car, other: Car) -> Bool {
   car.ready() <= other.ready()
     and every step: Step { car.work(step).start <= other.work(step).start }
+}
+
+fn coat_slot(coat: Work, from: ShopTime, now: ShopTime, is_free: fn(Work) -> Bool) -> Work? {
+  if coat.start < now { coat } else { first_slot(max(from, now), coat.length, is_free) }
 }
 
 // The first time that's free for spraying, with room to finish before closing.
@@ -93,7 +121,7 @@ fn is_booth_free(plan: Plan, id: Int, wanted: Span) -> Bool {
 }
 
 proof fn booth_is_free(car: Car, plan: Plan) {
-  require clashes.is_workable(car, plan.cars)
+  require has_booth(car, plan)
   claim is_booth_free(plan, car.id, car.booth())
 
   prove every other in plan.cars { other.id == car.id or not clashes.share_booth(other, car) }

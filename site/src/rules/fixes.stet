@@ -2,16 +2,28 @@
 import ./booking
 import ./cars { Car, Step }
 import ./clashes { Clash, is_same, occurs }
-import ./clock
+import ./clock { Now }
 import ./plans { Plan }
+import ./replanning { has_started, keeps_the_past }
 
 pub type Remedy = move(Step) | close_up | new_promise
 
 // `car` is the car as it would be afterward.
 pub data Fix { remedy: Remedy, car: Car }
 
+// Whether the clash has already happened, so that only the job card can clear it.
+pub fn is_too_late(clash: Clash, now: Now) -> Bool {
+  match clash {
+    :booth(a, b) => has_started(a, :paint, now) and has_started(b, :paint, now)
+    :past_closing(car, step) => has_started(car, step, now)
+    :soft_paint(car) => has_started(car, :reassembly, now)
+    :late(car) => car.ready() < now
+  }
+}
+
 pub fn suggest(plan: Plan, clash: Clash) -> Fix? {
-  claim if result is some(fix) { is_fair(fix, clash) }
+  claim if is_too_late(clash, plan.now) { result is none }
+  claim if result is some(fix) { is_fair(fix, clash, plan.now) }
   claim if result is some(fix) { can_be_kept(fix, clash, plan) }
 
   // Whatever is wrong afterward is some other clash, which was there before.
@@ -21,6 +33,7 @@ pub fn suggest(plan: Plan, clash: Clash) -> Fix? {
     }
   }
 
+  if is_too_late(clash, plan.now) { return none }
   allowed = other_ids(plan, clash)
   best = try candidates(plan, clash).first_where(fix => has_only(allowed, fix.car, plan))
   prove clash.involves(best.car.id)
@@ -83,18 +96,18 @@ proof fn is_listed(left: Clash, own: [Clash], car: Car, plan: Plan) {
 }
 
 // A fix changes one of the clash's own cars.
-spec fn is_fair(fix: Fix, clash: Clash) -> Bool {
+spec fn is_fair(fix: Fix, clash: Clash, now: Int) -> Bool {
   opaque
 
   match clash {
-    :booth(a, b) => cuts_no_corner(fix, a) or cuts_no_corner(fix, b)
-    :past_closing(car, _) | :soft_paint(car) | :late(car) => cuts_no_corner(fix, car)
+    :booth(a, b) => cuts_no_corner(fix, a, now) or cuts_no_corner(fix, b, now)
+    :past_closing(car, _) | :soft_paint(car) | :late(car) => cuts_no_corner(fix, car, now)
   }
 }
 
-// It does nothing but what its button says.
-spec fn cuts_no_corner(fix: Fix, car: Car) -> Bool {
-  fix.car.id == car.id and match fix.remedy {
+// It does nothing but what its button says, and leaves the past alone.
+spec fn cuts_no_corner(fix: Fix, car: Car, now: Int) -> Bool {
+  fix.car.id == car.id and keeps_the_past(car, fix.car, now) and match fix.remedy {
     :move(step) => is_move(car, fix.car, step)
     :close_up => cars.is_same_job(car, fix.car)
       and fix.car.repair == car.repair
@@ -124,28 +137,31 @@ spec fn can_be_kept(fix: Fix, clash: Clash, plan: Plan) -> Bool {
 
 // The changes to try, with the best first. Asking the customer to wait is the last resort.
 fn candidates(plan: Plan, clash: Clash) -> List<Fix> {
-  claim every fix in result { is_fair(fix, clash) }
+  require not is_too_late(clash, plan.now)
+  claim every fix in result { is_fair(fix, clash, plan.now) }
   claim every fix in result { can_be_kept(fix, clash, plan) }
 
   match clash {
-    :booth(a, b) => moves([a, b], :paint)
-    :past_closing(car, step) => moves([car], step)
-    :soft_paint(car) => moves([car], :reassembly)
+    :booth(a, b) => moves([a, b], :paint, plan.now)
+    :past_closing(car, step) => moves([car], step, plan.now)
+    :soft_paint(car) => moves([car], :reassembly, plan.now)
     :late(car) => [close_up(car, plan), new_promise(car, plan)].filter_map(fix => fix)
   }
 }
 
-// Every move of a step. The best delays its car least, then waits least, and then goes least far.
-fn moves(movable: [Car], step: Step) -> List<Fix> {
-  claim every fix in result { moves_one_of(fix, movable, step) }
+// Every move that's still open to a step. The best delays its car least, then waits least, and then
+// goes least far.
+fn moves(movable: [Car], step: Step, now: Now) -> List<Fix> {
+  claim every fix in result { moves_one_of(fix, movable, step, now) }
 
   var costed = List<((Int, Int, Int), Fix)>()
   for car in movable {
-    invariant every entry in costed { moves_one_of(entry.1, movable, step) }
+    invariant every entry in costed { moves_one_of(entry.1, movable, step, now) }
 
-    for start in car.earliest(step)..clock.horizon {
+    if has_started(car, step, now) { continue }
+    for start in replanning.earliest(car, step, now)..clock.horizon {
       moved = car.with_start(step, start) else break
-      prove moves_one_of(Fix { remedy: :move(step), car: moved }, movable, step)
+      prove moves_one_of(Fix { remedy: :move(step), car: moved }, movable, step, now)
       distance = (start - car.work(step).start).abs()
       cost = (moved.ready() - car.ready(), moved.wait() - car.wait(), distance)
       costed.push((cost, Fix { remedy: :move(step), car: moved }))
@@ -155,17 +171,19 @@ fn moves(movable: [Car], step: Step) -> List<Fix> {
   costed.sorted_by(((cost, _)) => cost).map(((_, fix)) => fix)
 }
 
-spec fn moves_one_of(fix: Fix, movable: [Car], step: Step) -> Bool {
+spec fn moves_one_of(fix: Fix, movable: [Car], step: Step, now: Int) -> Bool {
   opaque
 
-  fix.remedy == :move(step) and any car in movable { is_move(car, fix.car, step) }
+  fix.remedy == :move(step) and any car in movable {
+    is_move(car, fix.car, step) and keeps_the_past(car, fix.car, now)
+  }
 }
 
 fn close_up(car: Car, plan: Plan) -> Fix? {
   claim if result is some(fix) { can_be_kept(fix, :late(car), plan) }
 
   booked = try booking.soonest(car, plan)
-  if booked.is_late() { return none }
+  if booked.is_late() or clashes.is_in_doubt(booked, plan.cars) { return none }
   Fix { remedy: :close_up, car: booked }
 }
 
