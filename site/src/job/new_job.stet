@@ -60,11 +60,14 @@ fn trimmed(car: Car) -> Car {
 }
 
 view Choices(edit request: Request) {
+  // Today stands in for any earlier day, as it does when the car is booked.
+  today = clock.workday_of(planner.now)
+
   <div class="columns" style.--column-width="6rem" style.--gap="0.75rem">
     <label>
       "Arrives"
-      <select value={edit @request.arrival_day}>
-        for day in 0..clock.workdays {
+      <select value={max(@request.arrival_day, today)} on.change={@request.arrival_day = value}>
+        for day in today..clock.workdays {
           <option value={day}>{words.day(clock.midnight(day))}</option>
         }
       </select>

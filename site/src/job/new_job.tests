@@ -1,12 +1,14 @@
 import json
 import test_tabs { BrowserTab, css, open_tab, wait }
+import ../rules/helpers { at }
 import ../sample
 import ../screen { steps_of }
 
 with test_tabs
 
-fn fill_in(vehicle: Str) -> BrowserTab {
+fn fill_in(vehicle: Str, now: Str? = none) -> BrowserTab {
   tab = open_tab("/")
+  if now is some(time) { screen.set_now(tab, time) }
   tab.click("Add car")
   tab.type(css("dialog form > label:nth-of-type(1) input"), vehicle)
   tab.type(css("dialog form > label:nth-of-type(2) input"), "Ms Ito")
@@ -71,4 +73,25 @@ test "a form stays open if another tab's save got in first, and can then be book
   tab.click("Book it in")
   expect tab.count(css("dialog")) == 0
   expect tab.is_visible("Mini paint") and tab.is_visible("Polo paint")
+}
+
+test "a car can arrive today, which is chosen, or later, and today it starts now" {
+  tab = fill_in("Mini", now: "Wed 13:00")
+  expect tab.value("Arrives") == "2"
+  expect tab.texts(css("dialog .columns > :first-child option"))
+    == ["Wed", "Thu", "Fri", "next Mon", "next Tue", "next Wed", "next Thu", "next Fri"]
+  tab.type("Size of job", "Small")
+  tab.type("Finish", "Solid")
+  expect tab.is_visible("It can have the booth Fri 10:30–14:00, and be ready next Mon 10:00.")
+  tab.click("Book it in")
+  expect steps_of(tab, "Mini")[0] == "Wed 13:00–16:00" and screen.now(tab) == "Wed 13:00"
+}
+
+test "a form that's open follows another tab's now" {
+  tab = fill_in("Mini")
+  tab.type("Arrives", "Tue")
+  tab.store(:local, "plan", json.encode(sample.week.at(at("Thu 09:00"))))
+  expect tab.value("Arrives") == "3"
+  tab.click("Book it in")
+  expect steps_of(tab, "Mini")[0] == "Thu 09:00–17:00"
 }

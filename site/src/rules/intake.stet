@@ -1,6 +1,6 @@
 // Books in a new car, at the first times that clash with nothing.
 import ./booking
-import ./cars { Car }
+import ./cars { Car, Step }
 import ./clashes { Clash }
 import ./clock { hour, whole_day }
 import ./finishes { Finish }
@@ -34,13 +34,19 @@ pub fn book(request: Request, plan: Plan) -> Car? {
     car.promise == car.ready() / whole_day * whole_day + clock.closing
   }
 
+  // Nothing is booked in the past.
+  claim if result is some(car) {
+    car.promise >= plan.now and every step: Step { car.work(step).span().from >= plan.now }
+  }
+
   // Nobody is turned away while there's room, or kept waiting longer than they have to be.
   claim every other: Car {
     if is_as_asked(other, request, plan) { result is some(car) and booking.is_no_later(car, other) }
   }
 
   size = request.size
-  repair = try Work.fit(request.arrival_day * clock.shift, size.repair)
+  start = max(request.arrival_day * clock.shift, clock.shop_time(plan.now))
+  repair = try Work.fit(start, size.repair)
   primer = try Work.fit(repair.end(), size.primer)
   paint = try Work.fit(primer.end(), size.paint)
   draft = Car {
@@ -61,14 +67,14 @@ pub fn book(request: Request, plan: Plan) -> Car? {
 }
 
 // It's a new car with the job that was asked for, which starts as the shop opens on the day that it
-// arrives, and which the shop can do.
+// arrives or else now, and which the shop can do.
 spec fn is_as_asked(car: Car, request: Request, plan: Plan) -> Bool {
   size = request.size
   car.id == plan.next_id()
     and car.vehicle == request.vehicle
     and car.customer == request.customer
     and car.damage == request.damage
-    and car.repair.start == request.arrival_day * clock.shift
+    and car.repair.start == max(request.arrival_day * clock.shift, clock.shop_time(plan.now))
     and car.repair.length == size.repair
     and car.primer.length == size.primer
     and car.paint.length == size.paint

@@ -8,7 +8,7 @@ test "a job has the lengths of its size, and the drying times of its finish" {
     (JobSize.heavy, [16, 3, 3, 6], Finish.metallic, Drying { to_move: 8, to_harden: 12 * 4 }),
   )
   car = book(Request { size, finish }, Plan { cars: [] }) else panic("no room")
-  expect cars.Step.all.map(step => car.work(step).length) == lengths.map(hours => hours * 4)
+  expect Step.all.map(step => car.work(step).length) == lengths.map(hours => hours * 4)
   expect car.drying == drying
 }
 
@@ -24,4 +24,15 @@ test "a car that arrives on the last Thursday fits only if the job is small" {
   expect book(request, Plan { cars: [] }) is none
   car = book(Request { ..request, size: :small }, Plan { cars: [] }) else panic("no room")
   expect (car.repair.span().from, car.promise) == (at("next Thu 08:00"), at("next Fri 17:00"))
+}
+
+test "a car that arrives today starts now, or at the next opening, and a later one as it arrives" {
+  (now, arrival_day, start) = each(
+    ("Wed 13:15", 2, "Wed 13:15"),
+    ("Wed 17:00", 2, "Thu 08:00"),
+    ("Fri 17:00", 4, "next Mon 08:00"),
+    ("Wed 13:15", 3, "Thu 08:00"),
+  )
+  expect book(Request { arrival_day }, Plan { cars: [], now: at(now) })?.repair
+    == hours_from(start, 8)
 }
