@@ -72,6 +72,8 @@
   .ready { line-height: 1.2; white-space: normal }
 }
 
+.collected { color: var(--success); font-weight: 700 }
+
 /* The vehicle and the customer share the room evenly if both need it. The number is never cut. */
 .car-name {
   display: grid;

@@ -36,7 +36,9 @@ const columns = [
   data_table.column("advice", "What to say", sortable: false, cell_class: "wrap"),
 ]
 
-live sheet = planner.morning_calls.map(call => row_for(call, planner.names))
+live sheet = planner.morning_calls
+  .filter(call => not planner.plan.is_collected(call.car))
+  .map(call => row_for(call, planner.names))
 
 fn row_for(call: Call, names: Names) -> Row {
   car = call.car
@@ -53,6 +55,8 @@ fn row_for(call: Call, names: Names) -> Row {
 
 fn advice(call: Call) -> Text {
   match call.answer {
+    :give(_) if call.is_ready_now and call.is_late => "Apologize. It’s ready now."
+    :give(_) if call.is_ready_now => "It’s ready now."
     :give(time) if call.is_late => "Apologize, and offer {words.moment(time)} instead."
     :give(time) => "It can be picked up from {words.moment(time)}."
     :hold_back(doubts) if call.is_late =>

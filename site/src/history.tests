@@ -4,6 +4,7 @@ import random
 import test_tabs { BrowserTab, css, open_tab, wait }
 import ./rules/cars { Car, Step }
 import ./rules/clashes
+import ./rules/helpers { at }
 import ./rules/plans { Plan }
 import ./sample
 import ./words
@@ -25,6 +26,7 @@ type Change =
   | last_fix
   | add
   | set_now
+  | tick
   | remove
   | reset
 
@@ -55,6 +57,7 @@ fn make(tab: BrowserTab, change: Change, step: Step) {
       tab.click("Book it in")
     }
     :set_now => screen.set_now(tab, ["Mon 08:00", "Tue 12:00", "Mon 14:15", "Wed 09:00"][Int(step)])
+    :tick => if tab.is_enabled("Collected") { tab.click("Collected") }
     :remove => tab.click("Remove the {tab.value("Vehicle")}")
     :reset => if tab.is_enabled("Reset") {
       tab.click("Reset")
@@ -88,7 +91,7 @@ fn saved(tab: BrowserTab) -> Plan {
 fn is_showing(tab: BrowserTab, plan: Plan) -> Bool {
   ready = plan.cars.map(car => {
     mark = if clashes.is_in_doubt(car, plan.cars) { " not firm" } else { "" }
-    "Ready {words.moment(car.ready())}{mark}"
+    "Ready {words.moment(car.ready())}{mark}{if plan.is_collected(car) { " Collected" } else { "" }}"
   })
 
   saved(tab) == plan and tab.texts(css(".car .ready")) == ready
@@ -116,6 +119,7 @@ test "each kind of change is one step to undo and redo" {
   tab = open_tab("/")
   var plans: List<Plan> = [sample.week]
   for change in Change.all {
+    if change == :tick { tab.focus("Civic paint") }
     make(tab, change, :primer)
     plans.push(saved(tab))
   }
@@ -196,11 +200,13 @@ test "a tab that wakes shows the save that it missed, and its next change isn't 
   set_time_limit(120s)
   tab = open_tab("/")
   for change in Change.all {
-    missed = sample.week.with_car(Car { ..sample.golf, damage: change.name })
+    var missed = sample.week.with_car(Car { ..sample.golf, damage: change.name })
+    if change == :tick { missed = missed.at(at("Tue 12:00")) }
     tab.hide()
     tab.store(:local, "plan", json.encode(missed), is_heard: false)
     tab.show()
     expect tab.has_text(css("#calls"), "Golf · {change.name}")
+    if change == :tick { tab.focus("Civic paint") }
     make(tab, change, :primer)
     retrace(tab, [missed, saved(tab)])
   }

@@ -55,7 +55,7 @@ test "an older plan opens with its cars as they were, on Monday morning" {
   tab = open_tab("/")
   tab.store(:local, "plan", older_plan)
   tab.reload()
-  expect now(tab) == "Mon 08:00"
+  expect now(tab) == "Mon 08:00" and not tab.is_checked("Collected")
   expect screen.steps_of(tab, "Polo")
     == ["Mon 08:00–14:00", "Mon 14:30–16:30", "Tue 08:00–10:00", "Wed 08:00–12:00"]
   expect tab.texts(css("#calls tbody tr:has(.status)"))

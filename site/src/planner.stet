@@ -86,8 +86,16 @@ fn missed_a_save() -> Bool {
 fn save(changed: Plan, report: Str) -> ignorable Bool {
   end_gestures()
   if changed == @settled or missed_a_save() { return false }
+  notice = words.unticked(@settled.unticked_by(changed), @names)
   @store.set(changed)
   @last_report = report
+
+  // The line above the board is often out of sight from the job card, so there's a toast too.
+  if notice is some(sentence) {
+    @last_report += " {sentence}"
+    toasts.show(sentence, kind: :warning, duration: 10s)
+  }
+
   true
 }
 
@@ -133,6 +141,11 @@ pub fn remove(gone: Car) {
 }
 
 pub fn set_now(time: Now) { commit(@settled.at(time), "It’s now {words.moment(time)}.") }
+
+pub fn tick(car: Car, is_ticked: Bool) {
+  outcome = if is_ticked { "has been collected, and leaves" } else { "is back in" }
+  commit(@settled.with_tick(car.id, is_ticked), "The {name_of(car)} {outcome} the morning calls.")
+}
 
 pub fn reset() {
   commit(sample.week, "This is the sample week again. Undo brings back your plan.")

@@ -106,8 +106,9 @@ test "a saved plan that breaks a rule isn't used, and the page says so" {
   saved = tab.stored(:local, "plan") else panic("nothing was saved")
   (good, bad) = each(
     (`"start":0`, `"start":200`),
-    (`"start":0`, `"start":-721`),  // A repair would begin over four weeks ago.
-    (`"now":32`, `"now":704`),      // It would be next Monday.
+    (`"start":0`, `"start":-721`),          // A repair would begin over four weeks ago.
+    (`"now":32`, `"now":704`),              // It would be next Monday.
+    (`"collected":[]`, `"collected":[1]`),  // The Civic would have gone before it was ready.
     (`"id":2`, `"id":1`),
     (`"to_move":8`, `"to_move":99`),
     (`"promise":152`, `"promise":536`),  // From Tuesday at 14:00 to Saturday.

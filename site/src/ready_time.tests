@@ -75,7 +75,7 @@ test "in any week, a time is marked exactly when its call doesn't give it out" {
   for _ in 0..8 {
     for _ in 0..3 {
       (car, step) = (plan.cars[dice.below(6)], Step.all[dice.below(4)])
-      plan.update(car.with_start_near(step, dice.below(4 * clock.shift)))
+      plan = plan.with_car(car.with_start_near(step, dice.below(4 * clock.shift)))
     }
 
     tab.store(:local, "plan", json.encode(plan))

@@ -101,6 +101,14 @@ pub fn new_promise(car: Car, names: Names) -> Text {
   "The {name(car, names)} is now promised for {moment(car.promise)}. Let {car.customer} know."
 }
 
+pub fn unticked(cars: [Car], names: Names) -> Text? {
+  if cars.is_empty() { return none }
+  "The Collected tick is cleared for {list_cars(cars, names)}, since a collected car has to be "
+    + "ready by now, with a firm time."
+}
+
+fn list_cars(cars: [Car], names: Names) -> Text { list(cars.map(car => "the {name(car, names)}")) }
+
 // Joins names as in "a, b and c".
 pub fn list(names: [Text]) -> Text {
   if names.size < 2 { return names.join("") }

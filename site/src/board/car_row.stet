@@ -47,7 +47,10 @@ pub view CarRow(car: Car) {
           <span class="muted" class.wide-only={planner.names.tag(car) == :plain}>" {part}"</span>
         }
       </span>
-      <span class="ready" class.wrong={car.is_late()}>"Ready " <ReadyTime id={car.id}/></span>
+      <span class="ready" class.wrong={car.is_late()}>
+        "Ready " <ReadyTime id={car.id}/>
+        if planner.plan.is_collected(car) { " " <span class="collected">"Collected"</span> }
+      </span>
     </button>
     <div class="track" role="presentation" on.click={planner.choose(car.id)}>
       if car.promise >= clock.opening {

@@ -53,6 +53,7 @@ pub view JobCard(car: Car) {
       if step == :paint { <CureLines car={car}/> }
     }
     <PromiseLine car={car}/>
+    <CollectedLine car={car}/>
   </section>
 }
 
@@ -154,5 +155,27 @@ view PromiseLine(car: Car) {
       }
     />
     <span class="outcome" class.wrong={car.is_late()}>"ready " <ReadyTime id={car.id}/></span>
+  </div>
+}
+
+view CollectedLine(car: Car) {
+  can_tick = planner.plan.is_ready_now(car)
+
+  <div class="line">
+    <label class="tick">
+      <input
+        type="checkbox"
+        checked={planner.plan.is_collected(car)}
+        disabled={not can_tick}
+        aria-describedby={if can_tick { none } else { "tick-hint" }}
+        on.change={planner.tick(car, checked)}
+      />
+      <b>"Collected"</b>
+    </label>
+    if not can_tick {
+      <span id="tick-hint" class="hint muted">
+        "It can be ticked once its call says that it’s ready now."
+      </span>
+    }
   </div>
 }

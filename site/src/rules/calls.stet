@@ -1,13 +1,13 @@
 // Decides which customers can be given a time this morning.
 import ./cars { Car }
 import ./clashes { Clash, is_workable }
-import ./clock { WallTime }
+import ./clock { Now, WallTime }
 import ./plans { Plan }
 
 // Either a time to give out, or the numbers of the clashes that have to be cleared first.
 pub type Answer = give(WallTime) | hold_back(List<Int>)
 
-pub data Call { car: Car, is_late: Bool, answer: Answer }
+pub data Call { car: Car, is_late: Bool, is_ready_now: Bool, answer: Answer }
 
 pub type Outlook = late | not_firm | on_time
 
@@ -58,7 +58,15 @@ pub fn for_plan(plan: Plan) -> List<Call> {
     if call.answer is :give(time) { time == call.car.ready() }
   }
 
-  // Otherwise the call has the number of each clash that's in the way, and of no other.
+  // It says that a car is ready now exactly when it gives out a time that has come.
+  claim every call in result {
+    call.is_ready_now == (call.answer is :give(time) and time <= plan.now)
+  }
+
+  // Those are just the cars that can be ticked as collected.
+  claim every call in result { call.is_ready_now == plan.is_ready_now(call.car) }
+
+  // A call that's held back has the number of each clash that's in the way, and of no other.
   claim every call in result {
     if call.answer is :hold_back(numbers) { are_doubts(numbers, call.car, clashes.find(plan.cars)) }
   }
@@ -70,13 +78,14 @@ pub fn for_plan(plan: Plan) -> List<Call> {
     workable_means_no_doubt(car, plan)
   }
 
-  plan.cars.map(car => call_for(car, found))
+  plan.cars.map(car => call_for(car, found, plan.now))
 }
 
-fn call_for(car: Car, found: [Clash]) -> Call {
+fn call_for(car: Car, found: [Clash], now: Now) -> Call {
   doubts = doubts_about(car, found)
   answer: Answer = if doubts.is_empty() { :give(car.ready()) } else { :hold_back(doubts) }
-  Call { car, is_late: car.is_late(), answer }
+  is_ready_now = answer is :give(time) and time <= now
+  Call { car, is_late: car.is_late(), is_ready_now, answer }
 }
 
 // A missed promise is no reason to doubt the time. Clashes are numbered from 1.

@@ -8,7 +8,10 @@ type ThisWeek = Int where 0 <= it < 180
 
 fn rearranged(changes: [(Row, Step, ThisWeek)]) -> Plan {
   var plan = sample.week
-  for (row, step, start) in changes { plan.update(plan.cars[row].with_start_near(step, start)) }
+  for (row, step, start) in changes {
+    plan = plan.with_car(plan.cars[row].with_start_near(step, start))
+  }
+
   plan
 }
 

@@ -35,7 +35,10 @@ type Midweek = Int where 36 <= it < 108
 
 test "a fix's notes are the overlaps that grow in the model" (changes: [(Row, Step, Midweek); 3]) {
   var plan = sample.week
-  for (row, step, start) in changes { plan.update(plan.cars[row].with_start_near(step, start)) }
+  for (row, step, start) in changes {
+    plan = plan.with_car(plan.cars[row].with_start_near(step, start))
+  }
+
   found = clashes.find(plan.cars)
   for cleared in found {
     fix = fixes.suggest(plan, cleared) else continue
