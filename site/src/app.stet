@@ -21,8 +21,9 @@ claim never uses planner.save except [
 claim never uses planner.repeat_nudge except [planner.nudge]
 claim never uses Storage.set except [planner.save]
 
-// Reset never replaces the plan until the manager has agreed.
+// Reset never replaces the plan, and next week never starts, until the manager has agreed.
 claim before planner.reset() { dialog.confirm returned true }
+claim before planner.start_next_week(_) { dialog.confirm returned true }
 
 view Page() {
   // These work in a field too, whose own undo would restore a length but not the steps it pushed.

@@ -27,12 +27,17 @@ type Change =
   | add
   | set_now
   | tick
+  | next_week
   | remove
   | reset
 
 // Makes a change to the car whose job card is open, unless there's no control for it just now.
 fn make(tab: BrowserTab, change: Change, step: Step) {
-  if not tab.is_visible("Vehicle") and change is not :add | :set_now | :reset { return }
+  if not tab.is_visible("Vehicle") and change is not :add | :set_now | :next_week | :reset {
+    return
+  }
+
+  if change is :nudge | :hold_key and not tab.is_visible(bar(step)) { return }
   match change {
     :nudge => tab.press_in(bar(step), "shift+right")
     :hold_key => {
@@ -58,6 +63,10 @@ fn make(tab: BrowserTab, change: Change, step: Step) {
     }
     :set_now => screen.set_now(tab, ["Mon 08:00", "Tue 12:00", "Mon 14:15", "Wed 09:00"][Int(step)])
     :tick => if tab.is_enabled("Collected") { tab.click("Collected") }
+    :next_week => {
+      tab.click("Start next week")
+      if tab.is_visible("Go to next week") { tab.click("Go to next week") }
+    }
     :remove => tab.click("Remove the {tab.value("Vehicle")}")
     :reset => if tab.is_enabled("Reset") {
       tab.click("Reset")
@@ -161,7 +170,10 @@ test "a mixed run of changes, undos and redos agrees with a plain list of plans"
         current = min(current + 1, plans.size - 1)
       }
       else => {
-        if plans[current].cars.get(dice.below(7)) is some(car) { tab.focus("{car.vehicle} paint") }
+        if plans[current].cars.get(dice.below(7)) is some(car) {
+          tab.focus("Open the {car.vehicle}’s job card")
+        }
+
         make(tab, Change.all[dice.below(Change.all.size)], Step.all[dice.below(Step.all.size)])
         if saved(tab) != plans[current] {
           current += 1

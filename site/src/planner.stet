@@ -11,6 +11,7 @@ import ./rules/fixes { Fix }
 import ./rules/names { Names }
 import ./rules/plans { Plan }
 import ./rules/replanning
+import ./rules/weeks
 import ./rules/work { Length }
 import ./sample
 import ./words
@@ -149,6 +150,16 @@ pub fn tick(car: Car, is_ticked: Bool) {
 
 pub fn reset() {
   commit(sample.week, "This is the sample week again. Undo brings back your plan.")
+}
+
+// `agreed` is the plan that the manager was asked about. If it has changed since, another tab may
+// have started the week already.
+pub fn start_next_week(agreed: Plan) {
+  if missed_a_save() or @settled != agreed {
+    return toasts.show("The plan was changed in another tab. Check it, and start next week again.")
+  }
+
+  commit(weeks.next(agreed) else return, "Next week is now this week. Undo takes you back.")
 }
 
 pub fn apply(take fix: Fix) {

@@ -1,9 +1,11 @@
 // The line above the board, which says what has just happened and has the buttons.
 import icons { Icon }
 import widgets/dialog
+import widgets/toasts
 import ./job/new_job { NewJob }
 import ./now_form { NowForm }
 import ./planner
+import ./rules/weeks
 import ./words
 
 action ask_to_reset() {
@@ -16,6 +18,26 @@ action ask_to_reset() {
     is_destructive: true,
   )
   if is_agreed { planner.reset() }
+}
+
+action ask_to_start_next_week() {
+  skip if running
+
+  plan = copy planner.settled
+  too_old = weeks.too_old(plan)
+  if not too_old.is_empty() {
+    return toasts.show(words.too_old(too_old, planner.names), kind: :warning, duration: 20s)
+  }
+
+  staying = weeks.staying(plan).size
+  is_agreed = await dialog.confirm(
+    "Start next week?",
+    detail: "{words.turnover(plan.cars.size - staying, staying)} Only collected cars leave.",
+    accept: "Go to next week",
+    decline: "Stay in this week",
+    is_destructive: true,
+  )
+  if is_agreed { planner.start_next_week(plan) }
 }
 
 pub view Toolbar() {
@@ -39,6 +61,7 @@ pub view Toolbar() {
       <button id="set-now" on.click={@is_setting_now = true}>
         <Icon name={icons.clock}/>"Now: {words.moment(planner.now)}"
       </button>
+      <button class="ghost" on.click={ask_to_start_next_week()}>"Start next week"</button>
       <button class="ghost" disabled={not planner.can_undo} on.click={planner.go_back()}>
         <Icon name={icons.undo_2}/>"Undo"
       </button>

@@ -107,6 +107,15 @@ pub fn unticked(cars: [Car], names: Names) -> Text? {
     + "ready by now, with a firm time."
 }
 
+pub fn too_old(cars: [Car], names: Names) -> Text {
+  "Next week can’t start, since times go back four weeks at most, and {list_cars(cars, names)} "
+    + "would carry older ones over."
+}
+
+pub fn turnover(leaving: Int, staying: Int) -> Text {
+  "{leaving.with_noun("car leaves", "cars leave")} and {staying.with_noun("carries", "carry")} over."
+}
+
 fn list_cars(cars: [Car], names: Names) -> Text { list(cars.map(car => "the {name(car, names)}")) }
 
 // Joins names as in "a, b and c".

@@ -40,3 +40,6 @@ test "primer past closing is explained by its own times, and not by the paint's"
   expect explained(:past_closing(moved(golf(), :primer, "Mon 15:30"), :primer))
     == "Spraying the Golf’s primer from Mon 15:30 would run 30 min past closing, and a coat can’t be left half done."
 }
+
+expect turnover(1, 1) == "1 car leaves and 1 carries over."
+expect turnover(0, 6) == "0 cars leave and 6 carry over."

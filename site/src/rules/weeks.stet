@@ -1,0 +1,65 @@
+// Carries the plan over into next week.
+import ./cars { Car, Step }
+import ./clock { week }
+import ./plans { Plan }
+import ./work { Work }
+
+pub fn staying(plan: Plan) -> List<Car> { plan.cars.filter(car => not plan.is_collected(car)) }
+
+// The cars that would carry over a time from more than four weeks back.
+pub fn too_old(plan: Plan) -> List<Car> {
+  claim result == staying(plan).filter(car => has_old_time(car))
+
+  first_kept = clock.midnight(clock.first_workday) + week
+  staying(plan).filter(car => min(car.repair.span().from, car.promise) < first_kept)
+}
+
+spec fn has_old_time(car: Car) -> Bool {
+  car.promise - 7 * 24 * 4 < -28 * 24 * 4
+    or any step: Step { car.work(step).span().from - 7 * 24 * 4 < -28 * 24 * 4 }
+}
+
+// Next week's plan as it stands on Monday morning. Returns none if any car is too old.
+pub fn next(plan: Plan) -> Plan? {
+  claim never panics
+  claim (result is none) == any car in staying(plan) { has_old_time(car) }
+  claim if result is some(after) {
+    after.now == clock.opening
+      and after.collected.is_empty()
+      and after.cars.size == staying(plan).size
+      and every row, car in staying(plan) { is_carried_over(car, after.cars[row]) }
+  }
+
+  if not too_old(plan).is_empty() { return none }
+  Plan { cars: staying(plan).map(car => week_earlier(car)) }
+}
+
+fn week_earlier(car: Car) -> Car {
+  proved require not has_old_time(car)
+  claim is_carried_over(car, result)
+
+  Car {
+    ..car,
+    repair: shifted(car.repair),
+    primer: shifted(car.primer),
+    paint: shifted(car.paint),
+    reassembly: shifted(car.reassembly),
+    promise: car.promise - week,
+  }
+}
+
+fn shifted(work: Work) -> Work { Work { ..work, start: work.start - clock.working_week } }
+
+// It's the same job, and each of its times is seven days earlier by the wall clock.
+spec fn is_carried_over(before: Car, after: Car) -> Bool {
+  seven_days = 7 * 24 * 4
+  cars.is_same_job(Car { ..before, promise: after.promise }, after)
+    and after.promise == before.promise - seven_days
+    and after.ready() == before.ready() - seven_days
+    and every step: Step {
+      (was, now) = (before.work(step), after.work(step))
+      now.length == was.length
+        and now.span().from == was.span().from - seven_days
+        and now.span().to == was.span().to - seven_days
+    }
+}
