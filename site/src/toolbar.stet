@@ -58,28 +58,32 @@ pub view Toolbar() {
       }
     </p>
     <div class="buttons">
-      <button id="set-now" on.click={@is_setting_now = true}>
-        <Icon name={icons.clock}/>"Now: {words.moment(planner.now)}"
-      </button>
-      <button class="ghost" on.click={ask_to_start_next_week()}>"Start next week"</button>
-      <button class="ghost" disabled={not planner.can_undo} on.click={planner.go_back()}>
-        <Icon name={icons.undo_2}/>"Undo"
-      </button>
-      <button class="ghost" disabled={not planner.can_redo} on.click={planner.go_forward()}>
-        <Icon name={icons.redo_2}/>"Redo"
-      </button>
-      <button
-        class="ghost"
-        data-tip="Go back to the sample week"
-        disabled={planner.is_sample}
-        on.click={ask_to_reset()}
-      >
-        "Reset"
-      </button>
-      <button class="ghost wide-only" on.click={Window.print()}>"Print"</button>
-      <button class="primary" on.click={@is_adding = true}>
-        <Icon name={icons.plus}/>"Add car"
-      </button>
+      <div class="buttons">
+        <button id="set-now" on.click={@is_setting_now = true}>
+          <Icon name={icons.clock}/>"Now: {words.moment(planner.now)}"
+        </button>
+        <button class="ghost" on.click={ask_to_start_next_week()}>"Start next week"</button>
+      </div>
+      <div class="buttons">
+        <button class="ghost" disabled={not planner.can_undo} on.click={planner.go_back()}>
+          <Icon name={icons.undo_2}/>"Undo"
+        </button>
+        <button class="ghost" disabled={not planner.can_redo} on.click={planner.go_forward()}>
+          <Icon name={icons.redo_2}/>"Redo"
+        </button>
+        <button
+          class="ghost"
+          data-tip="Go back to the sample week"
+          disabled={planner.is_sample}
+          on.click={ask_to_reset()}
+        >
+          "Reset"
+        </button>
+        <button class="ghost wide-only" on.click={Window.print()}>"Print"</button>
+        <button class="primary" on.click={@is_adding = true}>
+          <Icon name={icons.plus}/>"Add car"
+        </button>
+      </div>
     </div>
     if @is_setting_now { <NowForm on.close={@is_setting_now = false}/> }
     if @is_adding { <NewJob on.close={@is_adding = false}/> }

@@ -4,7 +4,7 @@ h2 { overflow-wrap: anywhere }
 .names { grid-template-columns: repeat(auto-fit, minmax(9rem, 1fr)); gap: 0.6rem; padding-block: 0.6rem }
 .line { grid-template-columns: 6.6rem 16rem auto 1fr; gap: 0.3rem 0.6rem; padding-block: 0.35rem }
 .continued { grid-column: 2; justify-self: start }
-.tick { margin: 0 }
+.tick { display: flex; flex-wrap: nowrap; align-items: center; gap: 0.4rem; min-height: 2rem; margin: 0 }
 .hint { grid-column: 2 / -1; font-size: 0.8rem }
 .outcome { grid-column: -2; font-size: 0.8rem; text-align: end }
 .outcome:not(.wrong) { color: var(--muted-foreground) }
