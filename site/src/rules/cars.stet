@@ -19,7 +19,7 @@ pub data Drying is Json { to_move: Int, to_harden: Int }
   where 0 <= to_move <= to_harden <= longest_drying
 
 // A time at which a customer can collect a car, which may be just at closing.
-pub type Pickup = Int where is_pickup_time(it)
+pub type Pickup = WallTime where is_pickup_time(it)
 
 fn is_pickup_time(time: Int) -> Bool {
   day = time.floor_div(whole_day)
@@ -185,6 +185,7 @@ pub spec fn is_same_job(a: Car, b: Car) -> Bool {
 }
 
 pub fn Car.with_start(self, step: Step, start: ShopTime) -> Car? {
+  require start >= clock.oldest
   claim never panics
   claim is_done_if_it_fits(self, result, step, start, @work(step).length)
 
@@ -200,6 +201,7 @@ pub fn Car.with_length(self, step: Step, length: Length) -> Car? {
 
 // Moves a step to a time, or else as close to it as the end of next week allows.
 pub fn Car.with_start_near(self, step: Step, start: ShopTime) -> Car {
+  require start >= clock.oldest
   claim is_only_pushed(self, result, step)
   claim if @with_start(step, start) is some(car) { result == car }
   claim never panics

@@ -23,10 +23,10 @@ pub const first_workday = -weeks_kept * workdays_a_week
 pub const oldest = first_workday * shift
 
 // Quarter hours since the midnight that began this Monday.
-pub type WallTime = Int where -weeks_kept * week <= it <= Size.largest()
+pub type WallTime = Int
 
 // Quarter hours that the shop has been open since then.
-pub type ShopTime = Int where oldest <= it <= Size.largest()
+pub type ShopTime = Int
 
 // What time it is, as the manager has set it. That's this week, in open hours or just at closing.
 pub type Now = Int
@@ -80,7 +80,6 @@ pub fn starting(time: ShopTime) -> WallTime {
 
 // When work that runs up to this reading is over. Between two days, that's the evening.
 pub fn ending(time: ShopTime) -> WallTime {
-  require time > oldest
   claim is_open(result - 1)
   claim shop_time(result) == time
 
@@ -99,7 +98,6 @@ pub fn next_pickup(time: WallTime) -> WallTime {
 pub fn Span.open_length(self) -> Int { shop_time(@to) - shop_time(@from) }
 
 pub proof fn shop_clock_runs_only_while_open(time: i32) {
-  require time >= midnight(first_workday)
   claim shop_time(0) == 0
   claim shop_time(Int(time) + 1) == shop_time(time) + (if is_open(time) { 1 } else { 0 })
 }

@@ -58,7 +58,7 @@ pub fn Plan.unticked_by(self, changed: Plan) -> List<Car> {
 pub fn Plan.car(self, id: Int) -> Car? { @cars.first_where(car => car.id == id) }
 
 pub proof fn a_move_leaves_other_cars_alone(plan: Plan, row: Size, step: Step, start: ShopTime) {
-  require row < plan.cars.size
+  require row < plan.cars.size and start >= clock.oldest
 
   spec moved = plan.cars[row].with_start(step, start)
   claim if moved is some(car) {

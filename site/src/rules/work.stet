@@ -6,13 +6,14 @@ pub const longest = clock.working_week
 
 pub type Length = Int where 1 <= it <= longest
 
-// `start` is by the shop clock.
-pub data Work is Json { start: Int, length: Length }
+pub data Work is Json { start: ShopTime, length: Length }
   where clock.oldest <= start <= clock.horizon - length
 
 // Returns none if the work wouldn't be finished by the end of next week.
 pub fn Work.fit(start: ShopTime, length: Length) -> Work? {
-  if start + length <= clock.horizon { Work { start, length } } else { none }
+  require start >= clock.oldest
+
+  if start <= clock.horizon - length { Work { start, length } } else { none }
 }
 
 pub fn Work.no_earlier_than(self, time: ShopTime) -> Work? { Work.fit(max(@start, time), @length) }
