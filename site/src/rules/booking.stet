@@ -3,7 +3,7 @@ import ./cars { Car, Step }
 import ./clashes
 import ./clock { ShopTime, Span }
 import ./plans { Plan }
-import ./replanning { has_started, keeps_the_past }
+import ./replanning { has_started, keeps_past_steps }
 import ./work { Length, Work }
 
 // Leaves the repair where it is, and any step that has started. Each of the others goes to the
@@ -51,7 +51,7 @@ pub fn soonest(car: Car, plan: Plan) -> Car? {
         and (car.reassembly.start < now or hard <= way.reassembly.start)
     }
   } by {
-    work.starts_in_order(way.reassembly, cars.cure_after(paint, car.drying).to)
+    cars.hardens_in_order(paint, way)
   }
 
   reassembly = if car.reassembly.start < now {
@@ -61,20 +61,27 @@ pub fn soonest(car: Car, plan: Plan) -> Car? {
   }
 
   proof work.starts_in_order(reassembly, cars.cure_after(paint, car.drying).to)
+  proof clock.never_runs_back(paint.span().to, cars.cure_after(paint, car.drying).to)
+  prove hard >= paint.end()
+  prove car.repair.end() <= primer.start
+    and primer.end() <= paint.start
+    and paint.end() <= reassembly.start
+  booked = Car { ..car, primer, paint, reassembly }
+  proof booth_is_free(booked, plan)
   prove every way: Car {
-    if is_way_for(car, way, plan) { reassembly.span().to <= way.reassembly.span().to }
+    if is_way_for(car, way, plan) { booked.ready() <= way.ready() }
   } by {
-    work.ends_in_order(reassembly, way.reassembly)
+    cars.is_ready_in_order(booked, way)
   }
 
-  Car { ..car, primer, paint, reassembly }
+  booked
 }
 
 // `way` does all of the car's work after the same repair, and leaves the past alone. The shop can
 // do each step that hasn't started.
 pub spec fn is_way_for(car: Car, way: Car, plan: Plan) -> Bool {
   (way.id, way.repair, way.drying) == (car.id, car.repair, car.drying)
-    and keeps_the_past(car, Car { ..way, promise: car.promise }, plan.now)
+    and keeps_past_steps(car, way, plan.now)
     and (has_started(car, :primer, plan.now) or way.primer.overrun() == 0)
     and (has_started(car, :paint, plan.now) or (way.paint.overrun() == 0 and has_booth(way, plan)))
     and (has_started(car, :reassembly, plan.now) or way.reassembly.span().from >= way.cure().to)
@@ -93,11 +100,31 @@ pub spec fn is_no_later(car: Car, other: Car) -> Bool {
 }
 
 fn coat_slot(coat: Work, from: ShopTime, now: ShopTime, is_free: fn(Work) -> Bool) -> Work? {
+  require from >= clock.oldest
+  claim if coat.start < now { result == coat }
+  claim if coat.start >= now and result is some(slot) {
+    slot.start >= max(from, now)
+      and slot.length == coat.length
+      and slot.overrun() == 0
+      and is_free(slot)
+  }
+
+  claim every slot: Work {
+    if coat.start >= now
+        and slot.start >= max(from, now)
+        and slot.length == coat.length
+        and slot.overrun() == 0
+        and is_free(slot) {
+      result is some(first) and first.start <= slot.start
+    }
+  }
+
   if coat.start < now { coat } else { first_slot(max(from, now), coat.length, is_free) }
 }
 
 // The first time that's free for spraying, with room to finish before closing.
 fn first_slot(from: ShopTime, length: Length, is_free: fn(Work) -> Bool) -> Work? {
+  require from >= clock.oldest
   claim if result is some(slot) {
     slot.start >= from and slot.length == length and slot.overrun() == 0 and is_free(slot)
   }
@@ -121,8 +148,9 @@ fn is_booth_free(plan: Plan, id: Int, wanted: Span) -> Bool {
 }
 
 proof fn booth_is_free(car: Car, plan: Plan) {
-  require has_booth(car, plan)
-  claim is_booth_free(plan, car.id, car.booth())
+  claim is_booth_free(plan, car.id, car.booth()) == has_booth(car, plan)
 
-  prove every other in plan.cars { other.id == car.id or not clashes.share_booth(other, car) }
+  prove every other in plan.cars {
+    clashes.share_booth(other, car) == clashes.is_real(:booth(other, car))
+  }
 }

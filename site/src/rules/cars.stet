@@ -90,6 +90,12 @@ pub fn Car.ready(self) -> WallTime {
   claim clock.is_open(result - 1) or @cure().to > clock.ending(clock.shop_time(result))
 
   (finished, hard) = (@reassembly.span().to, @cure().to)
+  prove every step: Step { @work(step).span().to <= finished } by {
+    work.ends_in_order(@work(step), @reassembly)
+  }
+
+  proof clock.never_runs_back(hard, finished)
+  proof clock.never_runs_back(finished, hard)
   if hard <= finished { finished } else { clock.next_pickup(hard) }
 }
 
@@ -128,6 +134,24 @@ pub fn Car.with_work(self, step: Step, wanted: Work) -> Car? {
   // Paint that ends later takes its cure along, and that pushes the reassembly. Otherwise the
   // reassembly may be put on soft paint, which is flagged as a clash.
   hard = clock.shop_time(cure_after(paint, @drying).to)
+  prove every other: Car {
+    if other.drying == @drying
+        and paint.end() <= other.paint.end()
+        and other.reassembly.span().from >= other.cure().to {
+      hard <= other.reassembly.start
+    }
+  } by {
+    hardens_in_order(paint, other)
+  }
+
+  prove every later: Work {
+    (later.span().from >= cure_after(paint, @drying).to) == (later.start >= hard)
+  } by {
+    work.starts_in_order(later, cure_after(paint, @drying).to)
+  }
+
+  proof clock.never_runs_back(paint.span().to, cure_after(paint, @drying).to)
+  prove hard >= paint.end()
   clear = if paint.end() > @paint.end() { hard } else { paint.end() }
   reassembly = try (if step == :reassembly { wanted } else { @reassembly }).no_earlier_than(clear)
   Car { ..self, repair, primer, paint, reassembly }
@@ -217,4 +241,26 @@ pub fn Car.with_start_near(self, step: Step, start: ShopTime) -> Car {
   }
 
   self
+}
+
+// Paint that's on no later than another car's is hard by the time that that one can be reassembled.
+pub proof fn hardens_in_order(paint: Work, other: Car) {
+  claim if paint.end() <= other.paint.end() and other.reassembly.span().from >= other.cure().to {
+    clock.shop_time(cure_after(paint, other.drying).to) <= other.reassembly.start
+  }
+
+  proof work.ends_in_order(paint, other.paint)
+  proof work.starts_in_order(other.reassembly, cure_after(paint, other.drying).to)
+}
+
+pub proof fn is_ready_in_order(car: Car, other: Car) {
+  claim if car.drying == other.drying
+      and car.paint.end() <= other.paint.end()
+      and car.reassembly.end() <= other.reassembly.end() {
+    car.ready() <= other.ready()
+  }
+
+  proof work.ends_in_order(car.paint, other.paint)
+  proof work.ends_in_order(car.reassembly, other.reassembly)
+  proof clock.no_pickup_is_sooner(car.cure().to, other.ready())
 }

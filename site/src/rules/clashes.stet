@@ -174,6 +174,7 @@ pub fn Clash.span(self) -> Span {
     }
   }
 
+  prove if self is :booth(a, b) { share_booth(a, b) == is_real(self) }
   match self {
     :booth(a, b) => a.booth().overlap(b.booth())
     :past_closing(car, step) => car.work(step).span()

@@ -90,6 +90,7 @@ pub fn ending(time: ShopTime) -> WallTime {
 pub fn next_pickup(time: WallTime) -> WallTime {
   claim result >= time and shop_time(result) == shop_time(time)
   claim is_open(result) or is_open(result - 1)
+  claim is_open(result - 1) or time > ending(shop_time(time))
 
   if time == midnight(workday_of(time)) + closing { time } else { starting(shop_time(time)) }
 }
@@ -100,4 +101,22 @@ pub fn Span.open_length(self) -> Int { shop_time(@to) - shop_time(@from) }
 pub proof fn shop_clock_runs_only_while_open(time: i32) {
   claim shop_time(0) == 0
   claim shop_time(Int(time) + 1) == shop_time(time) + (if is_open(time) { 1 } else { 0 })
+}
+
+// The two clocks agree about which of two things comes first.
+pub proof fn never_runs_back(earlier: WallTime, later: WallTime) {
+  claim if earlier <= later { shop_time(earlier) <= shop_time(later) }
+}
+
+// Every week is like the last.
+pub proof fn weeks_are_alike(time: WallTime, reading: ShopTime) {
+  require -4 * weeks_kept * week <= time <= 4 * weeks_kept * week
+    and oldest - 1 <= reading <= horizon
+  claim shop_time(time - week) == shop_time(time) - working_week
+  claim next_pickup(time - week) == next_pickup(time) - week
+  claim starting(reading - working_week) == starting(reading) - week
+}
+
+pub proof fn no_pickup_is_sooner(time: WallTime, other: WallTime) {
+  claim if other >= time and (is_open(other) or is_open(other - 1)) { next_pickup(time) <= other }
 }

@@ -96,7 +96,7 @@ proof fn is_listed(left: Clash, own: [Clash], car: Car, plan: Plan) {
 }
 
 // A fix changes one of the clash's own cars.
-spec fn is_fair(fix: Fix, clash: Clash, now: Int) -> Bool {
+spec fn is_fair(fix: Fix, clash: Clash, now: Now) -> Bool {
   opaque
 
   match clash {
@@ -106,7 +106,7 @@ spec fn is_fair(fix: Fix, clash: Clash, now: Int) -> Bool {
 }
 
 // It does nothing but what its button says, and leaves the past alone.
-spec fn cuts_no_corner(fix: Fix, car: Car, now: Int) -> Bool {
+spec fn cuts_no_corner(fix: Fix, car: Car, now: Now) -> Bool {
   fix.car.id == car.id and keeps_the_past(car, fix.car, now) and match fix.remedy {
     :move(step) => is_move(car, fix.car, step)
     :close_up => cars.is_same_job(car, fix.car)
@@ -171,7 +171,7 @@ fn moves(movable: [Car], step: Step, now: Now) -> List<Fix> {
   costed.sorted_by(((cost, _)) => cost).map(((_, fix)) => fix)
 }
 
-spec fn moves_one_of(fix: Fix, movable: [Car], step: Step, now: Int) -> Bool {
+spec fn moves_one_of(fix: Fix, movable: [Car], step: Step, now: Now) -> Bool {
   opaque
 
   fix.remedy == :move(step) and any car in movable {

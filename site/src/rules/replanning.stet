@@ -5,17 +5,22 @@ import ./clock { Now, ShopTime }
 
 pub fn has_started(car: Car, step: Step, now: Now) -> Bool {
   claim result == (car.work(step).span().from < now)
+  claim never panics
 
   car.work(step).start < clock.shop_time(now)
 }
 
 // A step that has started is as it was, and no other step or promise is put before now.
-pub spec fn keeps_the_past(before: Car, after: Car, now: Int) -> Bool {
-  (after.promise == before.promise or after.promise >= now) and every step: Step {
-    if before.work(step).span().from < now {
+pub spec fn keeps_the_past(before: Car, after: Car, now: Now) -> Bool {
+  (after.promise == before.promise or after.promise >= now) and keeps_past_steps(before, after, now)
+}
+
+pub spec fn keeps_past_steps(before: Car, after: Car, now: Now) -> Bool {
+  every step: Step {
+    if has_started(before, step, now) {
       after.work(step) == before.work(step)
     } else {
-      after.work(step).span().from >= now
+      not has_started(after, step, now)
     }
   }
 }
@@ -33,7 +38,12 @@ pub fn dragged(car: Car, step: Step, start: ShopTime, now: Now) -> Car {
     or result == car.with_start_near(step, max(start, clock.shop_time(now)))
 
   if has_started(car, step, now) { return car }
-  car.with_start_near(step, max(start, clock.shop_time(now)))
+
+  // Where it is always fits, so the search for a time that does never goes back past now.
+  prove car.with_start(step, car.work(step).start) is not none
+  moved = car.with_start_near(step, max(start, clock.shop_time(now)))
+  prove moved.work(step).start >= min(car.work(step).start, max(start, clock.shop_time(now)))
+  moved
 }
 
 // The same for an arrow key, except that it returns none if the move doesn't fit.

@@ -11,6 +11,12 @@ pub fn too_old(plan: Plan) -> List<Car> {
   claim result == staying(plan).filter(car => has_old_time(car))
 
   first_kept = clock.midnight(clock.first_workday) + week
+  prove every car in staying(plan) {
+    has_old_time(car) == (min(car.repair.span().from, car.promise) < first_kept)
+  } by {
+    repair_is_first(car)
+  }
+
   staying(plan).filter(car => min(car.repair.span().from, car.promise) < first_kept)
 }
 
@@ -31,13 +37,20 @@ pub fn next(plan: Plan) -> Plan? {
   }
 
   if not too_old(plan).is_empty() { return none }
-  Plan { cars: staying(plan).map(car => week_earlier(car)) }
+  kept = staying(plan)
+  prove every later in 0..kept.size {
+    every earlier in 0..later { kept[earlier].id != kept[later].id }
+  }
+
+  Plan { cars: kept.map(car => week_earlier(car)) }
 }
 
 fn week_earlier(car: Car) -> Car {
   proved require not has_old_time(car)
   claim is_carried_over(car, result)
 
+  proof work.starts_in_order(car.repair, clock.midnight(clock.first_workday) + week)
+  proof clock.weeks_are_alike(car.cure().to, 0)
   Car {
     ..car,
     repair: shifted(car.repair),
@@ -48,7 +61,23 @@ fn week_earlier(car: Car) -> Car {
   }
 }
 
-fn shifted(work: Work) -> Work { Work { ..work, start: work.start - clock.working_week } }
+fn shifted(work: Work) -> Work {
+  require work.start >= clock.oldest + clock.working_week
+  claim result.span().from == work.span().from - week and result.span().to == work.span().to - week
+  claim result.overrun() == work.overrun()
+
+  proof clock.weeks_are_alike(0, work.start)
+  proof clock.weeks_are_alike(0, work.end() - 1)
+  Work { ..work, start: work.start - clock.working_week }
+}
+
+proof fn repair_is_first(car: Car) {
+  claim every step: Step { car.repair.span().from <= car.work(step).span().from }
+
+  prove every step: Step { car.repair.span().from <= car.work(step).span().from } by {
+    work.starts_in_order(car.work(step), car.repair.span().from)
+  }
+}
 
 // It's the same job, and each of its times is seven days earlier by the wall clock.
 spec fn is_carried_over(before: Car, after: Car) -> Bool {

@@ -23,6 +23,8 @@ pub fn Work.end(self) -> ShopTime { @start + @length }
 // From when it's begun until it's finished, with any nights in between.
 pub fn Work.span(self) -> Span {
   claim result.open_length() == @length and clock.shop_time(result.from) == @start
+  claim -5 * clock.week <= result.from < result.to <= 2 * clock.week
+  claim never panics
   claim clock.is_open(result.from) and clock.is_open(result.to - 1)
 
   Span { from: clock.starting(@start), to: clock.ending(@end()) }
