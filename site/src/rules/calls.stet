@@ -132,3 +132,10 @@ proof fn workable_means_no_doubt(car: Car, plan: Plan) {
     }
   }
 }
+
+// No customer is dropped from the calls while their car is unfinished, or its time is in doubt.
+pub proof fn only_ready_cars_are_collected(plan: Plan) {
+  claim every call in for_plan(plan) {
+    if plan.is_collected(call.car) { call.answer is :give(time) and time <= plan.now }
+  }
+}

@@ -33,6 +33,7 @@ pub fn Plan.is_collected(self, car: Car) -> Bool { @collected.has(car.id) }
 
 // Ticks or unticks a car. One that isn't ready now can't be ticked.
 pub fn Plan.with_tick(self, id: Int, is_ticked: Bool) -> Plan {
+  claim never panics
   claim result.cars == @cars and result.now == @now
   claim every car in @cars {
     result.is_collected(car)
@@ -70,6 +71,7 @@ pub proof fn a_move_leaves_other_cars_alone(plan: Plan, row: Size, step: Step, s
 
 // Replaces the car that has the same id.
 pub fn Plan.with_car(self, changed: Car) -> Plan {
+  claim never panics
   claim result.cars == @cars.map(car => if car.id == changed.id { changed } else { car })
   claim keeps_ticks(self, result) and result.now == @now
 
@@ -84,12 +86,14 @@ pub fn Plan.with_new(self, car: Car) -> Plan {
 }
 
 pub fn Plan.without(self, id: Int) -> Plan {
+  claim never panics
   claim keeps_ticks(self, result) and result.now == @now
 
   checked(@cars.filter(car => car.id != id), @now, @collected)
 }
 
 pub fn Plan.at(self, now: Now) -> Plan {
+  claim never panics
   claim result.now == now and result.cars == @cars
   claim keeps_ticks(self, result)
 

@@ -1,5 +1,6 @@
 // Carries the plan over into next week.
 import ./cars { Car, Step }
+import ./clashes { is_real, is_workable }
 import ./clock { week }
 import ./plans { Plan }
 import ./work { Work }
@@ -91,4 +92,72 @@ spec fn is_carried_over(before: Car, after: Car) -> Bool {
         and now.span().from == was.span().from - seven_days
         and now.span().to == was.span().to - seven_days
     }
+}
+
+// A car that stays has the same clashes. So it's late, or held back, just if it was before.
+pub proof fn keeps_clashes_and_outlook(plan: Plan, after: Plan, row: Size) {
+  require next(plan) == after and row < after.cars.size
+
+  spec stayed = staying(plan)
+  spec (was, car) = (stayed[row], after.cars[row])
+  claim has_same_own_clashes(was, car)
+  claim every other in 0..stayed.size {
+    is_real(:booth(after.cars[other], car)) == is_real(:booth(stayed[other], was))
+  }
+
+  // None is lost with the cars that leave.
+  claim every gone in plan.cars {
+    not plan.is_collected(gone) or not is_real(:booth(gone, was))
+  }
+
+  claim car.is_late() == was.is_late()
+    and is_workable(car, after.cars) == is_workable(was, plan.cars)
+
+  prove is_carried_over(was, car)
+  proof own_clashes_carry_over(was, car)
+  prove every other in 0..stayed.size {
+    is_real(:booth(after.cars[other], car)) == is_real(:booth(stayed[other], was))
+  } by {
+    booth_clash_carries_over(stayed[other], was, after.cars[other], car)
+  }
+
+  prove plan.cars.has(was) and not plan.is_collected(was)
+  prove every gone in plan.cars {
+    not plan.is_collected(gone) or not is_real(:booth(gone, was))
+  } by {
+    collected_car_has_booth(plan, gone, was)
+  }
+
+  prove every other in 0..stayed.size { after.cars[other].id == stayed[other].id }
+  prove every other in plan.cars { plan.is_collected(other) or stayed.has(other) }
+  prove is_workable(was, stayed) == is_workable(was, plan.cars)
+  prove is_workable(was, stayed) == is_workable(car, after.cars)
+}
+
+spec fn has_same_own_clashes(was: Car, car: Car) -> Bool {
+  is_real(:late(car)) == is_real(:late(was))
+    and is_real(:soft_paint(car)) == is_real(:soft_paint(was))
+    and every step: Step {
+      is_real(:past_closing(car, step)) == is_real(:past_closing(was, step))
+    }
+}
+
+proof fn own_clashes_carry_over(was: Car, car: Car) {
+  require is_carried_over(was, car)
+  claim has_same_own_clashes(was, car)
+  claim car.primer.overrun() == was.primer.overrun() and car.paint.overrun() == was.paint.overrun()
+}
+
+proof fn booth_clash_carries_over(a: Car, b: Car, next_a: Car, next_b: Car) {
+  require is_carried_over(a, next_a) and is_carried_over(b, next_b)
+  claim is_real(:booth(next_a, next_b)) == is_real(:booth(a, b))
+
+  prove clashes.share_booth(next_a, next_b) == clashes.share_booth(a, b)
+}
+
+proof fn collected_car_has_booth(plan: Plan, gone: Car, other: Car) {
+  require plan.cars.has(gone) and plan.cars.has(other) and not plan.is_collected(other)
+  claim not plan.is_collected(gone) or not is_real(:booth(gone, other))
+
+  prove is_real(:booth(gone, other)) == is_real(:booth(other, gone))
 }

@@ -1,7 +1,6 @@
 import ../sample
 import ./calls
 import ./cars { Drying }
-import ./clashes
 import ./helpers { at, golf, moved }
 import ./model
 
