@@ -108,13 +108,27 @@ pub proof fn never_runs_back(earlier: WallTime, later: WallTime) {
   claim if earlier <= later { shop_time(earlier) <= shop_time(later) }
 }
 
-// Every week is like the last.
-pub proof fn weeks_are_alike(time: WallTime, reading: ShopTime) {
-  require -4 * weeks_kept * week <= time <= 4 * weeks_kept * week
-    and oldest - 1 <= reading <= horizon
-  claim shop_time(time - week) == shop_time(time) - working_week
-  claim next_pickup(time - week) == next_pickup(time) - week
-  claim starting(reading - working_week) == starting(reading) - week
+// Every week is like the last, by either clock.
+pub proof fn starts_are_alike(time: i32) {
+  claim starting(Int(time) - working_week) == starting(time) - week
+
+  proof midnights_are_alike(Int(time).floor_div(shift))
+  prove (Int(time) - working_week).floor_div(shift) == Int(time).floor_div(shift) - workdays_a_week
+}
+
+pub proof fn pickups_are_alike(time: i16) {
+  claim next_pickup(Int(time) - week) == next_pickup(time) - week
+
+  prove day_of(Int(time) - week) == day_of(time) - 7
+  prove workday_of(Int(time) - week) == workday_of(time) - workdays_a_week
+  proof midnights_are_alike(workday_of(time))
+  prove shop_time(Int(time) - week) == shop_time(time) - working_week
+  proof starts_are_alike(i32(shop_time(time)))
+}
+
+proof fn midnights_are_alike(workday: Int) {
+  require -100_000_000 < workday < 100_000_000
+  claim midnight(workday - workdays_a_week) == midnight(workday) - week
 }
 
 pub proof fn no_pickup_is_sooner(time: WallTime, other: WallTime) {

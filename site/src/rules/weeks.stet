@@ -51,7 +51,7 @@ fn week_earlier(car: Car) -> Car {
   claim is_carried_over(car, result)
 
   proof work.starts_in_order(car.repair, clock.midnight(clock.first_workday) + week)
-  proof clock.weeks_are_alike(car.cure().to, 0)
+  proof clock.pickups_are_alike(i16(car.cure().to))
   Car {
     ..car,
     repair: shifted(car.repair),
@@ -67,8 +67,8 @@ fn shifted(work: Work) -> Work {
   claim result.span().from == work.span().from - week and result.span().to == work.span().to - week
   claim result.overrun() == work.overrun()
 
-  proof clock.weeks_are_alike(0, work.start)
-  proof clock.weeks_are_alike(0, work.end() - 1)
+  proof clock.starts_are_alike(i32(work.start))
+  proof clock.starts_are_alike(i32(work.end() - 1))
   Work { ..work, start: work.start - clock.working_week }
 }
 
