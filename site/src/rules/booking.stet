@@ -62,10 +62,6 @@ pub fn soonest(car: Car, plan: Plan) -> Car? {
 
   proof work.starts_in_order(reassembly, cars.cure_after(paint, car.drying).to)
   proof clock.never_runs_back(paint.span().to, cars.cure_after(paint, car.drying).to)
-  prove hard >= paint.end()
-  prove car.repair.end() <= primer.start
-    and primer.end() <= paint.start
-    and paint.end() <= reassembly.start
   booked = Car { ..car, primer, paint, reassembly }
   proof booth_is_free(booked, plan)
   prove every way: Car {

@@ -94,7 +94,6 @@ pub fn Car.ready(self) -> WallTime {
     work.ends_in_order(@work(step), @reassembly)
   }
 
-  proof clock.never_runs_back(hard, finished)
   proof clock.never_runs_back(finished, hard)
   if hard <= finished { finished } else { clock.next_pickup(hard) }
 }

@@ -174,6 +174,7 @@ pub fn Clash.span(self) -> Span {
     }
   }
 
+  // Two cars are in the booth together just when their stays overlap.
   prove if self is :booth(a, b) { share_booth(a, b) == is_real(self) }
   match self {
     :booth(a, b) => a.booth().overlap(b.booth())

@@ -113,7 +113,6 @@ pub proof fn starts_are_alike(time: i32) {
   claim starting(Int(time) - working_week) == starting(time) - week
 
   proof midnights_are_alike(Int(time).floor_div(shift))
-  prove (Int(time) - working_week).floor_div(shift) == Int(time).floor_div(shift) - workdays_a_week
 }
 
 pub proof fn pickups_are_alike(time: i16) {

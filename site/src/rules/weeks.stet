@@ -113,7 +113,6 @@ pub proof fn keeps_clashes_and_outlook(plan: Plan, after: Plan, row: Size) {
   claim car.is_late() == was.is_late()
     and is_workable(car, after.cars) == is_workable(was, plan.cars)
 
-  prove is_carried_over(was, car)
   proof own_clashes_carry_over(was, car)
   prove every other in 0..stayed.size {
     is_real(:booth(after.cars[other], car)) == is_real(:booth(stayed[other], was))
@@ -121,7 +120,6 @@ pub proof fn keeps_clashes_and_outlook(plan: Plan, after: Plan, row: Size) {
     booth_clash_carries_over(stayed[other], was, after.cars[other], car)
   }
 
-  prove plan.cars.has(was) and not plan.is_collected(was)
   prove every gone in plan.cars {
     not plan.is_collected(gone) or not is_real(:booth(gone, was))
   } by {
@@ -131,7 +129,6 @@ pub proof fn keeps_clashes_and_outlook(plan: Plan, after: Plan, row: Size) {
   prove every other in 0..stayed.size { after.cars[other].id == stayed[other].id }
   prove every other in plan.cars { plan.is_collected(other) or stayed.has(other) }
   prove is_workable(was, stayed) == is_workable(was, plan.cars)
-  prove is_workable(was, stayed) == is_workable(car, after.cars)
 }
 
 spec fn has_same_own_clashes(was: Car, car: Car) -> Bool {
