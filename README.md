@@ -11,12 +11,14 @@ It's written in Stet, whose pages are experimental. It has only been tried in Ch
 
 ## Using it
 
-- **Drag a step** along its row, and Escape gives the drag up. A finger rests on the step first. The left and right arrows move it by 15 minutes, or an hour with Shift. Dragging a cure moves its paint.
+- **Now** is set from the button above the board, and marked by a labelled line, with the past dotted behind the steps. The board scrolls to it on opening, and whenever it changes.
+- **Drag a step** along its row, and Escape gives the drag up. A finger rests on the step first. The left and right arrows move it by 15 minutes, or an hour with Shift. Dragging a cure moves its paint. A step stops at now, and one that has started only says so.
 - **The days, the hours and the booth's row** stay at the top of the window while the cars scroll past. A row that gets the focus comes out from under them, and a drag never scrolls the page up or down.
 - **Clashes** are outlined and numbered, and numbers that would meet stand side by side. Each has a sentence below the board, and a fix to click if one is found. A fix that leaves its car late says when it would be ready.
-- **The job card** has the chosen car's times, its two drying times and its promise. Click a car's name, or press Enter on it, to go to its card. What's typed is saved on Enter or on leaving the field, and until then the browser asks before it leaves the page. Hours that are blank or out of range go back, with a sentence that says what's allowed.
-- **Morning calls** says what to tell each customer, and holds a time back while a clash puts it in doubt.
+- **The job card** has the chosen car's times, its two drying times, its promise and its Collected tick. Click a car's name, or press Enter on it, to go to its card. What's typed is saved on Enter or on leaving the field, and until then the browser asks before it leaves the page. Hours that are blank or out of range go back, with a sentence that says what's allowed.
+- **Morning calls** says what to tell each customer, and holds a time back while a clash puts it in doubt. Collected cars are left out.
 - **Add car** finds the first gap in the booth, and says when the car would be ready before you book it.
+- **Start next week** lets the collected cars go, and carries the rest over. Their earlier times read "last Fri 14:00" or "Fri 2 weeks ago 14:00", and are corrected on the job card.
 - **Undo** (Ctrl+Z or ⌘Z) takes back any of the last 1,000 changes, until the page is reloaded or another tab changes the plan. Holding an arrow key makes one change, to one step. In a field, the keys undo the typing until it's entered, and then the plan.
 
 ## Its rules
@@ -47,22 +49,25 @@ The rules are in site/src/rules, which has no vars or views. These are proved th
 - **A car holds the booth until it's dry enough to move.** Two cars are flagged exactly when there's a time at which both are between their first coat and being movable.
 - **Spraying that would run past closing is always flagged,** with how far past it would run, and so are reassembly on soft paint and a missed promise. Nothing is flagged falsely or twice, and no car is paired with itself.
 - **A move pushes only that car's later steps.** They keep their lengths, and go no further than just clear of the step before. Earlier steps and other cars don't change. Putting paint off never leaves the reassembly on soft paint, and only paint that ends later pushes the reassembly.
+- **No drag or arrow key changes a started step, or puts a step before now.** Any other step goes where it would have gone, but stops at now.
 - **A move or a new length is refused only if it can't fit** before the end of next week, with the cure of any paint that it puts off. A step that's dragged too far stops at the last time that fits.
 - **A ready time is safe to give out.** By then the work is done, the paint is hard, and the shop is open or just closing. No open time is added beyond that, and a car that's done by closing time is ready that evening.
-- **A morning call gives out a time exactly when the shop can do that car's steps:** neither primer nor paint runs past closing, it has the booth to itself, and its paint is hard before reassembly. That time is its ready time. Otherwise the call has the numbers of just the clashes that are in the way. It's marked late exactly when the promise is missed.
+- **A morning call gives out a time exactly when the shop can do that car's steps:** neither primer nor paint runs past closing, it has the booth to itself, and its paint is hard before reassembly. That time is its ready time. Otherwise the call has the numbers of just the clashes that are in the way. It's marked late exactly when the promise is missed, and as ready now exactly when the time that it gives out is at or before now.
+- **A collected car is always ready by now, and its time is firm.** Just the cars whose calls are marked as ready now can be ticked. Changing, adding or removing a car, or setting now, ticks nobody, and clears just the ticks that could no longer be made. The sentence that says so, and leaving the car out of the calls, are only tested.
 - **A time that's held back is never counted as a promise kept.** The count is of just the cars whose steps the shop can do by their promise. "Not firm" counts the calls that are held back and aren't late. The mark beside a time is drawn from the same call, which is only tested.
-- **Closing up a car's steps** keeps its repair and its lengths, and leaves it with a free booth, no spraying past closing and no soft paint. If there's any such arrangement, the soonest is found. That may still miss the promise.
-- **A new car is the job that was asked for,** with its names, arrival day, lengths and drying times. It adds no clash, is ready as soon as it can be, and is promised for closing time that day. It's turned away only if there's no room. The hours for each size and finish are only tested.
-- **A suggested fix clears its clash and adds no other.** It changes one of that clash's cars, and keeps its names, lengths and drying times. A move pushes only later steps, closing up keeps the repair, and neither changes the promise. A new promise is for the ready time, and moves nothing. That a fix is found at all, and which is picked, is only tested.
+- **Closing up a car's steps** keeps its repair, its lengths, its promise and any step that has started, and puts no step before now. Each later step that hasn't started is left with a free booth, no spraying past closing and no soft paint. If there's any such arrangement, the soonest is found. That may still miss the promise.
+- **A new car is the job that was asked for,** with its names, arrival day, lengths and drying times. It starts as the shop opens that day, or now if that's later, and no step or promise is before now. It adds no clash, is ready as soon as it can be, and is promised for closing time that day. It's turned away only if there's no room. The hours for each size and finish are only tested.
+- **A suggested fix clears its clash and adds no other.** It changes one of that clash's cars, and keeps its names, lengths and drying times. A move pushes only later steps, closing up keeps the repair, and neither changes the promise. A new promise is for the ready time, and moves nothing. No fix changes a started step, or puts a step or a promise before now, and none is offered once it's too late. That a fix is found at all, which is picked, and which clashes count as too late, are only tested.
 - **No fix lengthens a booth clash without a note.** Any two cars that would share the booth for longer have one, with their clash's present number and its new overlap. No other clash has one, and they're in order. Their words, and that they're beside the button before it can be clicked, are only tested.
 - **A fix for a missed promise gives a time that the shop can keep.** No new promise is offered while the morning call would hold that time back.
+- **Starting next week keeps every uncollected car,** in order, and no other. Each is the same job, with its steps, its ready time and its promise exactly seven days earlier, and now is Mon 08:00. It has the same clashes, and is late or held back just if it was before. It's refused exactly when a car that stays would have a step or a promise from before Monday four weeks ago, and just those cars are found. The counts and the names that the page shows are only tested.
 - **Cars of one make are told apart.** A car is given its customer exactly when another has the same vehicle, and a number exactly when another has the same customer too. Those numbers rise down the rows, so no two are alike. That they count from 1, that capitals are ignored, and how the name is written are only tested.
 
-Moving, resizing, finding clashes, making the calls, closing up and booking in are also proved not to panic, unless the cars' ids run out.
+Moving, resizing, finding clashes, making the calls, closing up, booking in, setting now, ticking and starting next week are also proved not to panic, unless the cars' ids run out.
 
 Each proof stops at its rule's answer. That the page asks about the right car, and shows or saves that answer, is only tested.
 
-**Reset never replaces the plan until a question has been answered yes.** That's proved in site/src/app.stet, of any handler that resets, by Stet's experimental model of a page. The question's words, its focus, and that keeping the plan changes nothing are only tested.
+**Reset never replaces the plan, and next week never starts, until a question has been answered yes.** That's proved in site/src/app.stet, of any handler that does either, by Stet's experimental model of a page. The question's words, its focus, and that keeping the plan changes nothing are only tested.
 
 ### Checked by the compiler
 
@@ -70,15 +75,15 @@ Each proof stops at its rule's answer. That the page asks about the right car, a
 
 ### Checked as it runs
 
-A car's steps are in order and end by next Friday's closing, its paint can be moved no later than it's hard, its promise is for a time when the shop is open or just closing, and no two cars share an id. These are checked whenever a plan is made or loaded, and a saved plan that breaks one isn't used.
+A car's steps are in order and end by next Friday's closing, none of its times is more than four weeks back, its paint can be moved no later than it's hard, its promise is for a time when the shop is open or just closing, and no two cars share an id. Now is in this week's open hours or just at closing, and a collected car is ready by then, with a firm time. These are checked whenever a plan is made or loaded, and a saved plan that breaks one isn't used.
 
 ### Only tested
 
 - **Undo puts back every step that a move pushed,** as one change. Each kind of change is undone, and mixed runs of changes, undos and redos are compared with a plain list of plans. Drags have a run of their own, among held keys.
-- The sentences, including those of the morning calls, the totals of curing, and where everything is drawn. That includes keeping clashes' numbers apart, cutting long names short, and keeping the board's heading in view and clear of the focus.
-- Dragging, the keys, the forms, clicking a fix, saving, and two tabs at once, including one that wakes after missing a save.
+- The sentences, including those of the morning calls, the totals of curing, and where everything is drawn. That includes keeping clashes' numbers apart, cutting long names short, keeping the board's heading in view and clear of the focus, the line for now, and cutting off what began before Monday.
+- Dragging, the keys, the forms, clicking a fix, saving, and two tabs at once, including one that wakes after missing a save. So is opening a plan that was saved before there was a now.
 
-The clashes, waits, ready times and lengthened overlaps are also compared with a slow model that lives through the week a quarter hour at a time.
+The clashes, waits, ready times and lengthened overlaps are also compared with a slow model that lives through the week a quarter hour at a time, and through the four weeks before it.
 
 ## Where the brief was silent
 
@@ -88,7 +93,13 @@ The clashes, waits, ready times and lengthened overlaps are also compared with a
 - Moving a step earlier pulls nothing along, and it stops at the hands-on step before it. "Close up steps" removes the gaps.
 - Changing a drying time moves nothing, and shows any clash that results. A cure takes at most 72 hours, and a step at most 45.
 - If typing that hasn't been entered would change a fix's notes, the first click on that fix only enters it, so that the notes can be read.
-- A car's *wait* is the part of its cure that falls in open hours.
+- A car's *wait* is the part of its cure that falls in open hours. The figures count each car's whole cure, even if that was in an earlier week.
+- Now's day and time are entered together, in a small form. Entered one at a time they'd be two changes to undo, and could clear a tick on the way from Tue 16:00 to Wed 08:00.
+- Closing up goes ahead around a started step that has a clash, and leaves that clash. It isn't offered as the fix for a missed promise then, since the time still wouldn't be firm.
+- The board begins at Mon 08:00, so a cure that ended earlier that morning isn't drawn. A clash that was over by then keeps its number and its sentence, but has no outline. A promise in this week counts as something to draw.
+- The job card offers every working day from four weeks back, for any car. Four weeks back means the Monday of that week, and a promise counts as one of a car's times.
+- A cleared tick is reported above the board and in a toast. Undo brings it back, but putting now forward again doesn't.
+- If another tab changes the plan while "Start next week" is asking, a yes does nothing but say so. That tab may have started the week already.
 
 ## Stet's parts
 
