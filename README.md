@@ -18,6 +18,7 @@ It's written in Stet, whose pages are experimental. It has only been tried in Ch
 - **The job card** has the chosen car's times, its two drying times, its promise and its Collected tick. Click a car's name, or press Enter on it, to go to its card. What's typed is saved on Enter or on leaving the field, and until then the browser asks before it leaves the page. Hours that are blank or out of range go back, with a sentence that says what's allowed.
 - **Morning calls** says what to tell each customer, and holds a time back while a clash puts it in doubt. Collected cars are left out.
 - **Add car** finds the first gap in the booth, and says when the car would be ready before you book it.
+- **A car that has gone can't be ticked as collected while an old clash holds it back.** Correct its job card to what really happened, or remove the car.
 - **Start next week** lets the collected cars go, and carries the rest over. Their earlier times read "last Fri 14:00" or "Fri 2 weeks ago 14:00", and are corrected on the job card.
 - **Undo** (Ctrl+Z or ⌘Z) takes back any of the last 1,000 changes, until the page is reloaded or another tab changes the plan. Holding an arrow key makes one change, to one step. In a field, the keys undo the typing until it's entered, and then the plan.
 
