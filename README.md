@@ -13,6 +13,7 @@ It's written in Stet, whose pages are experimental. It has only been tried in Ch
 
 - **Now** is set from the button above the board, and marked by a labelled line, with the past dotted behind the steps. The board scrolls to it on opening, and whenever it changes.
 - **Drag a step** along its row, and Escape gives the drag up. A finger rests on the step first. The left and right arrows move it by 15 minutes, or an hour with Shift. Dragging a cure moves its paint. A step stops at now, and one that has started only says so.
+- **Move a car by a day** with the left and right arrows, when the focus is on its name on the board. Tab gets there, since a click goes on to the job card. Shift makes no difference, and a held key moves it once. The card's "A day earlier" and "A day later" do the same. Steps that have started stay where they are.
 - **The days, the hours and the booth's row** stay at the top of the window while the cars scroll past. A row that gets the focus comes out from under them, and a drag never scrolls the page up or down.
 - **Clashes** are outlined and numbered, and numbers that would meet stand side by side. Each has a sentence below the board, and a fix to click if one is found. A fix that leaves its car late says when it would be ready.
 - **The job card** has the chosen car's times, its two drying times, its promise and its Collected tick. Click a car's name, or press Enter on it, to go to its card. What's typed is saved on Enter or on leaving the field, and until then the browser asks before it leaves the page. Hours that are blank or out of range go back, with a sentence that says what's allowed.
@@ -33,6 +34,8 @@ It's written in Stet, whose pages are experimental. It has only been tried in Ch
 - **Cars that share a vehicle name, ignoring capitals, are told apart by their customers,** as in "Golf (Mr Brandt)". Those that share the customer too, also ignoring capitals, are numbered in row order, as in "Golf (Mr Brandt, 2)". The row's head and the calls only gain the number, as in "Mr Brandt, 2", and a phone shows the customer in the head of such a car. Saved names don't change.
 - **The plan has a Now,** from Mon 08:00 to Fri 17:00 of this week, in open hours or just at closing. It can go back, never moves by itself, and moves no step. The sample week and older saves have Mon 08:00.
 - **A step has started if it begins before now.** No drag, arrow key, fix, closing up or booking changes a started step, or puts a step or a promise before now. The job card records what really happened, so its fields can do both.
+- **Moving a car by a day changes no other car, and no length, drying time or promise.** A step that it moves lands exactly one working day away, at the same time of day, so Friday and the next Monday are a day apart. Nothing is pushed or closed up, not even to avoid soft paint, and any clash is flagged as usual.
+- **Each such press is saved, and is one change to undo.** If it can't be done, nothing changes, and a sentence says why.
 - **Every clash is still flagged, and holds calls back.** It's too late for a fix once its step has started (both paints, for the booth), or a late car's ready time is before now.
 - **A car can arrive today or later.** Today it starts now, or at the next opening if it's 17:00.
 - **A collected car is always ready by now, and its time is firm.** Only a car whose call says that it's ready now can be ticked, and any change after which it couldn't be clears its tick and says so. It leaves the calls, but keeps its row and counts in the figures.
@@ -92,6 +95,7 @@ The clashes, waits, ready times and lengthened overlaps are also compared with a
 - The booth is the only thing that cars compete for. Primer counts as spraying, but is done outside the booth.
 - Spraying that doesn't fit before closing stops like any other work, so its ready time assumes no overtime. Paint that's left like that holds the booth all night.
 - Moving a step earlier pulls nothing along, and it stops at the hands-on step before it. "Close up steps" removes the gaps.
+- Moving a car by a day keeps the rule for started steps, from the job card's buttons too. Those steps stay, and all the others move. It's refused if every step has started, or if one would land before now, before the end of a started step, or past the end of next week. Only hands-on work has to fit, so a cure may run on past that end.
 - Changing a drying time moves nothing, and shows any clash that results. A cure takes at most 72 hours, and a step at most 45.
 - If typing that hasn't been entered would change a fix's notes, the first click on that fix only enters it, so that the notes can be read.
 - A car's *wait* is the part of its cure that falls in open hours. The figures count each car's whole cure, even if that was in an earlier week.
