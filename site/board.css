@@ -295,6 +295,7 @@
 
   li { display: flex; align-items: center; margin: 0 }
   .aside { margin-inline-start: auto }
+  .hint { flex-basis: 100% }
   b { color: var(--foreground) }
 
   @media (pointer: coarse) { .for-mouse { display: none } }

@@ -7,6 +7,7 @@ import ./rules/calls
 import ./rules/cars { Car, Step }
 import ./rules/clashes
 import ./rules/clock { Now, ShopTime }
+import ./rules/days { Direction }
 import ./rules/fixes { Fix }
 import ./rules/names { Names }
 import ./rules/plans { Plan }
@@ -111,7 +112,7 @@ fn commit(changed: Plan, report: Str) -> ignorable Bool {
 // Takes a car in which one step has changed, or none if that change didn't fit.
 fn reschedule(before: Car, changed: Car?, step: Step) -> ignorable Bool {
   after = changed else {
-    toasts.show("That would push work past the end of next week.")
+    toasts.show(words.past_next_week)
     return false
   }
 
@@ -196,6 +197,15 @@ pub fn move(id: Int, step: Step, start: ShopTime) {
 pub fn resize(id: Int, step: Step, length: Length) {
   car = @settled.car(id) else return
   reschedule(car, car.with_length(step, length), step)
+}
+
+pub fn move_by_day(id: Int, direction: Direction) {
+  car = @settled.car(id) else return
+  moved = days.move(car, direction, @now) catch refusal {
+    return toasts.show(words.day_refused(car, refusal, @names))
+  }
+
+  update(moved, "The {name_of(car)}’s work is now a day {direction.name}.")
 }
 
 // Returns true, and says so, if a step can no longer be moved on the board.

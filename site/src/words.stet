@@ -2,11 +2,13 @@
 import ./rules/cars { Car, Step }
 import ./rules/clashes { Clash }
 import ./rules/clock { Span, WallTime, hour }
+import ./rules/days { Refusal }
 import ./rules/fixes { Fix }
 import ./rules/lengthening { Lengthened }
 import ./rules/names { Names }
 
 pub const no_room = "That job can’t be fitted in without a clash before the end of next week."
+pub const past_next_week = "That would push work past the end of next week."
 pub const unsaved = "Leave without saving what you’ve typed?"
 
 const day_names = ["Mon", "Tue", "Wed", "Thu", "Fri", "Sat", "Sun"]
@@ -79,6 +81,16 @@ pub fn change(before: Car, after: Car, step: Step, names: Names) -> Text {
 
 pub fn started(car: Car, step: Step, names: Names) -> Text {
   "The {name(car, names)}’s {step.name} has started. Use the job card to correct it."
+}
+
+pub fn day_refused(car: Car, refusal: Refusal, names: Names) -> Text {
+  owner = "the {name(car, names)}’s"
+  match refusal {
+    :all_started => "All of {owner} steps have started. Correct their times on the job card."
+    :before_now(step) => "That would put {owner} {step.name} before now."
+    :too_soon(step) => "That would start {owner} {step.name} before the step ahead of it has ended."
+    :past_next_week => past_next_week
+  }
 }
 
 pub fn offer(fix: Fix, names: Names) -> Text {

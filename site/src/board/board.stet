@@ -158,9 +158,10 @@ view Legend(has_next_week: Bool) {
     <li><i class="swatch fill-past"></i>"Past"</li>
     if has_next_week {
       <li class="aside screen-only"><b>"Scroll the board for next week →"</b></li>
-    } else {
-      <li class="aside for-mouse screen-only">"Arrow keys move a step by 15 min"</li>
     }
+    <li class="hint for-mouse screen-only">
+      "Arrow keys move a step by 15 min. Tab to a car’s name, and they move its work by a day."
+    </li>
     <li class="for-touch screen-only"><b>"Rest a finger on a step to drag it."</b></li>
   </ul>
 }

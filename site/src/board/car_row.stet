@@ -4,6 +4,7 @@ import ../planner
 import ../ready_time { ReadyTime }
 import ../rules/cars { Car, Step }
 import ../rules/clock { Span, WallTime }
+import ../rules/days { Direction }
 import ../rules/replanning
 import ../words
 import ./gesture
@@ -27,6 +28,16 @@ pub view CarRow(car: Car) {
     if page.rect(".row-head:focus-visible") is not none { heading.uncover(car.id) }
   }
 
+  fn press(key: KeyEvent) {
+    if key.alt or key.ctrl or key.meta { return }
+    direction = direction_for(key.key) else return
+    key.prevent_default()
+    if key.repeat { return }
+    planner.move_by_day(car.id, direction)
+    heading.scroll_back_to(car.id)
+    Window.scroll_into_view("row-{car.id}")
+  }
+
   <div
     id="row-{car.id}"
     class="board-row car"
@@ -40,6 +51,7 @@ pub view CarRow(car: Car) {
       aria-label="Open the {planner.name_of(car)}’s job card"
       on.click={open_card()}
       on.focus={uncover_for_keys()}
+      on.keydown={press(event)}
     >
       <span class="car-name">
         <b>{car.vehicle}</b>
@@ -149,6 +161,12 @@ view StepBar(car: Car, step: Step) {
       </Placed>
     }
   </Placed>
+}
+
+table direction_for(key: Str) -> Direction? {
+  "ArrowLeft"  => :earlier
+  "ArrowRight" => :later
+  _            => none
 }
 
 table distance_for(key: Str, has_shift: Bool) -> i8? {

@@ -124,6 +124,22 @@ test "a step that's far above comes back for an arrow key, but not as its window
   expect is_under_heading(tab, "Golf paint")
 }
 
+test "a name that's out of the window comes back for an arrow key, with no sideways scroll" {
+  tab = open_twenty(1440, 900)
+  tab.click("Zoom in")
+  for (vehicle, distance) in [("Golf", 1500.0), ("Car 20", -1500.0)] {
+    name = "Open the {vehicle}’s job card"
+    tab.focus(name)
+    tab.scroll_by(css(".booth > .row-head"), 200.0, 0.0)
+    tab.scroll_by(css(".booth > .row-head"), 0.0, distance)
+    monday = tab.bounding_boxes(css(".day"))[0].x
+    expect not (0.0 < tab.bounding_box(name).y < 900.0)
+    tab.press("right")
+    expect is_under_heading(tab, name) and tab.bounding_box(name).y < 900.0
+    expect tab.bounding_boxes(css(".day"))[0].x == monday
+  }
+}
+
 test "a drag that points at the end of the ruler scrolls the board along, and the ruler with it" {
   tab = open_twenty(1440, 900)
   screen.press_at(tab, "Golf", "Tue 09:00")
