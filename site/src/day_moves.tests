@@ -1,4 +1,4 @@
-// Checks moving a car's work by a day, from its name on the board.
+// Checks moving a car's work by a day, from its name on the board and from its job card.
 import test_tabs { BrowserTab, css, open_tab }
 import ./screen { news, set_now, steps_of, toasts, when }
 
@@ -147,4 +147,56 @@ test "the hint under the board has the keys, even once work has gone into next w
   expect tab.is_visible(hint)
   tab.press_in(name("Transit"), "right")
   expect tab.is_visible(hint) and tab.is_visible("Scroll the board for next week →")
+}
+
+test "the Corolla's job card moves it a day earlier, and that outlasts a reload" {
+  tab = open_tab("/")
+  tab.click(name("Corolla"))
+  tab.click("A day earlier")
+  expect news(tab) == "The Corolla’s work is now a day earlier."
+  for _ in 0..2 {
+    expect steps_of(tab, "Corolla")
+      == ["Mon 13:00 – Tue 14:00", "Tue 14:00–16:00", "Wed 08:00–10:30", "Thu 08:00–12:00"]
+    expect has_clash(tab, "The Corolla and the F-150 both need the booth Wed 10:00–12:30,")
+    expect not has_clash(tab, "The Corolla is promised")
+    tab.reload()
+  }
+}
+
+test "the buttons do just what the keys do, even for a car that has started" {
+  set_time_limit(120s)
+  (by_key, by_button) = (open_tab("/"), open_tab("/", browser: "other"))
+  (key, button) = each(("left", "A day earlier"), ("right", "A day later"))
+  for tab in [by_key, by_button] { set_now(tab, "Tue 09:00") }
+  for vehicle in ["Civic", "Golf", "Transit"] {
+    by_key.press_in(name(vehicle), key)
+    by_button.focus(name(vehicle))
+    by_button.click(button)
+    expect by_button.stored(:local, "plan") == by_key.stored(:local, "plan")
+    expect news(by_button) == news(by_key) and toasts(by_button) == toasts(by_key)
+  }
+}
+
+test "Enter that's held on a button moves the car once" {
+  tab = open_tab("/")
+  tab.focus("A day later")
+  tab.key_down("enter")
+  for _ in 0..3 { tab.key_repeat("enter") }
+  tab.key_up("enter")
+  expect steps_of(tab, "Golf") == golf_a_day_later and tab.is_focused("A day later")
+}
+
+test "a length that's still being typed is kept by a click on a button" {
+  tab = open_tab("/")
+  tab.type("Reassembly length, in hours", "5")
+  tab.click("A day later")
+  expect when(tab, "Golf reassembly") == "Thu 08:00–13:00"
+}
+
+test "both buttons fit the narrowest phone, side by side" {
+  tab = open_tab("/")
+  tab.resize(320, 800)
+  (earlier, later) = (tab.bounding_box("A day earlier"), tab.bounding_box("A day later"))
+  expect earlier.y == later.y and 0.0 < earlier.x and earlier.x + earlier.width < later.x
+  expect later.x + later.width < 320.0 and not tab.overflows_horizontally(css("html"))
 }

@@ -15,6 +15,7 @@ with test_tabs
 type Change =
   | nudge
   | hold_key
+  | day_later
   | move
   | resize
   | dry_slower
@@ -46,6 +47,7 @@ fn make(tab: BrowserTab, change: Change, step: Step) {
       for _ in 0..2 { tab.key_repeat("right") }
       tab.key_up("right")
     }
+    :day_later => tab.click("A day later")
     :move => tab.type("{step.title} day", "Thu")
     :resize => enter(tab, "{step.title} length, in hours", "7")
     :dry_slower => enter(tab, "The full cure, in hours", "30")

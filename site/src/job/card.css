@@ -4,6 +4,7 @@ h2 { overflow-wrap: anywhere }
 .names { grid-template-columns: repeat(auto-fit, minmax(9rem, 1fr)); gap: 0.6rem; padding-block: 0.6rem }
 .line { grid-template-columns: 6.6rem 16rem auto 1fr; gap: 0.3rem 0.6rem; padding-block: 0.35rem }
 .continued { grid-column: 2; justify-self: start }
+.days { display: flex; gap: 0.4rem }
 .tick { display: flex; flex-wrap: nowrap; align-items: center; gap: 0.4rem; min-height: 2rem; margin: 0 }
 .hint { grid-column: 2 / -1; font-size: 0.8rem }
 .outcome { grid-column: -2; font-size: 0.8rem; text-align: end }
@@ -11,6 +12,6 @@ h2 { overflow-wrap: anywhere }
 
 @media (width < 40rem) {
   .line { grid-template-columns: minmax(0, 1fr) auto }
-  .line > b, .hint, .outcome { grid-column: 1 / -1 }
+  .line > b, .days, .hint, .outcome { grid-column: 1 / -1 }
   .continued { grid-column: 1 }
 }

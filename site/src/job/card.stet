@@ -5,6 +5,7 @@ import ../planner
 import ../ready_time { ReadyTime }
 import ../rules/cars { Car, Drying, Step }
 import ../rules/clock
+import ../rules/days { Direction }
 import ../rules/finishes { Finish }
 import ../rules/work
 import ../words
@@ -48,6 +49,7 @@ pub view JobCard(car: Car) {
       </button>
     </header>
     <Names car={car}/>
+    <DayLine car={car}/>
     for step in Step.all {
       <StepLine car={car} step={step}/>
       if step == :paint { <CureLines car={car}/> }
@@ -75,6 +77,23 @@ view Names(car: Car) {
       is_optional
       on.enter={planner.rename(Car { ..car, damage: value })}
     />
+  </div>
+}
+
+view DayLine(car: Car) {
+  <div class="line">
+    <b>"Move work"</b>
+    <div class="days">
+      for direction in Direction.all {
+        <button
+          class="small"
+          on.click={planner.move_by_day(car.id, direction)}
+          on.keydown={if event.repeat and event.key == "Enter" { event.prevent_default() }}
+        >
+          "A day {direction.name}"
+        </button>
+      }
+    </div>
   </div>
 }
 
