@@ -200,3 +200,24 @@ test "both buttons fit the narrowest phone, side by side" {
   expect earlier.y == later.y and 0.0 < earlier.x and earlier.x + earlier.width < later.x
   expect later.x + later.width < 320.0 and not tab.overflows_horizontally(css("html"))
 }
+
+test "a button stays under the finger as clashes come and go above it" {
+  tab = open_tab("/")
+  tab.resize(each(390, 1024), 800)
+  tab.click(name("Golf"))
+  top = tab.bounding_box("A day later").y
+  for (button, count) in [("A day later", 5), ("A day earlier", 4)] {
+    tab.click(button)
+    expect clashes(tab).size == count and (tab.bounding_box(button).y - top).abs() < 1.0
+  }
+
+  tab.double_click("A day later")
+  expect when(tab, "Golf repair") == "Wed 08:00–14:00"
+}
+
+test "a click on a car that another tab has removed unheard only catches up" {
+  tab = open_tab("/")
+  tab.store(:local, "plan", `{"cars":[]}`, is_heard: false)
+  tab.click("A day later")
+  expect news(tab) == "The plan was changed in another tab." and toasts(tab).is_empty()
+}

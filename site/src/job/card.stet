@@ -1,5 +1,7 @@
 // The job card, where everything about the chosen car can be changed.
+import browser
 import icons { Icon }
+import page
 import router
 import ../planner
 import ../ready_time { ReadyTime }
@@ -81,13 +83,25 @@ view Names(car: Car) {
 }
 
 view DayLine(car: Car) {
+  // The clashes above the card come and go, which would put another control under the next tap.
+  action move(direction: Direction) {
+    overlap if running
+
+    before = page.rect("#job-card .days") else panic("the card isn't drawn")
+    planner.move_by_day(car.id, direction)
+    await next_draw()
+
+    // The card may have gone, if another tab had removed the cars.
+    if page.rect("#job-card .days") is some(after) { window.scroll_by(0.0, after.y - before.y) }
+  }
+
   <div class="line">
     <b>"Move work"</b>
     <div class="days">
       for direction in Direction.all {
         <button
           class="small"
-          on.click={planner.move_by_day(car.id, direction)}
+          on.click={move(direction)}
           on.keydown={if event.repeat and event.key == "Enter" { event.prevent_default() }}
         >
           "A day {direction.name}"
