@@ -135,6 +135,4 @@ proof fn is_out_of_reach(gone: Car, was: Car, moved: Car, now: Now) {
   require replanning.keeps_the_past(was, moved, now) and cars.is_same_job(was, moved)
   require not has_started(was, :reassembly, now)
   claim stays_clear(gone, was, moved)
-
-  prove not clashes.share_booth(moved, gone) or clashes.share_booth(was, gone)
 }
