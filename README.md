@@ -52,9 +52,10 @@ The rules are in site/src/rules, which has no vars or views. These are proved th
 - **Curing carries on.** It starts with the last coat and takes its full time by the wall clock.
 - **A car holds the booth until it's dry enough to move.** Two cars are flagged exactly when there's a time at which both are between their first coat and being movable.
 - **Spraying that would run past closing is always flagged,** with how far past it would run, and so are reassembly on soft paint and a missed promise. Nothing is flagged falsely or twice, and no car is paired with itself.
-- **A move pushes only that car's later steps.** They keep their lengths, and go no further than just clear of the step before. Earlier steps and other cars don't change. Putting paint off never leaves the reassembly on soft paint, and only paint that ends later pushes the reassembly.
-- **No drag or arrow key changes a started step, or puts a step before now.** Any other step goes where it would have gone, but stops at now.
-- **A move or a new length is refused only if it can't fit** before the end of next week, with the cure of any paint that it puts off. A step that's dragged too far stops at the last time that fits.
+- **Moving one step pushes only that car's later steps.** They keep their lengths, and go no further than just clear of the step before. Earlier steps and other cars don't change. Putting paint off this way never leaves the reassembly on soft paint, and only paint that ends later pushes the reassembly.
+- **No drag or arrow key changes a started step, or puts a step before now.** Any other step that's moved by itself goes where it would have gone, but stops at now.
+- **A step's move or new length is refused only if it can't fit** before the end of next week, with the cure of any paint that it puts off. A step that's dragged too far stops at the last time that fits.
+- **Moving a car by a day changes no other car, and no length, drying time, promise or Collected tick.** Each step that hasn't started begins and ends exactly one working day away by the wall clock, and the others stay. It's refused exactly when every step has started, or when that would put a step before now, before the end of the one ahead, or past the end of next week. Which reason it gives is only tested.
 - **A ready time is safe to give out.** By then the work is done, the paint is hard, and the shop is open or just closing. No open time is added beyond that, and a car that's done by closing time is ready that evening.
 - **A morning call gives out a time exactly when the shop can do that car's steps:** neither primer nor paint runs past closing, it has the booth to itself, and its paint is hard before reassembly. That time is its ready time. Otherwise the call has the numbers of just the clashes that are in the way. It's marked late exactly when the promise is missed, and as ready now exactly when the time that it gives out is at or before now.
 - **A collected car is always ready by now, and its time is firm.** Just the cars whose calls are marked as ready now can be ticked. Changing, adding or removing a car, or setting now, ticks nobody, and clears just the ticks that could no longer be made. The sentence that says so, and leaving the car out of the calls, are only tested.
@@ -67,7 +68,7 @@ The rules are in site/src/rules, which has no vars or views. These are proved th
 - **Starting next week keeps every uncollected car,** in order, and no other. Each is the same job, with its steps, its ready time and its promise exactly seven days earlier, and now is Mon 08:00. It has the same clashes, and is late or held back just if it was before. It's refused exactly when a car that stays would have a step or a promise from before Monday four weeks ago, and just those cars are found. The counts and the names that the page shows are only tested.
 - **Cars of one make are told apart.** A car is given its customer exactly when another has the same vehicle, and a number exactly when another has the same customer too. Those numbers rise down the rows, so no two are alike. That they count from 1, that capitals are ignored, and how the name is written are only tested.
 
-Moving, resizing, finding clashes, making the calls, closing up, booking in, setting now, ticking and starting next week are also proved not to panic, unless the cars' ids run out.
+Moving a step or a car, resizing, finding clashes, making the calls, closing up, booking in, setting now, ticking and starting next week are also proved not to panic, unless the cars' ids run out.
 
 Each proof stops at its rule's answer. That the page asks about the right car, and shows or saves that answer, is only tested.
 
@@ -83,7 +84,7 @@ A car's steps are in order and end by next Friday's closing, none of its times i
 
 ### Only tested
 
-- **Undo puts back every step that a move pushed,** as one change. Each kind of change is undone, and mixed runs of changes, undos and redos are compared with a plain list of plans. Drags have a run of their own, among held keys.
+- **Undo puts back every step that a move pushed, or that went by a day,** as one change. Each kind of change is undone, and mixed runs of changes, undos and redos are compared with a plain list of plans. Drags have a run of their own, among held keys.
 - The sentences, including those of the morning calls, the totals of curing, and where everything is drawn. That includes keeping clashes' numbers apart, cutting long names short, keeping the board's heading in view and clear of the focus, the line for now, and cutting off what began before Monday.
 - Dragging, the keys, the forms, clicking a fix, saving, and two tabs at once, including one that wakes after missing a save. So is opening a plan that was saved before there was a now.
 
@@ -96,6 +97,7 @@ The clashes, waits, ready times and lengthened overlaps are also compared with a
 - Spraying that doesn't fit before closing stops like any other work, so its ready time assumes no overtime. Paint that's left like that holds the booth all night.
 - Moving a step earlier pulls nothing along, and it stops at the hands-on step before it. "Close up steps" removes the gaps.
 - Moving a car by a day keeps the rule for started steps, from the job card's buttons too. Those steps stay, and all the others move. It's refused if every step has started, or if one would land before now, before the end of a started step, or past the end of next week. Only hands-on work has to fit, so a cure may run on past that end.
+- A refused day's move is explained in a toast, as other refusals are. The line above the board isn't saved, so a reload keeps the move but not its sentence. The job card's two buttons stay under the finger when clashes come or go above them.
 - Changing a drying time moves nothing, and shows any clash that results. A cure takes at most 72 hours, and a step at most 45.
 - If typing that hasn't been entered would change a fix's notes, the first click on that fix only enters it, so that the notes can be read.
 - A car's *wait* is the part of its cure that falls in open hours. The figures count each car's whole cure, even if that was in an earlier week.
