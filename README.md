@@ -46,33 +46,48 @@ It's written in Stet, whose pages are experimental. It has only been tried in Ch
 
 ### Proved
 
-The rules are in site/src/rules, which has no vars or views. These are proved there, for calls that return:
+These rules are proved, in site/src/rules. **The proofs cover what each rule works out, and not the page around it.** That a click, key or field uses the right rule on the right car, and that the answer is shown and saved, is only tested. So is the wording of every sentence and name.
 
-- **Hands-on work stops at closing.** A step's parts are in open hours, between its start and its end, and add up to its length with no overlap.
+**Times and clashes**
+
+- **Hands-on work stops at closing.** A step is done in open hours only, and its parts add up to its length.
 - **Curing carries on.** It starts with the last coat and takes its full time by the wall clock.
-- **A car holds the booth until it's dry enough to move.** Two cars are flagged exactly when there's a time at which both are between their first coat and being movable.
+- **A car holds the booth from its first coat until it's dry enough to move.** Two cars are flagged exactly when both would hold it at once.
 - **Spraying that would run past closing is always flagged,** with how far past it would run, and so are reassembly on soft paint and a missed promise. Nothing is flagged falsely or twice, and no car is paired with itself.
-- **Moving one step pushes only that car's later steps.** They keep their lengths, and go no further than just clear of the step before. Earlier steps and other cars don't change. Putting paint off this way never leaves the reassembly on soft paint, and only paint that ends later pushes the reassembly.
-- **No drag or arrow key changes a started step, or puts a step before now.** Any other step that's moved by itself goes where it would have gone, but stops at now.
-- **A step's move or new length is refused only if it can't fit** before the end of next week, with the cure of any paint that it puts off. A step that's dragged too far stops at the last time that fits.
-- **Moving a car by a day changes no other car, and no length, drying time, promise or Collected tick.** Each step that hasn't started begins and ends exactly one working day away by the wall clock, and the others stay. It's refused exactly when every step has started, or when that would put a step before now, before the end of the one ahead, or past the end of next week. Which reason it gives is only tested.
-- **A ready time is safe to give out.** By then the work is done, the paint is hard, and the shop is open or just closing. No open time is added beyond that, and a car that's done by closing time is ready that evening.
-- **A morning call gives out a time exactly when the shop can do that car's steps:** neither primer nor paint runs past closing, it has the booth to itself, and its paint is hard before reassembly. That time is its ready time. Otherwise the call has the numbers of just the clashes that are in the way. It's marked late exactly when the promise is missed, and as ready now exactly when the time that it gives out is at or before now.
-- **A collected car is always ready by now, and its time is firm.** Just the cars whose calls are marked as ready now can be ticked. Changing, adding or removing a car, or setting now, ticks nobody, and clears just the ticks that could no longer be made. The sentence that says so, and leaving the car out of the calls, are only tested.
-- **A time that's held back is never counted as a promise kept.** The count is of just the cars whose steps the shop can do by their promise. "Not firm" counts the calls that are held back and aren't late. The mark beside a time is drawn from the same call, which is only tested.
-- **Closing up a car's steps** keeps its repair, its lengths, its promise and any step that has started, and puts no step before now. Each later step that hasn't started is left with a free booth, no spraying past closing and no soft paint. If there's any such arrangement, the soonest is found. That may still miss the promise.
-- **A new car is the job that was asked for,** with its names, arrival day, lengths and drying times. It starts as the shop opens that day, or now if that's later, and no step or promise is before now. It adds no clash, is ready as soon as it can be, and is promised for closing time that day. It's turned away only if there's no room. The hours for each size and finish are only tested.
-- **A suggested fix clears its clash and adds no other.** It changes one of that clash's cars, and keeps its names, lengths and drying times. A move pushes only later steps, closing up keeps the repair, and neither changes the promise. A new promise is for the ready time, and moves nothing. No fix changes a started step, or puts a step or a promise before now, and none is offered once it's too late. That a fix is found at all, which is picked, and which clashes count as too late, are only tested.
-- **No fix lengthens a booth clash without a note.** Any two cars that would share the booth for longer have one, with their clash's present number and its new overlap. No other clash has one, and they're in order. Their words, and that they're beside the button before it can be clicked, are only tested.
+
+**Moving work**
+
+- **Moving one step pushes only that car's later steps.** They keep their lengths, and go no further than just clear of the step before. Earlier steps and other cars don't change. Paint that ends later pushes the reassembly clear of its cure, and nothing else pushes the reassembly. On the job card, a new day and a new time are two moves, and what the first pushes stays pushed.
+- **No drag or arrow key changes a started step, or puts a step before now.** A step that's dragged or arrowed toward the past stops at now, or at the end of the step before it.
+- **A step's move or new length is refused only if it can't fit** before the end of next week, along with the steps that it pushes. A step that's dragged too far stops at the last time that fits.
+- **Moving a car by a day changes no other car, and no length, drying time, promise or Collected tick.** Each step that hasn't started lands exactly one working day away, and the others stay. It's refused exactly when every step has started, or when a step would start before now, start before the one ahead has ended, or end after next week. Which reason it gives is only tested.
+- **Closing up a car's steps** keeps its repair, its lengths, its promise and any step that has started. The other steps go to the soonest times from now on with a free booth, no spraying past closing and no soft paint. If there are such times, they're found. They may still miss the promise.
+
+**Telling customers**
+
+- **By its ready time, a car's planned work is done and its paint is hard,** and the shop is open or just closing. It's the first such time. It doesn't allow for clashes, so go by the morning call.
+- **A morning call gives out the ready time exactly when the shop can do that car's steps:** neither primer nor paint runs past closing, it has the booth to itself, and its paint is hard before reassembly. Otherwise it lists just the clashes that are in the way. It's marked late exactly when the promise is missed, and ready now exactly when the time that it gives out has come.
+- **A time that's held back is never counted as a promise kept.** The count is of just the cars whose steps the shop can do by their promise. "Not firm" counts the calls that are held back and aren't late. The "not firm" mark beside a time is only tested.
+- **A collected car is always ready by now, and its time is firm.** A car can be ticked exactly when its call is marked ready now. Changing, adding or removing a car, or setting now, ticks nobody, and clears just the ticks that could no longer be made. Leaving a collected car out of the calls is only tested.
+
+**Suggested fixes**
+
+These are about the fix that's offered. That a click applies that fix is only tested, and REVIEWS.md has a case where it doesn't. Whether a fix is found, which one is picked, and which clashes count as too late are only tested too.
+
+- **A fix clears its clash and adds no other, but may make an existing one worse.** It changes one of that clash's cars, and keeps its names, lengths and drying times. A move pushes only later steps, closing up keeps the repair, and neither changes the promise. A new promise is for the ready time, and moves nothing.
+- **No fix changes a started step, or puts a step or a promise before now.** None is offered once it's too late.
+- **No fix lengthens a booth clash without a note.** Each booth clash that would grow has one, in order, with its present number and its new overlap. No other clash has one.
 - **A fix for a missed promise gives a time that the shop can keep.** No new promise is offered while the morning call would hold that time back.
-- **Starting next week keeps every uncollected car,** in order, and no other. Each is the same job, with its steps, its ready time and its promise exactly seven days earlier, and now is Mon 08:00. It has the same clashes, and is late or held back just if it was before. It's refused exactly when a car that stays would have a step or a promise from before Monday four weeks ago, and just those cars are found. The counts and the names that the page shows are only tested.
-- **Cars of one make are told apart.** A car is given its customer exactly when another has the same vehicle, and a number exactly when another has the same customer too. Those numbers rise down the rows, so no two are alike. That they count from 1, that capitals are ignored, and how the name is written are only tested.
 
-Moving a step or a car, resizing, finding clashes, making the calls, closing up, booking in, setting now, ticking and starting next week are also proved not to panic, unless the cars' ids run out.
+**New cars, next week and names**
 
-Each proof stops at its rule's answer. That the page asks about the right car, and shows or saves that answer, is only tested.
+- **A new car is the job that was asked for,** with its names, lengths and drying times. It starts at opening time on the day that it arrives, or now if that's later. It adds no clash, is ready as soon as it can be, and is promised for closing time on the day that it's ready. It's turned away only if there's no room. The hours for each size and finish are only tested.
+- **Starting next week keeps every uncollected car,** in order, and no other. Each is the same job with the same clashes and outlook, and its steps, ready time and promise are exactly seven days earlier. Now becomes Mon 08:00. It's refused exactly when a car that stays would then have a step or a promise from before Monday four weeks ago, and just those cars are found. The counts in its question are only tested.
+- **Cars with the same vehicle name are told apart.** A car's name gains its customer exactly when another has the same vehicle, and a number exactly when another has the same customer too. Those numbers rise down the rows. Which names count as the same, and that the numbers begin at 1, are only tested.
 
-**Reset never replaces the plan, and next week never starts, until a question has been answered yes.** That's proved in site/src/app.stet, of any handler that does either, by Stet's experimental model of a page. The question's words, its focus, and that keeping the plan changes nothing are only tested.
+The rules for moving a step or a car, resizing, finding clashes, making the calls, closing up, finding a new car's times, setting now, ticking and starting next week are also proved not to crash, unless the cars' ids run out.
+
+One rule is proved about the page itself, in site/src/app.stet, by Stet's experimental model of a page: **Reset and Start next week don't go ahead until a question has been answered yes.** That it's the right question, and that saying no changes nothing, are only tested.
 
 ### Checked by the compiler
 
