@@ -8,7 +8,7 @@ import ./rules/helpers { at }
 import ./rules/plans { Plan }
 import ./sample
 import ./words
-import ./screen
+import ./screen { saved }
 
 with test_tabs
 
@@ -92,11 +92,6 @@ fn offers(tab: BrowserTab) -> List<Text> {
   List
     .filled_by(tab.count(css(".clash")), row => css(".clash:nth-child({row + 1}) button"))
     .filter(button => tab.is_visible(button))
-}
-
-fn saved(tab: BrowserTab) -> Plan {
-  text = tab.stored(:local, "plan") else return sample.week
-  json.try_decode<Plan>(text) else panic("the saved plan can't be read")
 }
 
 fn is_showing(tab: BrowserTab, plan: Plan) -> Bool {

@@ -1,6 +1,9 @@
 // Reads the board as a person would, by where things are drawn against the ruler.
+import json
 import test_tabs { BrowserTab, css, wait }
 import ./rules/helpers { at }
+import ./rules/plans { Plan }
+import ./sample
 import ./words
 
 // The job card's fields that are typed in. "9" is a new and valid value for each.
@@ -32,6 +35,17 @@ pub fn now(tab: BrowserTab) -> Text { tab.texts(css("#set-now")).join("").replac
 pub fn record(tab: BrowserTab, step: Str, day: Str, time: Str) {
   tab.type("{step} day", day)
   tab.type("{step} time", time)
+}
+
+// Types as a person does. In a list, that passes through other options, where `type` picks just one.
+pub fn type_keys(tab: BrowserTab, field: Str, text: Str) {
+  tab.focus(field)
+  for key in text.chars { tab.press(if key == ' ' { "space" } else { "{key}" }) }
+}
+
+pub fn saved(tab: BrowserTab) -> Plan {
+  text = tab.stored(:local, "plan") else return sample.week
+  json.try_decode<Plan>(text) else panic("the saved plan can't be read")
 }
 
 // The time at a place across the window. It's "night" anywhere in the closed hours.
