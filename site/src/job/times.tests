@@ -1,5 +1,8 @@
 // Checks how a day and a time are entered on the job card.
+import random
 import test_tabs { BrowserTab, css, open_tab }
+import ../rules/cars { Car, Step }
+import ../rules/helpers { at, shop }
 import ../sample
 import ../screen { saved, steps_of }
 
@@ -46,4 +49,44 @@ test "typing a day that's too early for a step says so, and moves nothing" {
   enter_by_keys(tab, "Primer", [("day", "Tue")])
   expect screen.toasts(tab) == ["Primer can’t start until the step before it has ended."]
   expect saved(tab) == sample.week and tab.is_disabled("Undo")
+}
+
+const days = ["last Fri", "Mon", "Tue", "Wed", "Thu", "Fri", "next Tue", "next Fri"]
+const times = ["08:00", "09:15", "12:30", "14:00", "16:45"]
+
+test "whatever is picked on the way, an entry is one move to where it ends, and one Undo" {
+  set_time_limit(120s)
+  tab = open_tab("/")
+  var dice = random.new(1)
+  for car in sample.week.cars {
+    tab.focus("Open the {car.vehicle}’s job card")
+
+    // After the steps comes the promise.
+    for line in 0..=Step.all.size {
+      step = Step.all.get(line)
+      label = step?.title else "Pickup"
+      var day = "", time = ""
+      while day.is_empty() or time.is_empty() or dice.below(3) > 0 {
+        if dice.below(2) == 0 {
+          day = days[dice.below(days.size)]
+          tab.type("{label} day", day)
+        } else {
+          time = times[dice.below(times.size)]
+          tab.type("{label} time", time)
+        }
+      }
+
+      expect saved(tab) == sample.week
+      tab.press("enter")
+      changed = if step is some(moved) {
+        car.with_start(moved, shop("{day} {time}")) else car
+      } else {
+        Car { ..car, promise: at("{day} {time}") }
+      }
+
+      expect saved(tab) == sample.week.with_car(changed)
+      tab.press("ctrl+z")
+      expect saved(tab) == sample.week and tab.is_disabled("Undo")
+    }
+  }
 }
