@@ -17,6 +17,7 @@ It's written in Stet, whose pages are experimental. It has only been tried in Ch
 - **The days, the hours and the booth's row** stay at the top of the window while the cars scroll past. A row that gets the focus comes out from under them, and a drag never scrolls the page up or down.
 - **Clashes** are outlined and numbered, and numbers that would meet stand side by side. Each has a sentence below the board, and a fix to click if one is found. A fix that leaves its car late says when it would be ready.
 - **The job card** has the chosen car's times, its two drying times, its promise and its Collected tick. Click a car's name, or press Enter on it, to go to its card. What's typed is saved on Enter or on leaving the field, and until then the browser asks before it leaves the page. Hours that are blank or out of range go back, with a sentence that says what's allowed.
+- **A step's day and time, or a promise's,** are changed in a small form, which its "Change" button on the card opens. Pick them in either order, and press Set or Enter. Until then nothing changes. Cancel and Escape say what was dropped, a click outside does nothing, and the browser asks before it leaves the page.
 - **Morning calls** says what to tell each customer, and holds a time back while a clash puts it in doubt. Collected cars are left out.
 - **Add car** finds the first gap in the booth, and says when the car would be ready before you book it.
 - **A car that has gone can't be ticked as collected while an old clash holds it back.** Correct its job card to what really happened, or remove the car.
@@ -32,6 +33,7 @@ It's written in Stet, whose pages are experimental. It has only been tried in Ch
 - **A fix may lengthen a booth clash, but says so first.** Beside its button is a note for each overlap that would grow, in the order of the clashes' present numbers, with the new overlap by the wall clock.
 - **Reset asks first, and Remove doesn't.** Keeping the plan changes nothing, and replacing it is one change to undo.
 - **Cars that share a vehicle name, ignoring capitals, are told apart by their customers,** as in "Golf (Mr Brandt)". Those that share the customer too, also ignoring capitals, are numbered in row order, as in "Golf (Mr Brandt, 2)". The row's head and the calls only gain the number, as in "Mr Brandt, 2", and a phone shows the customer in the head of such a car. Saved names don't change.
+- **What's entered on the job card depends only on the value that it ends on, and is one change to undo.** A step's day and time are one move from where the step was, and so are a promise's. What was picked is never dropped without a word.
 - **The plan has a Now,** from Mon 08:00 to Fri 17:00 of this week, in open hours or just at closing. It can go back, never moves by itself, and moves no step. The sample week and older saves have Mon 08:00.
 - **A step has started if it begins before now.** No drag, arrow key, fix, closing up or booking changes a started step, or puts a step or a promise before now. The job card records what really happened, so its fields can do both.
 - **Moving a car by a day changes no other car, and no length, drying time or promise.** A step that it moves lands exactly one working day away, at the same time of day, so Friday and the next Monday are a day apart. Nothing is pushed or closed up, not even to avoid soft paint, and any clash is flagged as usual.
@@ -57,7 +59,7 @@ These rules are proved, in site/src/rules. **The proofs cover what each rule wor
 
 **Moving work**
 
-- **Moving one step pushes only that car's later steps.** They keep their lengths, and go no further than just clear of the step before. Earlier steps and other cars don't change. Paint that ends later pushes the reassembly clear of its cure, and nothing else pushes the reassembly. On the job card, a new day and a new time are two moves, and what the first pushes stays pushed.
+- **Moving one step pushes only that car's later steps.** They keep their lengths, and go no further than just clear of the step before. Earlier steps and other cars don't change. Paint that ends later pushes the reassembly clear of its cure, and nothing else pushes the reassembly.
 - **No drag or arrow key changes a started step, or puts a step before now.** A step that's dragged or arrowed toward the past stops at now, or at the end of the step before it.
 - **A step's move or new length is refused only if it can't fit** before the end of next week, along with the steps that it pushes. A step that's dragged too far stops at the last time that fits.
 - **Moving a car by a day changes no other car, and no length, drying time, promise or Collected tick.** Each step that hasn't started lands exactly one working day away, and the others stay. It's refused exactly when every step has started, or when a step would start before now, start before the one ahead has ended, or end after next week. Which reason it gives is only tested.

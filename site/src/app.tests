@@ -48,7 +48,7 @@ test "a week with four of every car can still be rearranged" {
 
   // Each car's copies make 6 pairs, the Golfs and Outbacks make 16, and 3 cars have a clash alone.
   expect screen.figures(tab)[0] == "{6 * 6 + 16 + 3 * 4}"
-  tab.type("Paint time", "15:00")
+  screen.record(tab, "Paint", time: "15:00")
   expect screen.figures(tab)[0] == "{64 - 3 - 4}"
 }
 

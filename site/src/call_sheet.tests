@@ -20,10 +20,10 @@ test "a ready time is only given out if no clash puts it in doubt" {
 test "primer that runs past closing holds back a time that was firm, late or not" {
   tab = open_tab("/")
   tab.click("Corolla primer")
-  tab.type("Primer time", "15:15")
+  screen.record(tab, "Primer", time: "15:15")
   expect tab.texts(css(rows))[4]
     == "Dr Nair Corolla · Hood and fender Thu 16:00 Fri 12:00 not firm Late Warn of a delay, and clear clash 3 before you give a time."
-  tab.type("Pickup day", "Fri")
+  screen.record(tab, "Pickup", day: "Fri")
   expect tab.texts(css(rows))[4]
     == "Dr Nair Corolla · Hood and fender Fri 16:00 Fri 12:00 not firm Not firm Clear clash 3 before you confirm."
   expect tab.texts(css(".clash"))[2].starts_with("3 Past closing. Spraying the Corolla’s primer")
@@ -31,8 +31,7 @@ test "primer that runs past closing holds back a time that was firm, late or not
 
 test "the calls follow the plan, and can be copied" {
   tab = open_tab("/")
-  tab.type("Paint day", "Thu")
-  tab.type("Paint time", "16:00")
+  screen.record(tab, "Paint", day: "Thu", time: "16:00")
   tab.click("Copy")
   expect (tab.copied() else "").lines()[1..3] == [
     "Mr Brandt (Golf · Rear quarter panel): Warn of a delay, and clear clashes 1 and 5 before you give a time.",
@@ -67,7 +66,7 @@ test "no column is cut off on a tablet" {
 
 test "no cell of the calls is cut short, in any width of window" {
   tab = open_tab("/")
-  tab.type("Pickup day", "next Wed")
+  screen.record(tab, "Pickup", day: "next Wed")
   for width in [770, 820, 1024, 1440] {
     tab.resize(width, 1100)
     for column in 1..=6 {

@@ -29,7 +29,7 @@ test "a double click applies one fix" {
 
 test "a promise that can still be kept is fixed by closing up the car's steps" {
   tab = open_tab("/")
-  tab.type("Paint day", "next Mon")
+  screen.record(tab, "Paint", day: "next Mon")
   tab.click("Close up the Golf’s steps, to be ready Wed 12:00")
   expect screen.steps_of(tab, "Golf")
     == ["Mon 08:00–14:00", "Mon 14:00–16:00", "Tue 14:00–16:00", "Wed 08:00–12:00"]
@@ -38,7 +38,7 @@ test "a promise that can still be kept is fixed by closing up the car's steps" {
 test "a new promise isn't offered while the morning call holds that time back" {
   tab = open_tab("/")
   tab.click("F-150 paint")
-  tab.type("Pickup day", "Thu")
+  screen.record(tab, "Pickup", day: "Thu")
   expect tab.has_text(css("#calls"), "Warn of a delay, and clear clash 2 before you give a time.")
   expect tab.texts(css(".remedy"))[2]
     == "Clear the car’s other clashes before you promise a new time."
@@ -49,8 +49,7 @@ test "a new promise isn't offered while the morning call holds that time back" {
 test "a fix that makes a late car later says so" {
   tab = open_tab("/")
   tab.click("Civic repair")
-  tab.type("Repair day", "Tue")
-  tab.type("Repair time", "13:00")
+  screen.record(tab, "Repair", day: "Tue", time: "13:00")
   expect tab.texts(css(".ready"))[0] == "Ready Thu 12:00 not firm"
   expect tab.is_visible("Move the Civic’s paint to Fri 14:30, to be ready next Mon 12:00")
 }
@@ -58,8 +57,7 @@ test "a fix that makes a late car later says so" {
 fn open_with_civic_on_tuesday() -> BrowserTab {
   tab = open_tab("/")
   tab.click("Civic repair")
-  tab.type("Repair time", "10:00")
-  tab.type("Repair day", "Tue")
+  screen.record(tab, "Repair", day: "Tue", time: "10:00")
   tab
 }
 

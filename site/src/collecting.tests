@@ -73,10 +73,10 @@ test "so does any other change after which it couldn't be ticked, even to anothe
   match each(Upset.all) {
     :now_goes_back => set_now(tab, "Tue 11:45")
     :slower_cure => tab.click("Pearl")
-    :primer_overruns => tab.type("Primer time", "15:15")
+    :primer_overruns => screen.record(tab, "Primer", time: "15:15")
     :other_car_takes_booth => {
       tab.click("Open the Golf’s job card")
-      tab.type("Paint day", "Mon")
+      screen.record(tab, "Paint", day: "Mon")
     }
   }
 
@@ -86,7 +86,7 @@ test "so does any other change after which it couldn't be ticked, even to anothe
 
 test "a change that leaves the car ready keeps its tick, and removing it says nothing of that" {
   tab = open_with_civic_collected()
-  tab.type("Pickup day", "Mon")
+  screen.record(tab, "Pickup", day: "Mon")
   set_now(tab, "Thu 08:00")
   expect tab.is_checked("Collected")
   tab.click("Remove the Civic")

@@ -48,11 +48,11 @@ fn make(tab: BrowserTab, change: Change, step: Step) {
       tab.key_up("right")
     }
     :day_later => tab.click("A day later")
-    :move => tab.type("{step.title} day", "Thu")
+    :move => screen.record(tab, "{step.title}", day: "Thu")
     :resize => enter(tab, "{step.title} length, in hours", "7")
     :dry_slower => enter(tab, "The full cure, in hours", "30")
     :pick_finish => tab.click("Solid")
-    :promise => tab.type("Pickup day", "next Tue")
+    :promise => screen.record(tab, "Pickup", day: "next Tue")
     :rename => enter(tab, "Customer", "Ms Ito")
     :close_up => tab.click("Close up steps")
     :first_fix => if offers(tab).first() is some(offer) { tab.click(offer) }
@@ -135,7 +135,7 @@ test "each kind of change is one step to undo and redo" {
 
 test "each kind of suggested fix is one step to undo and redo" {
   tab = open_tab("/")
-  tab.type("Paint day", "next Mon")
+  screen.record(tab, "Paint", day: "next Mon")
   var plans: List<Plan> = [sample.week, saved(tab)]
   for offer in [
     "Close up the Golf’s steps, to be ready Wed 12:00",

@@ -66,7 +66,14 @@ test "no sentence, fix, message or label calls a car by a name that another has"
     ("Move the Van (Acme, 3)’s paint to Thu 14:00", "", "Acme, 3"),
     ("Remove the Van (Acme, 3)", "", "Acme, 3"),
   ] {
-    if entry.is_empty() { tab.click(control) } else { enter(tab, control, entry) }
+    if entry.is_empty() {
+      tab.click(control)
+    } else if control.strip_suffix(" day") is some(label) {
+      screen.record(tab, label, day: entry)
+    } else {
+      enter(tab, control, entry)
+    }
+
     expect screen.news(tab).starts_with("The Van ({named})") and has_no_bare_van(tab)
     wait(1s)
   }

@@ -68,7 +68,7 @@ test "the cars that carry over keep their times, their clashes and their hold on
     == ["Nothing to draw this week. Its times are on the job card."]
 
   tab.click("Open the Transit’s job card")
-  expect [tab.value("Paint day"), tab.value("Paint time")] == ["-1", "{14 * 4}"]
+  expect screen.time_on_card(tab, "Paint") == "last Fri 14:00"
   expect tab.texts(css(".outcome"))[2..4] == ["ends last Fri 17:00", "out Mon 17:00"]
   expect drawn(tab, ".booking") == ["Mon 08:00 to Mon 17:00"]
   expect tab.texts(css(".remedy"))[..2] == [

@@ -26,7 +26,7 @@ test "now stays as it was set, through a day, a reload and other changes, until 
   set_now(tab, "Wed 13:00")
   wait(24h)
   tab.reload()
-  tab.type("Paint day", "Thu")
+  screen.record(tab, "Paint", day: "Thu")
   tab.click("Remove the Golf")
   expect now(tab) == "Wed 13:00"
   tab.click("Reset")

@@ -142,7 +142,7 @@ test "a tab that has missed nothing wakes with its plan and its undo, even if it
   tab = open_tab("/")
   tab.press_in("Golf paint", "right")
   tab.set_storage_full(each(false, true))
-  tab.type("Paint day", "Fri")
+  screen.record(tab, "Paint", day: "Fri")
   tab.hide()
   tab.show()
   expect when(tab, "Golf paint") == "Fri 08:15–10:15" and tab.is_enabled("Undo")

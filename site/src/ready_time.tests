@@ -37,7 +37,7 @@ test "a time in doubt is marked in all three places, and isn't counted as kept" 
   ]
 
   tab.focus("Golf paint")
-  tab.type("Paint time", "15:00")
+  screen.record(tab, "Paint", time: "15:00")
   expect promises(tab) == "3 of 6, 2 not firm"
   expect ready_times(tab) == [
     "Tue 12:00", "Wed 12:00", "Wed 13:00", "Thu 14:00 not firm", "Fri 12:00", "Fri 17:00 not firm",
@@ -51,8 +51,7 @@ test "a time in doubt is marked in all three places, and isn't counted as kept" 
 test "a late car's time is marked too, but it's counted as missed" {
   tab = open_tab("/")
   tab.click("Civic repair")
-  tab.type("Repair time", "10:00")
-  tab.type("Repair day", "Tue")
+  screen.record(tab, "Repair", day: "Tue", time: "10:00")
   expect tab.texts(css("#calls .status"))[0] == "Late"
   expect ready_times(tab)[0] == "Thu 12:00 not firm"
   expect promises(tab) == "0 of 6, 4 not firm"

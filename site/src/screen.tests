@@ -22,7 +22,8 @@ pub const typed_fields = [
 // Sets now to a time such as "Tue 09:00".
 pub fn set_now(tab: BrowserTab, time: Str) {
   tab.click(css("#set-now"))
-  record(tab, "Now", time[..3], time[4..])
+  tab.type("Now day", time[..3])
+  tab.type("Now time", time[4..])
   tab.click("Set now")
 
   // Otherwise the next click could be taken for the second half of a double click.
@@ -31,16 +32,28 @@ pub fn set_now(tab: BrowserTab, time: Str) {
 
 pub fn now(tab: BrowserTab) -> Text { tab.texts(css("#set-now")).join("").replace("Now: ", "") }
 
-// Sets a step of the chosen car on its job card, to a day such as "last Fri" and a time.
-pub fn record(tab: BrowserTab, step: Str, day: Str, time: Str) {
-  tab.type("{step} day", day)
-  tab.type("{step} time", time)
+// The job card's button for the day and time of a step, or of "Pickup".
+pub fn time_button(label: Str) -> Text { css("#job-card button[aria-label^='{label}: ']") }
+
+pub fn time_on_card(tab: BrowserTab, label: Str) -> Text {
+  tab.texts(time_button(label)).join("").replace(" Change", "")
 }
 
-// Types as a person does. In a list, that passes through other options, where `type` picks just one.
+// Enters a day such as "last Fri", a time or both, on the chosen car's job card.
+pub fn record(tab: BrowserTab, label: Str, day: Str = "", time: Str = "") {
+  tab.press_in(time_button(label), "enter")
+  if not day.is_empty() { tab.type("{label} day", day) }
+  if not time.is_empty() { tab.type("{label} time", time) }
+  tab.press("enter")
+}
+
+// Types as a person does. In a list, that passes through other options, where `type` picks just
+// one.
 pub fn type_keys(tab: BrowserTab, field: Str, text: Str) {
   tab.focus(field)
-  for key in text.chars { tab.press(if key == ' ' { "space" } else { "{key}" }) }
+  for key in text.chars {
+    tab.press(if key == ' ' { "space" } else { "{key}" })
+  }
 }
 
 pub fn saved(tab: BrowserTab) -> Plan {

@@ -6,8 +6,8 @@ with test_tabs
 // Leaves the Golf's paint at Tue 15:00, with a change to undo and one to redo.
 fn open_and_click_reset() -> BrowserTab {
   tab = open_tab("/")
-  tab.type("Paint time", "15:00")
-  tab.type("Paint day", "Fri")
+  screen.record(tab, "Paint", time: "15:00")
+  screen.record(tab, "Paint", day: "Fri")
   tab.click("Undo")
   tab.click("Reset")
   tab

@@ -137,8 +137,8 @@ const nothing = "Nothing to draw this week. Its times are on the job card."
 
 test "the job card can put steps before Monday, and the board draws what reaches into the week" {
   tab = open_tab("/")
-  record(tab, "Repair", "Fri 2 weeks ago", "09:00")
-  record(tab, "Primer", "last Fri", "16:00")
+  record(tab, "Repair", day: "Fri 2 weeks ago", time: "09:00")
+  record(tab, "Primer", day: "last Fri", time: "16:00")
   expect tab.texts(css(".outcome"))[..2] == ["ends Fri 2 weeks ago 15:00", "ends Mon 09:00"]
   expect tab.count(css("#step-2-repair")) == 0
   expect screen.when(tab, "Golf primer") == "last Fri 16:00 – Mon 09:00"
@@ -170,7 +170,7 @@ test "a row with nothing left to draw says so, and its clashes are still listed"
   expect tab.has_text(css(".clash"), "both need the booth last Thu 08:00–12:00")
 
   // A promise is something to draw, and its label isn't lost under the row's head.
-  record(tab, "Pickup", "Mon", "08:00")
+  record(tab, "Pickup", day: "Mon", time: "08:00")
   expect tab.texts(css(".car .track")) == [nothing, "Pickup 08:00"]
   expect tab.bounding_box(css(".promise span")).x > tab.bounding_box(css("#row-2 .track")).x
 }

@@ -41,6 +41,6 @@ test "a change that leaves now alone doesn't scroll the board back to it" {
   tab = open_tab("/")
   tab.resize(390, 800)
   tab.scroll_by(css(".booth > .row-head"), 400.0, 0.0)
-  tab.type("Paint time", "15:00")
+  screen.record(tab, "Paint", time: "15:00")
   expect not is_in_view(tab)
 }

@@ -7,6 +7,7 @@ import ../rules/helpers { golf, moved }
 import ../rules/plans { Plan }
 import ../rules/work { Work }
 import ../sample
+import ../screen
 
 with test_tabs
 
@@ -17,8 +18,7 @@ fn are_apart(boxes: [BoundingBox]) -> Bool {
 test "clashes that end together each have a number that can be read" {
   tab = open_tab("/")
   tab.click("Civic paint")
-  tab.type("Paint day", "Tue")
-  tab.type("Paint time", "09:00")
+  screen.record(tab, "Paint", day: "Tue", time: "09:00")
   for (row, expected) in [("Golf", "2 4"), ("Paint booth", "2 3 4")] {
     numbers = css("[aria-label='{row}'] .clash-number")
     expect tab.texts(numbers).sorted().join(" ") == expected

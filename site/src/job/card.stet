@@ -11,7 +11,8 @@ import ../rules/days { Direction }
 import ../rules/finishes { Finish }
 import ../rules/work
 import ../words
-import ./inputs { HoursField, NameField, TimeField }
+import ./inputs { HoursField, NameField }
+import ./time_form { TimeButton }
 
 pub view JobCard(car: Car) {
   // Whether a field has typing that hasn't been entered. Until it is, Ctrl+Z is left to the field.
@@ -116,10 +117,11 @@ view StepLine(car: Car, step: Step) {
 
   <div class="line">
     <b><i class="swatch fill-{step.name}"></i>{step.title}</b>
-    <TimeField
+    <TimeButton
       label={step.title}
+      subject="The {planner.name_of(car)}’s {step.name}"
       time={span.from}
-      on.pick={planner.move(car.id, step, clock.shop_time(value))}
+      on.enter={planner.move(car.id, step, clock.shop_time(value))}
     />
     <HoursField
       label="{step.title} length"
@@ -178,11 +180,12 @@ view CureLines(car: Car) {
 view PromiseLine(car: Car) {
   <div class="line">
     <b>"Promised for"</b>
-    <TimeField
+    <TimeButton
       label="Pickup"
+      subject="The {planner.name_of(car)}’s promise"
       time={car.promise}
       latest={clock.closing}
-      on.pick={
+      on.enter={
         changed = Car { ..car, promise: value }
         planner.update(changed, words.new_promise(changed, planner.names))
       }

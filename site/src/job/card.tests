@@ -27,9 +27,9 @@ test "the card shows the car that was last picked" {
 
 test "a step can be moved and resized from the card" {
   tab = open_tab("/")
-  tab.type("Primer day", "Tue")
+  screen.record(tab, "Primer", day: "Tue")
   expect when(tab, "Golf primer") == "Tue 14:30–16:30"
-  tab.type("Primer time", "15:00")
+  screen.record(tab, "Primer", time: "15:00")
   enter(tab, "Paint length, in hours", "2.6")
   expect steps_of(tab, "Golf")
     == ["Mon 08:00–14:00", "Tue 15:00–17:00", "Wed 08:00–10:45", "Thu 08:00–12:00"]
@@ -37,13 +37,13 @@ test "a step can be moved and resized from the card" {
 
 test "a move that can't be made says why, and its field goes back" {
   tab = open_tab("/")
-  tab.type("Paint day", "next Fri")
+  screen.record(tab, "Paint", day: "next Fri")
   expect tab.is_visible("That would push work past the end of next week.")
-  expect tab.value("Paint day") == "1"
+  expect screen.time_on_card(tab, "Paint") == "Tue 08:00"
   tab.click("F-150 paint")
-  tab.type("Paint day", "Mon")
+  screen.record(tab, "Paint", day: "Mon")
   expect tab.is_visible("Paint can’t start until the step before it has ended.")
-  expect tab.value("Paint day") == "2" and tab.is_disabled("Undo")
+  expect screen.time_on_card(tab, "Paint") == "Wed 10:00" and tab.is_disabled("Undo")
 }
 
 test "quicker drying frees the booth" {
@@ -80,7 +80,7 @@ test "a step can't take no time, or more than a week" {
 
 test "an earlier promise is missed" {
   tab = open_tab("/")
-  tab.type("Pickup time", "11:45")
+  screen.record(tab, "Pickup", time: "11:45")
   expect tab.has_text(
     css(".clash"),
     "promised to Mr Brandt for Wed 11:45, but won’t be ready until Wed 12:00.",
@@ -114,8 +114,8 @@ test "a car can't stay in the booth for longer than its whole cure" {
 
 test "a pickup can be promised for closing time" {
   tab = open_tab("/")
-  tab.type("Pickup time", "17:00")
-  tab.type("Pickup day", "next Fri")
+  screen.record(tab, "Pickup", time: "17:00")
+  screen.record(tab, "Pickup", day: "next Fri")
   expect screen.news(tab) == "The Golf is now promised for next Fri 17:00. Let Mr Brandt know."
 }
 
@@ -234,9 +234,11 @@ test "each hours field turns down whatever isn't in its range, and says what is"
 
 test "the card's longer days still fit the narrowest phone, and the narrowest window beside it" {
   tab = open_tab("/")
+  screen.record(tab, "Repair", day: "Wed 4 weeks ago")
   for width in [320, 640, 1152] {
     tab.resize(width, 800)
-    (time, hours) = (tab.bounding_box("Paint time"), tab.bounding_box("Paint length, in hours"))
+    time = tab.bounding_box(screen.time_button("Repair"))
+    hours = tab.bounding_box("Repair length, in hours")
     expect not time.overlaps(hours) and not tab.overflows_horizontally(css("#job-card"))
   }
 }
@@ -254,7 +256,7 @@ test "the card can put a step that hadn't started in the past" {
   tab = open_tab("/")
   screen.set_now(tab, "Wed 09:00")
   tab.click("Open the Transit’s job card")
-  tab.type("Repair day", "Mon")
+  screen.record(tab, "Repair", day: "Mon")
   expect when(tab, "Transit repair") == "Mon 10:00 – Tue 12:00"
 }
 

@@ -1,15 +1,16 @@
 // Checks how a day and a time are entered on the job card.
 import random
-import test_tabs { BrowserTab, css, open_tab }
+import test_tabs { BrowserTab, css, open_tab, wait }
 import ../rules/cars { Car, Step }
 import ../rules/helpers { at, shop }
 import ../sample
-import ../screen { saved, steps_of }
+import ../screen { saved, steps_of, time_button }
 
 with test_tabs
 
 // Types each part, which is the day or the time, and then presses Enter.
 fn enter_by_keys(tab: BrowserTab, label: Str, parts: [(Str, Str)]) {
+  tab.press_in(time_button(label), "enter")
   for (part, text) in parts { screen.type_keys(tab, "{label} {part}", text) }
   tab.press("enter")
 }
@@ -55,7 +56,7 @@ const days = ["last Fri", "Mon", "Tue", "Wed", "Thu", "Fri", "next Tue", "next F
 const times = ["08:00", "09:15", "12:30", "14:00", "16:45"]
 
 test "whatever is picked on the way, an entry is one move to where it ends, and one Undo" {
-  set_time_limit(120s)
+  set_time_limit(300s)
   tab = open_tab("/")
   var dice = random.new(1)
   for car in sample.week.cars {
@@ -65,6 +66,7 @@ test "whatever is picked on the way, an entry is one move to where it ends, and 
     for line in 0..=Step.all.size {
       step = Step.all.get(line)
       label = step?.title else "Pickup"
+      tab.press_in(time_button(label), "enter")
       var day = "", time = ""
       while day.is_empty() or time.is_empty() or dice.below(3) > 0 {
         if dice.below(2) == 0 {
@@ -89,4 +91,74 @@ test "whatever is picked on the way, an entry is one move to where it ends, and 
       expect saved(tab) == sample.week and tab.is_disabled("Undo")
     }
   }
+}
+
+test "a day and a time can be entered by mouse or by finger, on a phone too" {
+  tab = open_tab("/")
+  is_finger = each(false, true)
+  if is_finger { tab.resize(360, 740) }
+  if is_finger { tab.tap(time_button("Pickup")) } else { tab.click(time_button("Pickup")) }
+  expect tab.texts(css("dialog h2")) == ["The Golf’s promise"]
+  tab.type("Pickup time", "17:00")
+  tab.type("Pickup day", "Thu")
+  wait(1s)
+  if is_finger { tab.tap("Set") } else { tab.click("Set") }
+  expect screen.time_on_card(tab, "Pickup") == "Thu 17:00" and screen.toasts(tab).is_empty()
+  expect tab.is_focused(time_button("Pickup"))
+}
+
+type WayOut = escape | cancel | reload | removed_in_other_tab
+
+test "however the form is left, a time that was picked isn't dropped without a word" {
+  set_time_limit(120s)
+  tab = open_tab("/")
+  (way, has_picked) = (each(WayOut.all), each(true, false))
+  tab.press_in(time_button("Paint"), "enter")
+  if has_picked { tab.type("Paint day", "Thu") }
+  match way {
+    :escape => tab.press("escape")
+    :cancel => tab.click("Cancel")
+    :reload => tab.reload()
+    :removed_in_other_tab => open_tab("/").click("Remove the Golf")
+  }
+
+  said = if way == :reload {
+    "Leave site?"
+  } else {
+    "The Golf’s paint wasn’t changed to Thu 08:00."
+  }
+
+  expect (screen.toasts(tab) + tab.browser_messages()).join("")
+    == if has_picked { said } else { "" }
+  expect not tab.is_visible(css("dialog")) and tab.is_disabled("Undo")
+}
+
+test "a click outside the form keeps what was picked" {
+  tab = open_tab("/")
+  tab.press_in(time_button("Paint"), "enter")
+  tab.type("Paint time", "15:00")
+  tab.point_at(css("dialog"), -50.0, -50.0)
+  tab.pointer_down()
+  tab.pointer_up()
+  tab.click("Set")
+  expect screen.when(tab, "Golf paint") == "Tue 15:00–17:00"
+}
+
+test "a key that's held in the form is one change, and a held Enter acts once" {
+  tab = open_tab("/")
+  tab.focus(time_button("Paint"))
+  for (field, key) in [
+    (":focus", "enter"),
+    ("[aria-label='Paint time']", "down"),
+    (":focus", "enter"),
+  ] {
+    tab.focus(css(field))
+    tab.key_down(key)
+    for _ in 0..3 { tab.key_repeat(key) }
+    tab.key_up(key)
+  }
+
+  expect screen.when(tab, "Golf paint") == "Tue 09:00–11:00" and not tab.is_visible(css("dialog"))
+  tab.click("Undo")
+  expect saved(tab) == sample.week
 }
