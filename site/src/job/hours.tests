@@ -1,5 +1,9 @@
 // Checks how hours are entered on the job card.
+import json
+import random
 import test_tabs { BrowserTab, open_tab }
+import ../rules/cars { Car, Drying }
+import ../rules/helpers { at }
 import ../sample
 import ../screen { saved, steps_of }
 
@@ -21,4 +25,47 @@ test "holding Up in a length is one change" {
   expect steps_of(tab, "Golf")[2] == "Tue 09:45–11:45"
   tab.click("Undo")
   expect saved(tab) == sample.week
+}
+
+const hours_fields = screen.typed_fields.filter(field => field.ends_with(", in hours"))
+
+// The car that comes of entering this many quarter hours in a field, in one go.
+fn entered(car: Car, field: Str, quarters: Int) -> Car? {
+  match field.strip_suffix(", in hours") else field {
+    "Repair length" => car.with_length(:repair, quarters)
+    "Primer length" => car.with_length(:primer, quarters)
+    "Paint length" => car.with_length(:paint, quarters)
+    "Reassembly length" => car.with_length(:reassembly, quarters)
+    "Drying in the booth" => Car { ..car, drying: Drying { ..car.drying, to_move: quarters } }
+    else => Car { ..car, drying: Drying { ..car.drying, to_harden: quarters } }
+  }
+}
+
+test "whatever hours are passed through, the plan has just the last, and one Undo takes them back" {
+  set_time_limit(300s)
+  tab = open_tab("/")
+  var dice = random.new(each(1, 2))
+
+  // The Civic has no time to spare, so going up pushes its steps or clears its tick.
+  civic = sample.week.cars[0]
+  start = sample.week.at(at("Tue 12:00")).with_tick(civic.id, true)
+  tab.store(:local, "plan", json.encode(start))
+  tab.focus("Open the Civic’s job card")
+  for field in hours_fields {
+    tab.focus(field)
+    presses = 1 + dice.below(6)
+    hold(tab, "up", presses)
+    match dice.below(3) {
+      0 => hold(tab, "down", presses)
+      1 => for _ in 0..=dice.below(6) { tab.press("down") }
+      else => tab.type(field, "2.5")
+    }
+
+    tab.press(["enter", "tab"][dice.below(2)])
+    quarters = ((tab.value(field).to_float() else panic("no hours")) * 4.0).to_int_clamped(0, 999)
+    ended = start.with_car(entered(civic, field, quarters) else panic("no room"))
+    expect saved(tab) == ended and tab.is_enabled("Undo") == (ended != start)
+    tab.press("ctrl+z")
+    expect saved(tab) == start and tab.is_disabled("Undo")
+  }
 }
