@@ -33,7 +33,7 @@ It's written in Stet, whose pages are experimental. It has only been tried in Ch
 - **A fix may lengthen a booth clash, but says so first.** Beside its button is a note for each overlap that would grow, in the order of the clashes' present numbers, with the new overlap by the wall clock.
 - **Reset asks first, and Remove doesn't.** Keeping the plan changes nothing, and replacing it is one change to undo.
 - **Cars that share a vehicle name, ignoring capitals, are told apart by their customers,** as in "Golf (Mr Brandt)". Those that share the customer too, also ignoring capitals, are numbered in row order, as in "Golf (Mr Brandt, 2)". The row's head and the calls only gain the number, as in "Mr Brandt, 2", and a phone shows the customer in the head of such a car. Saved names don't change.
-- **What's entered on the job card depends only on the value that it ends on, and is one change to undo.** A step's day and time are one move from where the step was, and so are a promise's. What was picked is never dropped without a word.
+- **What's entered on the job card depends only on the value that it ends on, and is one change to undo.** A step's day and time are one move from where the step was, and so are a promise's. A key that's held in a field is one change too. What was picked is never dropped without a word.
 - **The plan has a Now,** from Mon 08:00 to Fri 17:00 of this week, in open hours or just at closing. It can go back, never moves by itself, and moves no step. The sample week and older saves have Mon 08:00.
 - **A step has started if it begins before now.** No drag, arrow key, fix, closing up or booking changes a started step, or puts a step or a promise before now. The job card records what really happened, so its fields can do both.
 - **Moving a car by a day changes no other car, and no length, drying time or promise.** A step that it moves lands exactly one working day away, at the same time of day, so Friday and the next Monday are a day apart. Nothing is pushed or closed up, not even to avoid soft paint, and any clash is flagged as usual.
@@ -93,7 +93,7 @@ One rule is proved about the page itself, in site/src/app.stet, by Stet's experi
 
 ### Checked by the compiler
 
-**Every change to the plan goes through the one function that records a step to undo,** apart from Undo, Redo and a held key's repeats. Those claims are in site/src/app.stet, and cover any handler that's added later. That the function records the right plan is only tested.
+**Every change to the plan goes through the one function that records a step to undo,** apart from Undo, Redo, a held key's repeats and hours that take the place of those just entered. Those claims are in site/src/app.stet, and cover any handler that's added later. That the function records the right plan is only tested.
 
 ### Checked as it runs
 
@@ -115,6 +115,7 @@ The clashes, waits, ready times and lengthened overlaps are also compared with a
 - Moving a step earlier pulls nothing along, and it stops at the hands-on step before it. "Close up steps" removes the gaps.
 - Moving a car by a day keeps the rule for started steps, from the job card's buttons too. Those steps stay, and all the others move. It's refused if every step has started, or if one would land before now, before the end of a started step, or past the end of next week. Only hands-on work has to fit, so a cure may run on past that end.
 - A refused day's move is explained in a toast, as other refusals are. The line above the board isn't saved, so a reload keeps the move but not its sentence. The job card's two buttons stay under the finger when clashes come or go above them.
+- In a field for hours, each press of Up or Down shows and is saved at once. All the presses until Enter or leaving the field are one change, from the plan as it was before the first, so Down takes back what Up pushed.
 - Changing a drying time moves nothing, and shows any clash that results. A cure takes at most 72 hours, and a step at most 45.
 - If typing that hasn't been entered would change a fix's notes, the first click on that fix only enters it, so that the notes can be read.
 - A car's *wait* is the part of its cure that falls in open hours. The figures count each car's whole cure, even if that was in an earlier week.

@@ -10,14 +10,16 @@ import ./job/card { JobCard }
 import ./planner
 import ./toolbar { Toolbar }
 
-// Whatever changes the plan leaves a step to undo, apart from Undo, Redo and a held key's repeats.
+// Whatever changes the plan leaves a step to undo, apart from Undo, Redo, a held key's repeats and
+// hours that take the place of those just entered.
 claim never uses planner.save except [
   planner.commit,
-  planner.repeat_nudge,
+  planner.amend,
   planner.go_back,
   planner.go_forward,
 ]
 
+claim never uses planner.amend except [planner.repeat_nudge, planner.enter_hours]
 claim never uses planner.repeat_nudge except [planner.nudge]
 claim never uses Storage.set except [planner.save]
 

@@ -4,7 +4,7 @@ import extra/undo { History }
 import widgets/toasts
 import ./rules/booking
 import ./rules/calls
-import ./rules/cars { Car, Step }
+import ./rules/cars { Car, Drying, Step }
 import ./rules/clashes
 import ./rules/clock { Now, ShopTime }
 import ./rules/days { Direction }
@@ -29,6 +29,9 @@ var last_report = ""
 // The car's id and the step, if the last change was made by an arrow key. The key's repeats are
 // undone along with that change, so they may move nothing else.
 var nudged: (Int, Step)? = none
+
+// The plan as it was before the hours that are being entered, if they made the last change.
+var before_hours: Plan? = none
 
 pub var held: Held? = none
 var chosen_id = sample.golf.id
@@ -60,6 +63,7 @@ pub live can_redo = @history.can_redo()
 fn end_gestures() {
   @held = none
   @nudged = none
+  @before_hours = none
 }
 
 // An undo would otherwise erase what the other tab has done.
@@ -108,6 +112,9 @@ fn commit(changed: Plan, report: Str) -> ignorable Bool {
   if is_saved { @history.record(before) }
   is_saved
 }
+
+// Saves a change that takes the last one's place, and so is undone by the step that that left.
+fn amend(changed: Plan, report: Str) -> Bool { save(changed, report) }
 
 // Takes a car in which one step has changed, or none if that change didn't fit.
 fn reschedule(before: Car, changed: Car?, step: Step) -> ignorable Bool {
@@ -195,9 +202,28 @@ pub fn move(id: Int, step: Step, start: ShopTime) {
 }
 
 pub fn resize(id: Int, step: Step, length: Length) {
-  car = @settled.car(id) else return
-  reschedule(car, car.with_length(step, length), step)
+  car = (@before_hours else @settled).car(id) else return
+  resized = car.with_length(step, length) else return toasts.show(words.past_next_week)
+  enter_hours(resized, words.change(car, resized, step, @names))
 }
+
+pub fn set_drying(id: Int, drying: Drying) {
+  changed = Car { ..(@settled.car(id) else return), drying }
+  enter_hours(changed, words.new_drying(changed, @names))
+}
+
+// Until `finish_hours`, each value takes the place of the one before. So the steps that it pushed
+// come back, and so does a tick that it cleared.
+fn enter_hours(car: Car, report: Str) {
+  before = copy (@before_hours else @settled)
+  changed = before.with_car(car)
+  if changed == @settled { return }
+  if changed == before { return go_back() }
+  is_saved = if @before_hours is none { commit(changed, report) } else { amend(changed, report) }
+  if is_saved { @before_hours = before }
+}
+
+pub fn finish_hours() { @before_hours = none }
 
 pub fn move_by_day(id: Int, direction: Direction) {
   car = @settled.car(id) else return
@@ -226,7 +252,7 @@ pub fn nudge(id: Int, step: Step, distance: i8, is_repeat: Bool) {
 
 // The key's first press has left the step that undoes this too.
 fn repeat_nudge(before: Car, moved: Car?, step: Step) -> Bool {
-  moved is some(after) and save(@settled.with_car(after), words.change(before, after, step, @names))
+  moved is some(after) and amend(@settled.with_car(after), words.change(before, after, step, @names))
 }
 
 pub fn lift(id: Int, step: Step) {

@@ -109,6 +109,11 @@ pub fn warning(clash: Lengthened) -> Text {
   "This lengthens clash {clash.number} to {duration(clash.overlap)}."
 }
 
+pub fn new_drying(car: Car, names: Names) -> Text {
+  "The {name(car, names)} can be moved {duration(car.drying.to_move)} after painting, "
+    + "and its paint is hard after {duration(car.drying.to_harden)}."
+}
+
 pub fn new_promise(car: Car, names: Names) -> Text {
   "The {name(car, names)} is now promised for {moment(car.promise)}. Let {car.customer} know."
 }

@@ -32,6 +32,8 @@ pub view JobCard(car: Car) {
     on.input={@is_typing = true}
     on.change={@is_typing = false}
     on.focusout={@is_typing = false}
+    on.focusin={planner.finish_hours()}
+    on.keyup.enter={planner.finish_hours()}
     on.keydown={if @is_typing { event.stop_propagation() }}
   >
     <header>
@@ -135,12 +137,9 @@ view StepLine(car: Car, step: Step) {
 }
 
 view CureLines(car: Car) {
-  fn set(drying: Drying) {
-    planner.update(
-      Car { ..car, drying },
-      "The {planner.name_of(car)} can be moved {words.duration(drying.to_move)} after painting, "
-        + "and its paint is hard after {words.duration(drying.to_harden)}.",
-    )
+  fn pick(finish: Finish) {
+    changed = Car { ..car, drying: finish.drying }
+    planner.update(changed, words.new_drying(changed, planner.names))
   }
 
   <div class="line">
@@ -151,7 +150,7 @@ view CureLines(car: Car) {
       length={car.drying.to_move}
       least={0}
       most={car.drying.to_harden}
-      on.enter={set(Drying { ..car.drying, to_move: value })}
+      on.enter={planner.set_drying(car.id, Drying { ..car.drying, to_move: value })}
     />
     <span class="outcome">"out {words.moment(car.booth().to)}"</span>
     <span class="continued">"Hard after"</span>
@@ -160,7 +159,7 @@ view CureLines(car: Car) {
       length={car.drying.to_harden}
       least={car.drying.to_move}
       most={cars.longest_drying}
-      on.enter={set(Drying { ..car.drying, to_harden: value })}
+      on.enter={planner.set_drying(car.id, Drying { ..car.drying, to_harden: value })}
     />
     <span class="outcome">"hard {words.moment(car.cure().to)}"</span>
     <div class="continued segmented" role="group" aria-label="Usual drying times">
@@ -168,7 +167,7 @@ view CureLines(car: Car) {
         <button
           class="small"
           aria-pressed={finish.drying == car.drying}
-          on.click={set(finish.drying)}
+          on.click={pick(finish)}
         >
           {finish.title}
         </button>

@@ -4,6 +4,7 @@ import random
 import test_tabs { BrowserTab, open_tab }
 import ../rules/cars { Car, Drying }
 import ../rules/helpers { at }
+import ../rules/plans { Plan }
 import ../sample
 import ../screen { saved, steps_of }
 
@@ -68,4 +69,33 @@ test "whatever hours are passed through, the plan has just the last, and one Und
     tab.press("ctrl+z")
     expect saved(tab) == start and tab.is_disabled("Undo")
   }
+}
+
+test "each press of Up shows at once, and Enter or another field begins a new change" {
+  tab = open_tab("/")
+  var plans: List<Plan> = []
+  for (field, then) in [("Repair", "enter"), ("Repair", ""), ("Paint", ""), ("Repair", "")] {
+    plans.push(saved(tab))
+    for _ in 0..2 { tab.press_in("{field} length, in hours", "up") }
+    if not then.is_empty() { tab.press(then) }
+  }
+
+  expect steps_of(tab, "Golf")[..3]
+    == ["Mon 08:00–15:30", "Mon 15:30 – Tue 08:30", "Tue 08:30–11:00"]
+  for plan in reverse plans {
+    tab.press("ctrl+z")
+    expect saved(tab) == plan
+  }
+}
+
+test "a key that's still held after another tab's change doesn't take that change back" {
+  tab = open_tab("/")
+  tab.focus("Repair length, in hours")
+  tab.key_down("up")
+  other = saved(tab).without(1)
+  tab.store(:local, "plan", json.encode(other), is_heard: each(true, false))
+  for _ in 0..2 { tab.key_repeat("up") }
+  expect saved(tab).cars.size == 5 and saved(tab) != other
+  tab.click("Undo")
+  expect saved(tab) == other
 }
