@@ -124,3 +124,34 @@ test "each other clash has a fix up to its last moment, and is still listed afte
 
   expect screen.figures(tab)[..2] == ["4", "1 of 6"]
 }
+
+test "a click that enters what was typed doesn't apply the fix that takes its place" {
+  tab = open_tab("/")
+  tab.type("The full cure, in hours", "22")
+  tab.click("Move the Golf’s paint to Tue 15:00")
+  expect tab.is_visible("hard Wed 08:00")
+  expect ["Golf paint", "Outback paint"].map(step => screen.when(tab, step))
+    == ["Tue 08:00–10:00", "Tue 10:30–12:30"]
+}
+
+test "a click on closing up doesn't make a new promise" {
+  tab = open_tab("/")
+  tab.click("Open the Civic’s job card")
+  screen.record(tab, "Reassembly", day: "Wed")
+  tab.type("Reassembly length, in hours", "7")
+  tab.click("Close up the Civic’s steps, to be ready Tue 12:00")
+  expect screen.when(tab, "Civic reassembly") == "Wed 08:00–15:00"
+  expect screen.time_on_card(tab, "Pickup") == "Tue 14:00"
+}
+
+test "a click enters what was typed, and applies a fix that still says the same" {
+  tab = open_tab("/")
+
+  // 23 h adds a clash above this one, and so moves its button.
+  hours = each("22", "23")
+  tab.type("The full cure, in hours", hours)
+  tab.click("Move the F-150’s reassembly to Thu 13:00")
+  expect screen.when(tab, "F-150 reassembly") == "Thu 13:00 – Fri 09:00"
+  tab.click("Open the Golf’s job card")
+  expect tab.value("The full cure, in hours") == hours
+}
