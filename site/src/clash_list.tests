@@ -1,5 +1,11 @@
-import test_tabs { BrowserTab, css, open_tab }
-import ./screen
+import json
+import test_tabs { BrowserTab, css, open_tab, wait }
+import ./rules/clashes
+import ./rules/fixes
+import ./rules/helpers { moved }
+import ./rules/plans { Plan }
+import ./sample
+import ./screen { saved }
 
 with test_tabs
 
@@ -154,4 +160,53 @@ test "a click enters what was typed, and applies a fix that still says the same"
   expect screen.when(tab, "F-150 reassembly") == "Thu 13:00 – Fri 09:00"
   tab.click("Open the Golf’s job card")
   expect tab.value("The full cure, in hours") == hours
+}
+
+// The plan after the fix that has these words, if the page offers one for this plan.
+fn after_fix(tab: BrowserTab, plan: Plan, shown: Text) -> Plan {
+  row = tab.texts(css(".remedy")).find(shown) else return plan
+  fix = fixes.suggest(plan, clashes.find(plan.cars)[row]) else panic("that isn't a fix")
+  plan.with_car(fix.car)
+}
+
+type Press = click | tap | without_focus
+
+test "whatever was typed, a press on a fix enters it, and then does what the button said or nothing" {
+  set_time_limit(300s)
+  tab = open_tab("/")
+  press = each(Press.all)
+  start = sample.week.with_car(moved(sample.week.cars[0], :reassembly, "Wed 08:00"))
+  tab.store(:local, "plan", json.encode(start))
+  offers = tab.texts(css(".remedy"))
+
+  // These change a fix's car, its kind, its time or its name, add a clash, and take one away.
+  for (vehicle, field, typed) in [
+    ("Golf", "The full cure, in hours", "22"),
+    ("Civic", "Reassembly length, in hours", "7"),
+    ("F-150", "The full cure, in hours", "25"),
+    ("Corolla", "Vehicle", "Yaris"),
+    ("Golf", "The full cure, in hours", "23"),
+    ("Golf", "Drying in the booth, in hours", "0.5"),
+  ] {
+    tab.focus("Open the {vehicle}’s job card")
+    tab.type(field, typed)
+    tab.press("enter")
+    entered = saved(tab)
+    expected = offers.map(offer => after_fix(tab, entered, offer))
+    for row, offer in offers {
+      tab.store(:local, "plan", json.encode(start))
+      tab.focus("Open the {vehicle}’s job card")
+      tab.type(field, typed)
+      match press {
+        :click => tab.click(offer)
+        :tap => tab.tap(offer)
+        :without_focus => tab.fire_event(offer, "click")
+      }
+
+      expect saved(tab) == expected[row]
+      wait(1s)
+    }
+
+    tab.store(:local, "plan", json.encode(start))
+  }
 }
