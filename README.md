@@ -31,6 +31,7 @@ It's written in Stet, whose pages are experimental. It has only been tried in Ch
 - **A ready time in doubt stays, and is marked.** Exactly when a car's morning call holds its time back, "not firm" follows that time in the Ready column, the row's head and the job card, even if the car is late. Phones and paper have the mark too, though the job card isn't printed.
 - **"Promises kept" counts only the cars that are On time.** Beneath it is how many have the outlook Not firm, if any do. It's red only if a promise is missed.
 - **A fix may lengthen a booth clash, but says so first.** Beside its button is a note for each overlap that would grow, in the order of the clashes' present numbers, with the new overlap by the wall clock.
+- **A click on a fix never applies any fix but the one that its button showed.** It first enters any typing. If that changes what the fix says, or takes it away, the click does no more.
 - **Reset asks first, and Remove doesn't.** Keeping the plan changes nothing, and replacing it is one change to undo.
 - **Cars that share a vehicle name, ignoring capitals, are told apart by their customers,** as in "Golf (Mr Brandt)". Those that share the customer too, also ignoring capitals, are numbered in row order, as in "Golf (Mr Brandt, 2)". The row's head and the calls only gain the number, as in "Mr Brandt, 2", and a phone shows the customer in the head of such a car. Saved names don't change.
 - **What's entered on the job card depends only on the value that it ends on, and is one change to undo.** A step's day and time are one move from where the step was, and so are a promise's. A key that's held in a field is one change too. What was picked is never dropped without a word.
@@ -74,7 +75,7 @@ These rules are proved, in site/src/rules. **The proofs cover what each rule wor
 
 **Suggested fixes**
 
-These are about the fix that's offered. That a click applies that fix is only tested, and REVIEWS.md has a case where it doesn't. Whether a fix is found, which one is picked, and which clashes count as too late are only tested too.
+These are about the fix that's offered. That a click applies that fix is only tested. Whether a fix is found, which one is picked, and which clashes count as too late are only tested too.
 
 - **A fix clears its clash and adds no other, but may make an existing one worse.** It changes one of that clash's cars, and keeps its names, lengths and drying times. A move pushes only later steps, closing up keeps the repair, and neither changes the promise. A new promise is for the ready time, and moves nothing.
 - **No fix changes a started step, or puts a step or a promise before now.** None is offered once it's too late.
@@ -94,6 +95,8 @@ One rule is proved about the page itself, in site/src/app.stet, by Stet's experi
 ### Checked by the compiler
 
 **Every change to the plan goes through the one function that records a step to undo,** apart from Undo, Redo, a held key's repeats and hours that take the place of those just entered. Those claims are in site/src/app.stet, and cover any handler that's added later. That the function records the right plan is only tested.
+
+**A fix is only ever applied by the one action that looks it up by the words that were clicked.** That it compares them rightly is only tested.
 
 ### Checked as it runs
 
@@ -117,7 +120,7 @@ The clashes, waits, ready times and lengthened overlaps are also compared with a
 - A refused day's move is explained in a toast, as other refusals are. The line above the board isn't saved, so a reload keeps the move but not its sentence. The job card's two buttons stay under the finger when clashes come or go above them.
 - In a field for hours, each press of Up or Down shows and is saved at once. All the presses until Enter or leaving the field are one change, from the plan as it was before the first, so Down takes back what Up pushed.
 - Changing a drying time moves nothing, and shows any clash that results. A cure takes at most 72 hours, and a step at most 45.
-- If typing that hasn't been entered would change a fix's notes, the first click on that fix only enters it, so that the notes can be read.
+- A fix's notes count as part of what it says. If a click only enters typing, because that changed the fix, a toast says so.
 - A car's *wait* is the part of its cure that falls in open hours. The figures count each car's whole cure, even if that was in an earlier week.
 - Now's day and time are entered together, in a small form. Entered one at a time they'd be two changes to undo, and could clear a tick on the way from Tue 16:00 to Wed 08:00.
 - Closing up goes ahead around a started step that has a clash, and leaves that clash. It isn't offered as the fix for a missed promise then, since the time still wouldn't be firm.

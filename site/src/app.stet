@@ -23,6 +23,9 @@ claim never uses planner.amend except [planner.repeat_nudge, planner.enter_hours
 claim never uses planner.repeat_nudge except [planner.nudge]
 claim never uses Storage.set except [planner.save]
 
+// A fix is only applied once it's been checked against the words that were clicked.
+claim never uses planner.apply except [clash_list.apply_as_shown]
+
 // Reset never replaces the plan, and next week never starts, until the manager has agreed.
 claim before planner.reset() { dialog.confirm returned true }
 claim before planner.start_next_week(_) { dialog.confirm returned true }

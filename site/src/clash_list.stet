@@ -1,8 +1,10 @@
 // The clashes, each with its number on the board and a sentence that explains it.
+import browser
 import icons { Icon }
+import widgets/toasts
 import ./planner
 import ./rules/clashes { Clash }
-import ./rules/fixes
+import ./rules/fixes { Fix }
 import ./rules/lengthening
 import ./words
 
@@ -29,20 +31,50 @@ pub view ClashList() {
   </section>
 }
 
+// All that the manager reads of a fix before he clicks it.
+data Wording { offer: Text, warnings: Text }
+
+fn wording(fix: Fix) -> Wording {
+  Wording {
+    offer: words.offer(fix, planner.names),
+    warnings: lengthening.by_fix(fix, planner.found).map(it => words.warning(it)).join(" "),
+  }
+}
+
+// Taking the focus enters whatever was being typed, which may change the fixes. So the one to apply
+// is found afresh, by what its button said.
+action apply_as_shown(button: HTMLElement, car_id: Int, shown: Wording) {
+  skip if running
+
+  button.focus()
+  await next_draw()
+  offered = planner.found
+    .filter(clash => clash.involves(car_id))
+    .filter_map(clash => fixes.suggest(planner.settled, clash))
+  fix = offered.first_where(it => wording(it) == shown)
+    else return toasts.show("What you typed changed that fix, so it wasn’t applied.")
+  planner.apply(fix)
+}
+
 view Suggestion(clash: Clash, number: Int) {
+  var button: HTMLElement? = none
   live suggested = fixes.suggest(planner.settled, clash)
 
   if @suggested is some(fix) {
-    warnings = lengthening.by_fix(fix, planner.found).map(it => words.warning(it)).join(" ")
+    shown = wording(fix)
+    warnings = shown.warnings
 
-    // A press may enter what was typed, and so bring up a warning. The key then drops that click.
+    // A press leaves the focus where it is, since entering what was typed could move the button
+    // from under it. The key drops a click if another tab changes the fix during the press.
     <button
-      key={warnings}
+      key="{shown.offer} {warnings}"
       class="link"
       aria-describedby={if warnings.is_empty() { none } else { "warnings-{number}" }}
-      on.click={planner.apply(fix)}
+      on.mount={@button = element}
+      on.mousedown={event.prevent_default()}
+      on.click={apply_as_shown(@button else return, fix.car.id, shown)}
     >
-      {words.offer(fix, planner.names)}
+      {shown.offer}
     </button>
     if not warnings.is_empty() { " " <span id="warnings-{number}">{warnings}</span> }
   } else if fixes.is_too_late(clash, planner.now) {

@@ -1,5 +1,6 @@
 import json
 import test_tabs { BrowserTab, css, open_tab, wait }
+import ./rules/cars { Car, Drying }
 import ./rules/clashes
 import ./rules/fixes
 import ./rules/helpers { moved }
@@ -138,6 +139,7 @@ test "a click that enters what was typed doesn't apply the fix that takes its pl
   expect tab.is_visible("hard Wed 08:00")
   expect ["Golf paint", "Outback paint"].map(step => screen.when(tab, step))
     == ["Tue 08:00–10:00", "Tue 10:30–12:30"]
+  expect screen.toasts(tab) == ["What you typed changed that fix, so it wasn’t applied."]
 }
 
 test "a click on closing up doesn't make a new promise" {
@@ -209,4 +211,14 @@ test "whatever was typed, a press on a fix enters it, and then does what the but
 
     tab.store(:local, "plan", json.encode(start))
   }
+}
+
+test "a fix that another tab changes during a press isn't applied" {
+  tab = open_tab("/")
+  tab.hover("Move the Golf’s paint to Tue 15:00")
+  tab.pointer_down()
+  slower = sample.week.with_car(Car { ..sample.golf, drying: Drying { to_move: 8, to_harden: 88 } })
+  tab.store(:local, "plan", json.encode(slower))
+  tab.pointer_up()
+  expect saved(tab) == slower and tab.is_visible("Move the Outback’s paint to Tue 15:00")
 }
