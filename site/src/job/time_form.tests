@@ -162,3 +162,20 @@ test "a key that's held in the form is one change, and a held Enter acts once" {
   tab.click("Undo")
   expect saved(tab) == sample.week
 }
+
+test "typing an earlier weekday for a promise means this week's, so next week can still start" {
+  tab = open_tab("/")
+  enter_by_keys(tab, "Pickup", [("day", "Tue")])
+  expect screen.news(tab) == "The Golf is now promised for Tue 14:00. Let Mr Brandt know."
+  tab.click("Start next week")
+  expect tab.texts(css("dialog h2")) == ["Start next week?"]
+}
+
+test "typing an earlier weekday for a step keeps it on the board" {
+  tab = open_tab("/")
+  tab.click("Open the Transit’s job card")
+  before = steps_of(tab, "Transit")
+  enter_by_keys(tab, "Repair", [("day", "Tue")])
+  expect screen.time_on_card(tab, "Repair") == "Tue 10:00"
+  expect steps_of(tab, "Transit") == ["Tue 10:00 – Wed 12:00"] + before[1..]
+}
