@@ -179,3 +179,24 @@ test "typing an earlier weekday for a step keeps it on the board" {
   expect screen.time_on_card(tab, "Repair") == "Tue 10:00"
   expect steps_of(tab, "Transit") == ["Tue 10:00 – Wed 12:00"] + before[1..]
 }
+
+test "typing a day's name in the list always picks that day, wherever the list was" {
+  set_time_limit(300s)
+  tab = open_tab("/")
+  tab.press_in(time_button("Pickup"), "enter")
+  names = tab.texts(css("[aria-label='Pickup day'] option"))
+  expect names.size == 30 and names[20..25] == ["Mon", "Tue", "Wed", "Thu", "Fri"]
+
+  // Every day is typed from just after itself, which is the longest way round.
+  for index, name in names {
+    tab.type("Pickup day", names[(index + 1) % names.size])
+    tab.focus("Pickup time")
+    screen.type_keys(tab, "Pickup day", name)
+    expect (name, tab.value("Pickup day")) == (name, "{index - 20}")
+  }
+
+  // A list goes by how names begin, so this covers every other start too.
+  for name in names {
+    expect names.filter(other => other.lower_ascii().starts_with(name.lower_ascii())) == [name]
+  }
+}
