@@ -35,6 +35,7 @@ It's written in Stet, whose pages are experimental. It has only been tried in Ch
 - **Reset asks first, and Remove doesn't.** Keeping the plan changes nothing, and replacing it is one change to undo.
 - **Cars that share a vehicle name, ignoring capitals, are told apart by their customers,** as in "Golf (Mr Brandt)". Those that share the customer too, also ignoring capitals, are numbered in row order, as in "Golf (Mr Brandt, 2)". The row's head and the calls only gain the number, as in "Mr Brandt, 2", and a phone shows the customer in the head of such a car. Saved names don't change.
 - **What's entered on the job card depends only on the value that it ends on, and is one change to undo.** A step's day and time are one move from where the step was, and so are a promise's. A key that's held in a field is one change too. What was picked is never dropped without a word.
+- **On the job card, a weekday's name alone always means this week's.** The other weeks' days are listed, and typed, as "next Tue", "last Tue" and "2 weeks ago, Tue".
 - **The plan has a Now,** from Mon 08:00 to Fri 17:00 of this week, in open hours or just at closing. It can go back, never moves by itself, and moves no step. The sample week and older saves have Mon 08:00.
 - **A step has started if it begins before now.** No drag, arrow key, fix, closing up or booking changes a started step, or puts a step or a promise before now. The job card records what really happened, so its fields can do both.
 - **Moving a car by a day changes no other car, and no length, drying time or promise.** A step that it moves lands exactly one working day away, at the same time of day, so Friday and the next Monday are a day apart. Nothing is pushed or closed up, not even to avoid soft paint, and any clash is flagged as usual.

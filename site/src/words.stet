@@ -25,6 +25,14 @@ pub fn day(time: WallTime) -> Text {
   }
 }
 
+// Typing in a list picks the next option that begins that way, so only this week's days may begin
+// with a weekday.
+pub fn day_in_list(time: WallTime) -> Text {
+  days = clock.day_of(time)
+  weeks = days.floor_div(7)
+  if weeks < -1 { "{-weeks} weeks ago, {day_names[days.floor_mod(7)]}" } else { day(time) }
+}
+
 pub fn time_of_day(time: WallTime) -> Text {
   quarters = clock.time_of_day(time)
   "{(quarters / hour).zero_pad(2)}:{(quarters % hour * 60 / hour).zero_pad(2)}"

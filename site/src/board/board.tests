@@ -137,7 +137,7 @@ const nothing = "Nothing to draw this week. Its times are on the job card."
 
 test "the job card can put steps before Monday, and the board draws what reaches into the week" {
   tab = open_tab("/")
-  record(tab, "Repair", day: "Fri 2 weeks ago", time: "09:00")
+  record(tab, "Repair", day: "2 weeks ago, Fri", time: "09:00")
   record(tab, "Primer", day: "last Fri", time: "16:00")
   expect tab.texts(css(".outcome"))[..2] == ["ends Fri 2 weeks ago 15:00", "ends Mon 09:00"]
   expect tab.count(css("#step-2-repair")) == 0

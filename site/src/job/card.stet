@@ -164,11 +164,7 @@ view CureLines(car: Car) {
     <span class="outcome">"hard {words.moment(car.cure().to)}"</span>
     <div class="continued segmented" role="group" aria-label="Usual drying times">
       for finish in Finish.all {
-        <button
-          class="small"
-          aria-pressed={finish.drying == car.drying}
-          on.click={pick(finish)}
-        >
+        <button class="small" aria-pressed={finish.drying == car.drying} on.click={pick(finish)}>
           {finish.title}
         </button>
       }

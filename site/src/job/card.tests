@@ -234,7 +234,7 @@ test "each hours field turns down whatever isn't in its range, and says what is"
 
 test "the card's longer days still fit the narrowest phone, and the narrowest window beside it" {
   tab = open_tab("/")
-  screen.record(tab, "Repair", day: "Wed 4 weeks ago")
+  screen.record(tab, "Repair", day: "4 weeks ago, Wed")
   for width in [320, 640, 1152] {
     tab.resize(width, 800)
     time = tab.bounding_box(screen.time_button("Repair"))

@@ -34,7 +34,7 @@ pub view TimeField(
       on.change={on.pick(clock.midnight(value) + @time_of_day)}
     >
       for day in @first_day..@end_day {
-        <option value={day}>{words.day(clock.midnight(day))}</option>
+        <option value={day}>{words.day_in_list(clock.midnight(day))}</option>
       }
     </select>
     <select
