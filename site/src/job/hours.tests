@@ -99,3 +99,18 @@ test "a key that's still held after another tab's change doesn't take that chang
   tab.click("Undo")
   expect saved(tab) == other
 }
+
+test "a comma is a decimal point, and hours with a colon go back" {
+  tab = open_tab("/")
+  before = steps_of(tab, "Golf")
+  tab.type("Repair length, in hours", "1,5")
+  tab.press("enter")
+  expect steps_of(tab, "Golf") == ["Mon 08:00–09:30"] + before[1..]
+  shortened = saved(tab)
+  tab.type("Repair length, in hours", "0:30")
+  tab.press("enter")
+  expect tab.value("Repair length, in hours") == "1.5" and saved(tab) == shortened
+  expect screen.toasts(tab) == [
+    "Repair length has to be from 15 min to 45 h. Type the hours as a plain number, such as 2 or 2.5.",
+  ]
+}
