@@ -1,7 +1,7 @@
 // Checks how hours are entered on the job card.
 import json
 import random
-import test_tabs { BrowserTab, open_tab }
+import test_tabs { BrowserTab, becomes_true, css, open_tab }
 import ../rules/cars { Car, Drying }
 import ../rules/helpers { at }
 import ../rules/plans { Plan }
@@ -113,4 +113,45 @@ test "a comma is a decimal point, and hours with a colon go back" {
   expect screen.toasts(tab) == [
     "Repair length has to be from 15 min to 45 h. Type the hours as a plain number, such as 2 or 2.5.",
   ]
+}
+
+test "in every field, a mark among the digits is a decimal point, or the hours are refused" {
+  set_time_limit(300s)
+  tab = open_tab("/")
+  field = each(hours_fields)
+  for mark in [".", ",", ":", " ", "h", "e", "/", "-", "+", "'", "_", "½", ".,"] {
+    // Without its mark this is 11, which every field would take.
+    tab.type(field, "{if mark is "." | "," { "1" } else { "" }}1{mark}1")
+    tab.press("enter")
+    if mark is "." | "," {
+      expect saved(tab).car(sample.golf.id) == entered(sample.golf, field, 11 * 4 + 1)
+      tab.press("ctrl+z")
+    } else {
+      expect tab.has_text(css(".toast"), "has to be from")
+    }
+
+    expect (mark, saved(tab)) == (mark, sample.week)
+    expect becomes_true(30s, () => not tab.is_visible(css(".toast")))
+  }
+}
+
+test "Up and Down go to the next quarter hour from what's in the field, and stop at the limits" {
+  set_time_limit(120s)
+  tab = open_tab("/")
+  for (typed, key, hours) in [
+    ("2.6", "up", "2.75"),
+    ("2.6", "down", "2.5"),
+    ("2.25", "up", "2.5"),
+    ("3", "down", "2.75"),
+    ("", "up", "0.25"),
+    ("99", "down", "45"),
+    ("45", "up", "45"),
+    ("0.25", "down", "0.25"),
+  ] {
+    tab.type("Reassembly length, in hours", typed)
+    tab.press(key)
+    expect tab.value("Reassembly length, in hours") == hours
+    tab.press("tab")
+    expect tab.value("Reassembly length, in hours") == hours and screen.toasts(tab).is_empty()
+  }
 }
