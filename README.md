@@ -16,7 +16,7 @@ It's written in Stet, whose pages are experimental. It has only been tried in Ch
 - **Move a car by a day** with the left and right arrows, when the focus is on its name on the board. Tab gets there, since a click goes on to the job card. Shift makes no difference, and a held key moves it once. The card's "A day earlier" and "A day later" do the same. Steps that have started stay where they are.
 - **The days, the hours and the booth's row** stay at the top of the window while the cars scroll past. A row that gets the focus comes out from under them, and a drag never scrolls the page up or down.
 - **Clashes** are outlined and numbered, and numbers that would meet stand side by side. Each has a sentence below the board, and a fix to click if one is found. A fix that leaves its car late says when it would be ready.
-- **The job card** has the chosen car's times, its two drying times, its promise and its Collected tick. Click a car's name, or press Enter on it, to go to its card. What's typed is saved on Enter or on leaving the field, and until then the browser asks before it leaves the page. Hours that are blank or out of range go back, with a sentence that says what's allowed.
+- **The job card** has the chosen car's times, its two drying times, its promise and its Collected tick. Click a car's name, or press Enter on it, to go to its card. What's typed is saved on Enter or on leaving the field, and until then the browser asks before it leaves the page. Hours that are blank, out of range or not a plain number go back, with a sentence that says what's allowed. Up and Down change them by a quarter hour.
 - **A step's day and time, or a promise's,** are changed in a small form, which its "Change" button on the card opens. Pick them in either order, and press Set or Enter. Until then nothing changes. Cancel and Escape say what was dropped, a click outside does nothing, and the browser asks before it leaves the page.
 - **Morning calls** says what to tell each customer, and holds a time back while a clash puts it in doubt. Collected cars are left out.
 - **Add car** finds the first gap in the booth, and says when the car would be ready before you book it.
@@ -36,6 +36,7 @@ It's written in Stet, whose pages are experimental. It has only been tried in Ch
 - **Cars that share a vehicle name, ignoring capitals, are told apart by their customers,** as in "Golf (Mr Brandt)". Those that share the customer too, also ignoring capitals, are numbered in row order, as in "Golf (Mr Brandt, 2)". The row's head and the calls only gain the number, as in "Mr Brandt, 2", and a phone shows the customer in the head of such a car. Saved names don't change.
 - **What's entered on the job card depends only on the value that it ends on, and is one change to undo.** A step's day and time are one move from where the step was, and so are a promise's. A key that's held in a field is one change too. What was picked is never dropped without a word.
 - **On the job card, a weekday's name alone always means this week's.** The other weeks' days are listed, and typed, as "next Tue", "last Tue" and "2 weeks ago, Tue".
+- **Hours are taken as they were typed, rounded up to a quarter hour, or are refused.** A comma counts as a decimal point, and whatever else isn't a plain number, such as `0:30`, goes back.
 - **The plan has a Now,** from Mon 08:00 to Fri 17:00 of this week, in open hours or just at closing. It can go back, never moves by itself, and moves no step. The sample week and older saves have Mon 08:00.
 - **A step has started if it begins before now.** No drag, arrow key, fix, closing up or booking changes a started step, or puts a step or a promise before now. The job card records what really happened, so its fields can do both.
 - **Moving a car by a day changes no other car, and no length, drying time or promise.** A step that it moves lands exactly one working day away, at the same time of day, so Friday and the next Monday are a day apart. Nothing is pushed or closed up, not even to avoid soft paint, and any clash is flagged as usual.
@@ -119,6 +120,7 @@ The clashes, waits, ready times and lengthened overlaps are also compared with a
 - Moving a step earlier pulls nothing along, and it stops at the hands-on step before it. "Close up steps" removes the gaps.
 - Moving a car by a day keeps the rule for started steps, from the job card's buttons too. Those steps stay, and all the others move. It's refused if every step has started, or if one would land before now, before the end of a started step, or past the end of next week. Only hands-on work has to fit, so a cure may run on past that end.
 - A refused day's move is explained in a toast, as other refusals are. The line above the board isn't saved, so a reload keeps the move but not its sentence. The job card's two buttons stay under the finger when clashes come or go above them.
+- A plain number is digits with at most one point or comma, so `1,000` is one hour, and a sign or an exponent is refused. Spaces around it are ignored.
 - In a field for hours, each press of Up or Down shows and is saved at once. All the presses until Enter or leaving the field are one change, from the plan as it was before the first, so Down takes back what Up pushed.
 - Changing a drying time moves nothing, and shows any clash that results. A cure takes at most 72 hours, and a step at most 45.
 - A fix's notes count as part of what it says. If a click only enters typing, because that changed the fix, a toast says so.

@@ -252,7 +252,8 @@ pub fn nudge(id: Int, step: Step, distance: i8, is_repeat: Bool) {
 
 // The key's first press has left the step that undoes this too.
 fn repeat_nudge(before: Car, moved: Car?, step: Step) -> Bool {
-  moved is some(after) and amend(@settled.with_car(after), words.change(before, after, step, @names))
+  moved is some(after)
+    and amend(@settled.with_car(after), words.change(before, after, step, @names))
 }
 
 pub fn lift(id: Int, step: Step) {

@@ -65,10 +65,13 @@ test "a slower cure moves nothing, and shows that the paint would be soft" {
   )
 }
 
+const how_to_type = " Type the hours as a plain number, such as 2 or 2.5."
+
 test "a drying time that makes no sense is turned down" {
   tab = open_tab("/")
-  enter(tab, "The full cure, in hours", each("1", "-3", "73", "1e30"))
-  expect tab.is_visible("The full cure has to be from 2 h to 72 h.")
+  (typed, advice) = each(("1", ""), ("-3", how_to_type), ("73", ""), ("1e30", how_to_type))
+  enter(tab, "The full cure, in hours", typed)
+  expect tab.is_visible("The full cure has to be from 2 h to 72 h.{advice}")
   expect tab.value("The full cure, in hours") == "12" and tab.is_disabled("Undo")
 }
 
@@ -223,7 +226,8 @@ test "each hours field turns down whatever isn't in its range, and says what is"
     for (typed, key) in [("", "tab"), ("", "enter"), ("-", "tab"), ("2e", "enter"), ("99", "tab")] {
       tab.type("{field}, in hours", typed)
       tab.press(key)
-      expect tab.is_visible("{field} has to be from {allowed}.")
+      advice = if typed is "-" | "2e" { how_to_type } else { "" }
+      expect tab.is_visible("{field} has to be from {allowed}.{advice}")
       expect tab.value("{field}, in hours") == before and tab.is_disabled("Undo")
 
       // The sentence goes, so that it can't be taken for the next entry's.

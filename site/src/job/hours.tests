@@ -155,3 +155,34 @@ test "Up and Down go to the next quarter hour from what's in the field, and stop
     expect tab.value("Reassembly length, in hours") == hours and screen.toasts(tab).is_empty()
   }
 }
+
+test "Up doesn't make hours of what isn't a number, or of one that's over the limit" {
+  tab = open_tab("/")
+  tab.type("Repair length, in hours", each("0:30", "99"))
+  tab.press("up")
+  expect tab.value("Repair length, in hours") == "6" and tab.is_disabled("Undo")
+  expect screen.toasts(tab).size == 1
+}
+
+test "the first hours can be typed again after Up, and Ctrl+Z then works on the plan" {
+  tab = open_tab("/")
+  tab.type("Repair length, in hours", "7")
+  tab.press("up")
+  expect steps_of(tab, "Golf")[0] == "Mon 08:00–15:15"
+  key = each("tab", "enter", "ctrl+z")
+  if key != "ctrl+z" { tab.type("Repair length, in hours", "6") }
+  tab.press(key)
+  expect saved(tab) == sample.week and tab.is_disabled("Undo")
+}
+
+test "the mouse has arrows in the field, which work as the keys do" {
+  tab = open_tab("/")
+  tab.hover("Repair length, in hours")
+  for arrow in ["first", "first", "first", "last"] {
+    tab.click(css(".hours:hover button:{arrow}-child"))
+  }
+
+  expect steps_of(tab, "Golf")[..2] == ["Mon 08:00–14:30", "Mon 14:30–16:30"]
+  tab.click("Undo")
+  expect saved(tab) == sample.week
+}

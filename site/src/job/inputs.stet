@@ -1,7 +1,10 @@
 // Fields for a name, a time and a number of hours. Each reports only a value that can be used.
+import browser
+import icons { Icon }
 import unicode
 import widgets/toasts
 import ../rules/clock { WallTime, hour }
+import ../rules/hours
 import ../words
 
 pub view NameField(label: Str, name: Text, is_optional: Bool = false, on.enter: Text) {
@@ -50,29 +53,73 @@ pub view TimeField(
 }
 
 // What's typed is rounded up to a quarter hour, so that paint never gets less time than it needs.
+// It's a text field, since the browser's number field drops the keys that it doesn't know.
 pub view HoursField(label: Str, length: Int, least: Int, most: Int, on.enter: Int) {
-  // This takes text, since a handler that takes a number isn't run for a blank.
+  var input: HTMLInputElement? = none
+  var is_typing = false
+
   fn enter(typed: Str) {
-    quarters = if typed.to_float() is some(hours) {
-      (hours * F64(hour)).ceil().to_int()
-    } else {
-      none
+    @is_typing = false
+    allowed = "{label} has to be from {words.duration(least)} to {words.duration(most)}."
+    if typed.is_blank() { return toasts.show(allowed) }
+    quarters = hours.parse(unicode.trim(typed))?.rounded_up
+      else return toasts.show("{allowed} Type the hours as a plain number, such as 2 or 2.5.")
+    if least <= quarters <= most { on.enter(quarters) } else { toasts.show(allowed) }
+  }
+
+  // The browser reports no change for the text that the field had before any typing, even if Up or
+  // Down has entered another since.
+  fn enter_unreported(typed: Str) {
+    if @is_typing { enter(typed) }
+  }
+
+  // Goes to the next quarter hour, as a number field would. What isn't a number is left to `enter`.
+  fn step(is_up: Bool) {
+    field = @input else return
+    field.focus()
+    if hours.parse(if field.value.is_blank() { "0" } else { unicode.trim(field.value) })
+        is some(it) {
+      next = if is_up { it.rounded_down + 1 } else { it.rounded_up - 1 }
+      if it.rounded_up <= most or not is_up { field.value = "{in_hours(next.clamp(least, most))}" }
     }
 
-    if quarters is some(entered) and least <= entered <= most { return on.enter(entered) }
-    toasts.show("{label} has to be from {words.duration(least)} to {words.duration(most)}.")
+    Window.report_change(field.id)
+  }
+
+  fn press(key: KeyEvent) {
+    if key.key is not "ArrowUp" | "ArrowDown" or key.alt or key.ctrl or key.meta { return }
+    key.prevent_default()
+    step(key.key == "ArrowUp")
   }
 
   <span class="field">
-    <input
-      type="number"
-      aria-label="{label}, in hours"
-      step="0.25"
-      min={in_hours(least)}
-      max={in_hours(most)}
-      value="{in_hours(length)}"
-      on.change={enter(value)}
-    />
+    <span class="hours" on.input={@is_typing = true}>
+      <input
+        id="hours-{label.replace(" ", "-")}"
+        inputmode="decimal"
+        autocomplete="off"
+        role="spinbutton"
+        aria-label="{label}, in hours"
+        aria-valuemin={in_hours(least)}
+        aria-valuemax={in_hours(most)}
+        aria-valuenow={in_hours(length)}
+        value="{in_hours(length)}"
+        on.mount={@input = element}
+        on.keydown={press(event)}
+        on.change={enter(value)}
+        on.blur={enter_unreported(value)}
+        on.keyup.enter={enter_unreported(value)}
+      />
+      // These are the mouse's Up and Down, and leave the focus in the field.
+      <span class="arrows" aria-hidden="true" on.mousedown={event.prevent_default()}>
+        <button class="plain" tabindex="-1" aria-label="Up" on.click={step(true)}>
+          <Icon name={icons.chevron_up}/>
+        </button>
+        <button class="plain" tabindex="-1" aria-label="Down" on.click={step(false)}>
+          <Icon name={icons.chevron_down}/>
+        </button>
+      </span>
+    </span>
     "h"
   </span>
 }
