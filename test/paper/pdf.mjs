@@ -32,7 +32,8 @@ export async function print(paper, script) {
       `--print-to-pdf=${folder}/plan.pdf`,
       `http://127.0.0.1:${server.address().port}/`,
     ]
-    await promisify(execFile)(process.env.CHROME_PATH ?? "chromium", options, { timeout: 120_000 })
+    const chromium = process.env.CHROME_PATH ?? process.env.CHROME ?? "chromium"
+    await promisify(execFile)(chromium, options, { timeout: 120_000 })
     return readFileSync(`${folder}/plan.pdf`, "latin1")
   } finally {
     server.close()
