@@ -7,6 +7,7 @@ It's written in Stet, whose pages are experimental. It has only been tried in Ch
     stet run --watch    # serves the page
     stet prove          # proves the rules
     stet test           # runs the tests, some of them in Chromium
+    stet test --scripts # also prints the page to PDF, and checks its sheets
     stet release        # writes the site to site/dist
 
 ## Using it
@@ -47,6 +48,7 @@ It's written in Stet, whose pages are experimental. It has only been tried in Ch
 - **Starting next week keeps every uncollected car,** in order, with the same clashes and outlook, and shifts all its times by exactly seven days. It asks first. Collected cars leave, and now becomes Mon 08:00.
 - **Times go back four weeks at most.** Next week is refused if a car would carry an older one over, and those cars are named. The board still begins on Monday, and draws whatever reaches into the week.
 - **Setting now, a tick and starting next week** are each saved, and are each one change to undo.
+- **On paper, every sheet with a car's row has the days and hours above its rows,** lined up with them. No row is split between sheets.
 - **A browser crash can lose the last minute's changes.** That limit is accepted, and so is Undo's of 1,000 changes.
 
 ### Proved
@@ -129,6 +131,7 @@ The clashes, waits, ready times and lengthened overlaps are also compared with a
 - Closing up goes ahead around a started step that has a clash, and leaves that clash. It isn't offered as the fix for a missed promise then, since the time still wouldn't be firm.
 - The board begins at Mon 08:00, so a cure that ended earlier that morning isn't drawn. A clash that was over by then keeps its number and its sentence, but has no outline. A promise in this week counts as something to draw.
 - The job card offers every working day from four weeks back, for any car. Four weeks back means the Monday of that week, and a promise counts as one of a car's times.
+- On paper, the booth's row is only on the board's first sheet. A board of more than six days labels every other hour, so that they can be read.
 - A cleared tick is reported above the board and in a toast. Undo brings it back, but putting now forward again doesn't.
 - If another tab changes the plan while "Start next week" is asking, a yes does nothing but say so. That tab may have started the week already.
 

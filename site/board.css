@@ -307,10 +307,28 @@
   .board-row > .row-head { padding-inline: 0.5rem 0.2rem; .ready { font-size: 0.68rem } }
 }
 
-/* Paper can't scroll, so it has all the days across its width. */
+/* Paper can't scroll, so it has all the days across its width, less the frame's two edges. */
 @media print {
-  .frame { --head-width: 9.5rem }
-  .heading { position: static }
-  .heading-rows, .board-rows { --unit: calc((100cqw - var(--head-width)) / var(--days) / var(--day-width)) }
-  .car.chosen > .row-head { background: none }
+  .week { container-type: inline-size }
+  .frame { --head-width: 9.5rem; container-type: normal }
+  .heading-rows, .board-rows { --unit: calc((100cqw - 3px - var(--head-width)) / var(--days) / var(--day-width)) }
+  .car.chosen > .row-head, .ruler > .row-head { background: none }
+  .long .day span:nth-of-type(even) { visibility: hidden }
+
+  /* A table's header is repeated on every sheet, unless it's taller than a quarter of one. So it
+     leaves out the booth's row, which grows with its clashes. */
+  .frame { position: relative; display: table; table-layout: fixed; width: 100% }
+  .heading, .heading-rows { display: contents }
+  .sheet-top { position: relative; display: table-header-group; break-inside: avoid }
+  .sheet-top .backdrop { background: var(--background) }
+  .ruler { position: relative; border-top: var(--rule); border-bottom: 1px solid var(--foreground) }
+  .booth { margin-top: -1px }
+
+  /* The cars' backdrop goes behind the whole frame, and so behind the booth's row too. */
+  .board { isolation: auto; overflow: visible }
+  .board-rows { position: static }
+  .board .backdrop { z-index: -1 }
+
+  /* Like a line of text, such a row is never split between sheets. */
+  .booth, .car { display: inline-grid; width: 100%; vertical-align: top }
 }

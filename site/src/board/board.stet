@@ -43,10 +43,11 @@ pub view Board() {
     @scrolled = other.scroll_left
   }
 
-  <section aria-label="The week">
+  <section class="week" aria-label="The week">
     <div
       class="frame"
       class.zoomed={@is_zoomed}
+      class.long={@days > clock.workdays_a_week + 1}
       class.dragging={planner.held is not none}
       style.--days={@days}
       style.--day-width={scale.day_width}
@@ -58,8 +59,10 @@ pub view Board() {
         on.scroll={keep_in_line(@heading, @scroller)}
       >
         <div class="heading-rows">
-          <Backdrop days={@days} is_labeled/>
-          <Ruler days={@days} is_zoomed={edit @is_zoomed}/>
+          <div class="sheet-top">
+            <Backdrop days={@days} is_labeled/>
+            <Ruler days={@days} is_zoomed={edit @is_zoomed}/>
+          </div>
           <BoothRow/>
         </div>
       </div>

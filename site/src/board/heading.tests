@@ -158,3 +158,16 @@ test "a heading that's scrolled while there are no cars is lined up with those t
   expect tab.bounding_boxes(css(".day"))[0].x < 0.0
   expect drawn(tab, "#step-2-paint") == ["Tue 08:00 to Tue 10:00"]
 }
+
+test "printing leaves the board where it was scrolled to, and lined up with its heading" {
+  tab = open_twenty(1440, 900)
+  tab.click("Zoom in")
+  tab.scroll_by(css(".booth > .row-head"), 700.0, 0.0)
+  monday = tab.bounding_boxes(css(".day"))[0].x
+  for is_printing in [true, false] {
+    tab.set_printing(is_printing)
+    expect is_lined_up(tab)
+  }
+
+  expect monday < 0.0 and tab.bounding_boxes(css(".day"))[0].x == monday
+}
