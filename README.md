@@ -2,7 +2,7 @@
 
 A body shop's week, with a row for each car. It shows where repairs collide over the one paint booth, where drying can happen overnight, and what to tell each customer. The jobs and drying times are made up. There's no server, and the plan is kept in the browser.
 
-It's written in Stet, whose pages are experimental. It has only been tried in Chromium.
+It's written in Stet, whose pages are experimental. It has only been tried in Chromium. High contrast mode isn't supported.
 
     stet run --watch    # serves the page
     stet prove          # proves the rules
@@ -31,7 +31,7 @@ It's written in Stet, whose pages are experimental. It has only been tried in Ch
 
 - **A ready time in doubt stays, and is marked.** Exactly when a car's morning call holds its time back, "not firm" follows that time in the Ready column, the row's head and the job card, even if the car is late. Phones and paper have the mark too, though the job card isn't printed.
 - **"Promises kept" counts only the cars that are On time.** Beneath it is how many have the outlook Not firm, if any do. It's red only if a promise is missed.
-- **A fix may lengthen a booth clash, but says so first.** Beside its button is a note for each overlap that would grow, in the order of the clashes' present numbers, with the new overlap by the wall clock.
+- **A fix may lengthen a booth clash, but says so first.** Beside its button is a note for each overlap that would grow, in the order of the clashes' present numbers, with the new overlap by the wall clock. A fix may run spraying further past closing without a note, since that stays flagged.
 - **A click on a fix never applies any fix but the one that its button showed.** It first enters any typing. If that changes what the fix says, or takes it away, the click does no more.
 - **Reset asks first, and Remove doesn't.** Keeping the plan changes nothing, and replacing it is one change to undo.
 - **Cars that share a vehicle name, ignoring capitals, are told apart by their customers,** as in "Golf (Mr Brandt)". Those that share the customer too, also ignoring capitals, are numbered in row order, as in "Golf (Mr Brandt, 2)". The row's head and the calls only gain the number, as in "Mr Brandt, 2", and a phone shows the customer in the head of such a car. Saved names don't change.
@@ -41,6 +41,7 @@ It's written in Stet, whose pages are experimental. It has only been tried in Ch
 - **The plan has a Now,** from Mon 08:00 to Fri 17:00 of this week, in open hours or just at closing. It can go back, never moves by itself, and moves no step. The sample week and older saves have Mon 08:00.
 - **A step has started if it begins before now.** No drag, arrow key, fix, closing up or booking changes a started step, or puts a step or a promise before now. The job card records what really happened, so its fields can do both.
 - **Moving a car by a day changes no other car, and no length, drying time or promise.** A step that it moves lands exactly one working day away, at the same time of day, so Friday and the next Monday are a day apart. Nothing is pushed or closed up, not even to avoid soft paint, and any clash is flagged as usual.
+- **A day's move leaves started steps and moves the rest,** from the job card's buttons too. Its sentence doesn't mention the steps that stayed.
 - **Each such press is saved, and is one change to undo.** If it can't be done, nothing changes, and a sentence says why.
 - **Every clash is still flagged, and holds calls back.** It's too late for a fix once its step has started (both paints, for the booth), or a late car's ready time is before now.
 - **A car can arrive today or later.** Today it starts now, or at the next opening if it's 17:00.
@@ -109,6 +110,10 @@ A car's steps are in order and end by next Friday's closing, none of its times i
 ### Only tested
 
 - **Undo puts back every step that a move pushed, or that went by a day,** as one change. Each kind of change is undone, and mixed runs of changes, undos and redos are compared with a plain list of plans. Drags have a run of their own, among held keys.
+- **An entry on the job card depends only on the value that it ends on, and is one Undo.** Runs of picks and keys are compared with one move or one new length.
+- **Hours are read as they were typed, or refused.** Generated numbers are compared with whole-number arithmetic. It's only proved that reading them doesn't crash.
+- **A click on a fix applies the one that it showed, or none,** after typing that changes, moves or removes fixes.
+- Typing each day's name in its list, and the sheets of real PDFs on A4 and Letter.
 - The sentences, including those of the morning calls, the totals of curing, and where everything is drawn. That includes keeping clashes' numbers apart, cutting long names short, keeping the board's heading in view and clear of the focus, the line for now, and cutting off what began before Monday.
 - Dragging, the keys, the forms, clicking a fix, saving, and two tabs at once, including one that wakes after missing a save. So is opening a plan that was saved before there was a now.
 
@@ -120,7 +125,7 @@ The clashes, waits, ready times and lengthened overlaps are also compared with a
 - The booth is the only thing that cars compete for. Primer counts as spraying, but is done outside the booth.
 - Spraying that doesn't fit before closing stops like any other work, so its ready time assumes no overtime. Paint that's left like that holds the booth all night.
 - Moving a step earlier pulls nothing along, and it stops at the hands-on step before it. "Close up steps" removes the gaps.
-- Moving a car by a day keeps the rule for started steps, from the job card's buttons too. Those steps stay, and all the others move. It's refused if every step has started, or if one would land before now, before the end of a started step, or past the end of next week. Only hands-on work has to fit, so a cure may run on past that end.
+- A day's move is refused if every step has started, or if one would land before now, before the end of a started step, or past the end of next week. Only hands-on work has to fit, so a cure may run on past that end.
 - A refused day's move is explained in a toast, as other refusals are. The line above the board isn't saved, so a reload keeps the move but not its sentence. The job card's two buttons stay under the finger when clashes come or go above them.
 - A plain number is digits with at most one point or comma, so `1,000` is one hour, and a sign or an exponent is refused. Spaces around it are ignored.
 - In a field for hours, each press of Up or Down shows and is saved at once. All the presses until Enter or leaving the field are one change, from the plan as it was before the first, so Down takes back what Up pushed.
@@ -140,6 +145,7 @@ The clashes, waits, ready times and lengthened overlaps are also compared with a
 It uses the look, icons, dialog, toasts, tooltips, shortcuts, extra/undo, extra/data_table for the calls, and extra/sortable's `dragging` for the gesture. These were left:
 
 - The shortcuts' `Listener` always leaves Ctrl+Z to a text field, so the page uses `keys_of`.
+- The combobox doesn't suit a day or a time, which is one of a short, fixed list. The browser's own list also gives a phone its picker.
 - extra/sortable's lists put rows in order, but a step is dropped at a time.
 - extra/data_table doesn't suit the board, which is a time line, or the job card, which is a form.
 - extra/zoomable scales a whole picture and pans it by dragging. The board stretches only its time, keeps the names in view, and needs the drag for its steps.
