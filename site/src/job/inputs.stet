@@ -73,14 +73,15 @@ pub view HoursField(label: Str, length: Int, least: Int, most: Int, on.enter: In
     if @is_typing { enter(typed) }
   }
 
-  // Goes to the next quarter hour, as a number field would. What isn't a number is left to `enter`.
+  // Goes to the next quarter hour, as a number field would. What isn't a number, or is already too
+  // much to go up from, is left for `enter` to refuse.
   fn step(is_up: Bool) {
     field = @input else return
     field.focus()
-    if hours.parse(if field.value.is_blank() { "0" } else { unicode.trim(field.value) })
-        is some(it) {
-      next = if is_up { it.rounded_down + 1 } else { it.rounded_up - 1 }
-      if it.rounded_up <= most or not is_up { field.value = "{in_hours(next.clamp(least, most))}" }
+    typed = if field.value.is_blank() { "0" } else { unicode.trim(field.value) }
+    if hours.parse(typed) is some(from) and (from.rounded_up <= most or not is_up) {
+      next = if is_up { from.rounded_down + 1 } else { from.rounded_up - 1 }
+      field.value = "{in_hours(next.clamp(least, most))}"
     }
 
     Window.report_change(field.id)
