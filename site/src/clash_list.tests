@@ -222,3 +222,14 @@ test "a fix that another tab changes during a press isn't applied" {
   tab.pointer_up()
   expect saved(tab) == slower and tab.is_visible("Move the Outback’s paint to Tue 15:00")
 }
+
+test "the typing that a click enters, and the fix that it applies, are two changes" {
+  tab = open_tab("/")
+  tab.type("The full cure, in hours", "22")
+  tab.click("Move the F-150’s reassembly to Thu 13:00")
+  tab.click("Undo")
+  expect screen.when(tab, "F-150 reassembly") == "Thu 09:00–14:00"
+  expect saved(tab).car(sample.golf.id)?.drying == Drying { to_move: 2 * 4, to_harden: 22 * 4 }
+  tab.click("Undo")
+  expect saved(tab) == sample.week
+}

@@ -45,6 +45,21 @@ test "the form offers this week's open hours and closing time, and can be given 
   expect now(tab) == "Mon 08:00" and tab.is_disabled("Undo")
 }
 
+test "a click outside closes the form without a word, and it forgets what was picked" {
+  tab = open_tab("/")
+  tab.click("Now: Mon 08:00")
+  tab.type("Now day", "Thu")
+  wait(1s)
+  tab.point_at(css("dialog"), -50.0, -50.0)
+  tab.pointer_down()
+  tab.pointer_up()
+  expect not tab.is_visible(css("dialog")) and screen.toasts(tab).is_empty()
+  expect now(tab) == "Mon 08:00" and tab.is_disabled("Undo")
+  wait(1s)
+  tab.click("Now: Mon 08:00")
+  expect tab.texts(css("dialog option:checked")) == ["Mon", "08:00"]
+}
+
 // As it was saved before the plan had a now.
 const older_plan = `{"cars":[{"id":9,"vehicle":"Polo","customer":"Ms Ito","damage":"Roof",`
   + `"repair":{"start":0,"length":24},"primer":{"start":26,"length":8},`

@@ -272,3 +272,27 @@ test "closing up stops at now, and leaves a step that has started" {
   expect steps_of(tab, "Golf")[1..3] == [primer, "Tue 14:00–16:00"]
   expect tab.texts(css(".outcome")).last() == "ready Wed 12:00"
 }
+
+test "closing up goes around a started primer, and has nothing to do once the paint has started" {
+  tab = open_tab("/")
+  tab.click("Open the Transit’s job card")
+  screen.set_now(tab, "Thu 13:00")
+  tab.click("Close up steps")
+  expect steps_of(tab, "Transit")[1..] == ["Thu 12:00–14:00", "Thu 14:00–17:00", "Fri 08:00–10:00"]
+  expect tab.count(css(".clash")) == 3
+  tab.click("Undo")
+  screen.set_now(tab, "Thu 15:15")
+  tab.click("Close up steps")
+  expect screen.saved(tab).cars == sample.week.cars
+  expect screen.toasts(tab) == ["Each step is already as early as it can be."]
+}
+
+test "a start that's too early says so, and the step goes as early as it can" {
+  tab = open_tab("/")
+  screen.record(tab, "Paint", day: "Mon", time: "09:00")
+  expect screen.toasts(tab) == ["Paint can’t start until the step before it has ended."]
+  expect steps_of(tab, "Golf")[2..] == ["Mon 16:30 – Tue 09:30", "Wed 08:00–12:00"]
+  expect tab.count(css(".clash")) == 6
+  tab.click("Undo")
+  expect screen.saved(tab) == sample.week
+}

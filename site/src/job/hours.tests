@@ -186,3 +186,50 @@ test "the mouse has arrows in the field, which work as the keys do" {
   tab.click("Undo")
   expect saved(tab) == sample.week
 }
+
+test "Up and then Down leave nothing to undo, and keep the change before them" {
+  tab = open_tab("/")
+  screen.record(tab, "Paint", time: "15:00")
+  tab.focus("Repair length, in hours")
+  for key in ["up", "down", "tab"] { tab.press(key) }
+  expect steps_of(tab, "Golf")[0] == "Mon 08:00–14:00"
+  expect steps_of(tab, "Golf")[2] == "Tue 15:00–17:00"
+  tab.click("Undo")
+  expect saved(tab) == sample.week
+}
+
+test "Up in a length, and then a held arrow on the board, are two changes" {
+  tab = open_tab("/")
+  for _ in 0..2 { tab.press_in("Repair length, in hours", "up") }
+  tab.focus("Golf paint")
+  hold(tab, "right", 3)
+  expect steps_of(tab, "Golf")[2] == "Tue 08:45–10:45"
+  tab.click("Undo")
+  expect steps_of(tab, "Golf")[0] == "Mon 08:00–14:30"
+  expect steps_of(tab, "Golf")[2] == "Tue 08:00–10:00"
+  tab.click("Undo")
+  expect saved(tab) == sample.week
+}
+
+test "Up in a drying time, and then a click on a finish, are two changes" {
+  tab = open_tab("/")
+  for _ in 0..3 { tab.press_in("The full cure, in hours", "up") }
+  tab.click("Pearl")
+  tab.click("Undo")
+  expect tab.value("The full cure, in hours") == "12.75"
+  expect tab.value("Drying in the booth, in hours") == "2"
+  tab.click("Undo")
+  expect saved(tab) == sample.week
+}
+
+test "Up that would go past next week is refused, and the presses after it are one change" {
+  tab = open_tab("/")
+  for _ in 0..5 { tab.press_in("Open the Transit’s job card", "right") }
+  tab.press_in("Reassembly length, in hours", "up")
+  expect screen.toasts(tab) == ["That would push work past the end of next week."]
+  expect tab.value("Reassembly length, in hours") == "2"
+  for key in ["down", "down", "up", "tab"] { tab.press(key) }
+  expect steps_of(tab, "Transit")[3] == "next Fri 15:00–16:45"
+  tab.click("Undo")
+  expect steps_of(tab, "Transit")[3] == "next Fri 15:00–17:00"
+}
