@@ -2,12 +2,14 @@
 import storage
 import extra/undo { History }
 import widgets/toasts
+import ./changes/reports
 import ./rules/booking
 import ./rules/calls
-import ./rules/cars { Car, Drying, Step }
+import ./rules/cars { Car, Drying, Pickup, Step }
 import ./rules/clashes
 import ./rules/clock { Now, ShopTime }
 import ./rules/days { Direction }
+import ./rules/finishes { Finish }
 import ./rules/fixes { Fix }
 import ./rules/names { Names }
 import ./rules/plans { Plan }
@@ -44,7 +46,7 @@ pub live now = @settled.now
 pub live names = Names(@settled)
 
 pub live news = if @held is some(held) {
-  words.change(held.before, held.after, held.step, @names)
+  reports.rescheduled(held.before, held.after, held.step, @names)
 } else {
   @last_report
 }
@@ -70,7 +72,7 @@ fn end_gestures() {
 fn forget_history() {
   end_gestures()
   @history.clear()
-  @last_report = "The plan was changed in another tab."
+  @last_report = reports.changed_elsewhere
 }
 
 // A tab that has been asleep may not have heard another one save.
@@ -92,7 +94,7 @@ fn missed_a_save() -> Bool {
 fn save(changed: Plan, report: Str) -> ignorable Bool {
   end_gestures()
   if changed == @settled or missed_a_save() { return false }
-  notice = words.unticked(@settled.unticked_by(changed), @names)
+  notice = reports.unticked(@settled.unticked_by(changed), @names)
   @store.set(changed)
   @last_report = report
 
@@ -119,55 +121,59 @@ fn amend(changed: Plan, report: Str) -> Bool { save(changed, report) }
 // Takes a car in which one step has changed, or none if that change didn't fit.
 fn reschedule(before: Car, changed: Car?, step: Step) -> ignorable Bool {
   after = changed else {
-    toasts.show(words.past_next_week)
+    toasts.show(reports.past_next_week)
     return false
   }
 
-  commit(@settled.with_car(after), words.change(before, after, step, @names))
+  commit(@settled.with_car(after), reports.rescheduled(before, after, step, @names))
 }
 
 pub fn name_of(car: Car) -> Text { words.name(car, @names) }
 
 pub fn choose(id: Int) { @chosen_id = id }
 
-pub fn update(changed: Car, report: Str) { commit(@settled.with_car(changed), report) }
+fn update(changed: Car, report: Str) { commit(@settled.with_car(changed), report) }
+
+pub fn set_finish(car: Car, finish: Finish) {
+  changed = Car { ..car, drying: finish.drying }
+  update(changed, reports.new_drying(changed, @names))
+}
+
+pub fn set_promise(car: Car, promise: Pickup) {
+  changed = Car { ..car, promise }
+  update(changed, reports.new_promise(changed, @names))
+}
 
 // Returns false if another tab had changed the plan, so that the car's times may not be free.
 pub fn add(take car: Car) -> Bool {
   choose(car.id)
   changed = @settled.with_new(car)
-  name = words.name(car, Names(changed))
-  commit(changed, "The {name} is booked in, and promised for {words.moment(car.promise)}.")
+  commit(changed, reports.booked_in(car, Names(changed)))
 }
 
 pub fn rename(car: Car) {
   changed = @settled.with_car(car)
-  commit(changed, "The {words.name(car, Names(changed))}’s job card was changed.")
+  commit(changed, reports.renamed(car, Names(changed)))
 }
 
 pub fn remove(gone: Car) {
-  commit(@settled.without(gone.id), "The {name_of(gone)} was removed. Undo brings it back.")
+  commit(@settled.without(gone.id), reports.removed(gone, @names))
 }
 
-pub fn set_now(time: Now) { commit(@settled.at(time), "It’s now {words.moment(time)}.") }
+pub fn set_now(time: Now) { commit(@settled.at(time), reports.new_now(time)) }
 
 pub fn tick(car: Car, is_ticked: Bool) {
-  outcome = if is_ticked { "has been collected, and leaves" } else { "is back in" }
-  commit(@settled.with_tick(car.id, is_ticked), "The {name_of(car)} {outcome} the morning calls.")
+  commit(@settled.with_tick(car.id, is_ticked), reports.ticked(car, is_ticked, @names))
 }
 
-pub fn reset() {
-  commit(sample.week, "This is the sample week again. Undo brings back your plan.")
-}
+pub fn reset() { commit(sample.week, reports.reset) }
 
 // `agreed` is the plan that the manager was asked about. If it has changed since, another tab may
 // have started the week already.
 pub fn start_next_week(agreed: Plan) {
-  if missed_a_save() or @settled != agreed {
-    return toasts.show("The plan was changed in another tab. Check it, and start next week again.")
-  }
+  if missed_a_save() or @settled != agreed { return toasts.show(reports.week_changed_elsewhere) }
 
-  commit(weeks.next(agreed) else return, "Next week is now this week. Undo takes you back.")
+  commit(weeks.next(agreed) else return, reports.week_started)
 }
 
 pub fn apply(take fix: Fix) {
@@ -175,41 +181,33 @@ pub fn apply(take fix: Fix) {
   match fix.remedy {
     :move(step) => move(fix.car.id, step, fix.car.work(step).start)
     :close_up => close_up(fix.car.id)
-    :new_promise => update(fix.car, words.new_promise(fix.car, @names))
+    :new_promise => set_promise(fix.car, fix.car.promise)
   }
 }
 
 pub fn close_up(id: Int) {
   car = @settled.car(id) else return
-  booked = booking.soonest(car, @settled) else return toasts.show(words.no_room)
-  if booked == car {
-    return toasts.show("Each step is already as early as it can be.")
-  }
-
-  update(
-    booked,
-    "The {name_of(car)}’s steps are closed up, and it’s ready {words.moment(booked.ready())}.",
-  )
+  booked = booking.soonest(car, @settled) else return toasts.show(reports.no_room)
+  if booked == car { return toasts.show(reports.already_closed_up) }
+  update(booked, reports.closed_up(booked, @names))
 }
 
 pub fn move(id: Int, step: Step, start: ShopTime) {
   car = @settled.car(id) else return
-  if start < car.earliest(step) {
-    toasts.show("{step.title} can’t start until the step before it has ended.")
-  }
+  if start < car.earliest(step) { toasts.show(reports.too_early(step)) }
 
   reschedule(car, car.with_start(step, start), step)
 }
 
 pub fn resize(id: Int, step: Step, length: Length) {
   car = (@before_hours else @settled).car(id) else return
-  resized = car.with_length(step, length) else return toasts.show(words.past_next_week)
-  enter_hours(resized, words.change(car, resized, step, @names))
+  resized = car.with_length(step, length) else return toasts.show(reports.past_next_week)
+  enter_hours(resized, reports.rescheduled(car, resized, step, @names))
 }
 
 pub fn set_drying(id: Int, drying: Drying) {
   changed = Car { ..(@settled.car(id) else return), drying }
-  enter_hours(changed, words.new_drying(changed, @names))
+  enter_hours(changed, reports.new_drying(changed, @names))
 }
 
 // Until `finish_hours`, each value takes the place of the one before. So the steps that it pushed
@@ -228,16 +226,16 @@ pub fn finish_hours() { @before_hours = none }
 pub fn move_by_day(id: Int, direction: Direction) {
   car = @settled.car(id) else return
   moved = days.move(car, direction, @now) catch refusal {
-    return toasts.show(words.day_refused(car, refusal, @names))
+    return toasts.show(reports.day_refused(car, refusal, @names))
   }
 
-  update(moved, "The {name_of(car)}’s work is now a day {direction.name}.")
+  update(moved, reports.moved_by_day(car, direction, @names))
 }
 
 // Returns true, and says so, if a step can no longer be moved on the board.
 fn refuse_if_started(car: Car, step: Step) -> Bool {
   has_started = replanning.has_started(car, step, @now)
-  if has_started { toasts.show(words.started(car, step, @names)) }
+  if has_started { toasts.show(reports.started(car, step, @names)) }
   has_started
 }
 
@@ -253,7 +251,7 @@ pub fn nudge(id: Int, step: Step, distance: i8, is_repeat: Bool) {
 // The key's first press has left the step that undoes this too.
 fn repeat_nudge(before: Car, moved: Car?, step: Step) -> Bool {
   moved is some(after)
-    and amend(@settled.with_car(after), words.change(before, after, step, @names))
+    and amend(@settled.with_car(after), reports.rescheduled(before, after, step, @names))
 }
 
 pub fn lift(id: Int, step: Step) {
@@ -283,11 +281,11 @@ pub fn go_back() {
   if @held is not none { return put_back() }
   var restored = copy @settled
   @history.undo(edit restored)
-  save(restored, "The last change was undone.")
+  save(restored, reports.undone)
 }
 
 pub fn go_forward() {
   var restored = copy @settled
   @history.redo(edit restored)
-  save(restored, "The change was made again.")
+  save(restored, reports.redone)
 }

@@ -2,6 +2,7 @@
 import icons { Icon }
 import widgets/dialog
 import widgets/toasts
+import ./changes/reports
 import ./job/new_job { NewJob }
 import ./now_form { NowForm }
 import ./planner
@@ -26,7 +27,7 @@ action ask_to_start_next_week() {
   plan = copy planner.settled
   too_old = weeks.too_old(plan)
   if not too_old.is_empty() {
-    return toasts.show(words.too_old(too_old, planner.names), kind: :warning, duration: 20s)
+    return toasts.show(reports.too_old(too_old, planner.names), kind: :warning, duration: 20s)
   }
 
   staying = weeks.staying(plan).size

@@ -1,14 +1,12 @@
-// How the page writes times, cars and clashes.
+// How the page writes times, cars, clashes and fixes. What a change did, or why it wasn't made, is
+// worded in changes/reports.stet.
 import ./rules/cars { Car, Step }
 import ./rules/clashes { Clash }
 import ./rules/clock { Span, WallTime, hour }
-import ./rules/days { Refusal }
 import ./rules/fixes { Fix }
 import ./rules/lengthening { Lengthened }
 import ./rules/names { Names }
 
-pub const no_room = "That job can’t be fitted in without a clash before the end of next week."
-pub const past_next_week = "That would push work past the end of next week."
 pub const unsaved = "Leave without saving what you’ve typed?"
 
 const day_names = ["Mon", "Tue", "Wed", "Thu", "Fri", "Sat", "Sun"]
@@ -71,36 +69,6 @@ pub fn customer_parts(car: Car, names: Names) -> List<Text> {
   if names.tag(car) is :numbered(number) { ["{car.customer},", "{number}"] } else { [car.customer] }
 }
 
-// Says what a change to one step did to its car.
-pub fn change(before: Car, after: Car, step: Step, names: Names) -> Text {
-  var text = "The {name(after, names)}’s {step.name} is now {period(after.work(step).span())}."
-  pushed = Step.all.filter(other => other != step and after.work(other) != before.work(other))
-  if not pushed.is_empty() {
-    text += " That pushes its {list(pushed.map(other => Text(other.name)))}."
-  }
-
-  if after.wait() == before.wait() { return text }
-  if after.wait() == 0 {
-    text + " All of its cure now falls in closed hours."
-  } else {
-    text + " Its wait goes from {duration(before.wait())} to {duration(after.wait())}."
-  }
-}
-
-pub fn started(car: Car, step: Step, names: Names) -> Text {
-  "The {name(car, names)}’s {step.name} has started. Use the job card to correct it."
-}
-
-pub fn day_refused(car: Car, refusal: Refusal, names: Names) -> Text {
-  owner = "the {name(car, names)}’s"
-  match refusal {
-    :all_started => "All of {owner} steps have started. Correct their times on the job card."
-    :before_now(step) => "That would put {owner} {step.name} before now."
-    :too_soon(step) => "That would start {owner} {step.name} before the step ahead of it has ended."
-    :past_next_week => past_next_week
-  }
-}
-
 pub fn offer(fix: Fix, names: Names) -> Text {
   car = fix.car
   match fix.remedy {
@@ -117,31 +85,9 @@ pub fn warning(clash: Lengthened) -> Text {
   "This lengthens clash {clash.number} to {duration(clash.overlap)}."
 }
 
-pub fn new_drying(car: Car, names: Names) -> Text {
-  "The {name(car, names)} can be moved {duration(car.drying.to_move)} after painting, "
-    + "and its paint is hard after {duration(car.drying.to_harden)}."
-}
-
-pub fn new_promise(car: Car, names: Names) -> Text {
-  "The {name(car, names)} is now promised for {moment(car.promise)}. Let {car.customer} know."
-}
-
-pub fn unticked(cars: [Car], names: Names) -> Text? {
-  if cars.is_empty() { return none }
-  "The Collected tick is cleared for {list_cars(cars, names)}, since a collected car has to be "
-    + "ready by now, with a firm time."
-}
-
-pub fn too_old(cars: [Car], names: Names) -> Text {
-  "Next week can’t start, since times go back four weeks at most, and {list_cars(cars, names)} "
-    + "would carry older ones over."
-}
-
 pub fn turnover(leaving: Int, staying: Int) -> Text {
   "{leaving.with_noun("car leaves", "cars leave")} and {staying.with_noun("carries", "carry")} over."
 }
-
-fn list_cars(cars: [Car], names: Names) -> Text { list(cars.map(car => "the {name(car, names)}")) }
 
 // Joins names as in "a, b and c".
 pub fn list(names: [Text]) -> Text {

@@ -137,11 +137,6 @@ view StepLine(car: Car, step: Step) {
 }
 
 view CureLines(car: Car) {
-  fn pick(finish: Finish) {
-    changed = Car { ..car, drying: finish.drying }
-    planner.update(changed, words.new_drying(changed, planner.names))
-  }
-
   <div class="line">
     <b><i class="swatch fill-wet"></i>"Cure"</b>
     <span>"Dry enough to move after"</span>
@@ -164,7 +159,11 @@ view CureLines(car: Car) {
     <span class="outcome">"hard {words.moment(car.cure().to)}"</span>
     <div class="continued segmented" role="group" aria-label="Usual drying times">
       for finish in Finish.all {
-        <button class="small" aria-pressed={finish.drying == car.drying} on.click={pick(finish)}>
+        <button
+          class="small"
+          aria-pressed={finish.drying == car.drying}
+          on.click={planner.set_finish(car, finish)}
+        >
           {finish.title}
         </button>
       }
@@ -180,10 +179,7 @@ view PromiseLine(car: Car) {
       subject="The {planner.name_of(car)}’s promise"
       time={car.promise}
       latest={clock.closing}
-      on.enter={
-        changed = Car { ..car, promise: value }
-        planner.update(changed, words.new_promise(changed, planner.names))
-      }
+      on.enter={planner.set_promise(car, value)}
     />
     <span class="outcome" class.wrong={car.is_late()}>"ready " <ReadyTime id={car.id}/></span>
   </div>

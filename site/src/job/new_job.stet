@@ -3,6 +3,7 @@ import router
 import unicode
 import widgets/dialog
 import widgets/toasts
+import ../changes/reports
 import ../planner
 import ../rules/cars { Car }
 import ../rules/clock
@@ -24,7 +25,7 @@ pub view NewJob(on.close) {
 
   fn submit() {
     if planner.add(@offer else return) { return on.close() }
-    toasts.show("The plan was changed in another tab. Check the times, and book it in again.")
+    toasts.show(reports.times_changed_elsewhere)
   }
 
   // A click outside does nothing, so that it can't lose a form that's half filled in.
@@ -39,7 +40,7 @@ pub view NewJob(on.close) {
         if @offer is some(car) {
           "It can have the booth {words.period(car.booth())}, and be ready {words.moment(car.ready())}."
         } else {
-          {words.no_room}
+          {reports.no_room}
         }
       </p>
       <footer>

@@ -34,7 +34,7 @@ test "a car with no name, or no room, can't be booked in" {
   expect fill_in("  ").is_disabled("Book it in")
   tab = fill_in("Mini")
   tab.type("Arrives", "next Fri")
-  expect tab.is_visible(words.no_room) and tab.is_disabled("Book it in")
+  expect tab.is_visible(reports.no_room) and tab.is_disabled("Book it in")
 }
 
 test "a form that's given up adds nothing" {
