@@ -10,17 +10,16 @@ import ./job/card { JobCard }
 import ./planner
 import ./toolbar { Toolbar }
 
-// Whatever changes the plan leaves a step to undo, apart from Undo, Redo, a held key's repeats and
-// hours that take the place of those just entered.
+// Whatever changes the plan leaves a step to undo, apart from Undo, Redo and the later presses of a
+// run. Only a held arrow key and a field for hours make runs.
 claim never uses planner.save except [
   planner.commit,
-  planner.amend,
+  planner.commit_in_run,
   planner.go_back,
   planner.go_forward,
 ]
 
-claim never uses planner.amend except [planner.repeat_nudge, planner.enter_hours]
-claim never uses planner.repeat_nudge except [planner.nudge]
+claim never uses planner.commit_in_run except [planner.nudge, planner.enter_hours]
 claim never uses Storage.set except [planner.save]
 
 // A fix is only applied once it's been checked against the words that were clicked.

@@ -28,12 +28,15 @@ var history = History<Plan>.new()
 // What the last change did.
 var last_report = ""
 
-// The car's id and the step, if the last change was made by an arrow key. The key's repeats are
-// undone along with that change, so they may move nothing else.
-var nudged: (Int, Step)? = none
+// What can be pressed several times for one change: an arrow key that's held on a car's step, or a
+// field for hours.
+type Control = arrow_key(id: Int, step: Step) | hours_field
 
-// The plan as it was before the hours that are being entered, if they made the last change.
-var before_hours: Plan? = none
+// A run of presses on one control, which has one step to undo. `before` is the plan before the
+// first. Any other change ends it.
+data Run { control: Control, before: Plan }
+
+var run: Run? = none
 
 pub var held: Held? = none
 var chosen_id = sample.golf.id
@@ -61,11 +64,11 @@ pub live is_unreadable = @store.is_unreadable
 pub live can_undo = @history.can_undo()
 pub live can_redo = @history.can_redo()
 
-// A drag holds a copy of its car, so it can't outlast any other change.
+// A drag works on a copy of its car, and a run of presses on the last step to undo. Any other
+// change leaves both out of date, so neither may outlast it.
 fn end_gestures() {
-  @held = none
-  @nudged = none
-  @before_hours = none
+  put_back()
+  end_run()
 }
 
 // An undo would otherwise erase what the other tab has done.
@@ -115,16 +118,23 @@ fn commit(changed: Plan, report: Str) -> ignorable Bool {
   is_saved
 }
 
-// Saves a change that takes the last one's place, and so is undone by the step that that left.
-fn amend(changed: Plan, report: Str) -> Bool { save(changed, report) }
+// Saves one press of a run. Only the first leaves a step to undo, which takes back them all.
+fn commit_in_run(control: Control, changed: Plan, report: Str) {
+  before = before_run(control)
+  is_saved = if is_running(control) { save(changed, report) } else { commit(changed, report) }
+  if is_saved { @run = Run { control, before } }
+}
 
-// Takes a car in which one step has changed, or none if that change didn't fit.
-fn reschedule(before: Car, changed: Car?, step: Step) -> ignorable Bool {
-  after = changed else {
-    toasts.show(reports.past_next_week)
-    return false
-  }
+fn is_running(control: Control) -> Bool { @run?.control == control }
 
+// The plan as it was before this control's run, or as it is if there's none.
+fn before_run(control: Control) -> Plan {
+  if @run is some(run) and run.control == control { run.before } else { @settled }
+}
+
+fn end_run() { @run = none }
+
+fn reschedule(before: Car, after: Car, step: Step) {
   commit(@settled.with_car(after), reports.rescheduled(before, after, step, @names))
 }
 
@@ -192,15 +202,16 @@ pub fn close_up(id: Int) {
   update(booked, reports.closed_up(booked, @names))
 }
 
+// A start that's too early isn't refused. The step goes as early as it can, and a toast says why.
 pub fn move(id: Int, step: Step, start: ShopTime) {
   car = @settled.car(id) else return
   if start < car.earliest(step) { toasts.show(reports.too_early(step)) }
-
-  reschedule(car, car.with_start(step, start), step)
+  moved = car.with_start(step, start) else return toasts.show(reports.past_next_week)
+  reschedule(car, moved, step)
 }
 
 pub fn resize(id: Int, step: Step, length: Length) {
-  car = (@before_hours else @settled).car(id) else return
+  car = before_run(:hours_field).car(id) else return
   resized = car.with_length(step, length) else return toasts.show(reports.past_next_week)
   enter_hours(resized, reports.rescheduled(car, resized, step, @names))
 }
@@ -213,15 +224,18 @@ pub fn set_drying(id: Int, drying: Drying) {
 // Until `finish_hours`, each value takes the place of the one before. So the steps that it pushed
 // come back, and so does a tick that it cleared.
 fn enter_hours(car: Car, report: Str) {
-  before = copy (@before_hours else @settled)
+  before = before_run(:hours_field)
   changed = before.with_car(car)
   if changed == @settled { return }
+
+  // The hours are back where they began, so the run's step would be left with nothing to undo.
   if changed == before { return go_back() }
-  is_saved = if @before_hours is none { commit(changed, report) } else { amend(changed, report) }
-  if is_saved { @before_hours = before }
+  commit_in_run(:hours_field, changed, report)
 }
 
-pub fn finish_hours() { @before_hours = none }
+pub fn finish_hours() {
+  if is_running(:hours_field) { end_run() }
+}
 
 pub fn move_by_day(id: Int, direction: Direction) {
   car = @settled.car(id) else return
@@ -239,19 +253,20 @@ fn refuse_if_started(car: Car, step: Step) -> Bool {
   has_started
 }
 
+// A key's repeats are undone along with its first press, so they may move no other step. They stop
+// without a word once there's no room.
 pub fn nudge(id: Int, step: Step, distance: i8, is_repeat: Bool) {
   car = @settled.car(id) else return
-  if is_repeat and @nudged != (id, step) { return }
+  key = Control.arrow_key(id, step)
+  if is_repeat and not is_running(key) { return }
   if refuse_if_started(car, step) { return }
-  moved = replanning.nudged(car, step, distance, @now)
-  is_moved = if is_repeat { repeat_nudge(car, moved, step) } else { reschedule(car, moved, step) }
-  @nudged = if is_moved { (id, step) } else { none }
-}
+  moved = replanning.nudged(car, step, distance, @now) else {
+    if not is_repeat { toasts.show(reports.past_next_week) }
+    return end_run()
+  }
 
-// The key's first press has left the step that undoes this too.
-fn repeat_nudge(before: Car, moved: Car?, step: Step) -> Bool {
-  moved is some(after)
-    and amend(@settled.with_car(after), reports.rescheduled(before, after, step, @names))
+  if not is_repeat { end_run() }
+  commit_in_run(key, @settled.with_car(moved), reports.rescheduled(car, moved, step, @names))
 }
 
 pub fn lift(id: Int, step: Step) {
