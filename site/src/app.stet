@@ -4,6 +4,10 @@ import widgets/toasts
 import widgets/tooltips
 import ./board/board { Board }
 import ./call_sheet { CallSheet }
+import ./changes/commands
+import ./changes/drag
+import ./changes/history
+import ./changes/saving
 import ./clash_list { ClashList }
 import ./figures { Figures }
 import ./job/card { JobCard }
@@ -12,30 +16,30 @@ import ./toolbar { Toolbar }
 
 // Whatever changes the plan leaves a step to undo, apart from Undo, Redo and the later presses of a
 // run. Only a held arrow key and a field for hours make runs.
-claim never uses planner.save except [
-  planner.commit,
-  planner.commit_in_run,
-  planner.go_back,
-  planner.go_forward,
+claim never uses saving.save except [
+  history.commit,
+  history.commit_in_run,
+  history.go_back,
+  history.go_forward,
 ]
 
-claim never uses planner.commit_in_run except [planner.nudge, planner.enter_hours]
-claim never uses Storage.set except [planner.save]
+claim never uses history.commit_in_run except [commands.nudge, commands.enter_hours]
+claim never uses Storage.set except [saving.save]
 
 // A fix is only applied once it's been checked against the words that were clicked.
-claim never uses planner.apply except [clash_list.apply_as_shown]
+claim never uses commands.apply except [clash_list.apply_as_shown]
 
 // Reset never replaces the plan, and next week never starts, until the manager has agreed.
-claim before planner.reset() { dialog.confirm returned true }
-claim before planner.start_next_week(_) { dialog.confirm returned true }
+claim before commands.reset() { dialog.confirm returned true }
+claim before commands.start_next_week(_) { dialog.confirm returned true }
 
 view Page() {
   // These work in a field too, whose own undo would restore a length but not the steps it pushed.
   fn press(key: KeyEvent) {
-    if key.key == "Escape" { planner.put_back() }
+    if key.key == "Escape" { drag.put_back() }
     match shortcuts.keys_of(key) else return {
-      "mod+z" => planner.go_back()
-      "mod+shift+z" | "mod+y" => planner.go_forward()
+      "mod+z" => history.go_back()
+      "mod+shift+z" | "mod+y" => history.go_forward()
       else => return
     }
 
@@ -62,6 +66,6 @@ view Page() {
     <dialog.ConfirmDialog/>
     <toasts.ToastList/>
     // During a drag, a tooltip would hide the car's wait and take the Escape key.
-    if planner.held is none { <tooltips.Tooltips/> }
+    if drag.held is none { <tooltips.Tooltips/> }
   </main>
 }

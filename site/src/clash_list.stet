@@ -2,6 +2,9 @@
 import browser
 import icons { Icon }
 import widgets/toasts
+import ./changes/commands
+import ./changes/drag
+import ./changes/saving
 import ./planner
 import ./rules/clashes { Clash }
 import ./rules/fixes { Fix }
@@ -23,7 +26,7 @@ pub view ClashList() {
           <b class="clash-number">"{index + 1}"</b>
           <p><b>"{words.heading(clash)}. "</b>{words.explanation(clash, planner.names)}</p>
           <div class="remedy screen-only">
-            if planner.held is none { <Suggestion clash={clash} number={index + 1}/> }
+            if drag.held is none { <Suggestion clash={clash} number={index + 1}/> }
           </div>
         </li>
       }
@@ -50,15 +53,15 @@ action apply_as_shown(button: HTMLElement, car_id: Int, shown: Wording) {
   await next_draw()
   offered = planner.found
     .filter(clash => clash.involves(car_id))
-    .filter_map(clash => fixes.suggest(planner.settled, clash))
+    .filter_map(clash => fixes.suggest(saving.settled, clash))
   fix = offered.first_where(it => wording(it) == shown)
     else return toasts.show("What you typed changed that fix, so it wasn’t applied.")
-  planner.apply(fix)
+  commands.apply(fix)
 }
 
 view Suggestion(clash: Clash, number: Int) {
   var button: HTMLElement? = none
-  live suggested = fixes.suggest(planner.settled, clash)
+  live suggested = fixes.suggest(saving.settled, clash)
 
   if @suggested is some(fix) {
     shown = wording(fix)
@@ -79,7 +82,7 @@ view Suggestion(clash: Clash, number: Int) {
     if not warnings.is_empty() { " " <span id="warnings-{number}">{warnings}</span> }
   } else if fixes.is_too_late(clash, planner.now) {
     <span class="muted">"Too late to replan. Correct the job card if it went differently."</span>
-  } else if clash is :late(car) and clashes.is_in_doubt(car, planner.settled.cars) {
+  } else if clash is :late(car) and clashes.is_in_doubt(car, saving.settled.cars) {
     <span class="muted">"Clear the car’s other clashes before you promise a new time."</span>
   } else {
     <span class="muted">"No quick fix was found that doesn’t cause another clash."</span>

@@ -1,6 +1,7 @@
 // The form for setting now. Its day and its time are entered together, so that they make one
 // change, and the plan never passes through a time that wasn't meant.
 import widgets/dialog
+import ./changes/commands
 import ./job/inputs { TimeField }
 import ./planner
 import ./rules/clock
@@ -9,7 +10,7 @@ pub view NowForm(on.close) {
   var picked = planner.now
 
   fn submit() {
-    planner.set_now(@picked)
+    commands.set_now(@picked)
     on.close()
   }
 

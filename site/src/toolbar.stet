@@ -2,7 +2,10 @@
 import icons { Icon }
 import widgets/dialog
 import widgets/toasts
+import ./changes/commands
+import ./changes/history
 import ./changes/reports
+import ./changes/saving
 import ./job/new_job { NewJob }
 import ./now_form { NowForm }
 import ./planner
@@ -18,13 +21,13 @@ action ask_to_reset() {
     decline: "Keep my plan",
     is_destructive: true,
   )
-  if is_agreed { planner.reset() }
+  if is_agreed { commands.reset() }
 }
 
 action ask_to_start_next_week() {
   skip if running
 
-  plan = copy planner.settled
+  plan = copy saving.settled
   too_old = weeks.too_old(plan)
   if not too_old.is_empty() {
     return toasts.show(reports.too_old(too_old, planner.names), kind: :warning, duration: 20s)
@@ -38,7 +41,7 @@ action ask_to_start_next_week() {
     decline: "Stay in this week",
     is_destructive: true,
   )
-  if is_agreed { planner.start_next_week(plan) }
+  if is_agreed { commands.start_next_week(plan) }
 }
 
 pub view Toolbar() {
@@ -47,7 +50,7 @@ pub view Toolbar() {
 
   <div class="toolbar screen-only">
     <p class="news" role="status">
-      if planner.is_unreadable {
+      if saving.is_unreadable {
         <b>"The saved plan couldn’t be read, so this is the sample week."</b>
       } else if not planner.news.is_empty() {
         {planner.news}
@@ -66,10 +69,10 @@ pub view Toolbar() {
         <button class="ghost" on.click={ask_to_start_next_week()}>"Start next week"</button>
       </div>
       <div class="buttons">
-        <button class="ghost" disabled={not planner.can_undo} on.click={planner.go_back()}>
+        <button class="ghost" disabled={not history.can_undo} on.click={history.go_back()}>
           <Icon name={icons.undo_2}/>"Undo"
         </button>
-        <button class="ghost" disabled={not planner.can_redo} on.click={planner.go_forward()}>
+        <button class="ghost" disabled={not history.can_redo} on.click={history.go_forward()}>
           <Icon name={icons.redo_2}/>"Redo"
         </button>
         <button

@@ -1,6 +1,8 @@
 // The week, with a row for the booth and one for each car.
 import browser
 import icons { Icon }
+import ../changes/drag
+import ../changes/saving
 import ../planner
 import ../rules/clock { Span, hour }
 import ../words
@@ -14,7 +16,7 @@ import ./scale
 
 pub view Board() {
   // The board doesn't shrink during a drag, since that would scroll it under the pointer.
-  live days = max(scale.days_for(planner.settled.cars), scale.days_for(planner.plan.cars))
+  live days = max(scale.days_for(saving.settled.cars), scale.days_for(planner.plan.cars))
   var is_zoomed = false
   var scroller: HTMLElement? = none
   var heading: HTMLElement? = none
@@ -48,7 +50,7 @@ pub view Board() {
       class="frame"
       class.zoomed={@is_zoomed}
       class.long={@days > clock.workdays_a_week + 1}
-      class.dragging={planner.held is not none}
+      class.dragging={drag.held is not none}
       style.--days={@days}
       style.--day-width={scale.day_width}
       on.touchmove={if gesture.is_dragging { event.prevent_default() }}

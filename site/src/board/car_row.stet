@@ -1,5 +1,7 @@
 // One car's row of the board.
 import page
+import ../changes/commands
+import ../changes/drag
 import ../planner
 import ../ready_time { ReadyTime }
 import ../rules/cars { Car, Step }
@@ -33,7 +35,7 @@ pub view CarRow(car: Car) {
     direction = direction_for(key.key) else return
     key.prevent_default()
     if key.repeat { return }
-    planner.move_by_day(car.id, direction)
+    commands.move_by_day(car.id, direction)
     heading.scroll_back_to(car.id)
     Window.scroll_into_view("row-{car.id}")
   }
@@ -70,7 +72,7 @@ pub view CarRow(car: Car) {
       } else if not scale.shows(car.cure()) and not scale.shows(car.reassembly.span()) {
         <p class="all-past">"Nothing to draw this week. Its times are on the job card."</p>
       }
-      if planner.held is some(held) and held.before.id == car.id { <DragMarks held={held}/> }
+      if drag.held is some(held) and held.before.id == car.id { <DragMarks held={held}/> }
       if scale.shows(car.cure()) { <Cure car={car}/> }
       for step in Step.all {
         if scale.shows(car.work(step).span()) { <StepBar car={car} step={step}/> }
@@ -93,7 +95,7 @@ view Promise(time: WallTime) {
 }
 
 // Shows where the steps that have moved were, and when the one that's held would start.
-view DragMarks(held: planner.Held) {
+view DragMarks(held: drag.Held) {
   for step in Step.all {
     was = held.before.work(step)
     if was != held.after.work(step) { <Placed class="trace" span={was.span()}/> }
@@ -129,7 +131,7 @@ view StepBar(car: Car, step: Step) {
     if key.alt or key.ctrl or key.meta { return }
     distance = distance_for(key.key, key.shift) else return
     key.prevent_default()
-    planner.nudge(car.id, step, distance, key.repeat)
+    commands.nudge(car.id, step, distance, key.repeat)
     heading.scroll_back_to(car.id)
     Window.scroll_into_view("step-{car.id}-{step.name}")
   }

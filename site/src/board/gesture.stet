@@ -2,7 +2,7 @@
 import browser
 import page
 import extra/sortable/dragging
-import ../planner
+import ../changes/drag
 import ../rules/cars { Car, Step }
 import ../rules/clock
 import ./scale
@@ -12,22 +12,22 @@ data Grip { id: Int, step: Step, offset: F64 }
 
 var offset = 0.0
 
-live drag = dragging.drag<Grip>(
+live tracker = dragging.drag<Grip>(
   on.lift: lift(value),
   on.follow: follow(),
-  on.drop: planner.drop(),
-  on.cancel: planner.put_back(),
+  on.drop: drag.drop(),
+  on.cancel: drag.put_back(),
 )
 
 // A step that has started isn't lifted, so pulling at it doesn't scroll the board.
-pub live is_dragging = @drag.is_lifted and planner.held is not none
+pub live is_dragging = @tracker.is_lifted and drag.held is not none
 
 pub fn grab(car: Car, step: Step, press: PointerEvent) {
   // A finger doesn't take the focus from a field, whose typing would then go with its job card.
   if document.active_element is some(focused) { focused.blur() }
 
   left_edge = scale.position(car.work(step).span().from)
-  @drag.begin(
+  @tracker.begin(
     Grip { id: car.id, step, offset: position_of(press.client_x) - left_edge },
     press.handle,
   )
@@ -35,11 +35,11 @@ pub fn grab(car: Car, step: Step, press: PointerEvent) {
 
 fn lift(grip: Grip) {
   @offset = grip.offset
-  planner.lift(grip.id, grip.step)
+  drag.lift(grip.id, grip.step)
 }
 
 fn follow() {
-  planner.aim(scale.start_at(position_of(@drag.pointer.x) - @offset))
+  drag.aim(scale.start_at(position_of(@tracker.pointer.x) - @offset))
 }
 
 // Scrolls the board while the pointer is at its edge, and keeps the step under the pointer.
@@ -56,13 +56,13 @@ pub fn scroll_along(board: HTMLElement) {
 // A step stays in its row, so scrolling the page up or down would only take it out of sight.
 fn scroll_sideways(board: HTMLElement, elapsed: F64) {
   top = window.scroll_y
-  @drag.scroll_near_edges(board, elapsed)
+  @tracker.scroll_near_edges(board, elapsed)
   if window.scroll_y != top { window.scroll_to(window.scroll_x, top) }
 }
 
 // The usual margin for scrolling takes in Friday afternoon, so this one starts within the weekend.
 fn is_short_of_right_edge(board: HTMLElement) -> Bool {
-  (box, x) = (board.get_bounding_client_rect(), @drag.pointer.x)
+  (box, x) = (board.get_bounding_client_rect(), @tracker.pointer.x)
   x > box.x + box.width / 2.0
     and position_of(box.right) - position_of(x) > F64(scale.night_width) / 2.0
 }

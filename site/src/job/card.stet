@@ -3,6 +3,7 @@ import browser
 import icons { Icon }
 import page
 import router
+import ../changes/commands
 import ../planner
 import ../ready_time { ReadyTime }
 import ../rules/cars { Car, Drying, Step }
@@ -32,8 +33,8 @@ pub view JobCard(car: Car) {
     on.input={@is_typing = true}
     on.change={@is_typing = false}
     on.focusout={@is_typing = false}
-    on.focusin={planner.finish_hours()}
-    on.keyup.enter={planner.finish_hours()}
+    on.focusin={commands.finish_hours()}
+    on.keyup.enter={commands.finish_hours()}
     on.keydown={if @is_typing { event.stop_propagation() }}
   >
     <header>
@@ -41,14 +42,14 @@ pub view JobCard(car: Car) {
       <button
         class="ghost small"
         data-tip="Put each step after the repair at its first free time"
-        on.click={planner.close_up(car.id)}
+        on.click={commands.close_up(car.id)}
       >
         <Icon name={icons.arrow_left_to_line}/>"Close up steps"
       </button>
       <button
         class="ghost small"
         aria-label="Remove the {planner.name_of(car)}"
-        on.click={planner.remove(car)}
+        on.click={commands.remove(car)}
       >
         <Icon name={icons.trash}/>"Remove"
       </button>
@@ -69,18 +70,18 @@ view Names(car: Car) {
     <NameField
       label="Vehicle"
       name={car.vehicle}
-      on.enter={planner.rename(Car { ..car, vehicle: value })}
+      on.enter={commands.rename(Car { ..car, vehicle: value })}
     />
     <NameField
       label="Customer"
       name={car.customer}
-      on.enter={planner.rename(Car { ..car, customer: value })}
+      on.enter={commands.rename(Car { ..car, customer: value })}
     />
     <NameField
       label="Damage"
       name={car.damage}
       is_optional
-      on.enter={planner.rename(Car { ..car, damage: value })}
+      on.enter={commands.rename(Car { ..car, damage: value })}
     />
   </div>
 }
@@ -91,7 +92,7 @@ view DayLine(car: Car) {
     overlap if running
 
     before = page.rect("#job-card .days") else panic("the card isn't drawn")
-    planner.move_by_day(car.id, direction)
+    commands.move_by_day(car.id, direction)
     await next_draw()
 
     // The card may have gone, if another tab had removed the cars.
@@ -123,14 +124,14 @@ view StepLine(car: Car, step: Step) {
       label={step.title}
       subject="The {planner.name_of(car)}’s {step.name}"
       time={span.from}
-      on.enter={planner.move(car.id, step, clock.shop_time(value))}
+      on.enter={commands.move(car.id, step, clock.shop_time(value))}
     />
     <HoursField
       label="{step.title} length"
       length={car.work(step).length}
       least={1}
       most={work.longest}
-      on.enter={planner.resize(car.id, step, value)}
+      on.enter={commands.resize(car.id, step, value)}
     />
     <span class="outcome">"ends {words.moment(span.to)}"</span>
   </div>
@@ -145,7 +146,7 @@ view CureLines(car: Car) {
       length={car.drying.to_move}
       least={0}
       most={car.drying.to_harden}
-      on.enter={planner.set_drying(car.id, Drying { ..car.drying, to_move: value })}
+      on.enter={commands.set_drying(car.id, Drying { ..car.drying, to_move: value })}
     />
     <span class="outcome">"out {words.moment(car.booth().to)}"</span>
     <span class="continued">"Hard after"</span>
@@ -154,7 +155,7 @@ view CureLines(car: Car) {
       length={car.drying.to_harden}
       least={car.drying.to_move}
       most={cars.longest_drying}
-      on.enter={planner.set_drying(car.id, Drying { ..car.drying, to_harden: value })}
+      on.enter={commands.set_drying(car.id, Drying { ..car.drying, to_harden: value })}
     />
     <span class="outcome">"hard {words.moment(car.cure().to)}"</span>
     <div class="continued segmented" role="group" aria-label="Usual drying times">
@@ -162,7 +163,7 @@ view CureLines(car: Car) {
         <button
           class="small"
           aria-pressed={finish.drying == car.drying}
-          on.click={planner.set_finish(car, finish)}
+          on.click={commands.set_finish(car, finish)}
         >
           {finish.title}
         </button>
@@ -179,7 +180,7 @@ view PromiseLine(car: Car) {
       subject="The {planner.name_of(car)}’s promise"
       time={car.promise}
       latest={clock.closing}
-      on.enter={planner.set_promise(car, value)}
+      on.enter={commands.set_promise(car, value)}
     />
     <span class="outcome" class.wrong={car.is_late()}>"ready " <ReadyTime id={car.id}/></span>
   </div>
@@ -195,7 +196,7 @@ view CollectedLine(car: Car) {
         checked={planner.plan.is_collected(car)}
         disabled={not can_tick}
         aria-describedby={if can_tick { none } else { "tick-hint" }}
-        on.change={planner.tick(car, checked)}
+        on.change={commands.tick(car, checked)}
       />
       <b>"Collected"</b>
     </label>

@@ -3,7 +3,9 @@ import router
 import unicode
 import widgets/dialog
 import widgets/toasts
+import ../changes/commands
 import ../changes/reports
+import ../changes/saving
 import ../planner
 import ../rules/cars { Car }
 import ../rules/clock
@@ -13,7 +15,7 @@ import ../words
 
 pub view NewJob(on.close) {
   var request = Request {}
-  live offer = intake.book(@request, planner.settled).map(car => trimmed(car))
+  live offer = intake.book(@request, saving.settled).map(car => trimmed(car))
   live is_complete =
     @offer is some(car) and not car.vehicle.is_empty() and not car.customer.is_empty()
 
@@ -24,7 +26,7 @@ pub view NewJob(on.close) {
   }
 
   fn submit() {
-    if planner.add(@offer else return) { return on.close() }
+    if commands.add(@offer else return) { return on.close() }
     toasts.show(reports.times_changed_elsewhere)
   }
 

@@ -2,13 +2,13 @@
 import json
 import random
 import test_tabs { BrowserTab, css, open_tab, wait }
-import ./rules/cars { Car, Step }
-import ./rules/clashes
-import ./rules/helpers { at }
-import ./rules/plans { Plan }
-import ./sample
-import ./words
-import ./screen { saved }
+import ../rules/cars { Car, Step }
+import ../rules/clashes
+import ../rules/helpers { at }
+import ../rules/plans { Plan }
+import ../sample
+import ../words
+import ../screen { saved }
 
 with test_tabs
 
