@@ -2,7 +2,6 @@
 import browser
 import icons { Icon }
 import page
-import router
 import ../changes/commands
 import ../planner
 import ../ready_time { ReadyTime }
@@ -16,27 +15,7 @@ import ./inputs { HoursField, NameField }
 import ./time_form { TimeButton }
 
 pub view JobCard(car: Car) {
-  // Whether a field has typing that hasn't been entered. Until it is, Ctrl+Z is left to the field.
-  var is_typing = false
-
-  task guard_typing {
-    run while @is_typing
-
-    await router.ask_before_leaving(words.unsaved)
-  }
-
-  <section
-    id="job-card"
-    class="panel screen-only"
-    tabindex="-1"
-    aria-labelledby="job-title"
-    on.input={@is_typing = true}
-    on.change={@is_typing = false}
-    on.focusout={@is_typing = false}
-    on.focusin={commands.finish_hours()}
-    on.keyup.enter={commands.finish_hours()}
-    on.keydown={if @is_typing { event.stop_propagation() }}
-  >
+  <section id="job-card" class="panel screen-only" tabindex="-1" aria-labelledby="job-title">
     <header>
       <h2 id="job-title">"Job card: {planner.name_of(car)}"</h2>
       <button
@@ -127,6 +106,7 @@ view StepLine(car: Car, step: Step) {
       on.enter={commands.move(car.id, step, clock.shop_time(value))}
     />
     <HoursField
+      id="hours-{step.name}"
       label="{step.title} length"
       length={car.work(step).length}
       least={1}
@@ -142,6 +122,7 @@ view CureLines(car: Car) {
     <b><i class="swatch fill-wet"></i>"Cure"</b>
     <span>"Dry enough to move after"</span>
     <HoursField
+      id="hours-to-move"
       label="Drying in the booth"
       length={car.drying.to_move}
       least={0}
@@ -151,6 +132,7 @@ view CureLines(car: Car) {
     <span class="outcome">"out {words.moment(car.booth().to)}"</span>
     <span class="continued">"Hard after"</span>
     <HoursField
+      id="hours-to-harden"
       label="The full cure"
       length={car.drying.to_harden}
       least={car.drying.to_move}

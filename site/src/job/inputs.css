@@ -2,10 +2,10 @@
 select { width: auto }
 select:first-child { min-width: 0 }
 label { min-width: 0; margin: 0 }
-label input { width: 100% }
+label :global(input) { width: 100% }
 
 .hours { position: relative; display: flex }
-.hours input { width: 4.8rem }
+.hours :global(input) { width: 4.8rem }
 .arrows { position: absolute; inset: 2px 2px 2px auto; display: none; grid-template-rows: 1fr 1fr }
 .arrows button { min-height: 0; padding-inline: 0.15rem; color: var(--muted-foreground); line-height: 0 }
 

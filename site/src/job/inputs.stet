@@ -6,6 +6,7 @@ import widgets/toasts
 import ../rules/clock { WallTime, hour }
 import ../rules/hours
 import ../words
+import ./typing { TypedInput }
 
 pub view NameField(label: Str, name: Text, is_optional: Bool = false, on.enter: Text) {
   fn enter(typed: Str) {
@@ -14,7 +15,7 @@ pub view NameField(label: Str, name: Text, is_optional: Bool = false, on.enter: 
     on.enter(trimmed)
   }
 
-  <label>{label}<input value={name} on.change={enter(value)}/></label>
+  <label>{label}<TypedInput text={name} on.enter={enter(value)}/></label>
 }
 
 // `latest` is the last time of day to offer.
@@ -54,12 +55,10 @@ pub view TimeField(
 
 // What's typed is rounded up to a quarter hour, so that paint never gets less time than it needs.
 // It's a text field, since the browser's number field drops the keys that it doesn't know.
-pub view HoursField(label: Str, length: Int, least: Int, most: Int, on.enter: Int) {
+pub view HoursField(id: HtmlName, label: Str, length: Int, least: Int, most: Int, on.enter: Int) {
   var input: HTMLInputElement? = none
-  var is_typing = false
 
   fn enter(typed: Str) {
-    @is_typing = false
     allowed = "{label} has to be from {words.duration(least)} to {words.duration(most)}."
     if typed.is_blank() { return toasts.show(allowed) }
     quarters = hours.parse(unicode.trim(typed))?.rounded_up
@@ -67,15 +66,9 @@ pub view HoursField(label: Str, length: Int, least: Int, most: Int, on.enter: In
     if least <= quarters <= most { on.enter(quarters) } else { toasts.show(allowed) }
   }
 
-  // The browser reports no change for the text that the field had before any typing, even if Up or
-  // Down has entered another since.
-  fn enter_unreported(typed: Str) {
-    if @is_typing { enter(typed) }
-  }
-
   // Goes to the next quarter hour, as a number field would. What isn't a number, or is already too
   // much to go up from, is left for `enter` to refuse.
-  fn step(is_up: Bool) {
+  fn spin(is_up: Bool) {
     field = @input else return
     field.focus()
     typed = if field.value.is_blank() { "0" } else { unicode.trim(field.value) }
@@ -84,19 +77,20 @@ pub view HoursField(label: Str, length: Int, least: Int, most: Int, on.enter: In
       field.value = "{in_hours(next.clamp(least, most))}"
     }
 
-    Window.report_change(field.id)
+    typing.enter_at_once(field)
   }
 
   fn press(key: KeyEvent) {
     if key.key is not "ArrowUp" | "ArrowDown" or key.alt or key.ctrl or key.meta { return }
     key.prevent_default()
-    step(key.key == "ArrowUp")
+    spin(key.key == "ArrowUp")
   }
 
   <span class="field">
-    <span class="hours" on.input={@is_typing = true}>
-      <input
-        id="hours-{label.replace(" ", "-")}"
+    <span class="hours">
+      <TypedInput
+        id={id}
+        text="{in_hours(length)}"
         inputmode="decimal"
         autocomplete="off"
         role="spinbutton"
@@ -104,19 +98,16 @@ pub view HoursField(label: Str, length: Int, least: Int, most: Int, on.enter: In
         aria-valuemin={in_hours(least)}
         aria-valuemax={in_hours(most)}
         aria-valuenow={in_hours(length)}
-        value="{in_hours(length)}"
-        on.mount={@input = element}
+        on.ready={@input = value}
         on.keydown={press(event)}
-        on.change={enter(value)}
-        on.blur={enter_unreported(value)}
-        on.keyup.enter={enter_unreported(value)}
+        on.enter={enter(value)}
       />
       // These are the mouse's Up and Down, and leave the focus in the field.
       <span class="arrows" aria-hidden="true" on.mousedown={event.prevent_default()}>
-        <button class="plain" tabindex="-1" aria-label="Up" on.click={step(true)}>
+        <button class="plain" tabindex="-1" aria-label="Up" on.click={spin(true)}>
           <Icon name={icons.chevron_up}/>
         </button>
-        <button class="plain" tabindex="-1" aria-label="Down" on.click={step(false)}>
+        <button class="plain" tabindex="-1" aria-label="Down" on.click={spin(false)}>
           <Icon name={icons.chevron_down}/>
         </button>
       </span>
