@@ -1,9 +1,9 @@
-import json
 import test_tabs { css, open_tab }
 import ./rules/cars { Car }
 import ./rules/plans { Plan }
 import ./sample
 import ./screen { drawn }
+import ./user { enter_time, open_with }
 
 with test_tabs
 
@@ -43,12 +43,11 @@ test "a week with four of every car can still be rearranged" {
     cars: List.filled_by(24, id => Car { ..sample.week.cars[id % 6], id, vehicle: "Car {id}" }),
   }
 
-  tab = open_tab("/")
-  tab.store(:local, "plan", json.encode(crowd))
+  tab = open_with(crowd)
 
   // Each car's copies make 6 pairs, the Golfs and Outbacks make 16, and 3 cars have a clash alone.
   expect screen.figures(tab)[0] == "{6 * 6 + 16 + 3 * 4}"
-  screen.record(tab, "Paint", time: "15:00")
+  enter_time(tab, "Paint", time: "15:00")
   expect screen.figures(tab)[0] == "{64 - 3 - 4}"
 }
 

@@ -1,4 +1,3 @@
-import json
 import test_tabs { BrowserTab, css, open_tab, wait }
 import ./rules/cars { Car, Drying }
 import ./rules/clashes
@@ -7,6 +6,7 @@ import ./rules/helpers { moved }
 import ./rules/plans { Plan }
 import ./sample
 import ./screen { saved }
+import ./user { enter_time, save_elsewhere, set_now }
 
 with test_tabs
 
@@ -36,7 +36,7 @@ test "a double click applies one fix" {
 
 test "a promise that can still be kept is fixed by closing up the car's steps" {
   tab = open_tab("/")
-  screen.record(tab, "Paint", day: "next Mon")
+  enter_time(tab, "Paint", day: "next Mon")
   tab.click("Close up the Golf’s steps, to be ready Wed 12:00")
   expect screen.steps_of(tab, "Golf")
     == ["Mon 08:00–14:00", "Mon 14:00–16:00", "Tue 14:00–16:00", "Wed 08:00–12:00"]
@@ -45,7 +45,7 @@ test "a promise that can still be kept is fixed by closing up the car's steps" {
 test "a new promise isn't offered while the morning call holds that time back" {
   tab = open_tab("/")
   tab.click("F-150 paint")
-  screen.record(tab, "Pickup", day: "Thu")
+  enter_time(tab, "Pickup", day: "Thu")
   expect tab.has_text(css("#calls"), "Warn of a delay, and clear clash 2 before you give a time.")
   expect tab.texts(css(".remedy"))[2]
     == "Clear the car’s other clashes before you promise a new time."
@@ -56,7 +56,7 @@ test "a new promise isn't offered while the morning call holds that time back" {
 test "a fix that makes a late car later says so" {
   tab = open_tab("/")
   tab.click("Civic repair")
-  screen.record(tab, "Repair", day: "Tue", time: "13:00")
+  enter_time(tab, "Repair", day: "Tue", time: "13:00")
   expect tab.texts(css(".ready"))[0] == "Ready Thu 12:00 not firm"
   expect tab.is_visible("Move the Civic’s paint to Fri 14:30, to be ready next Mon 12:00")
 }
@@ -64,7 +64,7 @@ test "a fix that makes a late car later says so" {
 fn open_with_civic_on_tuesday() -> BrowserTab {
   tab = open_tab("/")
   tab.click("Civic repair")
-  screen.record(tab, "Repair", day: "Tue", time: "10:00")
+  enter_time(tab, "Repair", day: "Tue", time: "10:00")
   tab
 }
 
@@ -103,7 +103,7 @@ test "a booth clash's fix moves the paint that hasn't started, until both have" 
     ("Tue 09:00", "Move the Outback’s paint to Tue 15:00"),
     ("Tue 11:00", too_late),
   ] {
-    screen.set_now(tab, now)
+    set_now(tab, now)
     expect tab.texts(css(".remedy"))[0] == remedy
   }
 
@@ -123,9 +123,9 @@ test "each other clash has a fix up to its last moment, and is still listed afte
     (3, "Thu 15:00", "No quick fix was found that doesn’t cause another clash.", "Thu 15:15"),
     (2, "Fri 12:00", "Promise the Corolla for Fri 12:00 instead", "Fri 12:15"),
   ] {
-    screen.set_now(tab, last)
+    set_now(tab, last)
     expect tab.texts(css(".remedy"))[row] == remedy
-    screen.set_now(tab, after)
+    set_now(tab, after)
     expect tab.texts(css(".remedy"))[row] == too_late
   }
 
@@ -145,7 +145,7 @@ test "a click that enters what was typed doesn't apply the fix that takes its pl
 test "a click on closing up doesn't make a new promise" {
   tab = open_tab("/")
   tab.click("Open the Civic’s job card")
-  screen.record(tab, "Reassembly", day: "Wed")
+  enter_time(tab, "Reassembly", day: "Wed")
   tab.type("Reassembly length, in hours", "7")
   tab.click("Close up the Civic’s steps, to be ready Tue 12:00")
   expect screen.when(tab, "Civic reassembly") == "Wed 08:00–15:00"
@@ -178,7 +178,7 @@ test "whatever was typed, a press on a fix enters it, and then does what the but
   tab = open_tab("/")
   press = each(Press.all)
   start = sample.week.with_car(moved(sample.week.cars[0], :reassembly, "Wed 08:00"))
-  tab.store(:local, "plan", json.encode(start))
+  save_elsewhere(tab, start)
   offers = tab.texts(css(".remedy"))
 
   // These change a fix's car, its kind, its time or its name, add a clash, and take one away.
@@ -196,7 +196,7 @@ test "whatever was typed, a press on a fix enters it, and then does what the but
     entered = saved(tab)
     expected = offers.map(offer => after_fix(tab, entered, offer))
     for row, offer in offers {
-      tab.store(:local, "plan", json.encode(start))
+      save_elsewhere(tab, start)
       tab.focus("Open the {vehicle}’s job card")
       tab.type(field, typed)
       match press {
@@ -209,7 +209,7 @@ test "whatever was typed, a press on a fix enters it, and then does what the but
       wait(1s)
     }
 
-    tab.store(:local, "plan", json.encode(start))
+    save_elsewhere(tab, start)
   }
 }
 
@@ -218,7 +218,7 @@ test "a fix that another tab changes during a press isn't applied" {
   tab.hover("Move the Golf’s paint to Tue 15:00")
   tab.pointer_down()
   slower = sample.week.with_car(Car { ..sample.golf, drying: Drying { to_move: 8, to_harden: 88 } })
-  tab.store(:local, "plan", json.encode(slower))
+  save_elsewhere(tab, slower)
   tab.pointer_up()
   expect saved(tab) == slower and tab.is_visible("Move the Outback’s paint to Tue 15:00")
 }

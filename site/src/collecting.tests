@@ -1,14 +1,13 @@
 // Checks the calls for cars that are ready now, and the tick for those that have gone.
 import test_tabs { BrowserTab, css, open_tab }
-import ./screen { set_now }
+import ./screen { call_rows }
+import ./user { enter_time, set_now }
 
 with test_tabs
 
 const cleared = "The Collected tick is cleared for the Civic, since a collected car has to be ready by now, with a firm time."
 
-fn advice(tab: BrowserTab) -> List<Text> {
-  tab.texts(css("#calls tbody tr:has(.status) > :last-child"))
-}
+fn advice(tab: BrowserTab) -> List<Text> { tab.texts(css("{call_rows} > :last-child")) }
 
 fn open_with_civic_collected() -> BrowserTab {
   tab = open_tab("/")
@@ -73,10 +72,10 @@ test "so does any other change after which it couldn't be ticked, even to anothe
   match each(Upset.all) {
     :now_goes_back => set_now(tab, "Tue 11:45")
     :slower_cure => tab.click("Pearl")
-    :primer_overruns => screen.record(tab, "Primer", time: "15:15")
+    :primer_overruns => enter_time(tab, "Primer", time: "15:15")
     :other_car_takes_booth => {
       tab.click("Open the Golf’s job card")
-      screen.record(tab, "Paint", day: "Mon")
+      enter_time(tab, "Paint", day: "Mon")
     }
   }
 
@@ -86,7 +85,7 @@ test "so does any other change after which it couldn't be ticked, even to anothe
 
 test "a change that leaves the car ready keeps its tick, and removing it says nothing of that" {
   tab = open_with_civic_collected()
-  screen.record(tab, "Pickup", day: "Mon")
+  enter_time(tab, "Pickup", day: "Mon")
   set_now(tab, "Thu 08:00")
   expect tab.is_checked("Collected")
   tab.click("Remove the Civic")

@@ -1,6 +1,7 @@
 // Checks moving a car's work by a day, from its name on the board and from its job card.
 import test_tabs { BrowserTab, css, open_tab }
-import ./screen { news, set_now, steps_of, toasts, when }
+import ./screen { news, steps_of, toasts, when }
+import ./user { hold, set_now }
 
 with test_tabs
 
@@ -77,9 +78,7 @@ test "a press that would go past next week says so, and leaves nothing to undo" 
 test "a held key moves the car once" {
   tab = open_tab("/")
   tab.focus(name("Golf"))
-  tab.key_down("right")
-  for _ in 0..3 { tab.key_repeat("right") }
-  tab.key_up("right")
+  hold(tab, "right", 4)
   expect steps_of(tab, "Golf") == golf_a_day_later
   tab.click("Undo")
   expect is_sample(tab) and tab.is_disabled("Undo")
@@ -125,8 +124,7 @@ test "a move that the past is in the way of changes nothing, and says why once" 
   set_now(tab, now)
   saved = tab.stored(:local, "plan")
   tab.focus(name(vehicle))
-  tab.key_down(key)
-  tab.key_repeat(key)
+  hold(tab, key, 2)
   expect toasts(tab) == [why] and tab.stored(:local, "plan") == saved
 }
 
@@ -180,9 +178,7 @@ test "the buttons do just what the keys do, even for a car that has started" {
 test "Enter that's held on a button moves the car once" {
   tab = open_tab("/")
   tab.focus("A day later")
-  tab.key_down("enter")
-  for _ in 0..3 { tab.key_repeat("enter") }
-  tab.key_up("enter")
+  hold(tab, "enter", 4)
   expect steps_of(tab, "Golf") == golf_a_day_later and tab.is_focused("A day later")
 }
 

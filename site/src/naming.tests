@@ -1,17 +1,12 @@
 // Checks that the page always says which car it means.
-import json
 import test_tabs { BrowserTab, css, open_tab, wait }
 import ./rules/cars { Car }
 import ./rules/plans { Plan }
 import ./sample
-import ./screen
+import ./screen { call_rows }
+import ./user { begin_new_car, enter, enter_time, open_with, point_to, press_at }
 
 with test_tabs
-
-fn enter(tab: BrowserTab, field: Str, text: Str) {
-  tab.type(field, text)
-  tab.press("tab")
-}
 
 test "two Golfs are told apart by their customers, and then by their rows" {
   tab = open_tab("/")
@@ -36,9 +31,7 @@ const customers = ["Ms Okafor", "Acme", "Mrs Lindqvist", "Mr Reyes", "Dr Nair", 
 // The sample week, in which every car is a van.
 fn open_vans() -> BrowserTab {
   vans = sample.week.cars.map(car => Car { ..car, vehicle: "Van", customer: customers[car.id - 1] })
-  tab = open_tab("/")
-  tab.store(:local, "plan", json.encode(Plan { cars: vans }))
-  tab
+  open_with(Plan { cars: vans })
 }
 
 // Wherever a van is seen or heard of, its customer follows, except in its field and its call.
@@ -69,7 +62,7 @@ test "no sentence, fix, message or label calls a car by a name that another has"
     if entry.is_empty() {
       tab.click(control)
     } else if control.strip_suffix(" day") is some(label) {
-      screen.record(tab, label, day: entry)
+      enter_time(tab, label, day: entry)
     } else {
       enter(tab, control, entry)
     }
@@ -78,14 +71,12 @@ test "no sentence, fix, message or label calls a car by a name that another has"
     wait(1s)
   }
 
-  screen.press_at(tab, "Van (Acme, 1)", "Mon 09:00")
-  screen.point_to(tab, "Mon 10:00")
+  press_at(tab, "Van (Acme, 1)", "Mon 09:00")
+  point_to(tab, "Mon 10:00")
   expect screen.news(tab).starts_with("The Van (Acme, 1)’s repair") and has_no_bare_van(tab)
   tab.pointer_up()
 
-  tab.click("Add car")
-  tab.type(css("dialog form > label:nth-of-type(1) input"), "Van")
-  tab.type(css("dialog form > label:nth-of-type(2) input"), "Mr Reyes")
+  begin_new_car(tab, "Van", "Mr Reyes")
   tab.type("Damage (optional)", "Roof")
   tab.click("Book it in")
   expect screen.news(tab).starts_with("The Van (Mr Reyes, 2) is booked in") and has_no_bare_van(tab)
@@ -94,7 +85,7 @@ test "no sentence, fix, message or label calls a car by a name that another has"
 test "a row's head and a call only gain the number, and a phone shows whose each van is" {
   tab = open_vans()
   owners = ["Ms Okafor", "Acme, 1", "Mrs Lindqvist", "Mr Reyes", "Dr Nair", "Acme, 2"]
-  expect tab.texts(css("#calls tbody tr:has(.status) > :first-child")) == owners.map(it => Text(it))
+  expect tab.texts(css("{call_rows} > :first-child")) == owners.map(it => Text(it))
   tab.click("Copy")
   expect (tab.copied() else "").lines()[5]
     == "Acme, 2 (Van · Sliding door): Clear clash 4 before you confirm."

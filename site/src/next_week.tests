@@ -1,13 +1,11 @@
 // Checks the way into next week.
-import json
 import test_tabs { BrowserTab, css, open_tab, wait }
 import ./rules/helpers { at }
 import ./sample
-import ./screen { drawn, now, when }
+import ./screen { call_rows, drawn, now, when }
+import ./user { point_to, press_at, save_elsewhere, set_now }
 
 with test_tabs
-
-const calls = "#calls tbody tr:has(.status)"
 
 fn start_next_week(tab: BrowserTab) {
   tab.click("Start next week")
@@ -23,15 +21,15 @@ fn open_on_friday_evening() -> BrowserTab {
     wait(1s)
   }
 
-  screen.press_at(tab, "Transit", "Thu 15:15")
-  screen.point_to(tab, "Fri 14:15")
+  press_at(tab, "Transit", "Thu 15:15")
+  point_to(tab, "Fri 14:15")
   tab.pointer_up()
   for field in ["The full cure, in hours", "Drying in the booth, in hours"] {
     tab.type(field, "72")
     tab.press("enter")
   }
 
-  screen.set_now(tab, "Fri 17:00")
+  set_now(tab, "Fri 17:00")
   for vehicle in ["Civic", "Golf", "Outback", "F-150"] {
     tab.click("Open the {vehicle}’s job card")
     tab.click("Collected")
@@ -62,7 +60,7 @@ test "the cars that carry over keep their times, their clashes and their hold on
   tab = open_on_friday_evening()
   start_next_week(tab)
   tab.reload()
-  expect tab.texts(css(calls))[0]
+  expect tab.texts(css(call_rows))[0]
     == "Dr Nair Corolla · Hood and fender last Thu 16:00 last Fri 12:00 Late Apologize. It’s ready now."
   expect tab.texts(css("#row-5 .track"))
     == ["Nothing to draw this week. Its times are on the job card."]
@@ -109,7 +107,7 @@ test "a tick that another tab makes while the question is open doesn't send its 
   tab = open_tab("/")
   tab.click("Start next week")
   ticked = sample.week.at(at("Tue 12:00")).with_tick(1, true)
-  tab.store(:local, "plan", json.encode(ticked), is_heard: each(true, false))
+  save_elsewhere(tab, ticked, is_heard: each(true, false))
   tab.click("Go to next week")
   expect now(tab) == "Tue 12:00" and when(tab, "Civic paint") == "Mon 14:30–17:00"
 }

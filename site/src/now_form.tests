@@ -1,8 +1,7 @@
-import json
 import test_tabs { css, open_tab, wait }
-import ./rules/plans { Plan }
 import ./sample
-import ./screen { now, set_now }
+import ./screen { call_rows, now, saved }
+import ./user { enter_time, set_now }
 
 with test_tabs
 
@@ -14,7 +13,7 @@ test "now is one change to undo, can go back, and moves no step" {
     expect now(tab) == time and screen.news(tab) == "It’s now {time}."
   }
 
-  expect json.decode<Plan>(tab.stored(:local, "plan") else "").cars == sample.week.cars
+  expect saved(tab).cars == sample.week.cars
   tab.click("Undo")
   expect now(tab) == "Fri 17:00"
   tab.click("Undo")
@@ -26,7 +25,7 @@ test "now stays as it was set, through a day, a reload and other changes, until 
   set_now(tab, "Wed 13:00")
   wait(24h)
   tab.reload()
-  screen.record(tab, "Paint", day: "Thu")
+  enter_time(tab, "Paint", day: "Thu")
   tab.click("Remove the Golf")
   expect now(tab) == "Wed 13:00"
   tab.click("Reset")
@@ -73,6 +72,6 @@ test "an older plan opens with its cars as they were, on Monday morning" {
   expect now(tab) == "Mon 08:00" and not tab.is_checked("Collected")
   expect screen.steps_of(tab, "Polo")
     == ["Mon 08:00–14:00", "Mon 14:30–16:30", "Tue 08:00–10:00", "Wed 08:00–12:00"]
-  expect tab.texts(css("#calls tbody tr:has(.status)"))
+  expect tab.texts(css(call_rows))
     == ["Ms Ito Polo · Roof Wed 14:00 Wed 12:00 On time It can be picked up from Wed 12:00."]
 }

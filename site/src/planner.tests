@@ -1,5 +1,6 @@
 import test_tabs { open_tab }
 import ./screen { steps_of, when }
+import ./user { enter, enter_time, hold }
 
 with test_tabs
 
@@ -28,9 +29,7 @@ test "a move pushes only that car's later steps, and one undo puts them all back
 test "a key that's held down makes one change" {
   tab = open_tab("/")
   tab.press_in("Golf paint", "right")
-  tab.key_down("right")
-  for _ in 0..3 { tab.key_repeat("right") }
-  tab.key_up("right")
+  hold(tab, "right", 4)
   expect when(tab, "Golf paint") == "Tue 09:15–11:15"
   tab.press("ctrl+z")
   expect when(tab, "Golf paint") == "Tue 08:15–10:15"
@@ -142,7 +141,7 @@ test "a tab that has missed nothing wakes with its plan and its undo, even if it
   tab = open_tab("/")
   tab.press_in("Golf paint", "right")
   tab.set_storage_full(each(false, true))
-  screen.record(tab, "Paint", day: "Fri")
+  enter_time(tab, "Paint", day: "Fri")
   tab.hide()
   tab.show()
   expect when(tab, "Golf paint") == "Fri 08:15–10:15" and tab.is_enabled("Undo")
@@ -166,8 +165,7 @@ test "every car can be removed, one to a double click, and a reset can be undone
 
 test "removing a car leaves another of the same make" {
   tab = open_tab("/")
-  tab.type("Vehicle", "Civic")
-  tab.press("tab")
+  enter(tab, "Vehicle", "Civic")
   tab.click("Remove the Civic (Mr Brandt)")
   expect when(tab, "Civic paint") == "Mon 14:30–17:00" and screen.figures(tab)[1] == "2 of 5"
 }

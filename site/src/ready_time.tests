@@ -1,4 +1,3 @@
-import json
 import random
 import test_tabs { BrowserTab, css, open_tab }
 import ./rules/cars { Step }
@@ -6,15 +5,14 @@ import ./rules/clock
 import ./rules/helpers { golf, moved }
 import ./rules/plans { Plan }
 import ./sample
-import ./screen
+import ./screen { call_rows }
+import ./user { enter_time, save_elsewhere }
 
 with test_tabs
 
-const calls = "#calls tbody tr:has(.status)"
-
 // Each car's time in the Ready column, which has to be the one in its row's head and on its card.
 fn ready_times(tab: BrowserTab) -> List<Text> {
-  times = tab.texts(css("{calls} > :nth-child(4) b"))
+  times = tab.texts(css("{call_rows} > :nth-child(4) b"))
   expect tab.texts(css(".car .ready")) == times.map(time => "Ready {time}")
   for row, car in sample.week.cars {
     tab.focus("{car.vehicle} repair")
@@ -37,7 +35,7 @@ test "a time in doubt is marked in all three places, and isn't counted as kept" 
   ]
 
   tab.focus("Golf paint")
-  screen.record(tab, "Paint", time: "15:00")
+  enter_time(tab, "Paint", time: "15:00")
   expect promises(tab) == "3 of 6, 2 not firm"
   expect ready_times(tab) == [
     "Tue 12:00", "Wed 12:00", "Wed 13:00", "Thu 14:00 not firm", "Fri 12:00", "Fri 17:00 not firm",
@@ -51,7 +49,7 @@ test "a time in doubt is marked in all three places, and isn't counted as kept" 
 test "a late car's time is marked too, but it's counted as missed" {
   tab = open_tab("/")
   tab.click("Civic repair")
-  screen.record(tab, "Repair", day: "Tue", time: "10:00")
+  enter_time(tab, "Repair", day: "Tue", time: "10:00")
   expect tab.texts(css("#calls .status"))[0] == "Late"
   expect ready_times(tab)[0] == "Thu 12:00 not firm"
   expect promises(tab) == "0 of 6, 4 not firm"
@@ -61,9 +59,9 @@ test "the figure is red only for a missed promise, and the board stays put as it
   tab = open_tab("/")
   (red, top) = (css(".figures > :nth-child(2) .wrong"), tab.bounding_box(css(".frame")).y)
   expect tab.texts(red) == ["1 of 6"]
-  tab.store(:local, "plan", json.encode(Plan { cars: [moved(golf(), :primer, "Mon 16:00")] }))
+  save_elsewhere(tab, Plan { cars: [moved(golf(), :primer, "Mon 16:00")] })
   expect promises(tab) == "0 of 1, 1 not firm" and not tab.is_visible(red)
-  tab.store(:local, "plan", json.encode(Plan { cars: [golf()] }))
+  save_elsewhere(tab, Plan { cars: [golf()] })
   expect promises(tab) == "1 of 1" and tab.bounding_box(css(".frame")).y == top
 }
 
@@ -77,8 +75,9 @@ test "in any week, a time is marked exactly when its call doesn't give it out" {
       plan = plan.with_car(car.with_start_near(step, dice.below(4 * clock.shift)))
     }
 
-    tab.store(:local, "plan", json.encode(plan))
-    (advice, outlooks) = (tab.texts(css("{calls} > :last-child")), tab.texts(css("#calls .status")))
+    save_elsewhere(tab, plan)
+    (advice, outlooks) =
+      (tab.texts(css("{call_rows} > :last-child")), tab.texts(css("#calls .status")))
     expect ready_times(tab).map(time => time.ends_with("not firm"))
       == advice.map(said => said.contains("before you"))
     expect screen.figures(tab)[1] == "{outlooks.count(outlook => outlook == "On time")} of 6"
@@ -93,14 +92,14 @@ test "the longest time and its mark fit in the head and the column, on any scree
   var oldest = golf()
   for step in Step.all { oldest = moved(oldest, step, "Wed 4 weeks ago 08:00") }
   (car, time) = each((slow, "Mon after next 08:00"), (oldest, "Thu 4 weeks ago 11:00"))
-  tab.store(:local, "plan", json.encode(Plan { cars: [car] }))
+  save_elsewhere(tab, Plan { cars: [car] })
   for (width, is_printing) in [(1440, false), (820, false), (390, false), (1050, true)] {
     tab.resize(width, 900)
     tab.set_printing(is_printing)
     expect tab.texts(css(".ready")) == ["Ready {time} not firm"]
     (head, mark) = (tab.bounding_box(css(".car")), tab.bounding_box(css(".car .not-firm")))
     expect mark.y + mark.height <= head.y + head.height
-    for place in [".ready", "{calls} > :nth-child(4)"] {
+    for place in [".ready", "{call_rows} > :nth-child(4)"] {
       expect not tab.overflows_horizontally(css(place))
     }
   }

@@ -1,6 +1,7 @@
-// Reads the board as a person would, by where things are drawn against the ruler.
+// Finds and reads what the page shows and has saved, and changes nothing. The board is read as a
+// person would, by where things are drawn against the ruler.
 import json
-import test_tabs { BrowserTab, css, wait }
+import test_tabs { BrowserTab, css }
 import ./rules/helpers { at }
 import ./rules/plans { Plan }
 import ./sample
@@ -19,16 +20,8 @@ pub const typed_fields = [
   "Reassembly length, in hours",
 ]
 
-// Sets now to a time such as "Tue 09:00".
-pub fn set_now(tab: BrowserTab, time: Str) {
-  tab.click(css("#set-now"))
-  tab.type("Now day", time[..3])
-  tab.type("Now time", time[4..])
-  tab.click("Set now")
-
-  // Otherwise the next click could be taken for the second half of a double click.
-  wait(1s)
-}
+// The selector for the rows of the morning calls.
+pub const call_rows = "#calls tbody tr:has(.status)"
 
 pub fn now(tab: BrowserTab) -> Text { tab.texts(css("#set-now")).join("").replace("Now: ", "") }
 
@@ -37,23 +30,6 @@ pub fn time_button(label: Str) -> Text { css("#job-card button[aria-label^='{lab
 
 pub fn time_on_card(tab: BrowserTab, label: Str) -> Text {
   tab.texts(time_button(label)).join("").replace(" Change", "")
-}
-
-// Enters a day such as "last Fri", a time or both, on the chosen car's job card.
-pub fn record(tab: BrowserTab, label: Str, day: Str = "", time: Str = "") {
-  tab.press_in(time_button(label), "enter")
-  if not day.is_empty() { tab.type("{label} day", day) }
-  if not time.is_empty() { tab.type("{label} time", time) }
-  tab.press("enter")
-}
-
-// Types as a person does. In a list, that passes through other options, where `type` picks just
-// one.
-pub fn type_keys(tab: BrowserTab, field: Str, text: Str) {
-  tab.focus(field)
-  for key in text.chars {
-    tab.press(if key == ' ' { "space" } else { "{key}" })
-  }
 }
 
 pub fn saved(tab: BrowserTab) -> Plan {
@@ -95,17 +71,6 @@ pub fn toasts(tab: BrowserTab) -> List<Text> {
 }
 
 pub fn figures(tab: BrowserTab) -> List<Text> { tab.texts(css(".figures dt + dd")) }
-
-// Moves the pointer to a time such as "Tue 15:00", as the ruler has it.
-pub fn point_to(tab: BrowserTab, time: Str) {
-  tab.point_at(css(".board-rows"), x_of(tab, time), 180.0)
-}
-
-// Presses a car's row at a time, and holds the button down.
-pub fn press_at(tab: BrowserTab, vehicle: Str, time: Str) {
-  tab.point_at(css(".car[aria-label='{vehicle}']"), x_of(tab, time), 30.0)
-  tab.pointer_down()
-}
 
 // How far a time is from the left of a row. It may be in a day that isn't drawn yet.
 pub fn x_of(tab: BrowserTab, time: Str) -> F64 {

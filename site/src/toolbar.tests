@@ -1,13 +1,14 @@
 import test_tabs { BrowserTab, css, open_tab }
 import ./screen { when }
+import ./user { enter_time }
 
 with test_tabs
 
 // Leaves the Golf's paint at Tue 15:00, with a change to undo and one to redo.
 fn open_and_click_reset() -> BrowserTab {
   tab = open_tab("/")
-  screen.record(tab, "Paint", time: "15:00")
-  screen.record(tab, "Paint", day: "Fri")
+  enter_time(tab, "Paint", time: "15:00")
+  enter_time(tab, "Paint", day: "Fri")
   tab.click("Undo")
   tab.click("Reset")
   tab

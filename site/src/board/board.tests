@@ -1,10 +1,10 @@
-import json
 import test_tabs { BrowserTab, css, open_tab }
 import ../rules/cars { Car, Drying }
 import ../rules/helpers { at, golf, hours_from }
 import ../rules/plans { Plan }
 import ../sample
-import ../screen { drawn, record }
+import ../screen { drawn }
+import ../user { enter, enter_time, open_with, save_elsewhere }
 
 with test_tabs
 
@@ -74,8 +74,7 @@ test "a long vehicle name leaves room for the customer" {
   (head, customer) = (".chosen > .row-head", css(".chosen .muted"))
   tab.click("F-150 paint")
   whole = tab.bounding_box(customer).width
-  tab.type("Vehicle", "Mercedes-Benz Sprinter 316 CDI")
-  tab.press("tab")
+  enter(tab, "Vehicle", "Mercedes-Benz Sprinter 316 CDI")
   expect shown_width(tab, customer, css(head)) > whole - 1.0
   expect shown_width(tab, css("{head} b"), css(head)) > 80.0
   expect tab.texts(css(head))
@@ -88,7 +87,7 @@ test "whichever name is long, part of each shows with the whole number, on any s
   for vehicle in ["Golf", "Mercedes-Benz Sprinter 316 CDI"] {
     for customer in ["Mr Brandt", "Harbor Bakery and Catering Supplies"] {
       fleet = sample.week.cars.map(car => Car { ..car, vehicle, customer })
-      tab.store(:local, "plan", json.encode(Plan { cars: fleet }))
+      save_elsewhere(tab, Plan { cars: fleet })
       for (width, is_printing) in [(1440, false), (390, false), (1050, true)] {
         tab.resize(width, 900)
         tab.set_printing(is_printing)
@@ -107,8 +106,7 @@ test "whichever name is long, part of each shows with the whole number, on any s
 
 test "a short stay in the booth shows a shared vehicle's name, with its customer below" {
   tab = open_tab("/")
-  tab.type("Vehicle", "Civic")
-  tab.press("tab")
+  enter(tab, "Vehicle", "Civic")
   (vehicle, customer) =
     (css(".booking:first-child > :first-child"), css(".booking:first-child > :last-child"))
   expect not tab.overflows_horizontally(vehicle)
@@ -127,18 +125,12 @@ fn last_weeks_golf() -> Car {
   }
 }
 
-fn open_with(cars: List<Car>) -> BrowserTab {
-  tab = open_tab("/")
-  tab.store(:local, "plan", json.encode(Plan { cars }))
-  tab
-}
-
 const nothing = "Nothing to draw this week. Its times are on the job card."
 
 test "the job card can put steps before Monday, and the board draws what reaches into the week" {
   tab = open_tab("/")
-  record(tab, "Repair", day: "2 weeks ago, Fri", time: "09:00")
-  record(tab, "Primer", day: "last Fri", time: "16:00")
+  enter_time(tab, "Repair", day: "2 weeks ago, Fri", time: "09:00")
+  enter_time(tab, "Primer", day: "last Fri", time: "16:00")
   expect tab.texts(css(".outcome"))[..2] == ["ends Fri 2 weeks ago 15:00", "ends Mon 09:00"]
   expect tab.count(css("#step-2-repair")) == 0
   expect screen.when(tab, "Golf primer") == "last Fri 16:00 – Mon 09:00"
@@ -156,7 +148,7 @@ test "last week's paint goes on curing, and holding the booth" {
     reassembly: hours_from("last Fri 13:00", 4),
   }
 
-  tab = open_with([slow, Car { ..last_weeks_golf(), id: 2, vehicle: "Mini" }])
+  tab = open_with(Plan { cars: [slow, Car { ..last_weeks_golf(), id: 2, vehicle: "Mini" }] })
   expect drawn(tab, ".booking") == ["Mon 08:00 to Mon 09:00"]
   expect drawn(tab, ".car .fill-wet") == ["Mon 08:00 to Mon 09:00"]
   expect drawn(tab, ".cure") == ["Mon 08:00 to Mon 10:00"]
@@ -164,13 +156,16 @@ test "last week's paint goes on curing, and holding the booth" {
 }
 
 test "a row with nothing left to draw says so, and its clashes are still listed" {
-  tab = open_with([last_weeks_golf(), Car { ..last_weeks_golf(), id: 2, vehicle: "Mini" }])
+  tab = open_with(Plan {
+    cars: [last_weeks_golf(), Car { ..last_weeks_golf(), id: 2, vehicle: "Mini" }],
+  })
+
   expect tab.texts(css(".car .track")) == [nothing, nothing]
   expect tab.count(css(".booking, .outline, .board-row .clash-number")) == 0
   expect tab.has_text(css(".clash"), "both need the booth last Thu 08:00–12:00")
 
   // A promise is something to draw, and its label isn't lost under the row's head.
-  record(tab, "Pickup", day: "Mon", time: "08:00")
+  enter_time(tab, "Pickup", day: "Mon", time: "08:00")
   expect tab.texts(css(".car .track")) == [nothing, "Pickup 08:00"]
   expect tab.bounding_box(css(".promise span")).x > tab.bounding_box(css("#row-2 .track")).x
 }

@@ -1,7 +1,8 @@
-import json
 import test_tabs { css, open_tab, role, wait }
+import ../rules/cars { Car }
 import ../sample
-import ../screen { drawn, point_to, press_at, steps_of, when, x_of }
+import ../screen { drawn, steps_of, when, x_of }
+import ../user { hold, point_to, press_at, save_elsewhere, set_now }
 
 with test_tabs
 
@@ -110,7 +111,7 @@ test "a drag is given up if another tab changes the plan meanwhile" {
   tab = open_tab("/")
   press_at(tab, "Golf", "Tue 09:00")
   point_to(tab, "Tue 16:00")
-  tab.store(:local, "plan", json.encode(sample.week).replace("Golf", "Polo"))
+  save_elsewhere(tab, sample.week.with_car(Car { ..sample.golf, vehicle: "Polo" }))
   tab.pointer_up()
   expect when(tab, "Polo paint") == "Tue 08:00–10:00"
 }
@@ -150,7 +151,7 @@ test "while the whole week shows, a step that's held just before any closing tim
 
 test "a drag and the arrow keys stop at now" {
   tab = open_tab("/")
-  screen.set_now(tab, "Wed 09:00")
+  set_now(tab, "Wed 09:00")
   press_at(tab, "Transit", "Wed 11:00")
   point_to(tab, "Mon 11:00")
   tab.pointer_up()
@@ -164,7 +165,7 @@ test "a drag and the arrow keys stop at now" {
 test "a step that has started can't be dragged or arrowed, and says why once" {
   set_time_limit(120s)
   tab = open_tab("/")
-  screen.set_now(tab, "Wed 09:00")
+  set_now(tab, "Wed 09:00")
   saved = tab.stored(:local, "plan")
   (way, vehicle, step) = each(
     ("drag", "F-150", "primer"),
@@ -179,8 +180,7 @@ test "a step that has started can't be dragged or arrowed, and says why once" {
     tab.pointer_up()
   } else {
     tab.focus("F-150 primer")
-    tab.key_down(way)
-    for _ in 0..3 { tab.key_repeat(way) }
+    hold(tab, way, 4)
   }
 
   expect screen.toasts(tab)
@@ -190,7 +190,7 @@ test "a step that has started can't be dragged or arrowed, and says why once" {
 
 test "a click on a step that has started only opens its card" {
   tab = open_tab("/")
-  screen.set_now(tab, "Wed 09:00")
+  set_now(tab, "Wed 09:00")
   tab.click("F-150 primer")
   expect tab.value("Vehicle") == "F-150" and tab.count(css(".toast")) == 0
 }

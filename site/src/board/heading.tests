@@ -1,9 +1,9 @@
 // Checks that the days, the hours and the booth's row stay in view over a long board.
-import json
 import test_tabs { BrowserTab, css, open_tab, wait }
 import ../rules/intake { Request }
 import ../sample
 import ../screen { drawn, when }
+import ../user { point_to, press_at, save_elsewhere }
 
 with test_tabs
 
@@ -17,7 +17,7 @@ fn open_twenty(width: Int, height: Int) -> BrowserTab {
 
   tab = open_tab("/")
   tab.resize(width, height)
-  tab.store(:local, "plan", json.encode(plan))
+  save_elsewhere(tab, plan)
   tab
 }
 
@@ -77,7 +77,7 @@ test "a step that's half under the heading comes out, however it's reached" {
       :click | :drag => {
         tab.point_at("Civic repair", 5.0, 20.0)
         tab.pointer_down()
-        if approach == :drag { screen.point_to(tab, "Mon 08:45") }
+        if approach == :drag { point_to(tab, "Mon 08:45") }
         tab.pointer_up()
       }
     }
@@ -142,7 +142,7 @@ test "a name that's out of the window comes back for an arrow key, with no sidew
 
 test "a drag that points at the end of the ruler scrolls the board along, and the ruler with it" {
   tab = open_twenty(1440, 900)
-  screen.press_at(tab, "Golf", "Tue 09:00")
+  press_at(tab, "Golf", "Tue 09:00")
   tab.point_at(css(".heading"), 1375.0, 30.0)
   wait(500ms)
   tab.pointer_up()
@@ -154,7 +154,7 @@ test "a heading that's scrolled while there are no cars is lined up with those t
   tab.resize(390, 800)
   tab.store(:local, "plan", `{"cars":[]}`)
   tab.scroll_by(css(".booth > .row-head"), 200.0, 0.0)
-  tab.store(:local, "plan", json.encode(sample.week))
+  save_elsewhere(tab, sample.week)
   expect tab.bounding_boxes(css(".day"))[0].x < 0.0
   expect drawn(tab, "#step-2-paint") == ["Tue 08:00 to Tue 10:00"]
 }

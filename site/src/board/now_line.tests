@@ -1,5 +1,6 @@
 import test_tabs { BrowserTab, css, open_tab }
-import ../screen { drawn, set_now }
+import ../screen { drawn }
+import ../user { enter_time, set_now }
 
 with test_tabs
 
@@ -41,6 +42,6 @@ test "a change that leaves now alone doesn't scroll the board back to it" {
   tab = open_tab("/")
   tab.resize(390, 800)
   tab.scroll_by(css(".booth > .row-head"), 400.0, 0.0)
-  screen.record(tab, "Paint", time: "15:00")
+  enter_time(tab, "Paint", time: "15:00")
   expect not is_in_view(tab)
 }

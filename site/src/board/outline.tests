@@ -1,4 +1,3 @@
-import json
 import random
 import test_tabs { BoundingBox, BrowserTab, css, open_tab }
 import ../rules/cars { Car, Drying, Step }
@@ -7,7 +6,7 @@ import ../rules/helpers { golf, moved }
 import ../rules/plans { Plan }
 import ../rules/work { Work }
 import ../sample
-import ../screen
+import ../user { enter_time, open_with }
 
 with test_tabs
 
@@ -18,7 +17,7 @@ fn are_apart(boxes: [BoundingBox]) -> Bool {
 test "clashes that end together each have a number that can be read" {
   tab = open_tab("/")
   tab.click("Civic paint")
-  screen.record(tab, "Paint", day: "Tue", time: "09:00")
+  enter_time(tab, "Paint", day: "Tue", time: "09:00")
   for (row, expected) in [("Golf", "2 4"), ("Paint booth", "2 3 4")] {
     numbers = css("[aria-label='{row}'] .clash-number")
     expect tab.texts(numbers).sorted().join(" ") == expected
@@ -84,8 +83,7 @@ test "every number is clear of the others, on the board and by its outline, at a
     pile(5, "Fri 16:30"),
     pile(12, "next Fri 16:30"),
   )
-  tab = open_tab("/")
-  tab.store(:local, "plan", json.encode(Plan { cars: week }))
+  tab = open_with(Plan { cars: week })
   for scale in ["desk", "phone", "zoomed", "paper"] {
     match scale {
       "desk" => tab.resize(1440, 900)

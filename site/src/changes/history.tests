@@ -1,5 +1,4 @@
 // Tries Undo and Redo over every kind of change.
-import json
 import random
 import test_tabs { BrowserTab, css, open_tab, wait }
 import ../rules/cars { Car, Step }
@@ -9,6 +8,7 @@ import ../rules/plans { Plan }
 import ../sample
 import ../words
 import ../screen { saved }
+import ../user { begin_new_car, enter, enter_time, hold, save_elsewhere, set_now }
 
 with test_tabs
 
@@ -43,27 +43,23 @@ fn make(tab: BrowserTab, change: Change, step: Step) {
     :nudge => tab.press_in(bar(step), "shift+right")
     :hold_key => {
       tab.focus(bar(step))
-      tab.key_down("right")
-      for _ in 0..2 { tab.key_repeat("right") }
-      tab.key_up("right")
+      hold(tab, "right", 3)
     }
     :day_later => tab.click("A day later")
-    :move => screen.record(tab, "{step.title}", day: "Thu")
+    :move => enter_time(tab, "{step.title}", day: "Thu")
     :resize => enter(tab, "{step.title} length, in hours", "7")
     :dry_slower => enter(tab, "The full cure, in hours", "30")
     :pick_finish => tab.click("Solid")
-    :promise => screen.record(tab, "Pickup", day: "next Tue")
+    :promise => enter_time(tab, "Pickup", day: "next Tue")
     :rename => enter(tab, "Customer", "Ms Ito")
     :close_up => tab.click("Close up steps")
     :first_fix => if offers(tab).first() is some(offer) { tab.click(offer) }
     :last_fix => if offers(tab).last() is some(offer) { tab.click(offer) }
     :add => {
-      tab.click("Add car")
-      tab.type(css("dialog form > label:nth-of-type(1) input"), "Mini {saved(tab).next_id()}")
-      tab.type(css("dialog form > label:nth-of-type(2) input"), "Mr Abe")
+      begin_new_car(tab, "Mini {saved(tab).next_id()}", "Mr Abe")
       tab.click("Book it in")
     }
-    :set_now => screen.set_now(tab, ["Mon 08:00", "Tue 12:00", "Mon 14:15", "Wed 09:00"][Int(step)])
+    :set_now => set_now(tab, ["Mon 08:00", "Tue 12:00", "Mon 14:15", "Wed 09:00"][Int(step)])
     :tick => if tab.is_enabled("Collected") { tab.click("Collected") }
     :next_week => {
       tab.click("Start next week")
@@ -81,11 +77,6 @@ fn make(tab: BrowserTab, change: Change, step: Step) {
 }
 
 fn bar(step: Step) -> Text { css(".chosen .step[id$='-{step.name}']") }
-
-fn enter(tab: BrowserTab, field: Str, text: Str) {
-  tab.type(field, text)
-  tab.press("tab")
-}
 
 // The buttons for the suggested fixes. Two of them may have the same words.
 fn offers(tab: BrowserTab) -> List<Text> {
@@ -135,7 +126,7 @@ test "each kind of change is one step to undo and redo" {
 
 test "each kind of suggested fix is one step to undo and redo" {
   tab = open_tab("/")
-  screen.record(tab, "Paint", day: "next Mon")
+  enter_time(tab, "Paint", day: "next Mon")
   var plans: List<Plan> = [sample.week, saved(tab)]
   for offer in [
     "Close up the Golf’s steps, to be ready Wed 12:00",
@@ -212,7 +203,7 @@ test "a tab that wakes shows the save that it missed, and its next change isn't 
     var missed = sample.week.with_car(Car { ..sample.golf, damage: change.name })
     if change == :tick { missed = missed.at(at("Tue 12:00")) }
     tab.hide()
-    tab.store(:local, "plan", json.encode(missed), is_heard: false)
+    save_elsewhere(tab, missed, is_heard: false)
     tab.show()
     expect tab.has_text(css("#calls"), "Golf · {change.name}")
     if change == :tick { tab.focus("Civic paint") }

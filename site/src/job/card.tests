@@ -1,13 +1,9 @@
 import test_tabs { BrowserTab, becomes_true, css, open_tab, role, wait }
 import ../sample
 import ../screen { steps_of, when }
+import ../user { enter, enter_time, set_now }
 
 with test_tabs
-
-fn enter(tab: BrowserTab, field: Str, text: Str) {
-  tab.type(field, text)
-  tab.press("tab")
-}
 
 test "the card shows the car that was last picked" {
   tab = open_tab("/")
@@ -27,9 +23,9 @@ test "the card shows the car that was last picked" {
 
 test "a step can be moved and resized from the card" {
   tab = open_tab("/")
-  screen.record(tab, "Primer", day: "Tue")
+  enter_time(tab, "Primer", day: "Tue")
   expect when(tab, "Golf primer") == "Tue 14:30–16:30"
-  screen.record(tab, "Primer", time: "15:00")
+  enter_time(tab, "Primer", time: "15:00")
   enter(tab, "Paint length, in hours", "2.6")
   expect steps_of(tab, "Golf")
     == ["Mon 08:00–14:00", "Tue 15:00–17:00", "Wed 08:00–10:45", "Thu 08:00–12:00"]
@@ -37,11 +33,11 @@ test "a step can be moved and resized from the card" {
 
 test "a move that can't be made says why, and its field goes back" {
   tab = open_tab("/")
-  screen.record(tab, "Paint", day: "next Fri")
+  enter_time(tab, "Paint", day: "next Fri")
   expect tab.is_visible("That would push work past the end of next week.")
   expect screen.time_on_card(tab, "Paint") == "Tue 08:00"
   tab.click("F-150 paint")
-  screen.record(tab, "Paint", day: "Mon")
+  enter_time(tab, "Paint", day: "Mon")
   expect tab.is_visible("Paint can’t start until the step before it has ended.")
   expect screen.time_on_card(tab, "Paint") == "Wed 10:00" and tab.is_disabled("Undo")
 }
@@ -83,7 +79,7 @@ test "a step can't take no time, or more than a week" {
 
 test "an earlier promise is missed" {
   tab = open_tab("/")
-  screen.record(tab, "Pickup", time: "11:45")
+  enter_time(tab, "Pickup", time: "11:45")
   expect tab.has_text(
     css(".clash"),
     "promised to Mr Brandt for Wed 11:45, but won’t be ready until Wed 12:00.",
@@ -117,8 +113,8 @@ test "a car can't stay in the booth for longer than its whole cure" {
 
 test "a pickup can be promised for closing time" {
   tab = open_tab("/")
-  screen.record(tab, "Pickup", time: "17:00")
-  screen.record(tab, "Pickup", day: "next Fri")
+  enter_time(tab, "Pickup", time: "17:00")
+  enter_time(tab, "Pickup", day: "next Fri")
   expect screen.news(tab) == "The Golf is now promised for next Fri 17:00. Let Mr Brandt know."
 }
 
@@ -238,7 +234,7 @@ test "each hours field turns down whatever isn't in its range, and says what is"
 
 test "the card's longer days still fit the narrowest phone, and the narrowest window beside it" {
   tab = open_tab("/")
-  screen.record(tab, "Repair", day: "4 weeks ago, Wed")
+  enter_time(tab, "Repair", day: "4 weeks ago, Wed")
   for width in [320, 640, 1152] {
     tab.resize(width, 800)
     time = tab.bounding_box(screen.time_button("Repair"))
@@ -249,7 +245,7 @@ test "the card's longer days still fit the narrowest phone, and the narrowest wi
 
 test "the card still changes a step that has started, and pushes the later ones" {
   tab = open_tab("/")
-  screen.set_now(tab, "Wed 09:00")
+  set_now(tab, "Wed 09:00")
   tab.click("Open the F-150’s job card")
   enter(tab, "Repair length, in hours", "15")
   expect steps_of(tab, "F-150")[1..3] == ["Wed 10:00–12:00", "Wed 12:00–15:00"]
@@ -258,16 +254,16 @@ test "the card still changes a step that has started, and pushes the later ones"
 
 test "the card can put a step that hadn't started in the past" {
   tab = open_tab("/")
-  screen.set_now(tab, "Wed 09:00")
+  set_now(tab, "Wed 09:00")
   tab.click("Open the Transit’s job card")
-  screen.record(tab, "Repair", day: "Mon")
+  enter_time(tab, "Repair", day: "Mon")
   expect when(tab, "Transit repair") == "Mon 10:00 – Tue 12:00"
 }
 
 test "closing up stops at now, and leaves a step that has started" {
   tab = open_tab("/")
   (now, primer) = each(("Mon 14:15", "Mon 14:15–16:15"), ("Mon 15:00", "Mon 14:30–16:30"))
-  screen.set_now(tab, now)
+  set_now(tab, now)
   tab.click("Close up steps")
   expect steps_of(tab, "Golf")[1..3] == [primer, "Tue 14:00–16:00"]
   expect tab.texts(css(".outcome")).last() == "ready Wed 12:00"
@@ -276,12 +272,12 @@ test "closing up stops at now, and leaves a step that has started" {
 test "closing up goes around a started primer, and has nothing to do once the paint has started" {
   tab = open_tab("/")
   tab.click("Open the Transit’s job card")
-  screen.set_now(tab, "Thu 13:00")
+  set_now(tab, "Thu 13:00")
   tab.click("Close up steps")
   expect steps_of(tab, "Transit")[1..] == ["Thu 12:00–14:00", "Thu 14:00–17:00", "Fri 08:00–10:00"]
   expect tab.count(css(".clash")) == 3
   tab.click("Undo")
-  screen.set_now(tab, "Thu 15:15")
+  set_now(tab, "Thu 15:15")
   tab.click("Close up steps")
   expect screen.saved(tab).cars == sample.week.cars
   expect screen.toasts(tab) == ["Each step is already as early as it can be."]
@@ -289,7 +285,7 @@ test "closing up goes around a started primer, and has nothing to do once the pa
 
 test "a start that's too early says so, and the step goes as early as it can" {
   tab = open_tab("/")
-  screen.record(tab, "Paint", day: "Mon", time: "09:00")
+  enter_time(tab, "Paint", day: "Mon", time: "09:00")
   expect screen.toasts(tab) == ["Paint can’t start until the step before it has ended."]
   expect steps_of(tab, "Golf")[2..] == ["Mon 16:30 – Tue 09:30", "Wed 08:00–12:00"]
   expect tab.count(css(".clash")) == 6

@@ -1,20 +1,14 @@
 // Checks how hours are entered on the job card.
-import json
 import random
-import test_tabs { BrowserTab, becomes_true, css, open_tab }
+import test_tabs { becomes_true, css, open_tab }
 import ../rules/cars { Car, Drying }
 import ../rules/helpers { at }
 import ../rules/plans { Plan }
 import ../sample
 import ../screen { saved, steps_of }
+import ../user { enter_time, hold, save_elsewhere }
 
 with test_tabs
-
-fn hold(tab: BrowserTab, key: Str, presses: Int) {
-  tab.key_down(key)
-  for _ in 1..presses { tab.key_repeat(key) }
-  tab.key_up(key)
-}
 
 test "holding Up in a length is one change" {
   tab = open_tab("/")
@@ -50,7 +44,7 @@ test "whatever hours are passed through, the plan has just the last, and one Und
   // The Civic has no time to spare, so going up pushes its steps or clears its tick.
   civic = sample.week.cars[0]
   start = sample.week.at(at("Tue 12:00")).with_tick(civic.id, true)
-  tab.store(:local, "plan", json.encode(start))
+  save_elsewhere(tab, start)
   tab.focus("Open the Civic’s job card")
   for field in hours_fields {
     tab.focus(field)
@@ -93,7 +87,7 @@ test "a key that's still held after another tab's change doesn't take that chang
   tab.focus("Repair length, in hours")
   tab.key_down("up")
   other = saved(tab).without(1)
-  tab.store(:local, "plan", json.encode(other), is_heard: each(true, false))
+  save_elsewhere(tab, other, is_heard: each(true, false))
   for _ in 0..2 { tab.key_repeat("up") }
   expect saved(tab).cars.size == 5 and saved(tab) != other
   tab.click("Undo")
@@ -189,7 +183,7 @@ test "the mouse has arrows in the field, which work as the keys do" {
 
 test "Up and then Down leave nothing to undo, and keep the change before them" {
   tab = open_tab("/")
-  screen.record(tab, "Paint", time: "15:00")
+  enter_time(tab, "Paint", time: "15:00")
   tab.focus("Repair length, in hours")
   for key in ["up", "down", "tab"] { tab.press(key) }
   expect steps_of(tab, "Golf")[0] == "Mon 08:00–14:00"

@@ -1,17 +1,16 @@
-import json
 import test_tabs { BrowserTab, css, open_tab, wait }
+import ../rules/cars { Car }
 import ../rules/helpers { at }
 import ../sample
 import ../screen { steps_of }
+import ../user { begin_new_car, save_elsewhere, set_now }
 
 with test_tabs
 
 fn fill_in(vehicle: Str, now: Str? = none) -> BrowserTab {
   tab = open_tab("/")
-  if now is some(time) { screen.set_now(tab, time) }
-  tab.click("Add car")
-  tab.type(css("dialog form > label:nth-of-type(1) input"), vehicle)
-  tab.type(css("dialog form > label:nth-of-type(2) input"), "Ms Ito")
+  if now is some(time) { set_now(tab, time) }
+  begin_new_car(tab, vehicle, "Ms Ito")
   tab
 }
 
@@ -45,10 +44,9 @@ test "a form that's given up adds nothing" {
 
 test "a new car needs a customer, and has the names that were typed" {
   tab = fill_in(" Mini ")
-  customer = css("dialog form > label:nth-of-type(2) input")
-  tab.type(customer, "  ")
+  tab.type("Customer", "  ")
   expect tab.is_disabled("Book it in")
-  tab.type(customer, " Ms Ito ")
+  tab.type("Customer", " Ms Ito ")
   tab.type("Damage (optional)", " Roof ")
   tab.click("Book it in")
   expect ["Vehicle", "Customer", "Damage"].map(field => tab.value(field))
@@ -66,7 +64,8 @@ test "the browser asks before a reload loses a form that has been begun" {
 
 test "a form stays open if another tab's save got in first, and can then be booked in" {
   tab = fill_in("Mini")
-  tab.store(:local, "plan", json.encode(sample.week).replace("Civic", "Polo"), is_heard: false)
+  polo = Car { ..sample.week.cars[0], vehicle: "Polo" }
+  save_elsewhere(tab, sample.week.with_car(polo), is_heard: false)
   tab.click("Book it in")
   expect tab.count(css("dialog")) == 1
   wait(1s)
@@ -90,7 +89,7 @@ test "a car can arrive today, which is chosen, or later, and today it starts now
 test "a form that's open follows another tab's now" {
   tab = fill_in("Mini")
   tab.type("Arrives", "Tue")
-  tab.store(:local, "plan", json.encode(sample.week.at(at("Thu 09:00"))))
+  save_elsewhere(tab, sample.week.at(at("Thu 09:00")))
   expect tab.value("Arrives") == "3"
   tab.click("Book it in")
   expect steps_of(tab, "Mini")[0] == "Thu 09:00–17:00"

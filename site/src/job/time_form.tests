@@ -5,13 +5,14 @@ import ../rules/cars { Car, Step }
 import ../rules/helpers { at, shop }
 import ../sample
 import ../screen { saved, steps_of, time_button }
+import ../user { hold, set_now, type_keys }
 
 with test_tabs
 
 // Types each part, which is the day or the time, and then presses Enter.
 fn enter_by_keys(tab: BrowserTab, label: Str, parts: [(Str, Str)]) {
   tab.press_in(time_button(label), "enter")
-  for (part, text) in parts { screen.type_keys(tab, "{label} {part}", text) }
+  for (part, text) in parts { type_keys(tab, "{label} {part}", text) }
   tab.press("enter")
 }
 
@@ -20,7 +21,7 @@ test "typing an earlier time for the paint moves only the paint, as one change" 
   tab.click("Open the Civic’s job card")
   is_collected = each(false, true)
   if is_collected {
-    screen.set_now(tab, "Tue 13:00")
+    set_now(tab, "Tue 13:00")
     tab.click("Collected")
   }
 
@@ -153,9 +154,7 @@ test "a key that's held in the form is one change, and a held Enter acts once" {
     (":focus", "enter"),
   ] {
     tab.focus(css(field))
-    tab.key_down(key)
-    for _ in 0..3 { tab.key_repeat(key) }
-    tab.key_up(key)
+    hold(tab, key, 4)
   }
 
   expect screen.when(tab, "Golf paint") == "Tue 09:00–11:00" and not tab.is_visible(css("dialog"))
@@ -191,7 +190,7 @@ test "typing a day's name in the list always picks that day, wherever the list w
   for index, name in names {
     tab.type("Pickup day", names[(index + 1) % names.size])
     tab.focus("Pickup time")
-    screen.type_keys(tab, "Pickup day", name)
+    type_keys(tab, "Pickup day", name)
     expect (name, tab.value("Pickup day")) == (name, "{index - 20}")
   }
 
