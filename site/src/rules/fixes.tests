@@ -1,22 +1,11 @@
-import ../sample
 import ../words
-import ./helpers { at, golf, moved }
+import ./helpers { Row, at, disturbed, golf, moved }
 import ./names { Names }
 
-type Row = Int where 0 <= it < 6
 type ThisWeek = Int where 0 <= it < 180
 
-fn rearranged(changes: [(Row, Step, ThisWeek)]) -> Plan {
-  var plan = sample.week
-  for (row, step, start) in changes {
-    plan = plan.with_car(plan.cars[row].with_start_near(step, start))
-  }
-
-  plan
-}
-
 test "a fix clears its clash and causes no other" (changes: [(Row, Step, ThisWeek); 4]) {
-  plan = rearranged(changes)
+  plan = disturbed(changes, it => it)
   before = clashes.find(plan.cars)
   for clash in before {
     fix = suggest(plan, clash) else continue
@@ -30,7 +19,7 @@ test "a fix clears its clash and causes no other" (changes: [(Row, Step, ThisWee
 test "a fix either keeps the promise that was made, or says when the car will be ready" (
   changes: [(Row, Step, ThisWeek); 2],
 ) {
-  plan = rearranged(changes)
+  plan = disturbed(changes, it => it)
   for clash in clashes.find(plan.cars) {
     fix = suggest(plan, clash) else continue
     before = plan.car(fix.car.id) else panic("no such car")
@@ -75,7 +64,7 @@ test "a fix changes only what's to come, and Monday's choice stands for as long 
   day: Weekday,
   quarter: Quarter,
 ) {
-  (monday, now) = (rearranged(changes), day * 96 + 32 + quarter)
+  (monday, now) = (disturbed(changes, it => it), day * 96 + 32 + quarter)
   for clash in clashes.find(monday.cars) {
     offered = suggest(monday.at(now), clash)
     if offered is some(fix) { expect is_all_to_come(fix, monday, now) }

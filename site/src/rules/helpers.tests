@@ -1,6 +1,9 @@
-// Lets a test write a time as a person would, without using the clock's own arithmetic.
+// Times, cars and weeks for tests. A time is written as a person would, and is read without the
+// clock's own arithmetic.
+import ../sample
 import ./cars { Car, Drying, Step }
 import ./clock { ShopTime, Span, WallTime }
+import ./plans { Plan }
 import ./work { Work }
 
 const days = ["Mon", "Tue", "Wed", "Thu", "Fri", "Sat", "Sun"]
@@ -45,4 +48,22 @@ pub fn golf() -> Car {
 
 pub fn moved(car: Car, step: Step, start: Str) -> Car {
   car.with_start(step, shop(start)) else panic("the move was refused")
+}
+
+// One of the sample week's rows.
+pub type Row = Int where 0 <= it < 6
+
+// The sample week, after moving each of these steps as near to its start as it fits. Each test has
+// its own range of starts, and Stet needs `as_time` to take those as times.
+pub fn disturbed<Start>(
+  moves: [(Row, Step, Start)],
+  as_time: fn(Start) -> ShopTime,
+  week: Plan = sample.week,
+) -> Plan {
+  var plan = week
+  for (row, step, start) in moves {
+    plan = plan.with_car(plan.cars[row].with_start_near(step, as_time(start)))
+  }
+
+  plan
 }

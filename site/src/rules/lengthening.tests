@@ -1,6 +1,5 @@
-import ../sample
 import ./cars { Drying, Step }
-import ./helpers { golf, moved }
+import ./helpers { Row, disturbed, golf, moved }
 import ./model
 
 // Moves a Golf that's in the booth on Tuesday until 12:00, where another is from 10:00 to 14:00.
@@ -30,15 +29,10 @@ fn lived_overlap(plan: Plan, first: Int, second: Int) -> Int {
   stays[0].in_booth.count(time => stays[1].in_booth.has(time))
 }
 
-type Row = Int where 0 <= it < 6
 type Midweek = Int where 36 <= it < 108
 
 test "a fix's notes are the overlaps that grow in the model" (changes: [(Row, Step, Midweek); 3]) {
-  var plan = sample.week
-  for (row, step, start) in changes {
-    plan = plan.with_car(plan.cars[row].with_start_near(step, start))
-  }
-
+  plan = disturbed(changes, it => it)
   found = clashes.find(plan.cars)
   for cleared in found {
     fix = fixes.suggest(plan, cleared) else continue

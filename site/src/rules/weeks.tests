@@ -1,7 +1,7 @@
 import ../sample
 import ./calls
 import ./cars { Drying }
-import ./helpers { at, golf, moved }
+import ./helpers { Row, at, disturbed, golf, moved }
 import ./model
 
 test "a car is too old by its repair or by its promise, unless it has been collected" {
@@ -12,7 +12,6 @@ test "a car is too old by its repair or by its promise, unless it has been colle
   expect next(plan.with_tick(car.id, true)) == Plan { cars: [] }
 }
 
-type Row = Int where 0 <= it < 6
 type Start = Int where -540 <= it < 360
 
 test "the cars that stay have the same clashes and outlook, and live the same days a week earlier" (
@@ -20,11 +19,8 @@ test "the cars that stay have the same clashes and outlook, and live the same da
   drying: Drying,
   ticked: List<Row>,
 ) {
-  var plan = sample.week.with_car(Car { ..sample.golf, drying }).at(at("Fri 17:00"))
-  for (row, step, start) in changes {
-    plan = plan.with_car(plan.cars[row].with_start_near(step, start))
-  }
-
+  friday = sample.week.with_car(Car { ..sample.golf, drying }).at(at("Fri 17:00"))
+  var plan = disturbed(changes, it => it, week: friday)
   for row in ticked { plan = plan.with_tick(plan.cars[row].id, true) }
   after = next(plan) else panic("no time is that old")
 
