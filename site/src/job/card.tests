@@ -1,4 +1,4 @@
-import test_tabs { BrowserTab, becomes_true, css, open_tab, role, wait }
+import test_tabs { BrowserTab, css, open_tab, role, wait }
 import ../sample
 import ../screen { steps_of, when }
 import ../user { enter, enter_time, set_now }
@@ -61,22 +61,6 @@ test "a slower cure moves nothing, and shows that the paint would be soft" {
   )
 }
 
-const how_to_type = " Type the hours as a plain number, such as 2 or 2.5."
-
-test "a drying time that makes no sense is turned down" {
-  tab = open_tab("/")
-  (typed, advice) = each(("1", ""), ("-3", how_to_type), ("73", ""), ("1e30", how_to_type))
-  enter(tab, "The full cure, in hours", typed)
-  expect tab.is_visible("The full cure has to be from 2 h to 72 h.{advice}")
-  expect tab.value("The full cure, in hours") == "12" and tab.is_disabled("Undo")
-}
-
-test "a step can't take no time, or more than a week" {
-  tab = open_tab("/")
-  enter(tab, "Primer length, in hours", each("0", "45.25"))
-  expect tab.is_visible("Primer length has to be from 15 min to 45 h.") and tab.is_disabled("Undo")
-}
-
 test "an earlier promise is missed" {
   tab = open_tab("/")
   enter_time(tab, "Pickup", time: "11:45")
@@ -103,12 +87,6 @@ test "closing up a car's steps waits for the booth, and a second time has nothin
   expect when(tab, "Outback paint") == "Tue 12:00–14:00"
   tab.click("Close up steps")
   expect tab.is_visible("Each step is already as early as it can be.")
-}
-
-test "a car can't stay in the booth for longer than its whole cure" {
-  tab = open_tab("/")
-  enter(tab, "Drying in the booth, in hours", "12.25")
-  expect tab.is_visible("Drying in the booth has to be from 0 h to 12 h.")
 }
 
 test "a pickup can be promised for closing time" {
@@ -196,39 +174,6 @@ test "however a field is left, what was typed is saved, or the browser asks firs
     expect (tab.browser_messages().size > asked) == (way == :reload)
     expect (tab.value(field) == "9") == (way != :reload)
     tab.store(:local, "plan", none)
-  }
-}
-
-test "a length that's blanked goes back, and says what hours are allowed" {
-  tab = open_tab("/")
-  tab.click("Civic repair")
-  enter(tab, "Repair length, in hours", "")
-  expect tab.value("Repair length, in hours") == "3" and tab.is_disabled("Undo")
-  expect tab.is_visible("Repair length has to be from 15 min to 45 h.")
-}
-
-test "each hours field turns down whatever isn't in its range, and says what is" {
-  set_time_limit(120s)
-  tab = open_tab("/")
-  for (field, allowed) in [
-    ("Repair length", "15 min to 45 h"),
-    ("Primer length", "15 min to 45 h"),
-    ("Paint length", "15 min to 45 h"),
-    ("Drying in the booth", "0 h to 12 h"),
-    ("The full cure", "2 h to 72 h"),
-    ("Reassembly length", "15 min to 45 h"),
-  ] {
-    before = tab.value("{field}, in hours")
-    for (typed, key) in [("", "tab"), ("", "enter"), ("-", "tab"), ("2e", "enter"), ("99", "tab")] {
-      tab.type("{field}, in hours", typed)
-      tab.press(key)
-      advice = if typed is "-" | "2e" { how_to_type } else { "" }
-      expect tab.is_visible("{field} has to be from {allowed}.{advice}")
-      expect tab.value("{field}, in hours") == before and tab.is_disabled("Undo")
-
-      // The sentence goes, so that it can't be taken for the next entry's.
-      expect becomes_true(30s, () => not tab.is_visible(css(".toast")))
-    }
   }
 }
 

@@ -1,4 +1,4 @@
-// Checks how hours are entered on the job card.
+// Checks how hours are entered on the job card, and which are refused.
 import random
 import test_tabs { becomes_true, css, open_tab }
 import ../rules/cars { Car, Drying }
@@ -6,7 +6,7 @@ import ../rules/helpers { at }
 import ../rules/plans { Plan }
 import ../sample
 import ../screen { saved, steps_of }
-import ../user { enter_time, hold, save_elsewhere }
+import ../user { enter, enter_time, hold, save_elsewhere }
 
 with test_tabs
 
@@ -94,41 +94,6 @@ test "a key that's still held after another tab's change doesn't take that chang
   expect saved(tab) == other
 }
 
-test "a comma is a decimal point, and hours with a colon go back" {
-  tab = open_tab("/")
-  before = steps_of(tab, "Golf")
-  tab.type("Repair length, in hours", "1,5")
-  tab.press("enter")
-  expect steps_of(tab, "Golf") == ["Mon 08:00–09:30"] + before[1..]
-  shortened = saved(tab)
-  tab.type("Repair length, in hours", "0:30")
-  tab.press("enter")
-  expect tab.value("Repair length, in hours") == "1.5" and saved(tab) == shortened
-  expect screen.toasts(tab) == [
-    "Repair length has to be from 15 min to 45 h. Type the hours as a plain number, such as 2 or 2.5.",
-  ]
-}
-
-test "in every field, a mark among the digits is a decimal point, or the hours are refused" {
-  set_time_limit(300s)
-  tab = open_tab("/")
-  field = each(hours_fields)
-  for mark in [".", ",", ":", " ", "h", "e", "/", "-", "+", "'", "_", "½", ".,"] {
-    // Without its mark this is 11, which every field would take.
-    tab.type(field, "{if mark is "." | "," { "1" } else { "" }}1{mark}1")
-    tab.press("enter")
-    if mark is "." | "," {
-      expect saved(tab).car(sample.golf.id) == entered(sample.golf, field, 11 * 4 + 1)
-      tab.press("ctrl+z")
-    } else {
-      expect tab.has_text(css(".toast"), "has to be from")
-    }
-
-    expect (mark, saved(tab)) == (mark, sample.week)
-    expect becomes_true(30s, () => not tab.is_visible(css(".toast")))
-  }
-}
-
 test "Up and Down go to the next quarter hour from what's in the field, and stop at the limits" {
   set_time_limit(120s)
   tab = open_tab("/")
@@ -148,14 +113,6 @@ test "Up and Down go to the next quarter hour from what's in the field, and stop
     tab.press("tab")
     expect tab.value("Reassembly length, in hours") == hours and screen.toasts(tab).is_empty()
   }
-}
-
-test "Up doesn't make hours of what isn't a number, or of one that's over the limit" {
-  tab = open_tab("/")
-  tab.type("Repair length, in hours", each("0:30", "99"))
-  tab.press("up")
-  expect tab.value("Repair length, in hours") == "6" and tab.is_disabled("Undo")
-  expect screen.toasts(tab).size == 1
 }
 
 test "the first hours can be typed again after Up, and Ctrl+Z then works on the plan" {
@@ -214,6 +171,104 @@ test "Up in a drying time, and then a click on a finish, are two changes" {
   expect tab.value("Drying in the booth, in hours") == "2"
   tab.click("Undo")
   expect saved(tab) == sample.week
+}
+
+// The rest are about hours that are refused.
+
+const how_to_type = " Type the hours as a plain number, such as 2 or 2.5."
+
+test "a drying time that makes no sense is turned down" {
+  tab = open_tab("/")
+  (typed, advice) = each(("1", ""), ("-3", how_to_type), ("73", ""), ("1e30", how_to_type))
+  enter(tab, "The full cure, in hours", typed)
+  expect tab.is_visible("The full cure has to be from 2 h to 72 h.{advice}")
+  expect tab.value("The full cure, in hours") == "12" and tab.is_disabled("Undo")
+}
+
+test "a step can't take no time, or more than a week" {
+  tab = open_tab("/")
+  enter(tab, "Primer length, in hours", each("0", "45.25"))
+  expect tab.is_visible("Primer length has to be from 15 min to 45 h.") and tab.is_disabled("Undo")
+}
+
+test "a car can't stay in the booth for longer than its whole cure" {
+  tab = open_tab("/")
+  enter(tab, "Drying in the booth, in hours", "12.25")
+  expect tab.is_visible("Drying in the booth has to be from 0 h to 12 h.")
+}
+
+test "a length that's blanked goes back, and says what hours are allowed" {
+  tab = open_tab("/")
+  tab.click("Civic repair")
+  enter(tab, "Repair length, in hours", "")
+  expect tab.value("Repair length, in hours") == "3" and tab.is_disabled("Undo")
+  expect tab.is_visible("Repair length has to be from 15 min to 45 h.")
+}
+
+test "each hours field turns down whatever isn't in its range, and says what is" {
+  set_time_limit(120s)
+  tab = open_tab("/")
+  for (field, allowed) in [
+    ("Repair length", "15 min to 45 h"),
+    ("Primer length", "15 min to 45 h"),
+    ("Paint length", "15 min to 45 h"),
+    ("Drying in the booth", "0 h to 12 h"),
+    ("The full cure", "2 h to 72 h"),
+    ("Reassembly length", "15 min to 45 h"),
+  ] {
+    before = tab.value("{field}, in hours")
+    for (typed, key) in [("", "tab"), ("", "enter"), ("-", "tab"), ("2e", "enter"), ("99", "tab")] {
+      tab.type("{field}, in hours", typed)
+      tab.press(key)
+      advice = if typed is "-" | "2e" { how_to_type } else { "" }
+      expect tab.is_visible("{field} has to be from {allowed}.{advice}")
+      expect tab.value("{field}, in hours") == before and tab.is_disabled("Undo")
+
+      // The sentence goes, so that it can't be taken for the next entry's.
+      expect becomes_true(30s, () => not tab.is_visible(css(".toast")))
+    }
+  }
+}
+
+test "a comma is a decimal point, and hours with a colon go back" {
+  tab = open_tab("/")
+  before = steps_of(tab, "Golf")
+  tab.type("Repair length, in hours", "1,5")
+  tab.press("enter")
+  expect steps_of(tab, "Golf") == ["Mon 08:00–09:30"] + before[1..]
+  shortened = saved(tab)
+  tab.type("Repair length, in hours", "0:30")
+  tab.press("enter")
+  expect tab.value("Repair length, in hours") == "1.5" and saved(tab) == shortened
+  expect screen.toasts(tab) == ["Repair length has to be from 15 min to 45 h.{how_to_type}"]
+}
+
+test "in every field, a mark among the digits is a decimal point, or the hours are refused" {
+  set_time_limit(300s)
+  tab = open_tab("/")
+  field = each(hours_fields)
+  for mark in [".", ",", ":", " ", "h", "e", "/", "-", "+", "'", "_", "½", ".,"] {
+    // Without its mark this is 11, which every field would take.
+    tab.type(field, "{if mark is "." | "," { "1" } else { "" }}1{mark}1")
+    tab.press("enter")
+    if mark is "." | "," {
+      expect saved(tab).car(sample.golf.id) == entered(sample.golf, field, 11 * 4 + 1)
+      tab.press("ctrl+z")
+    } else {
+      expect tab.has_text(css(".toast"), "has to be from")
+    }
+
+    expect (mark, saved(tab)) == (mark, sample.week)
+    expect becomes_true(30s, () => not tab.is_visible(css(".toast")))
+  }
+}
+
+test "Up doesn't make hours of what isn't a number, or of one that's over the limit" {
+  tab = open_tab("/")
+  tab.type("Repair length, in hours", each("0:30", "99"))
+  tab.press("up")
+  expect tab.value("Repair length, in hours") == "6" and tab.is_disabled("Undo")
+  expect screen.toasts(tab).size == 1
 }
 
 test "Up that would go past next week is refused, and the presses after it are one change" {
