@@ -1,10 +1,9 @@
-// The form for setting now. Its day and its time are entered together, so that they make one
-// change, and the plan never passes through a time that wasn't meant.
+// The dialog for setting now. It's meant to be easier to leave than the job card's, as
+// time_form.stet sets out.
 import widgets/dialog
 import ./changes/commands
-import ./job/inputs { TimeField }
 import ./planner
-import ./rules/clock
+import ./time_form { TimeForm }
 
 pub view NowForm(on.close) {
   var picked = planner.now
@@ -14,21 +13,18 @@ pub view NowForm(on.close) {
     on.close()
   }
 
-  <dialog.Dialog aria-labelledby="now-title" on.close={on.close()}>
-    <form on.submit={submit()}>
-      <h2 id="now-title">"What time is it now?"</h2>
-      <p>"Steps that begin before it count as started. Setting it moves none of them."</p>
-      <TimeField
-        label="Now"
-        time={@picked}
-        latest={clock.closing}
-        is_this_week
-        on.pick={@picked = value}
-      />
-      <footer>
-        <button type="button" on.click={on.close()}>"Cancel"</button>
-        <button class="primary">"Set now"</button>
-      </footer>
-    </form>
+  <dialog.Dialog aria-labelledby="time-title" on.close={on.close()}>
+    <TimeForm
+      title="What time is it now?"
+      hint="Steps that begin before it count as started. Setting it moves none of them."
+      label="Now"
+      accept="Set now"
+      kind={:now}
+      time={@picked}
+      is_set_by_enter={false}
+      on.pick={@picked = value}
+      on.set={submit()}
+      on.cancel={on.close()}
+    />
   </dialog.Dialog>
 }

@@ -59,6 +59,14 @@ test "a click outside closes the form without a word, and it forgets what was pi
   expect tab.texts(css("dialog option:checked")) == ["Mon", "08:00"]
 }
 
+test "Enter in one of the lists doesn't set now, as it would a time on the job card" {
+  tab = open_tab("/")
+  tab.click("Now: Mon 08:00")
+  tab.type("Now day", "Thu")
+  tab.press_in("Now day", "enter")
+  expect tab.is_visible(css("dialog")) and now(tab) == "Mon 08:00"
+}
+
 // As it was saved before the plan had a now.
 const older_plan = `{"cars":[{"id":9,"vehicle":"Polo","customer":"Ms Ito","damage":"Roof",`
   + `"repair":{"start":0,"length":24},"primer":{"start":26,"length":8},`

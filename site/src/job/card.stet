@@ -12,7 +12,7 @@ import ../rules/finishes { Finish }
 import ../rules/work
 import ../words
 import ./inputs { HoursField, NameField }
-import ./time_form { TimeButton }
+import ./time_button { TimeButton }
 
 pub view JobCard(car: Car) {
   <section id="job-card" class="panel screen-only" tabindex="-1" aria-labelledby="job-title">
@@ -102,6 +102,7 @@ view StepLine(car: Car, step: Step) {
     <TimeButton
       label={step.title}
       subject="The {planner.name_of(car)}’s {step.name}"
+      kind={:start}
       time={span.from}
       on.enter={commands.move(car.id, step, clock.shop_time(value))}
     />
@@ -160,8 +161,8 @@ view PromiseLine(car: Car) {
     <TimeButton
       label="Pickup"
       subject="The {planner.name_of(car)}’s promise"
+      kind={:pickup}
       time={car.promise}
-      latest={clock.closing}
       on.enter={commands.set_promise(car, value)}
     />
     <span class="outcome" class.wrong={car.is_late()}>"ready " <ReadyTime id={car.id}/></span>

@@ -1,6 +1,4 @@
 .field { display: inline-flex; align-items: center; gap: 0.3rem }
-select { width: auto }
-select:first-child { min-width: 0 }
 label { min-width: 0; margin: 0 }
 label :global(input) { width: 100% }
 

@@ -1,9 +1,9 @@
-// Fields for a name, a time and a number of hours. Each reports only a value that can be used.
+// Fields for a name and for a number of hours. Each reports only a value that can be used.
 import browser
 import icons { Icon }
 import unicode
 import widgets/toasts
-import ../rules/clock { WallTime, hour }
+import ../rules/clock { hour }
 import ../rules/hours
 import ../words
 import ./typing { TypedInput }
@@ -16,41 +16,6 @@ pub view NameField(label: Str, name: Text, is_optional: Bool = false, on.enter: 
   }
 
   <label>{label}<TypedInput text={name} on.enter={enter(value)}/></label>
-}
-
-// `latest` is the last time of day to offer.
-pub view TimeField(
-  label: Str,
-  time: WallTime,
-  latest: Int = clock.closing - 1,
-  is_this_week: Bool = false,
-  on.pick: WallTime,
-) {
-  live first_day = if is_this_week { 0 } else { clock.first_workday }
-  live end_day = if is_this_week { clock.workdays_a_week } else { clock.workdays }
-  live workday: Int = clock.workday_of(time)
-  live time_of_day: Int = clock.time_of_day(time)
-
-  <span class="field">
-    <select
-      aria-label="{label} day"
-      value={@workday}
-      on.change={on.pick(clock.midnight(value) + @time_of_day)}
-    >
-      for day in @first_day..@end_day {
-        <option value={day}>{words.day_in_list(clock.midnight(day))}</option>
-      }
-    </select>
-    <select
-      aria-label="{label} time"
-      value={@time_of_day}
-      on.change={on.pick(clock.midnight(@workday) + value)}
-    >
-      for quarter in clock.opening..=latest {
-        <option value={quarter}>{words.time_of_day(quarter)}</option>
-      }
-    </select>
-  </span>
 }
 
 // What's typed is rounded up to a quarter hour, so that paint never gets less time than it needs.

@@ -10,4 +10,3 @@
 }
 
 .time span { display: inline-flex; flex: none; align-items: center; gap: 0.3rem; font-size: 0.8rem }
-h2 { overflow-wrap: anywhere }

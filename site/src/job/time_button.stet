@@ -1,21 +1,15 @@
-// A time on the job card, and the form that changes it. Its day and its time of day are entered
-// together, so that the plan never passes through a time that wasn't meant.
+// A time on the job card, which opens the form that changes it. What's picked there is never
+// dropped without a word.
 import icons { Icon }
 import router
 import widgets/dialog
 import widgets/toasts
 import ../rules/clock { WallTime }
+import ../time_form { TimeForm, TimeKind }
 import ../words
-import ./inputs { TimeField }
 
 // `subject` is what the time is for, as in "The Golf’s paint".
-pub view TimeButton(
-  label: Str,
-  subject: Str,
-  time: WallTime,
-  latest: Int = clock.closing - 1,
-  on.enter: WallTime,
-) {
+pub view TimeButton(label: Str, subject: Str, kind: TimeKind, time: WallTime, on.enter: WallTime) {
   // What the form has, while it's open.
   var picked: WallTime? = none
 
@@ -52,19 +46,18 @@ pub view TimeButton(
   if @picked is some(shown) {
     // A click outside does nothing, so that it can't lose what was picked.
     <dialog.AlertDialog aria-labelledby="time-title" on.close={give_up()}>
-      <form on.submit={submit()}>
-        <h2 id="time-title">{subject}</h2>
-        <p>
-          "Pick the day and the time, in either order. Nothing changes until you press Set or Enter."
-        </p>
-        <div role="presentation" on.keydown.enter.prevent={if not event.repeat { submit() }}>
-          <TimeField label={label} time={shown} latest={latest} on.pick={@picked = value}/>
-        </div>
-        <footer>
-          <button type="button" on.click={give_up()}>"Cancel"</button>
-          <button class="primary">"Set"</button>
-        </footer>
-      </form>
+      <TimeForm
+        title={subject}
+        hint="Pick the day and the time, in either order. Nothing changes until you press Set or Enter."
+        label={label}
+        accept="Set"
+        kind={kind}
+        time={shown}
+        is_set_by_enter
+        on.pick={@picked = value}
+        on.set={submit()}
+        on.cancel={give_up()}
+      />
     </dialog.AlertDialog>
   }
 }
