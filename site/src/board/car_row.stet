@@ -148,7 +148,7 @@ view StepBar(car: Car, step: Step) {
     tabindex="0"
     aria-label="{planner.name_of(car)} {step.name}"
     aria-readonly={has_started}
-    aria-valuemin={min(work.start, replanning.earliest(car, step, planner.now))}
+    aria-valuemin={min(work.start, replanning.earliest_from_now(car, step, planner.now))}
     aria-valuemax={clock.horizon - work.length}
     aria-valuenow={work.start}
     aria-valuetext={words.period(work.span())}

@@ -21,7 +21,7 @@ import ./saving
 // A start that's too early isn't refused. The step goes as early as it can, and a toast says why.
 pub fn move(id: Int, step: Step, start: ShopTime) {
   car = saving.settled.car(id) else return
-  if start < car.earliest(step) { toasts.show(reports.too_early(step)) }
+  if start < car.earliest_after_work(step) { toasts.show(reports.too_early(step)) }
   moved = car.with_start(step, start) else return toasts.show(reports.past_next_week)
   reschedule(car, moved, step)
 }

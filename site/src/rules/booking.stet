@@ -35,29 +35,38 @@ pub fn soonest(car: Car, plan: Plan) -> Car? {
     booth_is_free(way, plan)
   }
 
-  now = clock.shop_time(plan.now)
-  primer = try coat_slot(car.primer, car.repair.end(), now, _ => true)
-  paint = try coat_slot(
-    car.paint,
-    primer.end(),
-    now,
-    slot => is_booth_free(plan, car.id, cars.booth_for(slot, car.drying)),
-  )
+  shop_now = clock.shop_time(plan.now)
+  primer = if has_started(car, :primer, plan.now) {
+    car.primer
+  } else {
+    try first_slot(max(car.repair.end(), shop_now), car.primer.length, _ => true)
+  }
+
+  paint = if has_started(car, :paint, plan.now) {
+    car.paint
+  } else {
+    try first_slot(
+      max(primer.end(), shop_now),
+      car.paint.length,
+      slot => is_booth_free(plan, car.id, cars.booth_for(slot, car.drying)),
+    )
+  }
+
   hard = clock.shop_time(cars.cure_after(paint, car.drying).to)
   prove every way: Car {
     if is_way_for(car, way, plan) {
       primer.start <= way.primer.start
         and paint.start <= way.paint.start
-        and (car.reassembly.start < now or hard <= way.reassembly.start)
+        and (has_started(car, :reassembly, plan.now) or hard <= way.reassembly.start)
     }
   } by {
     cars.hardens_in_order(paint, way)
   }
 
-  reassembly = if car.reassembly.start < now {
+  reassembly = if has_started(car, :reassembly, plan.now) {
     car.reassembly
   } else {
-    try Work.fit(max(hard, now), car.reassembly.length)
+    try Work.fit(max(hard, shop_now), car.reassembly.length)
   }
 
   proof work.starts_in_order(reassembly, cars.cure_after(paint, car.drying).to)
@@ -93,29 +102,6 @@ spec fn has_booth(car: Car, plan: Plan) -> Bool {
 pub spec fn is_no_later(car: Car, other: Car) -> Bool {
   car.ready() <= other.ready()
     and every step: Step { car.work(step).start <= other.work(step).start }
-}
-
-fn coat_slot(coat: Work, from: ShopTime, now: ShopTime, is_free: fn(Work) -> Bool) -> Work? {
-  require from >= clock.oldest
-  claim if coat.start < now { result == coat }
-  claim if coat.start >= now and result is some(slot) {
-    slot.start >= max(from, now)
-      and slot.length == coat.length
-      and slot.overrun() == 0
-      and is_free(slot)
-  }
-
-  claim every slot: Work {
-    if coat.start >= now
-        and slot.start >= max(from, now)
-        and slot.length == coat.length
-        and slot.overrun() == 0
-        and is_free(slot) {
-      result is some(first) and first.start <= slot.start
-    }
-  }
-
-  if coat.start < now { coat } else { first_slot(max(from, now), coat.length, is_free) }
 }
 
 // The first time that's free for spraying, with room to finish before closing.

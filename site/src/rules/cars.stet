@@ -101,7 +101,7 @@ pub fn Car.ready(self) -> WallTime {
 pub fn Car.is_late(self) -> Bool { @ready() > @promise }
 
 // When the hands-on step before this one ends. A step can't be moved any earlier.
-pub fn Car.earliest(self, step: Step) -> ShopTime {
+pub fn Car.earliest_after_work(self, step: Step) -> ShopTime {
   match step {
     :repair => clock.oldest
     :primer => @repair.end()
@@ -110,9 +110,9 @@ pub fn Car.earliest(self, step: Step) -> ShopTime {
   }
 }
 
-// The first time at which a step can start without spoiling the paint.
-pub fn Car.earliest_safe(self, step: Step) -> ShopTime {
-  if step == :reassembly { clock.shop_time(@cure().to) } else { @earliest(step) }
+// The same, except that reassembly also waits for the paint to be hard.
+pub fn Car.earliest_after_cure(self, step: Step) -> ShopTime {
+  if step == :reassembly { clock.shop_time(@cure().to) } else { @earliest_after_work(step) }
 }
 
 // The car with one step moved or resized, and the later ones pushed out of its way. Returns none if
@@ -174,7 +174,7 @@ pub spec fn is_done_if_it_fits(
 // The step is as it was asked for, and nothing was cut short to make room. Putting the paint off
 // never leaves the reassembly on soft paint.
 spec fn has_change(before: Car, after: Car, changed: Step, start: Int, length: Int) -> Bool {
-  after.work(changed).start == max(start, before.earliest(changed))
+  after.work(changed).start == max(start, before.earliest_after_work(changed))
     and after.work(changed).length == length
     and after.drying == before.drying
     and (after.paint.end() <= before.paint.end() or after.reassembly.span().from >= after.cure().to)
@@ -187,14 +187,14 @@ spec fn has_change(before: Car, after: Car, changed: Step, start: Int, length: I
 // just clear of the step before it. Only paint that ends later pushes the reassembly.
 pub spec fn is_only_pushed(before: Car, after: Car, moved: Step) -> Bool {
   is_same_job(before, after) and every step: Step {
-    (was, now) = (before.work(step), after.work(step))
+    (was, became) = (before.work(step), after.work(step))
     step == moved
-      or now == was
+      or became == was
       or (Int(step) > Int(moved)
-        and now.length == was.length
-        and now.start > was.start
+        and became.length == was.length
+        and became.start > was.start
         and (step != :reassembly or after.paint.end() > before.paint.end())
-        and now.start == after.earliest_safe(step))
+        and became.start == after.earliest_after_cure(step))
   }
 }
 

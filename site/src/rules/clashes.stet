@@ -6,14 +6,12 @@ pub type Clash = booth(Car, Car) | past_closing(Car, Step) | soft_paint(Car) | l
 
 // The clashes, in the order of their cars. A pair that needs the booth is listed once.
 pub fn find(cars: [Car]) -> List<Clash> {
-  claim every clash in result { is_real(clash) }
   claim every row in 0..cars.size { has_booth_clashes(result, cars[..row], cars[row]) }
   claim every car in cars { has_own_clashes(result, car) }
   claim never panics
 
   // It lists just what's wrong with these cars, and counts nothing twice.
   claim every clash: Clash { result.has(clash) == occurs(clash, cars) }
-  claim every clash in result { is_among(clash, cars) }
   claim if has_unique_ids(cars) { has_no_repeats(result) }
 
   var found = List<Clash>()

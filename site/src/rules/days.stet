@@ -47,7 +47,7 @@ pub fn move(car: Car, direction: Direction, now: Now) -> Car {
   // The steps that move keep their gaps, so only the first and the last can run into anything.
   start = car.work(first).start + direction.distance
   if start < clock.shop_time(now) { fail Refusal.before_now(first) }
-  if start < car.earliest(first) { fail Refusal.too_soon(first) }
+  if start < car.earliest_after_work(first) { fail Refusal.too_soon(first) }
   if car.reassembly.end() + direction.distance > clock.horizon { fail Refusal.past_next_week }
 
   Car {

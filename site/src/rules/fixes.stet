@@ -159,7 +159,7 @@ fn moves(movable: [Car], step: Step, now: Now) -> List<Fix> {
     invariant every entry in costed { moves_one_of(entry.1, movable, step, now) }
 
     if has_started(car, step, now) { continue }
-    for start in replanning.earliest(car, step, now)..clock.horizon {
+    for start in replanning.earliest_from_now(car, step, now)..clock.horizon {
       moved = car.with_start(step, start) else break
       prove moves_one_of(Fix { remedy: :move(step), car: moved }, movable, step, now)
       distance = (start - car.work(step).start).abs()

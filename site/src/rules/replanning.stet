@@ -25,9 +25,10 @@ pub spec fn keeps_past_steps(before: Car, after: Car, now: Now) -> Bool {
   }
 }
 
-// The first start that's open to a step that hasn't started.
-pub fn earliest(car: Car, step: Step, now: Now) -> ShopTime {
-  max(car.earliest(step), clock.shop_time(now))
+// The first start that's open to a step that hasn't started: after the work before it, and not
+// before now.
+pub fn earliest_from_now(car: Car, step: Step, now: Now) -> ShopTime {
+  max(car.earliest_after_work(step), clock.shop_time(now))
 }
 
 // The car with a step dragged to a time, or as near it as now and the end of next week allow.

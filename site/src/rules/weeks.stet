@@ -87,10 +87,10 @@ spec fn is_carried_over(before: Car, after: Car) -> Bool {
     and after.promise == before.promise - seven_days
     and after.ready() == before.ready() - seven_days
     and every step: Step {
-      (was, now) = (before.work(step), after.work(step))
-      now.length == was.length
-        and now.span().from == was.span().from - seven_days
-        and now.span().to == was.span().to - seven_days
+      (was, became) = (before.work(step), after.work(step))
+      became.length == was.length
+        and became.span().from == was.span().from - seven_days
+        and became.span().to == was.span().to - seven_days
     }
 }
 
