@@ -1,5 +1,4 @@
 // The week, with a row for the booth and one for each car.
-import browser
 import icons { Icon }
 import ../changes/drag
 import ../changes/saving
@@ -13,71 +12,41 @@ import ./now_line { NowLine }
 import ./outline { Numbers, Outlines }
 import ./placed { Placed }
 import ./scale
+import ./scrolling { ScrolledTogether }
+
+// Paper has the whole board across its width. With more days than this it's `long`, and only every
+// other hour is labeled there.
+const most_days_for_every_hour = 6
 
 pub view Board() {
   // The board doesn't shrink during a drag, since that would scroll it under the pointer.
   live days = max(scale.days_for(saving.settled.cars), scale.days_for(planner.plan.cars))
   var is_zoomed = false
-  var scroller: HTMLElement? = none
-  var heading: HTMLElement? = none
-  var scrolled = 0.0
-
-  task scroll_with_drag {
-    run while gesture.is_dragging
-
-    await gesture.scroll_along(@scroller else return)
-  }
-
-  task keep_now_in_view {
-    restart on planner.now, @scroller is none
-
-    await next_draw()
-    now_line.bring_into_view(@scroller else return)
-  }
-
-  // The heading can only stick to the window from outside the rows' box, so each scrolls the other.
-  // One that's just been moved reports that later, which mustn't undo what the first has done
-  // since.
-  fn keep_in_line(leader: HTMLElement?, follower: HTMLElement?) {
-    (some(moved), some(other)) = (leader, follower) else return
-    if moved.scroll_left == @scrolled { return }
-    other.scroll_left = moved.scroll_left
-    @scrolled = other.scroll_left
-  }
 
   <section class="week" aria-label="The week">
     <div
       class="frame"
       class.zoomed={@is_zoomed}
-      class.long={@days > clock.workdays_a_week + 1}
+      class.long={@days > most_days_for_every_hour}
       class.dragging={drag.held is not none}
       style.--days={@days}
       style.--day-width={scale.day_width}
       on.touchmove={if gesture.is_dragging { event.prevent_default() }}
     >
-      <div
-        class="heading"
-        on.mount={@heading = element}
-        on.scroll={keep_in_line(@heading, @scroller)}
-      >
-        <div class="heading-rows">
+      <ScrolledTogether>
+        view heading() {
+          // On paper, this part is repeated at the top of every sheet.
           <div class="sheet-top">
             <Backdrop days={@days} is_labeled/>
             <Ruler days={@days} is_zoomed={edit @is_zoomed}/>
           </div>
           <BoothRow/>
-        </div>
-      </div>
-      <div
-        class="board"
-        on.mount={@scroller = element}
-        on.scroll={keep_in_line(@scroller, @heading)}
-      >
-        <div class="board-rows">
+        }
+        view rows() {
           <Backdrop days={@days}/>
           for car in planner.plan.cars { <CarRow car={car}/> }
-        </div>
-      </div>
+        }
+      </ScrolledTogether>
     </div>
     if planner.plan.cars.is_empty() {
       <p class="empty">"No cars are booked in. Add one, or reset to the sample week."</p>
