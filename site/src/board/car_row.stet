@@ -15,6 +15,8 @@ import ./outline { Numbers, Outlines }
 import ./placed { Placed }
 import ./scale
 
+const promise_label_width = 4 * clock.hour
+
 pub view CarRow(car: Car) {
   live marks = outline.marks(planner.found, clash => clash.involves(car.id))
 
@@ -31,13 +33,10 @@ pub view CarRow(car: Car) {
   }
 
   fn press(key: KeyEvent) {
-    if key.alt or key.ctrl or key.meta { return }
-    direction = direction_for(key.key) else return
-    key.prevent_default()
+    direction = take_arrow(key) else return
     if key.repeat { return }
     commands.move_by_day(car.id, direction)
-    heading.scroll_back_to(car.id)
-    Window.scroll_into_view("row-{car.id}")
+    scroll_to(car, "row-{car.id}")
   }
 
   <div
@@ -67,7 +66,7 @@ pub view CarRow(car: Car) {
       </span>
     </button>
     <div class="track" role="presentation" on.click={planner.choose(car.id)}>
-      if car.promise >= clock.opening {
+      if car.promise >= scale.left_edge {
         <Promise time={car.promise}/>
       } else if not scale.shows(car.cure()) and not scale.shows(car.reassembly.span()) {
         <p class="all-past">"Nothing to draw this week. Its times are on the job card."</p>
@@ -83,11 +82,11 @@ pub view CarRow(car: Car) {
   </div>
 }
 
-// Early on Monday, there's no room for the label before its line.
+// The label goes before its line, except early on Monday, where there's no room for it.
 view Promise(time: WallTime) {
   <Placed
     class="promise"
-    class.early={time < clock.opening + 4 * clock.hour}
+    class.early={time < scale.left_edge + promise_label_width}
     span={Span { from: time, to: time }}
   >
     <span>"Pickup {words.time_of_day(time)}"</span>
@@ -128,12 +127,9 @@ view Cure(car: Car) {
 
 view StepBar(car: Car, step: Step) {
   fn press(key: KeyEvent) {
-    if key.alt or key.ctrl or key.meta { return }
-    distance = distance_for(key.key, key.shift) else return
-    key.prevent_default()
-    commands.nudge(car.id, step, distance, key.repeat)
-    heading.scroll_back_to(car.id)
-    Window.scroll_into_view("step-{car.id}-{step.name}")
+    direction = take_arrow(key) else return
+    commands.nudge(car.id, step, distance_for(direction, key.shift), key.repeat)
+    scroll_to(car, "step-{car.id}-{step.name}")
   }
 
   work = car.work(step)
@@ -165,16 +161,30 @@ view StepBar(car: Car, step: Step) {
   </Placed>
 }
 
+// Which way a left or right arrow points. Any other key is left to the browser, and so is an arrow
+// with Alt, Ctrl or ⌘.
+fn take_arrow(key: KeyEvent) -> Direction? {
+  if key.alt or key.ctrl or key.meta { return none }
+  direction = try direction_for(key.key)
+  key.prevent_default()
+  direction
+}
+
 table direction_for(key: Str) -> Direction? {
   "ArrowLeft"  => :earlier
   "ArrowRight" => :later
   _            => none
 }
 
-table distance_for(key: Str, has_shift: Bool) -> i8? {
-  "ArrowLeft"  | false => -1
-  "ArrowRight" | false => 1
-  "ArrowLeft"  | true  => -clock.hour
-  "ArrowRight" | true  => clock.hour
-  _            | _     => none
+table distance_for(direction: Direction, has_shift: Bool) -> i8 {
+  :earlier | false => -1
+  :later   | false => 1
+  :earlier | true  => -clock.hour
+  :later   | true  => clock.hour
+}
+
+// Shows the part of a car's row that a key has just moved.
+fn scroll_to(car: Car, part_id: Str) {
+  heading.scroll_back_to(car.id)
+  Window.scroll_into_view(part_id)
 }

@@ -1,10 +1,10 @@
 // Turns a drag on the board into a move of the step that's held.
 import browser
-import page
 import extra/sortable/dragging
 import ../changes/drag
 import ../rules/cars { Car, Step }
 import ../rules/clock
+import ./measure
 import ./scale
 
 // `offset` is how far from the step's left edge it was grabbed.
@@ -26,9 +26,9 @@ pub fn grab(car: Car, step: Step, press: PointerEvent) {
   // A finger doesn't take the focus from a field, whose typing would then go with its job card.
   if document.active_element is some(focused) { focused.blur() }
 
-  left_edge = scale.position(car.work(step).span().from)
+  step_edge = scale.position(car.work(step).span().from)
   @tracker.begin(
-    Grip { id: car.id, step, offset: position_of(press.client_x) - left_edge },
+    Grip { id: car.id, step, offset: position_of(press.client_x) - step_edge },
     press.handle,
   )
 }
@@ -46,9 +46,9 @@ fn follow() {
 pub fn scroll_along(board: HTMLElement) {
   var last_frame = await Window.next_frame()
   loop {
-    now = await Window.next_frame()
-    if not is_short_of_right_edge(board) { scroll_sideways(board, now - last_frame) }
-    last_frame = now
+    frame = await Window.next_frame()
+    if not is_short_of_right_edge(board) { scroll_sideways(board, frame - last_frame) }
+    last_frame = frame
     follow()
   }
 }
@@ -69,6 +69,6 @@ fn is_short_of_right_edge(board: HTMLElement) -> Bool {
 
 // Monday is measured each time, since the board may have been scrolled or resized.
 fn position_of(client_x: F64) -> F64 {
-  monday = page.rect(".board .open-hours") else panic("the board isn't drawn")
+  monday = measure.rect(".board .open-hours")
   (client_x - monday.x) / monday.width * F64(clock.shift)
 }

@@ -1,17 +1,22 @@
 // Marks now on the board, and the past that leads up to it.
 import browser
-import page
 import ../planner
 import ../rules/clock { Span }
 import ../words
+import ./measure { rect }
 import ./placed { Placed }
+import ./scale
 
 // Both are behind the steps, which stay as easy to read as any others.
 pub view NowLine(is_labeled: Bool) {
   now = planner.now
 
-  <Placed class="past fill-past" span={Span { from: clock.opening, to: now }}/>
-  <Placed class="now" class.on-friday={clock.day_of(now) == 4} span={Span { from: now, to: now }}>
+  <Placed class="past fill-past" span={Span { from: scale.left_edge, to: now }}/>
+  <Placed
+    class="now"
+    class.on-friday={clock.day_of(now) == clock.friday}
+    span={Span { from: now, to: now }}
+  >
     if is_labeled { <b>"Now {words.moment(now)}"</b> }
   </Placed>
 }
@@ -27,5 +32,3 @@ pub fn bring_into_view(board: HTMLElement) {
   if label_from >= from - 1.0 and label_from + label.width <= to { return }
   board.scroll_left += line - (from + to) / 2.0
 }
-
-fn rect(selector: Str) -> page.Rect { page.rect(selector) else panic("the board isn't drawn") }

@@ -6,6 +6,7 @@
 import ../rules/cars { Car }
 import ../rules/clock { ShopTime, Span, WallTime, shift }
 
+pub const left_edge: WallTime = clock.opening
 pub const night_width = 2 * clock.hour
 pub const day_width = shift + night_width
 
@@ -19,10 +20,10 @@ pub fn closed_hours(workday: Size) -> Span {
 }
 
 // Whether any of a span is left to draw.
-pub fn shows(span: Span) -> Bool { span.to > clock.opening }
+pub fn shows(span: Span) -> Bool { span.to > left_edge }
 
 pub fn position(time: WallTime) -> F64 {
-  if time <= clock.opening { return 0.0 }
+  if time <= left_edge { return 0.0 }
 
   worked = clock.shop_time(time)
   days_done = worked / shift

@@ -50,6 +50,8 @@ pub spec fn is_open(time: Int) -> Bool {
 // Days are counted from this Monday, which is 0.
 pub fn day_of(time: WallTime) -> Int { time.floor_div(whole_day) }
 
+pub const friday = 4
+
 pub fn time_of_day(time: WallTime) -> Int { time.floor_mod(whole_day) }
 
 // The midnight that begins a working day. Those are counted likewise, but skip the weekends.
