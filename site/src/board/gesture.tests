@@ -26,6 +26,22 @@ test "dragging a paint job to late afternoon puts its wait in the night" {
   expect tab.has_text(css(".clash"), "Golf’s paint from Tue 15:15 would run 15 min past closing")
 }
 
+test "the example in README.md runs as it's shown" {
+  tab = open_tab("/")
+  expect screen.figures(tab)[..2] == ["4", "1 of 6"]
+  expect tab.texts(css("#row-{sample.golf.id} .wait")) == ["waits 7 h"]
+  press_at(tab, "Golf", "Tue 09:00")
+  point_to(tab, "Tue 16:00")
+  expect tab.texts(css(".aim")) == ["Tue 15:00"]
+  tab.pointer_up()
+  expect screen.news(tab)
+    == "The Golf’s paint is now Tue 15:00–17:00. All of its cure now falls in closed hours."
+  expect screen.figures(tab)[..2] == ["3", "3 of 6"]
+  expect tab.texts(css(screen.call_rows))[1].ends_with("It can be picked up from Wed 12:00.")
+  tab.click("Undo")
+  expect screen.saved(tab) == sample.week
+}
+
 test "a whole drag is one change, and what it pushed on the way comes back" {
   tab = open_tab("/")
   before = steps_of(tab, "Civic")
